@@ -1,0 +1,84 @@
+// Whose turn it is to take the pot.
+
+pub const member_count = 12
+
+pub type Member = Int where 0 <= it < member_count
+
+// `order` is this round's, and its first `turn` members have had their pots. `takers` records who
+// took each pot since the circle began.
+pub type Rota {
+  pub readonly order: List<Member>,
+  pub readonly turn: Size = 0,
+  pub readonly rounds_done: Size = 0,
+  pub readonly takers: List<Member> = [],
+} where order.size == member_count and turn < member_count
+  claim every member: Member { @order.count_of(member) == 1 }
+  // Each member has had one pot in every finished round, and one more if her turn has passed.
+  claim every member: Member {
+    @takers.count_of(member) == @rounds_done + @order[..@turn].count_of(member)
+  }
+  claim @takers.size == @rounds_done * member_count + @turn
+
+pub fn Rota.new() -> Rota {
+  claim result.takers.is_empty()
+
+  Rota { order: [0, 1, 2, 3, 4, 5, 6, 7, 8, 9, 10, 11] }
+}
+
+pub fn Rota.next(self) -> Member { @order[@turn] }
+
+// Whether her pot is still to come in this round.
+pub fn Rota.is_waiting(self, member: Member) -> Bool {
+  claim result == (@takers.count_of(member) == @rounds_done)
+
+  not @order[..@turn].has(member)
+}
+
+pub fn Rota.place_of(self, member: Member) -> Size {
+  claim result < member_count and @order[result] == member
+
+  @order.find(member) else panic("every member has a place")
+}
+
+// How many pots go to others before her next one, if nobody swaps.
+pub fn Rota.pots_before(self, member: Member) -> Int {
+  (@place_of(member) - @turn).floor_mod(member_count)
+}
+
+// Records that the next member has taken her pot.
+pub fn Rota.advance(edit self) {
+  claim @takers == old @takers + [old @next()]
+  claim @order == old @order
+
+  @takers.push(@next())
+  if @turn + 1 < member_count {
+    @turn += 1
+  } else {
+    @turn = 0
+    @rounds_done += 1
+  }
+}
+
+// Two friends change places. It's refused if either has had her pot in this round, since she would
+// then get a second one.
+pub fn Rota.swap(edit self, asker: Member, friend: Member) -> Bool {
+  claim result == (asker != friend and old @is_waiting(asker) and old @is_waiting(friend))
+  claim result or identical(self, old self)
+  claim @takers == old @takers
+  claim if result {
+    every place, was in old @order {
+      @order[place] == (if was == asker { friend } else if was == friend { asker } else { was })
+    }
+  }
+
+  if asker == friend or not @is_waiting(asker) or not @is_waiting(friend) { return false }
+  @order.swap(@place_of(asker), @place_of(friend))
+  true
+}
+
+// However they swap, nobody gets a second pot while another is still waiting for her first, and a
+// round leaves everyone with the same number.
+pub proof fn nobody_is_left_behind(rota: Rota, one: Member, other: Member) {
+  claim rota.takers.count_of(one) <= rota.takers.count_of(other) + 1
+  claim if rota.takers.size % 12 == 0 { rota.takers.count_of(one) == rota.takers.size / 12 }
+}
