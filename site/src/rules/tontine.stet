@@ -1,0 +1,117 @@
+// The savings circle. Each week its members put the same share in a pot, and one of them takes it
+// all. The rest of the program can only move coins through a Tontine, so it can't break these
+// rules.
+import ./ledger { Coin, Ledger, Purse, coin_count }
+import ./rota { Member, Rota, member_count }
+
+pub const share = 250
+pub const pot_size = share * member_count
+pub const pot = 0
+
+// A coin has the color of the member who last took it in a pot, or else is plain brass.
+pub type Dye = Int where 0 <= it <= member_count
+pub const brass = member_count
+pub const dye_count = member_count + 1
+
+// The purse in which a member brings her share to a meeting, and takes her pot away.
+pub fn bowl(member: Member) -> Purse { 1 + member }
+
+pub type Tontine {
+  pub readonly ledger: Ledger,
+  pub readonly rota: Rota,
+  pub readonly dyes: List<Dye>,
+  pub readonly paid_in: List<Int>,
+  pub readonly taken_out: List<Int>,
+  pub readonly is_pot_full: Bool = false,
+} where dyes.size == coin_count and paid_in.size == member_count and taken_out.size == member_count
+  claim @ledger.balance(pot) == (if @is_pot_full { pot_size } else { 0 })
+  // Everyone has paid one share for each pot, and has had the whole of each pot that she took.
+  claim every member: Member {
+    @paid_in[member] == share * (@rota.takers.size + Int(@is_pot_full))
+  }
+  claim every member: Member {
+    @taken_out[member] == pot_size * @rota.takers.count_of(member)
+  }
+
+pub fn Tontine.new(first_holder: Purse) -> Tontine {
+  require first_holder != pot
+
+  Tontine {
+    ledger: Ledger(first_holder),
+    rota: Rota(),
+    dyes: List.filled(coin_count, brass),
+    paid_in: List.filled(member_count, 0),
+    taken_out: List.filled(member_count, 0),
+  }
+}
+
+// An everyday payment, which can't touch the pot.
+pub fn Tontine.trade(edit self, from: Purse, to: Purse, amount: Size) {
+  require from != pot and to != pot and from != to and amount <= @ledger.balance(from)
+  claim @ledger.balance(from) == old @ledger.balance(from) - amount
+  claim @ledger.balance(to) == old @ledger.balance(to) + amount
+  claim @dyes == old @dyes
+
+  @ledger.pay(from, to, amount)
+}
+
+pub fn Tontine.stir(edit self, purse: Purse, first: Size, second: Size) {
+  require first < @ledger.balance(purse) and second < @ledger.balance(purse)
+
+  @ledger.stir(purse, first, second)
+}
+
+pub fn Tontine.swap_turns(edit self, asker: Member, friend: Member) -> Bool {
+  @rota.swap(asker, friend)
+}
+
+// Takes one share from every bowl. If anyone is short, then nobody pays.
+pub fn Tontine.fill_pot(edit self) -> Bool {
+  spec all_can_pay = every member: Member { (old @ledger).balance(bowl(member)) >= share }
+  claim result == (all_can_pay and not old @is_pot_full)
+  claim if result { @is_pot_full } else { identical(self, old self) }
+  claim if result {
+    every member: Member {
+      @ledger.balance(bowl(member)) == (old @ledger).balance(bowl(member)) - share
+    }
+  }
+
+  if @is_pot_full { return false }
+  for member in 0..member_count {
+    if @ledger.balance(bowl(member)) < share { return false }
+  }
+
+  for member in 0..member_count {
+    @ledger.pay(bowl(member), pot, share)
+    @paid_in[member] += share
+  }
+
+  @is_pot_full = true
+  true
+}
+
+// Gives the whole pot to the member whose turn it is. Those coins turn her color, and no others do.
+pub fn Tontine.award_pot(edit self) {
+  require @is_pot_full
+  spec taker = old @rota.next()
+  spec coins = (old @ledger).purses[pot]
+  claim @rota.takers == old @rota.takers + [taker]
+  claim @ledger.purses[bowl(taker)] == (old @ledger).purses[bowl(taker)] + coins
+  claim every coin: Coin {
+    @dyes[coin] == (if coins.has(coin) { taker } else { (old @dyes)[coin] })
+  }
+
+  member = @rota.next()
+  for coin in @ledger.purses[pot] { @dyes[coin] = member }
+  @ledger.pay(pot, bowl(member), pot_size)
+  @taken_out[member] += pot_size
+  @rota.advance()
+  @is_pot_full = false
+}
+
+// The circle costs nobody anything. When a round ends, each has had back just what she put in.
+pub proof fn nobody_loses(tontine: Tontine, member: Member) {
+  claim if tontine.rota.takers.size % 12 == 0 and not tontine.is_pot_full {
+    tontine.taken_out[member] == tontine.paid_in[member]
+  }
+}
