@@ -1,0 +1,28 @@
+// The market's ground plan. Lanes divide it into blocks, like the strips of a woven blanket, and
+// the four blocks in the middle are left open for the shade trees. One unit is the room for one
+// coin.
+import shading { Vec2, vec2 }
+
+pub const columns = 8
+pub const rows = 6
+pub const block_size: Vec2 = vec2(46, 33)
+pub const lane_width: F32 = 6
+pub const size: Vec2 = block_size * vec2(columns, rows)
+pub const center: Vec2 = size / 2
+
+// A block has a stall at one side, and beside it a square mat for the takings.
+pub const stall_width: F32 = 13
+pub const mat_width: F32 = 27
+
+pub data Block { column: Int, row: Int }
+
+pub fn Block.center(self) -> Vec2 { (vec2(F32(@column), F32(@row)) + 0.5) * block_size }
+
+// Stalls stand on the left in one row and on the right in the next, which staggers the mats.
+fn Block.stall_side(self) -> Vec2 {
+  vec2(if @row % 2 == 0 { -1 } else { 1 }, 0)
+}
+
+pub fn Block.stall_center(self) -> Vec2 { @center() + @stall_side() * (mat_width / 2) }
+
+pub fn Block.mat_center(self) -> Vec2 { @center() - @stall_side() * (stall_width / 2) }
