@@ -26,3 +26,11 @@ fn Block.stall_side(self) -> Vec2 {
 pub fn Block.stall_center(self) -> Vec2 { @center() + @stall_side() * (mat_width / 2) }
 
 pub fn Block.mat_center(self) -> Vec2 { @center() - @stall_side() * (stall_width / 2) }
+
+// Behind a stall's table there's a seat for its keeper, and a yard with room for three things.
+pub fn Block.seat(self) -> Vec2 { @stall_center() + @stall_side() * 3.1 + vec2(0, 3.6) }
+
+pub fn Block.yard(self, k: Int) -> Vec2 {
+  across: F32 = if k == 2 { 3.2 } else { -3.2 }
+  @stall_center() + @stall_side() * across + vec2(0, if k == 0 { 3.7 } else { 10.2 })
+}

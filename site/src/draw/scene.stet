@@ -1,0 +1,29 @@
+// Puts the picture together, from the ground up.
+import browser
+import gpu
+import graphics { Frame }
+import shading { black }
+import ../camera { Camera }
+import ./booths
+import ./ground
+import ./shapes { Shape, Sketch }
+
+// What's kept on the GPU from one frame to the next.
+pub type Scene { booths: gpu.Buffer<Shape> }
+
+pub fn Scene.new() -> Scene {
+  var sketch = Sketch()
+  booths.sketch_booths(edit sketch)
+  Scene { booths: gpu.Buffer.of(sketch.shapes) }
+}
+
+pub fn Scene.draw(self, canvas: HTMLCanvasElement, camera: Camera, seconds: F32) {
+  frame = Frame.new(canvas)
+  visible = camera.visible()
+  blur = visible.size.y / F32(frame.height)
+  frame.render_to_screen(black, (edit pass) => {
+    pass.camera = visible
+    pass.fill(pixel => ground.color_at(pixel.position_2d(), seconds, blur))
+    shapes.draw(edit pass, @booths, blur)
+  })
+}
