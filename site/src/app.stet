@@ -5,6 +5,7 @@ import graphics
 import shading { vec2 }
 import ./camera { Camera }
 import ./draw/scene { Scene }
+import ./market/money { Money }
 
 var screen: HTMLCanvasElement? = none
 var has_gpu: Bool? = none
@@ -26,13 +27,14 @@ task play {
   run while @has_gpu == true and @screen is some(canvas)
 
   scene = Scene()
+  money = Money(1, List.filled(13, Size(0)) + List.filled(44, Size(680)))
   var camera = Camera()
   loop {
     now = await Window.next_frame()
     graphics.resize_to_display(canvas)
     (width, height) = Window.size()
     camera.window = vec2(F32(width), F32(height))
-    scene.draw(canvas, camera, F32(now / 1000.0))
+    scene.draw(canvas, money, camera, F32(now / 1000.0))
   }
 }
 

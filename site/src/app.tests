@@ -23,7 +23,7 @@ test "a browser with no GPU is told what's missing" {
   expect tab.is_visible("This page needs WebGPU.")
 }
 
-test "the first screen has earth, a river and stalls" {
+test "the first screen has earth, a river, stalls and coins" {
   set_time_limit(3m)
   tab = open_market()
   earth = color_of(tab, 184.0, -8.0)
@@ -32,4 +32,9 @@ test "the first screen has earth, a river and stalls" {
   expect river.b > river.r
   green_awning = color_of(tab, 148.7, 140.0)
   expect green_awning.g > green_awning.r
+
+  // The millet seller's mat has square bands of brass, with a bare line between each two.
+  (band, bare_line) = (color_of(tab, 62.5, 41.5), color_of(tab, 62.5, 43.5))
+  expect band.r > 140 and band.r > band.b
+  expect bare_line.r < 90
 }

@@ -4,7 +4,9 @@ import gpu
 import graphics { Frame }
 import shading { black }
 import ../camera { Camera }
+import ../market/money { Money }
 import ./booths
+import ./coins { Shine }
 import ./ground
 import ./shapes { Shape, Sketch }
 
@@ -17,7 +19,7 @@ pub fn Scene.new() -> Scene {
   Scene { booths: gpu.Buffer.of(sketch.shapes) }
 }
 
-pub fn Scene.draw(self, canvas: HTMLCanvasElement, camera: Camera, seconds: F32) {
+pub fn Scene.draw(self, canvas: HTMLCanvasElement, money: Money, camera: Camera, seconds: F32) {
   frame = Frame.new(canvas)
   visible = camera.visible()
   blur = visible.size.y / F32(frame.height)
@@ -25,5 +27,7 @@ pub fn Scene.draw(self, canvas: HTMLCanvasElement, camera: Camera, seconds: F32)
     pass.camera = visible
     pass.fill(pixel => ground.color_at(pixel.position_2d(), seconds, blur))
     shapes.draw(edit pass, @booths, blur)
+    shine = Shine { now: u32.wrap(money.now), seconds, blur }
+    coins.draw(edit pass, gpu.Buffer.of(money.specks), gpu.Buffer.of(money.poses), shine)
   })
 }

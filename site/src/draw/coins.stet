@@ -1,0 +1,74 @@
+// Each coin is a speck of light, which glints as it lies and draws a streak as it flies.
+import gpu
+import graphics { RenderPass }
+import shading { Rgb, Rgba, Vec2, abs, exp, random, saturate, sin, smoothstep, vec2, white }
+import ../market/speck { Pose, Speck, dyeing_seconds }
+import ./palette { dye_color }
+
+const radius: F32 = 0.37
+const streak_milliseconds: u32 = 45
+
+// `now` is the market's time and `seconds` is the viewer's, so coins still glint during a pause.
+pub data Shine { now: u32, seconds: F32, blur: F32 }
+
+// What a corner passes on to its pixels. `point` is measured from the coin, with x along its path.
+data Glint { point: Vec2, tail: F32, color: Rgb }
+
+pub fn draw(
+  edit pass: RenderPass,
+  specks: gpu.Buffer<Speck>,
+  poses: gpu.Buffer<Pose>,
+  shine: Shine,
+) {
+  camera = pass.camera
+  pass.draw(
+    :triangles,
+    specks.size * 6,
+    1,
+    :premultiplied,
+    (vertex, _) => {
+      // A coin's two triangles have the corners 0, 1, 2 and 1, 2, 3.
+      corner = vertex % 3 + vertex % 6 / 3
+      speck = specks.items()[vertex / 6]
+      (place, glint) = corner_of(speck, poses.items()[speck.holder], corner, shine)
+      (camera.project(place), glint)
+    },
+    (_, glint, _) => glint.color_at(shine.blur),
+  )
+}
+
+fn corner_of(speck: Speck, holder: Pose, corner: Size, shine: Shine) -> (Vec2, Glint) {
+  head = speck.place(holder, shine.now)
+  path = head - speck.place(holder, shine.now -% streak_milliseconds)
+  tail = path.length()
+  along = if tail > 0.001 { path / tail } else { vec2(1, 0) }
+
+  reach = radius + shine.blur
+  point = vec2(
+    if corner < 2 { reach } else { -reach - tail },
+    if corner % 2 == 0 { reach } else { -reach },
+  )
+  (head + point.rotate(along), Glint { point, tail, color: light_of(speck, shine) })
+}
+
+fn light_of(speck: Speck, shine: Shine) -> Rgb {
+  since_dyeing = speck.seconds_since_leaving(shine.now) + dyeing_seconds
+  color = dye_color(if since_dyeing < 0 { speck.former_dye } else { speck.dye })
+  flash: F32 = if speck.dye == speck.former_dye { 0 } else { exp(abs(since_dyeing) * -9) }
+
+  luck = random(speck.coin)
+  twinkle = smoothstep(0.992, 1, sin(shine.seconds * (0.35 + luck * 0.5) + luck * 400))
+  progress = speck.progress(shine.now)
+  flight = saturate(progress * (1 - progress) * 8) * min(speck.hop_seconds, 2)
+  color * (0.85 + luck * 0.3 + flight * 0.5) + color.mix(white, 0.35) * (twinkle * 1.8 + flash * 3)
+}
+
+fn Glint.color_at(self, blur: F32) -> Rgba {
+  behind = saturate(-@point.x / max(@tail, 0.001))
+  distance = (@point + vec2(behind * @tail, 0)).length()
+  cover = saturate(0.5 + (radius - distance) / blur) * (1 - behind * saturate(@tail))
+
+  // From close by, a coin has a ring stamped inside its rim.
+  stamp = smoothstep(0.05, 0.02, abs(distance - radius * 0.7)) * smoothstep(0.12, 0.05, blur)
+  (@color * (1 - stamp * 0.4)).opaque() * cover
+}

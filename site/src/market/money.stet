@@ -1,0 +1,149 @@
+// The coins in the market. The tontine says who holds each one, and this keeps a speck for each
+// coin in step with it, hopping to its new place whenever it's paid.
+import math { tau }
+import random { Rng }
+import shading { Vec2, direction, sqrt, vec2 }
+import ../rules/ledger { Coin, Purse, coin_count, purse_count }
+import ../rules/rota { member_count }
+import ../rules/tontine { Tontine, bowl, brass, dye_count, pot }
+import ./mat { Mat, Motif, Piece, Spot, golden_angle }
+import ./plan
+import ./speck { Pose, Speck, Time }
+import ./stalls { Stall }
+
+// Coins lie on a mat, circle round a member who's carrying them, or are heaped in a walker's load.
+type Layout = mat(Mat) | ring | heap
+
+fn Layout.place_of(self, spot: Spot) -> Vec2 {
+  match self {
+    :mat(mat) => mat.place_of(spot)
+    :ring => direction(F32(spot) * golden_angle) * sqrt(12 + F32(spot) * 0.03)
+    :heap => direction(F32(spot) * golden_angle) * sqrt(F32(spot) * 0.035)
+  }
+}
+
+// How a payment travels. Its coins leave over `stagger` milliseconds, and spread by up to
+// `scatter`.
+pub table Toss | stagger: Int | seconds: F32 | scatter: F32 {
+  nudge        | 0            | 0.7          | 0
+  handful      | 700          | 0.7          | 0.6
+  stream       | 1500         | 1.5          | 1.5
+  burst        | 2200         | 3.8          | 46
+}
+
+// `poses` says where each purse is at the time `now`.
+pub type Money {
+  pub readonly tontine: Tontine,
+  pub readonly specks: List<Speck>,
+  pub poses: List<Pose>,
+  pub now: Time = 0,
+  layouts: List<Layout>,
+  spots: List<Spot>,
+  rng: Rng,
+}
+
+// Deals out the coins, so that each purse has what `amounts` says and the last stall has the rest.
+pub fn Money.new(seed: Int, amounts: [Size]) -> Money {
+  dealer = Stall.rice.purse()
+  var tontine = Tontine(dealer)
+  for purse, amount in amounts {
+    if purse != dealer and amount > 0 { tontine.trade(dealer, purse, amount) }
+  }
+
+  var layouts = List.filled(purse_count, Layout.heap)
+  var poses = List.filled(purse_count, Pose { at: plan.center })
+  layouts[pot] = :mat(Mat.flower())
+  for member in 0..member_count { layouts[bowl(member)] = :ring }
+  for stall in Stall.all {
+    motif = Motif.all[(stall.column * 2 + stall.row * 5) % Motif.all.size]
+    layouts[stall.purse()] = :mat(Mat.woven(motif, Int(stall) % dye_count))
+    poses[stall.purse()] = Pose { at: stall.block().mat_center() }
+  }
+
+  specks = List.filled_by(coin_count, coin => unplaced(coin))
+  spots = List.filled(coin_count, Spot(0))
+  var money = Money { tontine, specks, poses, layouts, spots, rng: random.new(seed) }
+  for purse in 0..purse_count { money.settle(purse, :nudge) }
+
+  // The dealing was over before the market opened.
+  for edit speck in money.specks { speck.leaves_at = u32.wrap(-60_000) }
+  money
+}
+
+fn unplaced(coin: Coin) -> Speck {
+  nowhere = Vec2.zero()
+  Speck {
+    from: nowhere,
+    to: nowhere,
+    swing: nowhere,
+    leaves_at: 0,
+    hop_seconds: 1,
+    coin: u16(coin),
+    holder: pot,
+    dye: brass,
+    former_dye: brass,
+  }
+}
+
+pub fn Money.balance(self, purse: Purse) -> Size { @tontine.ledger.balance(purse) }
+
+pub fn Money.holder_of(self, coin: Coin) -> Purse { @specks[coin].holder }
+
+pub fn Money.place_of(self, coin: Coin) -> Vec2 {
+  @specks[coin].place(@poses[@holder_of(coin)], u32.wrap(@now))
+}
+
+// Pays with coins that are picked at random, which is what mixes the colors.
+pub fn Money.pay(edit self, from: Purse, to: Purse, amount: Size, toss: Toss) {
+  size = @balance(from)
+  for k in 0..amount { @tontine.stir(from, @rng.below(size - k), size - 1 - k) }
+
+  @tontine.trade(from, to, amount)
+  @settle(to, toss)
+  @settle(from, :nudge)
+}
+
+// Sends each of a purse's coins to its spot there, unless it has that spot already.
+fn Money.settle(edit self, purse: Purse, toss: Toss) {
+  coins = copy @tontine.ledger.purses[purse]
+  spots = match @layouts[purse] {
+    :mat(mat) => mat.arrange(coins.map(coin => @piece(coin, purse)))
+    :ring | :heap => List.filled_by(coins.size, k => Spot(k))
+  }
+
+  for k, coin in coins {
+    is_arriving = @holder_of(coin) != purse
+    if is_arriving or @spots[coin] != spots[k] {
+      @launch(coin, purse, spots[k], if is_arriving { toss } else { :nudge })
+    }
+  }
+}
+
+fn Money.piece(self, coin: Coin, purse: Purse) -> Piece {
+  Piece {
+    dye: @tontine.dyes[coin],
+    spot: if @holder_of(coin) == purse { @spots[coin] } else { none },
+  }
+}
+
+fn Money.launch(edit self, coin: Coin, purse: Purse, spot: Spot, toss: Toss) {
+  (from, to) = (@place_of(coin), @layouts[purse].place_of(spot))
+  way = @poses[purse].at + to - from
+  (angle, reach) = @rng.float32_pair()
+  before = @specks[coin]
+
+  // A coin that's already in the air can't stop there to wait for its turn.
+  delay = if before.progress(u32.wrap(@now)) < 1 { 0 } else { @rng.between(0, toss.stagger) }
+  @spots[coin] = spot
+  @specks[coin] = Speck {
+    from,
+    to,
+    swing: vec2(0, -0.16) * way.length() + direction(angle * tau) * (sqrt(reach) * toss.scatter),
+    leaves_at: u32.wrap(@now + delay),
+    hop_seconds: max(toss.seconds, way.length() / 60),
+    coin: before.coin,
+    holder: u8(purse),
+    dye: u8(@tontine.dyes[coin]),
+    former_dye: before.dye,
+  }
+}
