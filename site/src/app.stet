@@ -5,7 +5,7 @@ import graphics
 import shading { vec2 }
 import ./camera { Camera }
 import ./draw/scene { Scene }
-import ./market/money { Money }
+import ./market/market { Market }
 
 var screen: HTMLCanvasElement? = none
 var has_gpu: Bool? = none
@@ -27,14 +27,16 @@ task play {
   run while @has_gpu == true and @screen is some(canvas)
 
   scene = Scene()
-  money = Money(1, List.filled(13, Size(0)) + List.filled(44, Size(680)))
+  var market = Market(1), last_frame = await Window.next_frame()
   var camera = Camera()
   loop {
     now = await Window.next_frame()
+    market.advance((now - last_frame).round().to_int_clamped(0, 250))
+    last_frame = now
     graphics.resize_to_display(canvas)
     (width, height) = Window.size()
     camera.window = vec2(F32(width), F32(height))
-    scene.draw(canvas, money, camera, F32(now / 1000.0))
+    scene.draw(canvas, market, camera, F32(now / 1000.0))
   }
 }
 

@@ -4,10 +4,11 @@ import gpu
 import graphics { Frame }
 import shading { black }
 import ../camera { Camera }
-import ../market/money { Money }
+import ../market/market { Market }
 import ./booths
 import ./coins { Shine }
 import ./ground
+import ./people
 import ./shapes { Shape, Sketch }
 
 // What's kept on the GPU from one frame to the next.
@@ -16,10 +17,14 @@ pub type Scene { booths: gpu.Buffer<Shape> }
 pub fn Scene.new() -> Scene {
   var sketch = Sketch()
   booths.sketch_booths(edit sketch)
+  people.sketch_keepers(edit sketch)
   Scene { booths: gpu.Buffer.of(sketch.shapes) }
 }
 
-pub fn Scene.draw(self, canvas: HTMLCanvasElement, money: Money, camera: Camera, seconds: F32) {
+pub fn Scene.draw(self, canvas: HTMLCanvasElement, market: Market, camera: Camera, seconds: F32) {
+  var figures = Sketch()
+  people.sketch_people(edit figures, market)
+  money = market.money
   frame = Frame.new(canvas)
   visible = camera.visible()
   blur = visible.size.y / F32(frame.height)
@@ -27,6 +32,7 @@ pub fn Scene.draw(self, canvas: HTMLCanvasElement, money: Money, camera: Camera,
     pass.camera = visible
     pass.fill(pixel => ground.color_at(pixel.position_2d(), seconds, blur))
     shapes.draw(edit pass, @booths, blur)
+    shapes.draw(edit pass, gpu.Buffer.of(figures.shapes), blur)
     shine = Shine { now: u32.wrap(money.now), seconds, blur }
     coins.draw(edit pass, gpu.Buffer.of(money.specks), gpu.Buffer.of(money.poses), shine)
   })

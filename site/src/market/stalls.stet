@@ -65,3 +65,12 @@ pub fn Stall.purse(self) -> Purse { 1 + member_count + Int(self) }
 pub fn Stall.in_block(block: Block) -> Stall? {
   Stall.all.first_where(stall => stall.block() == block)
 }
+
+// About how many coins it has when trade is settled. A member keeps more by her, toward her share.
+pub fn Stall.usual_takings(self) -> Size {
+  if @member() is none { 550 } else { 680 }
+}
+
+pub fn Stall.neighbors(self) -> List<Stall> {
+  Stall.all.filter(other => (other.column - @column).abs() + (other.row - @row).abs() == 1)
+}

@@ -1,0 +1,50 @@
+// The whole market, as it moves on through time. Nothing here draws.
+import random { Rng }
+import ../rules/ledger { purse_count }
+import ./crowd { Walker }
+import ./money { Money }
+import ./speck { Time }
+import ./stalls { Stall }
+
+// People make up their minds at this interval, so the same things happen at any frame rate or pace.
+const tick = 100
+
+pub type Market { pub readonly money: Money, pub readonly crowd: List<Walker>, rng: Rng }
+
+pub fn Market.new(seed: Int) -> Market {
+  var rng = random.stream(seed, 1)
+  walkers = crowd.gather(edit rng)
+  var amounts = List.filled(purse_count, Size(0))
+  for stall in Stall.all { amounts[stall.purse()] = stall.usual_takings() }
+  for walker in walkers { amounts[walker.purse] = crowd.usual_load }
+
+  var market = Market { money: Money(seed, amounts), crowd: walkers, rng }
+  market.move_people(0)
+  market
+}
+
+pub fn Market.now(self) -> Time { @money.now }
+
+pub fn Market.advance(edit self, milliseconds: Size) {
+  end = @now() + milliseconds
+  for number in @now() / tick + 1..=end / tick {
+    @move_people(number * tick)
+    for edit walker in @crowd { walker.step(edit @money, edit @rng) }
+    @share_windfall(Stall.all[number % Stall.all.size])
+  }
+
+  @move_people(end)
+}
+
+fn Market.move_people(edit self, now: Time) {
+  @money.now = now
+  for walker in @crowd { @money.poses[walker.purse] = walker.walk.pose(now) }
+}
+
+// A trader who has had a good day spends some of it next door, as the carpenter does on tea.
+fn Market.share_windfall(edit self, stall: Stall) {
+  windfall = @money.balance(stall.purse()) - stall.usual_takings()
+  if windfall < 120 { return }
+  neighbor = @rng.choice(stall.neighbors()) else panic("every stall has neighbors")
+  @money.pay(stall.purse(), neighbor.purse(), windfall / 7, :stream)
+}
