@@ -21,6 +21,13 @@ pub fn Junction.neighbors(self) -> List<Junction> {
     )
 }
 
+pub fn nearest(junctions: [Junction], place: Vec2) -> Junction {
+  require not junctions.is_empty()
+
+  junctions.min_by(junction => (junction.place() - place).length_squared().to_int_clamped())
+    else panic("there's a junction")
+}
+
 // The blocks on the two sides of the lane between neighboring junctions.
 pub fn blocks_beside(from: Junction, to: Junction) -> List<Block> {
   (column, row) = (min(from.column, to.column), min(from.row, to.row))

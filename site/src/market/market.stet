@@ -1,6 +1,9 @@
 // The whole market, as it moves on through time. Nothing here draws.
 import random { Rng }
 import ../rules/ledger { purse_count }
+import ../rules/rota { Member, member_count }
+import ../rules/tontine { bowl }
+import ./circle { Circle }
 import ./crowd { Walker }
 import ./money { Money }
 import ./speck { Time }
@@ -9,7 +12,12 @@ import ./stalls { Stall }
 // People make up their minds at this interval, so the same things happen at any frame rate or pace.
 const tick = 100
 
-pub type Market { pub readonly money: Money, pub readonly crowd: List<Walker>, rng: Rng }
+pub type Market {
+  pub readonly money: Money,
+  pub readonly crowd: List<Walker>,
+  pub readonly circle: Circle,
+  rng: Rng,
+}
 
 pub fn Market.new(seed: Int) -> Market {
   var rng = random.stream(seed, 1)
@@ -18,7 +26,7 @@ pub fn Market.new(seed: Int) -> Market {
   for stall in Stall.all { amounts[stall.purse()] = stall.usual_takings() }
   for walker in walkers { amounts[walker.purse] = crowd.usual_load }
 
-  var market = Market { money: Money(seed, amounts), crowd: walkers, rng }
+  var market = Market { money: Money(seed, amounts), crowd: walkers, circle: Circle(), rng }
   market.move_people(0)
   market
 }
@@ -30,15 +38,19 @@ pub fn Market.advance(edit self, milliseconds: Size) {
   for number in @now() / tick + 1..=end / tick {
     @move_people(number * tick)
     for edit walker in @crowd { walker.step(edit @money, edit @rng) }
+    @circle.step(edit @money, edit @rng)
     @share_windfall(Stall.all[number % Stall.all.size])
   }
 
   @move_people(end)
 }
 
+pub fn Market.ask_for_swap(edit self, asker: Member) { @circle.ask_for_swap(asker, edit @money) }
+
 fn Market.move_people(edit self, now: Time) {
   @money.now = now
   for walker in @crowd { @money.poses[walker.purse] = walker.walk.pose(now) }
+  for member in 0..member_count { @money.poses[bowl(member)] = @circle.bowl_pose(member, now) }
 }
 
 // A trader who has had a good day spends some of it next door, as the carpenter does on tea.

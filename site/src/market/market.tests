@@ -1,4 +1,5 @@
 import ../rules/ledger { coin_count }
+import ./calendar { week_length }
 import ./plan
 
 test "the same things happen at any frame rate" {
@@ -13,7 +14,7 @@ test "each coin has one speck, which shows its true holder and color, and never 
   set_time_limit(2m)
   var market = Market(2)
   var places = List.filled_by(coin_count, coin => market.money.place_of(coin))
-  for _ in 0..250 {
+  for _ in 0..460 {
     market.advance(100)
     for purse, coins in market.money.tontine.ledger.purses {
       for coin in coins {
@@ -39,4 +40,39 @@ test "shoppers keep to the lanes, and out of the meeting place" {
       expect (at - plan.center).length() > 29
     }
   }
+}
+
+test "the first pot is filled by twelve seated women, and spent on Aminata's sewing machine" {
+  var market = Market(1)
+  market.advance(27_000)
+  expect market.money.balance(0) == 3000
+  for walk in market.circle.walks {
+    expect 21 < (walk.pose(27_000).at - plan.center).length() < 22
+  }
+
+  market.advance(10_000)
+  sellers: List<Stall> = [:machines, :carpenter, :weaver, :tailoring, :tea]
+  expect sellers.map(stall => market.money.mix_of(stall.purse())[0]) == [950, 800, 650, 600, 0]
+
+  market.advance(2 * week_length)
+  expect market.money.mix_of(Stall.tea.purse())[0] > 0
+}
+
+test "over two rounds with swaps, each woman has a pot in each, and the pots grow more mixed" {
+  set_time_limit(3m)
+  var market = Market(each(1, 2))
+  for week in 0..24 {
+    market.advance(week * 1800)
+    market.ask_for_swap(week * 7 % 12)
+    market.advance(week_length - week * 1800)
+  }
+
+  takers = market.money.tontine.rota.takers
+  expect takers.size == 24 and takers[..12] != takers[..12].sorted()
+  for round in takers.chunks(12) {
+    expect round.sorted() == [0, 1, 2, 3, 4, 5, 6, 7, 8, 9, 10, 11]
+  }
+
+  colors = market.circle.pots.map(pot => pot.mix[..12].count(coins => coins > 0))
+  expect colors == List.filled_by(24, week => min(week, 12))
 }

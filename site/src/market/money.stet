@@ -4,11 +4,11 @@ import math { tau }
 import random { Rng }
 import shading { Vec2, direction, sqrt, vec2 }
 import ../rules/ledger { Coin, Purse, coin_count, purse_count }
-import ../rules/rota { member_count }
+import ../rules/rota { Member, member_count }
 import ../rules/tontine { Tontine, bowl, brass, dye_count, pot }
 import ./mat { Mat, Motif, Piece, Spot, golden_angle }
 import ./plan
-import ./speck { Pose, Speck, Time }
+import ./speck { Pose, Speck, Time, dyeing_seconds }
 import ./stalls { Stall }
 
 // Coins lie on a mat, circle round a member who's carrying them, or are heaped in a walker's load.
@@ -93,6 +93,13 @@ pub fn Money.place_of(self, coin: Coin) -> Vec2 {
   @specks[coin].place(@poses[@holder_of(coin)], u32.wrap(@now))
 }
 
+// How many coins of each dye a purse has.
+pub fn Money.mix_of(self, purse: Purse) -> List<Int> {
+  var counts = List.filled(dye_count, 0)
+  for coin in @tontine.ledger.purses[purse] { counts[@tontine.dyes[coin]] += 1 }
+  counts
+}
+
 // Pays with coins that are picked at random, which is what mixes the colors.
 pub fn Money.pay(edit self, from: Purse, to: Purse, amount: Size, toss: Toss) {
   size = @balance(from)
@@ -101,6 +108,27 @@ pub fn Money.pay(edit self, from: Purse, to: Purse, amount: Size, toss: Toss) {
   @tontine.trade(from, to, amount)
   @settle(to, toss)
   @settle(from, :nudge)
+}
+
+pub fn Money.swap_turns(edit self, asker: Member, friend: Member) -> Bool {
+  @tontine.swap_turns(asker, friend)
+}
+
+pub fn Money.fill_pot(edit self) -> Bool {
+  is_filled = @tontine.fill_pot()
+  @settle(pot, :stream)
+  is_filled
+}
+
+// Her color spreads from the middle of the pot to its rim, and the coins rise in the same order.
+pub fn Money.award_pot(edit self) {
+  purse = bowl(@tontine.rota.next())
+  @tontine.award_pot()
+  @settle(purse, :stream)
+  for coin in @tontine.ledger.purses[purse] {
+    wait = dyeing_seconds + (@specks[coin].from - plan.center).length() / 10
+    @specks[coin].leaves_at = u32.wrap(@now + (wait * 1000).to_int_clamped())
+  }
 }
 
 // Sends each of a purse's coins to its spot there, unless it has that spot already.

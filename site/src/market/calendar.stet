@@ -1,0 +1,23 @@
+// A week passes like one long day. The market trades while the sun is up, the circle meets as it
+// goes down, and the pot is spent by lamplight.
+import ./speck { Time }
+
+pub const week_length = 44_000
+
+// What the circle does each week, and how many milliseconds into it.
+pub table Custom | starts_at: Int {
+  unveil         | 6000
+  ask_for_swap   | 11_000
+  set_out        | 16_000
+  fill_pot       | 27_000
+  award_pot      | 32_000
+  spend_pot      | 37_000
+  go_home        | 40_000
+}
+
+pub fn Custom.due_at(now: Time) -> Custom? {
+  Custom.all.first_where(custom => custom.starts_at == now % week_length)
+}
+
+// The first week is week 1.
+pub fn week_at(now: Time) -> Int { now / week_length + 1 }

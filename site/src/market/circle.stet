@@ -1,0 +1,129 @@
+// The life of the circle: its weekly meeting, its swaps, and what its members buy.
+import math { tau }
+import random { Rng }
+import shading { direction }
+import ../rules/rota { Member, member_count }
+import ../rules/tontine { bowl, pot, share }
+import ./ambitions
+import ./calendar { Custom }
+import ./lanes { Walk }
+import ./money { Money }
+import ./seating
+import ./speck { Pose, Time }
+import ./stalls { Stall }
+import ./women { Woman }
+
+// What her three sellers are paid. She keeps the rest of the pot to trade with.
+const prices = [950, 800, 650]
+const ring_period = 9000
+
+pub data Swap { asker: Member, friend: Member }
+
+// The latest thing that happened. `pots_had` doesn't count the pot that she's spending.
+pub type News =
+  | opening
+  | swapped(Swap)
+  | gathering
+  | filling
+  | awarded(Member)
+  | spending(Member, pots_had: Size)
+
+// `mix` is how many coins of each dye went in.
+pub data Pot { key week: Int, mix: List<Int> }
+
+// `unveiled` counts the purchases that each member has got home. `swap` is the latest one since the
+// last pot was taken.
+pub type Circle {
+  pub readonly walks: List<Walk>,
+  pub readonly unveiled: List<Size>,
+  pub readonly pots: List<Pot> = [],
+  pub readonly swap: Swap? = none,
+  pub readonly news: News = :opening,
+}
+
+pub fn Circle.new() -> Circle {
+  Circle {
+    walks: List.filled_by(member_count, member => seating.walk_home(member, -calendar.week_length)),
+    unveiled: List.filled(member_count, Size(0)),
+  }
+}
+
+// The coins that a member carries wheel slowly round her.
+pub fn Circle.bowl_pose(self, member: Member, now: Time) -> Pose {
+  Pose {
+    at: @walks[member].pose(now).at,
+    facing: direction(F32(now % ring_period) / ring_period * tau),
+  }
+}
+
+pub fn Circle.step(edit self, edit money: Money, edit rng: Rng) {
+  custom = Custom.due_at(money.now) else return
+  match custom {
+    :unveil => if money.tontine.rota.takers.last() is some(taker) { @unveiled[taker] += 1 }
+    :ask_for_swap => @meet_a_need(edit money, edit rng)
+    :set_out => @set_out(edit money)
+    :fill_pot => @fill_pot(edit money)
+    :award_pot => @award_pot(edit money)
+    :spend_pot => @spend_pot(edit money)
+    :go_home => for member in 0..member_count {
+      @walks[member] = seating.walk_home(member, money.now)
+    }
+  }
+}
+
+// She changes places with the friend who's next. Nothing happens if the rota refuses.
+pub fn Circle.ask_for_swap(edit self, asker: Member, edit money: Money) {
+  asked = Swap { asker, friend: money.tontine.rota.next() }
+  if money.swap_turns(asker, asked.friend) { (@swap, @news) = (asked, :swapped(asked)) }
+}
+
+// Every fifth week, something comes up for one of those who are still waiting.
+fn Circle.meet_a_need(edit self, edit money: Money, edit rng: Rng) {
+  if calendar.week_at(money.now) % 5 != 3 or @swap is not none { return }
+  turn = money.tontine.rota.turn
+  asker = rng.choice(money.tontine.rota.order[turn + 1..]) else return
+  @ask_for_swap(asker, edit money)
+}
+
+fn Circle.set_out(edit self, edit money: Money) {
+  meeting_time = money.now + Custom.fill_pot.starts_at - Custom.set_out.starts_at
+  for member in 0..member_count {
+    count_out_share(member, edit money)
+    @walks[member] = seating.walk_to_meeting(member, meeting_time)
+  }
+
+  @news = :gathering
+}
+
+// After a very thin week, she makes up her share by selling stock to whoever has done best.
+fn count_out_share(member: Member, edit money: Money) {
+  own = Stall.of_member(member).purse()
+  saved = min(money.balance(own), share)
+  money.pay(own, bowl(member), saved, :handful)
+  if saved < share {
+    buyer = Stall.all.max_by(stall => money.balance(stall.purse())) else panic("there are stalls")
+    money.pay(buyer.purse(), bowl(member), share - saved, :stream)
+  }
+}
+
+fn Circle.fill_pot(edit self, edit money: Money) {
+  if not money.fill_pot() { panic("everyone set out with her share") }
+  @pots.push(Pot { week: calendar.week_at(money.now), mix: money.mix_of(pot) })
+  @news = :filling
+}
+
+fn Circle.award_pot(edit self, edit money: Money) {
+  (@swap, @news) = (none, :awarded(money.tontine.rota.next()))
+  money.award_pot()
+}
+
+fn Circle.spend_pot(edit self, edit money: Money) {
+  taker = money.tontine.rota.takers.last() else panic("a pot is awarded before it's spent")
+  pots_had = @unveiled[taker]
+  for k, seller in ambitions.purchase(Woman.of(taker), pots_had).sellers {
+    money.pay(bowl(taker), seller.purse(), prices[k], :burst)
+  }
+
+  money.pay(bowl(taker), Stall.of_member(taker).purse(), money.balance(bowl(taker)), :burst)
+  @news = :spending(taker, pots_had)
+}
