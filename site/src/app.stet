@@ -29,6 +29,9 @@ task play {
   scene = Scene()
   var market = Market(1), last_frame = await Window.next_frame()
   var camera = Camera()
+
+  // The page opens with the women already on their way to the first meeting.
+  market.advance(20_000)
   loop {
     now = await Window.next_frame()
     market.advance((now - last_frame).round().to_int_clamped(0, 250))

@@ -13,6 +13,18 @@ fn open_market() -> BrowserTab {
   tab
 }
 
+// Drawing in software is slow, so only the last frame of a wait is drawn.
+fn look_after(tab: BrowserTab, time: Duration) {
+  tab.set_gpu_drawing(false)
+  wait(time - 250ms)
+  tab.set_gpu_drawing(true)
+  wait(250ms)
+}
+
+fn is_red(color: TestColor) -> Bool {
+  color.r > 140 and Int(color.r) * 2 > Int(max(color.g, color.b)) * 3
+}
+
 // The color at a place in the market, while the whole of it is in view.
 fn color_of(tab: BrowserTab, x: F64, y: F64) -> TestColor {
   tab.color_at(css("canvas"), 27.0 + x * 3.0, 84.0 + y * 3.0)
@@ -37,4 +49,25 @@ test "the first screen has earth, a river, stalls and coins" {
   (band, bare_line) = (color_of(tab, 62.5, 41.5), color_of(tab, 62.5, 43.5))
   expect band.r > 140 and band.r > band.b
   expect bare_line.r < 90
+}
+
+test "the women meet under the trees, and the pot turns red and lands at the machine dealer's" {
+  set_time_limit(3m)
+  tab = open_market()
+  tree = color_of(tab, 216.0, 82.0)
+  expect tree.g > tree.r
+  expect color_of(tab, 184.0, 99.0).r < 90
+  expect color_of(tab, 62.5, 181.5).g > 110
+
+  look_after(tab, 11s)
+  expect color_of(tab, 184.0, 99.0).g > 110
+  kadiatou = color_of(tab, 168.8, 114.2)
+  expect kadiatou.b > 120 and kadiatou.b > kadiatou.r
+
+  look_after(tab, 2s)
+  expect is_red(color_of(tab, 184.0, 99.0))
+
+  look_after(tab, 11s)
+  expect color_of(tab, 184.0, 99.0).r < 90
+  expect is_red(color_of(tab, 72.5, 171.5))
 }

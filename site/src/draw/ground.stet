@@ -1,10 +1,18 @@
 // The red earth, the dark mats that lie on it, and the Niger along the market's southern edge.
-import shading { Rgb, Vec2, abs, floor, modulo, noise, saturate, sin, smoothstep, srgb, vec2 }
+import math { tau }
+import shading {
+  Rgb, Vec2, abs, floor, fract, modulo, noise, saturate, sin, smoothstep, srgb, vec2,
+}
+import ../market/mat { pot_radius }
 import ../market/plan
+import ../market/seating { circle_radius }
 
 const laterite = srgb(0x6b3822)
 const dust = srgb(0x875231)
 const mud_cloth = srgb(0x1e1419)
+const indigo = srgb(0x1f2452)
+const pale_indigo = srgb(0x4a5594)
+const gourd = srgb(0xe0a94e)
 const deep_water = srgb(0x14343f)
 const bright_water = srgb(0x3c7378)
 
@@ -18,8 +26,33 @@ pub fn color_at(place: Vec2, seconds: F32, blur: F32) -> Rgb {
     return earth.mix(river(place, seconds), smoothstep(0, 1.5, depth))
   }
 
-  earth.mix(mud_cloth, saturate(0.5 - mat_distance(place) / blur))
+  if (place - plan.center).length() < circle_radius + 6 {
+    return meeting_ground(place - plan.center, earth, blur)
+  }
+
+  earth.mix(mud_cloth, within(0, mat_distance(place), blur))
 }
+
+// The pot is a great calabash with a carved rim, and it stands on a round indigo cloth.
+fn meeting_ground(point: Vec2, earth: Rgb, blur: F32) -> Rgb {
+  radius = point.length()
+  zigzag = abs(fract(point.y.atan2(point.x + 0.0001) / tau * 36) - 0.5) - 0.25
+  stitches =
+    min(abs(radius - circle_radius - 3 + zigzag * 2), abs(radius - pot_radius - 3.8 + zigzag * 2))
+  cloth = indigo.mix(pale_indigo, within(0.2, stitches, blur))
+    * smoothstep(pot_radius, pot_radius + 5, radius)
+  rim = gourd.mix(laterite, within(0.17, abs(radius - pot_radius - 1.5 + zigzag * 1.8), blur))
+  earth
+    .mix(cloth, within(circle_radius + 4.3, radius, blur))
+    .mix(rim, within(pot_radius + 2.4, radius, blur))
+    .mix(
+      gourd * (0.03 + (radius / pot_radius).powi(4) * 0.12),
+      within(pot_radius + 0.6, radius, blur),
+    )
+}
+
+// How much of a pixel at this distance is within the limit.
+fn within(limit: F32, distance: F32, blur: F32) -> F32 { saturate(0.5 + (limit - distance) / blur) }
 
 fn river(place: Vec2, seconds: F32) -> Rgb {
   swell = noise(place * vec2(0.05, 0.2) - vec2(seconds * 0.1, 0))

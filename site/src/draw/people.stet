@@ -3,6 +3,7 @@ import shading { sin, vec2 }
 import ../market/crowd { Walker }
 import ../market/market { Market }
 import ../market/stalls { Stall }
+import ../market/women { Woman }
 import ./booths { cotton, straw, wood }
 import ./shapes { Paint, Sketch, plain, printed }
 
@@ -28,6 +29,12 @@ pub fn sketch_people(edit sketch: Sketch, market: Market) {
     sketch.move_to(pose.at, pose.facing)
     sketch_walker(edit sketch, walker, sin(walker.walk.distance_covered(market.now()) * 1.1))
   }
+
+  for member, walk in market.circle.walks {
+    pose = walk.pose(market.now())
+    sketch.move_to(pose.at, pose.facing, 1.5)
+    sketch_member(edit sketch, Woman.of(member), sin(walk.distance_covered(market.now()) * 0.6))
+  }
 }
 
 // The keepers who aren't in the circle never leave their stalls.
@@ -37,6 +44,16 @@ pub fn sketch_keepers(edit sketch: Sketch) {
     sketch.move_to(stall.block().seat(), vec2(0, -1), 1.2)
     sketch_figure(edit sketch, 0, Int(stall), 0)
   }
+}
+
+// She wears a flowing boubou and a head tie with a bow, both in her own color.
+fn sketch_member(edit sketch: Sketch, woman: Woman, stride: F32) {
+  sketch_body(edit sketch, 0, printed(woman.color, :dots, 0x3a2030), stride)
+  for side in [F32(-1), 1] {
+    sketch.add(:leaf, -1.05, side * 0.45, 1.4, 0.7, plain(woman.color), angle: side * -0.8)
+  }
+
+  sketch.disc(-0.1, 0, 1.7, printed(woman.color, :rim, cotton))
 }
 
 // The pen is at the load, where the coins are, and the walker comes behind it.

@@ -10,15 +10,18 @@ import ./coins { Shine }
 import ./ground
 import ./people
 import ./shapes { Shape, Sketch }
+import ./trees
 
 // What's kept on the GPU from one frame to the next.
-pub type Scene { booths: gpu.Buffer<Shape> }
+pub type Scene { booths: gpu.Buffer<Shape>, trees: gpu.Buffer<Shape> }
 
 pub fn Scene.new() -> Scene {
   var sketch = Sketch()
   booths.sketch_booths(edit sketch)
   people.sketch_keepers(edit sketch)
-  Scene { booths: gpu.Buffer.of(sketch.shapes) }
+  var canopy = Sketch()
+  trees.sketch_trees(edit canopy)
+  Scene { booths: gpu.Buffer.of(sketch.shapes), trees: gpu.Buffer.of(canopy.shapes) }
 }
 
 pub fn Scene.draw(self, canvas: HTMLCanvasElement, market: Market, camera: Camera, seconds: F32) {
@@ -33,6 +36,7 @@ pub fn Scene.draw(self, canvas: HTMLCanvasElement, market: Market, camera: Camer
     pass.fill(pixel => ground.color_at(pixel.position_2d(), seconds, blur))
     shapes.draw(edit pass, @booths, blur)
     shapes.draw(edit pass, gpu.Buffer.of(figures.shapes), blur)
+    shapes.draw(edit pass, @trees, blur)
     shine = Shine { now: u32.wrap(money.now), seconds, blur }
     coins.draw(edit pass, gpu.Buffer.of(money.specks), gpu.Buffer.of(money.poses), shine)
   })
