@@ -30,6 +30,13 @@ fn color_of(tab: BrowserTab, x: F64, y: F64) -> TestColor {
   tab.color_at(css("canvas"), 27.0 + x * 3.0, 84.0 + y * 3.0)
 }
 
+// Any one coin may be glinting or away, so this is the middle color of three neighboring cells.
+fn coins_at(tab: BrowserTab, x: F64, y: F64) -> TestColor {
+  [color_of(tab, x, y), color_of(tab, x + 1.0, y), color_of(tab, x, y - 1.0)].sorted_by(
+    color => color.g
+  )[1]
+}
+
 test "a browser with no GPU is told what's missing" {
   tab = open_tab("/")
   expect tab.is_visible("This page needs WebGPU.")
@@ -56,18 +63,18 @@ test "the women meet under the trees, and the pot turns red and lands at the mac
   tab = open_market()
   tree = color_of(tab, 216.0, 82.0)
   expect tree.g > tree.r
-  expect color_of(tab, 184.0, 99.0).r < 90
-  expect color_of(tab, 62.5, 181.5).g > 110
+  expect coins_at(tab, 184.0, 99.0).r < 90
+  expect coins_at(tab, 62.5, 181.5).g > 110
 
   look_after(tab, 11s)
-  expect color_of(tab, 184.0, 99.0).g > 110
+  expect coins_at(tab, 184.0, 99.0).g > 110
   kadiatou = color_of(tab, 168.8, 114.2)
   expect kadiatou.b > 120 and kadiatou.b > kadiatou.r
 
   look_after(tab, 2s)
-  expect is_red(color_of(tab, 184.0, 99.0))
+  expect is_red(coins_at(tab, 184.0, 99.0))
 
   look_after(tab, 11s)
-  expect color_of(tab, 184.0, 99.0).r < 90
-  expect is_red(color_of(tab, 72.5, 171.5))
+  expect coins_at(tab, 184.0, 99.0).r < 90
+  expect is_red(coins_at(tab, 72.5, 171.5))
 }

@@ -11,6 +11,7 @@ import ./ground
 import ./people
 import ./shapes { Shape, Sketch }
 import ./trees
+import ./weave
 
 // What's kept on the GPU from one frame to the next.
 pub type Scene { booths: gpu.Buffer<Shape>, trees: gpu.Buffer<Shape> }
@@ -28,12 +29,21 @@ pub fn Scene.draw(self, canvas: HTMLCanvasElement, market: Market, camera: Camer
   var figures = Sketch()
   people.sketch_people(edit figures, market)
   money = market.money
+  stitches = gpu.Buffer.of(market.cloth.stitches)
   frame = Frame.new(canvas)
   visible = camera.visible()
   blur = visible.size.y / F32(frame.height)
   frame.render_to_screen(black, (edit pass) => {
     pass.camera = visible
-    pass.fill(pixel => ground.color_at(pixel.position_2d(), seconds, blur))
+    pass.fill(
+      pixel => weave.color_at(
+        pixel.position_2d(),
+        ground.color_at(pixel.position_2d(), seconds, blur),
+        stitches.items(),
+        seconds,
+        blur,
+      )
+    )
     shapes.draw(edit pass, @booths, blur)
     shapes.draw(edit pass, gpu.Buffer.of(figures.shapes), blur)
     shapes.draw(edit pass, @trees, blur)

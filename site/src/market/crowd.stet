@@ -37,7 +37,7 @@ fn Walker.new(purse: Purse, edit rng: Rng) -> Walker {
   near = Junction { column: rng.between(0, plan.columns), row: rng.between(0, plan.rows) }
   start = rng.choice(near.neighbors()) else panic("every junction has neighbors")
   track = vec2(F32(rng.below(6)), F32(rng.below(6))) - 2.5
-  speed = F32(rng.between(65, 105)) / 10
+  speed = F32(rng.between(65, 99)) / 10
   walk = Walk([start.place() + track], 0, speed)
   var walker = Walker { purse, walk, track, speed, behind: start, ahead: start }
   walker.set_off(-rng.below(2500), edit rng)

@@ -61,6 +61,8 @@ pub fn length_of(points: [Vec2]) -> F32 {
   length
 }
 
+pub fn Walk.is_under_way(self, now: Time) -> Bool { @starts_at < now <= @ends_at }
+
 pub fn Walk.distance_covered(self, now: Time) -> F32 {
   @length * (F32(now - @starts_at) / F32(@ends_at - @starts_at)).clamp(0, 1)
 }

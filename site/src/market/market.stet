@@ -4,6 +4,7 @@ import ../rules/ledger { purse_count }
 import ../rules/rota { Member, member_count }
 import ../rules/tontine { bowl }
 import ./circle { Circle }
+import ./cloth { Cloth }
 import ./crowd { Walker }
 import ./money { Money }
 import ./speck { Time }
@@ -16,6 +17,7 @@ pub type Market {
   pub readonly money: Money,
   pub readonly crowd: List<Walker>,
   pub readonly circle: Circle,
+  pub readonly cloth: Cloth,
   rng: Rng,
 }
 
@@ -26,7 +28,14 @@ pub fn Market.new(seed: Int) -> Market {
   for stall in Stall.all { amounts[stall.purse()] = stall.usual_takings() }
   for walker in walkers { amounts[walker.purse] = crowd.usual_load }
 
-  var market = Market { money: Money(seed, amounts), crowd: walkers, circle: Circle(), rng }
+  var market = Market {
+    money: Money(seed, amounts),
+    crowd: walkers,
+    circle: Circle(),
+    cloth: Cloth(),
+    rng,
+  }
+
   market.move_people(0)
   market
 }
@@ -35,14 +44,23 @@ pub fn Market.now(self) -> Time { @money.now }
 
 pub fn Market.advance(edit self, milliseconds: Size) {
   end = @now() + milliseconds
-  for number in @now() / tick + 1..=end / tick {
-    @move_people(number * tick)
-    for edit walker in @crowd { walker.step(edit @money, edit @rng) }
-    @circle.step(edit @money, edit @rng)
-    @share_windfall(Stall.all[number % Stall.all.size])
+  for number in @now() / tick + 1..=end / tick { @step(number) }
+  @move_people(end)
+}
+
+fn Market.step(edit self, number: Int) {
+  @move_people(number * tick)
+  for edit walker in @crowd {
+    if walker.walk.is_under_way(@money.now) { @cloth.lay_thread(walker.purse, @money) }
+    walker.step(edit @money, edit @rng)
   }
 
-  @move_people(end)
+  @circle.step(edit @money, edit @rng)
+
+  // The stalls take turns, which spreads their work evenly over the frames.
+  stall = Stall.all[number % Stall.all.size]
+  @cloth.soak(stall, @money)
+  @share_windfall(stall)
 }
 
 pub fn Market.ask_for_swap(edit self, asker: Member) { @circle.ask_for_swap(asker, edit @money) }
