@@ -1,15 +1,17 @@
 // Puts the picture together, from the ground up.
 import browser
 import gpu
-import graphics { Frame }
+import graphics { Frame, RenderPass }
 import shading { black }
 import ../camera { Camera }
 import ../market/market { Market }
 import ./booths
 import ./coins { Shine }
 import ./ground
+import ./light
 import ./people
 import ./shapes { Shape, Sketch }
+import ./sky { Sky }
 import ./trees
 import ./weave
 
@@ -17,37 +19,53 @@ import ./weave
 pub type Scene { booths: gpu.Buffer<Shape>, trees: gpu.Buffer<Shape> }
 
 pub fn Scene.new() -> Scene {
-  var sketch = Sketch()
-  booths.sketch_booths(edit sketch)
-  people.sketch_keepers(edit sketch)
-  var canopy = Sketch()
+  var stalls = Sketch(), canopy = Sketch()
+  booths.sketch_booths(edit stalls)
+  people.sketch_keepers(edit stalls)
   trees.sketch_trees(edit canopy)
-  Scene { booths: gpu.Buffer.of(sketch.shapes), trees: gpu.Buffer.of(canopy.shapes) }
+  Scene { booths: gpu.Buffer.of(stalls.shapes), trees: gpu.Buffer.of(canopy.shapes) }
 }
 
 pub fn Scene.draw(self, canvas: HTMLCanvasElement, market: Market, camera: Camera, seconds: F32) {
-  var figures = Sketch()
-  people.sketch_people(edit figures, market)
-  money = market.money
-  stitches = gpu.Buffer.of(market.cloth.stitches)
-  frame = Frame.new(canvas)
-  visible = camera.visible()
-  blur = visible.size.y / F32(frame.height)
+  var frame = Frame.new(canvas)
+  (visible, sky) = (camera.visible(), Sky.at(market.now(), seconds))
+  shine = Shine { now: u32.wrap(market.now()), seconds, blur: visible.size.y / F32(frame.height) }
+
+  lighting = light.render_light(edit frame, visible, sky)
+  picture = frame.render_to_texture(frame.width, frame.height, black.opaque(), (edit pass) => {
+    pass.camera = visible
+    @draw_solids(edit pass, market, shine)
+    pass.fill_with_alpha(:multiply, pixel => lighting.sample(pixel.uv))
+
+    // The coins come after the lighting, since they shine by themselves.
+    coins.draw(
+      edit pass,
+      gpu.Buffer.of(market.money.specks),
+      gpu.Buffer.of(market.money.poses),
+      shine,
+    )
+  })
+
+  glow = light.render_glow(edit frame, picture)
   frame.render_to_screen(black, (edit pass) => {
     pass.camera = visible
-    pass.fill(
-      pixel => weave.color_at(
-        pixel.position_2d(),
-        ground.color_at(pixel.position_2d(), seconds, blur),
-        stitches.items(),
-        seconds,
-        blur,
-      )
-    )
-    shapes.draw(edit pass, @booths, blur)
-    shapes.draw(edit pass, gpu.Buffer.of(figures.shapes), blur)
-    shapes.draw(edit pass, @trees, blur)
-    shine = Shine { now: u32.wrap(money.now), seconds, blur }
-    coins.draw(edit pass, gpu.Buffer.of(money.specks), gpu.Buffer.of(money.poses), shine)
+    pass.fill(pixel => {
+      color = picture.sample(pixel.uv) + glow.sample(pixel.uv) * (0.3 + sky.night * 0.35)
+      light.develop(sky.veil(color.rgb(), pixel.position_2d()))
+    })
   })
+}
+
+fn Scene.draw_solids(self, edit pass: RenderPass, market: Market, shine: Shine) {
+  stitches = gpu.Buffer.of(market.cloth.stitches)
+  pass.fill(pixel => {
+    bare = ground.color_at(pixel.position_2d(), shine.seconds, shine.blur)
+    weave.color_at(pixel.position_2d(), bare, stitches.items(), shine.seconds, shine.blur)
+  })
+
+  var figures = Sketch()
+  people.sketch_people(edit figures, market)
+  shapes.draw(edit pass, @booths, shine.blur)
+  shapes.draw(edit pass, gpu.Buffer.of(figures.shapes), shine.blur)
+  shapes.draw(edit pass, @trees, shine.blur)
 }

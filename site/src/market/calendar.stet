@@ -21,3 +21,17 @@ pub fn Custom.due_at(now: Time) -> Custom? {
 
 // The first week is week 1.
 pub fn week_at(now: Time) -> Int { now / week_length + 1 }
+
+pub table Season | title: Str {
+  cool           | "Cool season"
+  harmattan      | "Harmattan"
+  heat           | "Hot season"
+  rains          | "The rains"
+}
+
+// A year is shorter than a round, so a woman's turns fall in different weather.
+const year: [Season; _] = [
+  :cool, :cool, :cool, :harmattan, :harmattan, :heat, :heat, :rains, :rains, :rains,
+]
+
+pub fn season_at(now: Time) -> Season { year[(week_at(now) - 1) % year.size] }
