@@ -78,3 +78,11 @@ test "the women meet under the trees, and the pot turns red and lands at the mac
   expect coins_at(tab, 184.0, 99.0).r < 90
   expect is_red(coins_at(tab, 72.5, 171.5))
 }
+
+test "Aminata's sewing machine stands in her yard the morning after her pot" {
+  set_time_limit(3m)
+  tab = open_market()
+  expect color_of(tab, 126.5, 54.4).g < 90
+  look_after(tab, 34s)
+  expect color_of(tab, 126.5, 54.4).g > 105
+}

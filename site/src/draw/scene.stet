@@ -5,10 +5,13 @@ import graphics { Frame, RenderPass }
 import shading { black }
 import ../camera { Camera }
 import ../market/market { Market }
+import ./assets
+import ./boats
 import ./booths
 import ./coins { Shine }
 import ./ground
 import ./light
+import ./marks
 import ./people
 import ./shapes { Shape, Sketch }
 import ./sky { Sky }
@@ -44,6 +47,12 @@ pub fn Scene.draw(self, canvas: HTMLCanvasElement, market: Market, camera: Camer
       gpu.Buffer.of(market.money.poses),
       shine,
     )
+    marks.draw(
+      edit pass,
+      marks.unveiling(market) + marks.braid(market, seconds),
+      2 / camera.scale(),
+      shine.blur,
+    )
   })
 
   glow = light.render_glow(edit frame, picture)
@@ -64,6 +73,8 @@ fn Scene.draw_solids(self, edit pass: RenderPass, market: Market, shine: Shine) 
   })
 
   var figures = Sketch()
+  assets.sketch_assets(edit figures, market.circle.unveiled)
+  boats.sketch_boats(edit figures, shine.seconds)
   people.sketch_people(edit figures, market)
   shapes.draw(edit pass, @booths, shine.blur)
   shapes.draw(edit pass, gpu.Buffer.of(figures.shapes), shine.blur)

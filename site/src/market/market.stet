@@ -1,5 +1,6 @@
 // The whole market, as it moves on through time. Nothing here draws.
 import random { Rng }
+import shading { Vec2 }
 import ../rules/ledger { purse_count }
 import ../rules/rota { Member, member_count }
 import ../rules/tontine { bowl }
@@ -41,6 +42,8 @@ pub fn Market.new(seed: Int) -> Market {
 }
 
 pub fn Market.now(self) -> Time { @money.now }
+
+pub fn Market.place_of(self, member: Member) -> Vec2 { @money.poses[bowl(member)].at }
 
 pub fn Market.advance(edit self, milliseconds: Size) {
   end = @now() + milliseconds
