@@ -86,3 +86,18 @@ test "Aminata's sewing machine stands in her yard the morning after her pot" {
   look_after(tab, 34s)
   expect color_of(tab, 126.5, 54.4).g > 105
 }
+
+test "the wheel zooms in on the pot, and the picture comes back after the GPU is lost" {
+  set_time_limit(3m)
+  tab = open_market()
+  tab.click("Pause")
+  expect tab.color_at(css("canvas"), 675.0, 330.0).g > 60
+  tab.set_gpu_drawing(false)
+  for _ in 0..12 { tab.scroll_by(css("canvas"), 0.0, -400.0) }
+  tab.lose_gpu(missing_for: 1s)
+  look_after(tab, 4s)
+
+  // The dark inside of the pot now covers where a tree was, and its rim is near the window's edge.
+  expect tab.color_at(css("canvas"), 675.0, 330.0).g < 60
+  expect tab.color_at(css("canvas"), 1020.0, 381.0).r > 120
+}

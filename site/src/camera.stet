@@ -1,18 +1,32 @@
 // Which part of the market the window shows.
-import shading { Camera2d, Vec2, vec2 }
+import shading { Camera2d, Vec2, exp, mix, vec2 }
 import ./market/plan
 
 // The whole view leaves room round the market for the title above it and the names below.
 const whole_view: Vec2 = plan.size + vec2(18, 56)
 
+// These are in pixels for each of the market's units.
+const closest_scale: F32 = 32
+const least_opening_scale: F32 = 2.2
+
 // `window` is measured in CSS pixels, and a `zoom` of 1 shows the whole market.
 pub type Camera {
-  pub window: Vec2 = vec2(1440, 900),
+  pub readonly window: Vec2,
   pub readonly center: Vec2 = plan.center,
   pub readonly zoom: F32 = 1,
+  wanted_zoom: F32 = 1,
 }
 
-pub fn Camera.new() -> Camera { Camera {} }
+// A phone would make the whole market too small to see, so there it opens on the middle.
+pub fn Camera.new(window: Vec2) -> Camera {
+  var camera = Camera { window }
+  camera.resize(window)
+  camera.zoom_to_scale(least_opening_scale)
+  camera.zoom = camera.wanted_zoom
+  camera
+}
+
+pub fn Camera.resize(edit self, window: Vec2) { @window = window.max(vec2(1, 1)) }
 
 // How many pixels one of the market's units covers.
 pub fn Camera.scale(self) -> F32 {
@@ -25,4 +39,37 @@ pub fn Camera.to_window(self, place: Vec2) -> Vec2 { (place - @center) * @scale(
 
 pub fn Camera.visible(self) -> Camera2d {
   Camera2d { top_left: @to_market(Vec2.zero()), size: @window / @scale() }
+}
+
+pub fn Camera.can_zoom_in(self) -> Bool { @wanted_zoom < @limit(@wanted_zoom * 2) * 0.99 }
+
+pub fn Camera.can_zoom_out(self) -> Bool { @wanted_zoom > 1 }
+
+// These two take effect gradually, as the camera glides.
+pub fn Camera.zoom_by(edit self, factor: F32) { @wanted_zoom = @limit(@wanted_zoom * factor) }
+
+pub fn Camera.zoom_to_scale(edit self, scale: F32) {
+  @wanted_zoom = @limit(scale / @scale() * @zoom)
+}
+
+// Follows a drag or a pinch, so that what was under the fingers stays under them.
+pub fn Camera.drag(edit self, from: Vec2, to: Vec2, growth: F32) {
+  held = @to_market(from)
+  @zoom = @limit(@zoom * growth)
+  @wanted_zoom = @zoom
+  @move_to(@center + held - @to_market(to))
+}
+
+pub fn Camera.glide(edit self, seconds: F32, target: Vec2?) {
+  part = 1 - exp(seconds * -3)
+  @zoom = mix(@zoom, @wanted_zoom, part)
+  @move_to(@center.mix(target else @center, part))
+}
+
+fn Camera.limit(self, zoom: F32) -> F32 { max(min(zoom, closest_scale / @scale() * @zoom), 1) }
+
+// The market can't be dragged out of sight.
+fn Camera.move_to(edit self, center: Vec2) {
+  slack = ((whole_view - @window / @scale()) / 2).max(Vec2.zero())
+  @center = center.max(plan.center - slack).min(plan.center + slack)
 }

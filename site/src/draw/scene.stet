@@ -3,8 +3,8 @@ import browser
 import gpu
 import graphics { Frame, RenderPass }
 import shading { black }
-import ../camera { Camera }
 import ../market/market { Market }
+import ../show { Show }
 import ./assets
 import ./boats
 import ./booths
@@ -29,9 +29,11 @@ pub fn Scene.new() -> Scene {
   Scene { booths: gpu.Buffer.of(stalls.shapes), trees: gpu.Buffer.of(canopy.shapes) }
 }
 
-pub fn Scene.draw(self, canvas: HTMLCanvasElement, market: Market, camera: Camera, seconds: F32) {
+pub fn Scene.draw(self, canvas: HTMLCanvasElement, show: Show) {
+  market = show.market
+  (camera, seconds) = (show.camera, show.seconds())
   var frame = Frame.new(canvas)
-  (visible, sky) = (camera.visible(), Sky.at(market.now(), seconds))
+  (visible, sky) = (camera.visible(), Sky.at(market.now(), seconds).steadied(show.haste))
   shine = Shine { now: u32.wrap(market.now()), seconds, blur: visible.size.y / F32(frame.height) }
 
   lighting = light.render_light(edit frame, visible, sky)

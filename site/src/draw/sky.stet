@@ -32,6 +32,17 @@ pub fn Sky.at(now: Time, seconds: F32) -> Sky {
   }
 }
 
+// When the weeks race by, day and night would flash, so the sky settles into an even twilight.
+pub fn Sky.steadied(self, amount: F32) -> Sky {
+  Sky {
+    daylight: @daylight.mix(mild_sun * 0.6, amount),
+    night: mix(@night, 0.3, amount),
+    dust: @dust * (1 - amount),
+    rain: @rain * (1 - amount),
+    seconds: @seconds,
+  }
+}
+
 fn is_in(season: Season, wanted: Season) -> F32 {
   if season == wanted { 1 } else { 0 }
 }

@@ -1,0 +1,52 @@
+// The canvas with its gestures, and the controls for pace and zoom.
+import browser
+import icons { Icon }
+import shading { vec2 }
+import extra/gestures { Motion }
+import extra/zoomable/buttons
+import ../show { Pace }
+import ./stage
+
+pub fn follow(motion: Motion) {
+  to = vec2(F32(motion.x), F32(motion.y))
+  stage.send(:drag(to - vec2(F32(motion.dx), F32(motion.dy)), to, F32(motion.scale)))
+}
+
+pub view MarketCanvas() {
+  var pointers = gestures.Pointers.new()
+
+  <canvas
+    role="img"
+    aria-label="A market in Bamako from above, where coins of twelve colors pass from stall to stall."
+    on.mount={stage.attach(element)}
+    on.pointerdown={if event.button == 0 { @pointers.press(event) }}
+    on.pointermove={if @pointers.move(event) is some(motion) { follow(motion) }}
+    on.pointerup={@pointers.lift(event)}
+    on.pointercancel={@pointers.cancel(event)}
+    on.wheel.prevent={follow(gestures.wheel(event, always_zooms: true))}
+  ></canvas>
+}
+
+pub view PaceButtons() {
+  <div class="segmented" role="group" aria-label="Pace">
+    for pace in Pace.all {
+      <button
+        aria-label={pace.label}
+        aria-pressed={stage.pace == pace}
+        on.click={stage.send(:set_pace(pace))}
+      >
+        if pace == :paused { <Icon name={icons.pause}/> } else { {pace.label} }
+      </button>
+    }
+  </div>
+}
+
+pub view ZoomButtons() {
+  <div class="zoom">
+    <buttons.Buttons
+      can_zoom_in={stage.camera.can_zoom_in()}
+      can_zoom_out={stage.camera.can_zoom_out()}
+      on.zoom={stage.send(:zoom_by(F32(value)))}
+    />
+  </div>
+}

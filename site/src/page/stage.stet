@@ -1,0 +1,69 @@
+// Runs the show on a canvas. The market is too large to keep in a var, so the task that plays it
+// owns it. Views send it commands, and read the few values that it publishes after each frame.
+import browser
+import gpu
+import graphics
+import shading { Vec2, vec2 }
+import ../camera { Camera }
+import ../draw/scene { Scene }
+import ../show { Command, Pace, Show }
+
+// A hidden tab gets no frames, and the market waits for it. This is in milliseconds.
+const longest_frame = 250
+
+pub var has_gpu: Bool? = none
+pub var camera = Camera(window_size())
+pub var pace = Pace.stroll
+
+var screen: HTMLCanvasElement? = none
+var scene: Scene? = none
+var commands: List<Command> = []
+
+pub fn attach(canvas: HTMLCanvasElement) { @screen = canvas }
+
+pub fn send(command: Command) { @commands.push(command) }
+
+fn window_size() -> Vec2 {
+  (width, height) = Window.size()
+  vec2(F32(width), F32(height))
+}
+
+// A browser may take its GPU away, as after a long sleep. Only the scene is lost with it.
+task find_gpu {
+  loop {
+    @has_gpu = await gpu.start()
+    if @has_gpu == true {
+      @scene = Scene()
+      await gpu.lost()
+      @scene = none
+      @has_gpu = none
+    }
+
+    await sleep(2s)
+  }
+}
+
+task play {
+  run while @screen is some(canvas)
+
+  var show = Show(Random.below(1_000_000), window_size())
+  var last_frame = (await Window.next_frame()).to_int_clamped()
+  loop {
+    now = (await Window.next_frame()).to_int_clamped()
+    elapsed = (now - last_frame).clamp(0, longest_frame)
+    last_frame = now
+    if @scene is some(scene) {
+      for command in replace(edit @commands, []) { show.obey(command) }
+      show.advance(elapsed, window_size())
+      graphics.resize_to_display(canvas)
+      scene.draw(canvas, show)
+    }
+
+    publish(show)
+  }
+}
+
+fn publish(show: Show) {
+  @camera = show.camera
+  @pace = show.pace
+}
