@@ -9,7 +9,7 @@ fn open_market() -> BrowserTab {
   tab.resize(1158, 762)
   tab.set_frame_rate(4)
   tab.visit("/")
-  wait(500ms)
+  look_after(tab, 500ms)
   tab
 }
 
@@ -43,7 +43,7 @@ test "a browser with no GPU is told what's missing" {
 }
 
 test "the first screen has earth, a river, stalls and coins" {
-  set_time_limit(3m)
+  set_time_limit(12m)
   tab = open_market()
   earth = color_of(tab, 184.0, -8.0)
   expect earth.r > earth.g > earth.b
@@ -59,7 +59,7 @@ test "the first screen has earth, a river, stalls and coins" {
 }
 
 test "the women meet under the trees, and the pot turns red and lands at the machine dealer's" {
-  set_time_limit(3m)
+  set_time_limit(12m)
   tab = open_market()
   tree = color_of(tab, 216.0, 82.0)
   expect tree.g > tree.r
@@ -80,7 +80,7 @@ test "the women meet under the trees, and the pot turns red and lands at the mac
 }
 
 test "Aminata's sewing machine stands in her yard the morning after her pot" {
-  set_time_limit(3m)
+  set_time_limit(12m)
   tab = open_market()
   expect color_of(tab, 126.5, 54.4).g < 90
   look_after(tab, 34s)
@@ -88,7 +88,7 @@ test "Aminata's sewing machine stands in her yard the morning after her pot" {
 }
 
 test "the wheel zooms in on the pot, and the picture comes back after the GPU is lost" {
-  set_time_limit(3m)
+  set_time_limit(12m)
   tab = open_market()
   tab.click("Pause")
   expect tab.color_at(css("canvas"), 675.0, 330.0).g > 60

@@ -14,6 +14,16 @@ pub data Shine { now: u32, seconds: F32, blur: F32 }
 // What a corner passes on to its pixels. `point` is measured from the coin, with x along its path.
 data Glint { point: Vec2, tail: F32, color: Rgb }
 
+// Replaces some of the specks that the GPU has. `changed` is in the order of its coins.
+pub fn update(edit specks: gpu.Buffer<Speck>, changed: [Speck]) {
+  if changed.is_empty() { return }
+  changes = gpu.Buffer.of(changed)
+  specks.each((coin, edit speck) => {
+    position = changes.items().partition_point(change => change.coin < coin)
+    if changes.items().get(position) is some(change) and change.coin == coin { speck = change }
+  })
+}
+
 pub fn draw(
   edit pass: RenderPass,
   specks: gpu.Buffer<Speck>,

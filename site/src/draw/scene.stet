@@ -3,7 +3,9 @@ import browser
 import gpu
 import graphics { Frame, RenderPass }
 import shading { black }
+import ../market/cloth { Stitch }
 import ../market/market { Market }
+import ../market/speck { Speck, Time }
 import ../show { Show }
 import ./assets
 import ./boats
@@ -19,14 +21,40 @@ import ./trees
 import ./weave
 
 // What's kept on the GPU from one frame to the next.
-pub type Scene { booths: gpu.Buffer<Shape>, trees: gpu.Buffer<Shape> }
+pub type Scene {
+  booths: gpu.Buffer<Shape>,
+  trees: gpu.Buffer<Shape>,
+  specks: gpu.Buffer<Speck>,
+  specks_sent_at: Time,
+  stitches: gpu.Buffer<Stitch>,
+  stitches_sent_at: Time,
+}
 
-pub fn Scene.new() -> Scene {
+pub fn Scene.new(market: Market) -> Scene {
   var stalls = Sketch(), canopy = Sketch()
   booths.sketch_booths(edit stalls)
   people.sketch_keepers(edit stalls)
   trees.sketch_trees(edit canopy)
-  Scene { booths: gpu.Buffer.of(stalls.shapes), trees: gpu.Buffer.of(canopy.shapes) }
+  Scene {
+    booths: gpu.Buffer.of(stalls.shapes),
+    trees: gpu.Buffer.of(canopy.shapes),
+    specks: gpu.Buffer.of(market.money.specks),
+    specks_sent_at: market.now(),
+    stitches: gpu.Buffer.of(market.cloth.stitches),
+    stitches_sent_at: market.now(),
+  }
+}
+
+// Sending everything to the GPU would take half of each frame. So it's only sent the coins that
+// have begun a hop, and gets the cloth ten times a second.
+pub fn Scene.catch_up(edit self, show: Show) {
+  market = show.market
+  coins.update(edit @specks, market.money.launched_since(@specks_sent_at))
+  @specks_sent_at = market.now()
+  if market.now() - @stitches_sent_at > 100 * show.pace.speed {
+    @stitches = gpu.Buffer.of(market.cloth.stitches)
+    @stitches_sent_at = market.now()
+  }
 }
 
 pub fn Scene.draw(self, canvas: HTMLCanvasElement, show: Show) {
@@ -43,12 +71,7 @@ pub fn Scene.draw(self, canvas: HTMLCanvasElement, show: Show) {
     pass.fill_with_alpha(:multiply, pixel => lighting.sample(pixel.uv))
 
     // The coins come after the lighting, since they shine by themselves.
-    coins.draw(
-      edit pass,
-      gpu.Buffer.of(market.money.specks),
-      gpu.Buffer.of(market.money.poses),
-      shine,
-    )
+    coins.draw(edit pass, @specks, gpu.Buffer.of(market.money.poses), shine)
     marks.draw(
       edit pass,
       marks.unveiling(market) + marks.braid(market, seconds),
@@ -68,10 +91,9 @@ pub fn Scene.draw(self, canvas: HTMLCanvasElement, show: Show) {
 }
 
 fn Scene.draw_solids(self, edit pass: RenderPass, market: Market, shine: Shine) {
-  stitches = gpu.Buffer.of(market.cloth.stitches)
   pass.fill(pixel => {
     bare = ground.color_at(pixel.position_2d(), shine.seconds, shine.blur)
-    weave.color_at(pixel.position_2d(), bare, stitches.items(), shine.seconds, shine.blur)
+    weave.color_at(pixel.position_2d(), bare, @stitches.items(), shine.seconds, shine.blur)
   })
 
   var figures = Sketch()

@@ -39,6 +39,7 @@ pub type Money {
   pub now: Time = 0,
   layouts: List<Layout>,
   spots: List<Spot>,
+  launched_at: List<Time> = List.filled(coin_count, 0),
   rng: Rng,
 }
 
@@ -91,6 +92,16 @@ pub fn Money.holder_of(self, coin: Coin) -> Purse { @specks[coin].holder }
 
 pub fn Money.place_of(self, coin: Coin) -> Vec2 {
   @specks[coin].place(@poses[@holder_of(coin)], u32.wrap(@now))
+}
+
+// The specks that have been sent somewhere new after this time, in the order of their coins.
+pub fn Money.launched_since(self, time: Time) -> List<Speck> {
+  var launched = List<Speck>()
+  for coin, at in @launched_at {
+    if at > time { launched.push(@specks[coin]) }
+  }
+
+  launched
 }
 
 // How many coins of each dye a purse has.
@@ -163,6 +174,7 @@ fn Money.launch(edit self, coin: Coin, purse: Purse, spot: Spot, toss: Toss) {
   // A coin that's already in the air can't stop there to wait for its turn.
   delay = if before.progress(u32.wrap(@now)) < 1 { 0 } else { @rng.between(0, toss.stagger) }
   @spots[coin] = spot
+  @launched_at[coin] = @now
   @specks[coin] = Speck {
     from,
     to,

@@ -16,7 +16,7 @@ pub var camera = Camera(window_size())
 pub var pace = Pace.stroll
 
 var screen: HTMLCanvasElement? = none
-var scene: Scene? = none
+var is_gpu_new = false
 var commands: List<Command> = []
 
 pub fn attach(canvas: HTMLCanvasElement) { @screen = canvas }
@@ -33,9 +33,8 @@ task find_gpu {
   loop {
     @has_gpu = await gpu.start()
     if @has_gpu == true {
-      @scene = Scene()
+      @is_gpu_new = true
       await gpu.lost()
-      @scene = none
       @has_gpu = none
     }
 
@@ -47,16 +46,21 @@ task play {
   run while @screen is some(canvas)
 
   var show = Show(Random.below(1_000_000), window_size())
+  var scene: Scene? = none
   var last_frame = (await Window.next_frame()).to_int_clamped()
   loop {
     now = (await Window.next_frame()).to_int_clamped()
     elapsed = (now - last_frame).clamp(0, longest_frame)
     last_frame = now
-    if @scene is some(scene) {
-      for command in replace(edit @commands, []) { show.obey(command) }
-      show.advance(elapsed, window_size())
+    if @has_gpu != true { continue }
+    if replace(edit @is_gpu_new, false) { scene = Scene(show.market) }
+
+    for command in replace(edit @commands, []) { show.obey(command) }
+    show.advance(elapsed, window_size())
+    if edit scene is some(picture) {
       graphics.resize_to_display(canvas)
-      scene.draw(canvas, show)
+      picture.catch_up(show)
+      picture.draw(canvas, show)
     }
 
     publish(show)
