@@ -16,4 +16,22 @@ main > header > hgroup { text-shadow: 0 1px 3px #000, 0 0 12px #000; white-space
 main > header > hgroup p { color: inherit; font-size: 0.85rem; }
 h1 { font: italic 500 1.7rem/1.2 var(--font-heading); }
 .tools { grid-area: 1 / 3; display: grid; justify-items: end; gap: 0.35rem; }
-.zoom { inset: auto 0 0 auto; }
+
+.pots, .turns { display: flex; margin: 0; padding: 0; list-style: none; pointer-events: auto; }
+.pots { gap: 2px; }
+.pots li { display: flex; flex-direction: column-reverse; width: 1rem; height: 2.2rem; margin: 0; border-radius: 2px; overflow: hidden; box-shadow: 0 0 0 1px #000a; }
+
+main > footer { inset: auto 0 0; display: grid; grid-template-columns: minmax(0, 1fr); justify-items: center; gap: 0.4rem; padding: 0 0.6rem 0.5rem; }
+.zoom { inset: auto 0 0 auto; width: 10rem; }
+.headline { margin: 0; font: italic 1.15rem/1.3 var(--font-heading); text-align: center; text-shadow: 0 1px 3px #000, 0 0 10px #000; }
+.turns { gap: 0.2rem; max-width: 100%; overflow-x: auto; scrollbar-width: none; }
+.turns li { margin: 0; }
+.turns button { display: grid; gap: 0; width: 5.7rem; padding: 0 0 0.25rem; border-radius: 0.4rem; overflow: hidden; background: var(--glass); color: inherit; font-size: 0.8rem; line-height: 1.3; text-align: center; }
+.turns .swatch { height: 0.3rem; margin-bottom: 0.25rem; }
+.turns b { font-weight: 600; }
+.turns small { font-size: 0.66rem; color: inherit; opacity: 0.7; }
+.turns button:hover { background: #43303a; }
+.turns button.turn-next { background: var(--cream); color: #24161a; }
+
+.signs { position: absolute; inset: 0; pointer-events: none; }
+.signs span { position: absolute; transform: translate(-50%, -50%); padding: 0 0.35em; border-radius: 0.3em; background: var(--glass); font: 0.75rem/1.3 var(--font-heading); white-space: nowrap; }

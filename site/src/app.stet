@@ -1,5 +1,7 @@
 // The page: the market fills the window, and its words and controls lie round the edges.
 import extra/gestures
+import widgets/tooltips
+import ./page/board { Pots, Signs, Turns }
 import ./page/controls { MarketCanvas, PaceButtons, ZoomButtons }
 import ./page/stage
 
@@ -11,11 +13,17 @@ fn press(event: KeyEvent) {
 view Page() {
   <main class="dark" on.keydown={press(event)}>
     <MarketCanvas/>
+    if stage.has_gpu == true { <Signs/> }
     <header>
-      <hgroup><h1>"Her Week for the Pot"</h1></hgroup>
-      <div class="tools"><PaceButtons/></div>
+      <hgroup><h1>"Her Week for the Pot"</h1><p>{stage.bulletin.dateline}</p></hgroup>
+      <div class="tools"><PaceButtons/><Pots/></div>
     </header>
-    <ZoomButtons/>
+    <footer>
+      <ZoomButtons/>
+      <p class="headline" role="status">{stage.bulletin.headline}</p>
+      <Turns/>
+    </footer>
+    <tooltips.Tooltips/>
     if stage.has_gpu == false { <p class="no-gpu alert">"This page needs WebGPU."</p> }
   </main>
 }

@@ -45,6 +45,10 @@ test "a browser with no GPU is told what's missing" {
 test "the first screen has earth, a river, stalls and coins" {
   set_time_limit(12m)
   tab = open_market()
+  expect tab.is_visible("Week 1 · Round 1 · Cool season")
+  expect tab.texts(css(".turn-next b")) == ["Aminata"]
+  expect tab.count(css(".signs span")) == 12 and tab.count(css(".pots li")) == 0
+
   earth = color_of(tab, 184.0, -8.0)
   expect earth.r > earth.g > earth.b
   river = color_of(tab, 3.0, 215.0)
@@ -72,6 +76,9 @@ test "the women meet under the trees, and the pot turns red and lands at the mac
   expect kadiatou.b > 120 and kadiatou.b > kadiatou.r
 
   look_after(tab, 2s)
+  expect tab.texts(css(".headline")) == ["Aminata takes the pot, and all 3,000 coins turn red."]
+  expect tab.texts(css(".turn-served b")) == ["Aminata"]
+  expect tab.attribute(css(".pots li"), "aria-label") == "Week 1's pot was all brass"
   expect is_red(coins_at(tab, 184.0, 99.0))
 
   look_after(tab, 11s)

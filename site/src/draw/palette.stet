@@ -1,12 +1,12 @@
 // The colors of the dyes, for the CPU and for shaders.
-import shading { Rgb, srgb }
-import ../market/women { Woman }
-import ../rules/tontine { brass }
+import shading { Rgb, black, srgb }
+import ../market/women { Woman, color_of }
+import ../rules/tontine { brass, dye_count }
 
-const brass_color = srgb(0xb9935c)
-const dye_colors: List<Rgb> = Woman.all.map(woman => srgb(woman.color)) + [brass_color]
-const deep_colors: List<Rgb> = Woman.all.map(woman => srgb(woman.deep_color)) + [brass_color]
+const dye_colors: List<Rgb> = List.filled_by(dye_count, dye => srgb(color_of(dye)))
+const deep_colors: List<Rgb> = Woman.all.map(woman => srgb(woman.deep_color)) + [black]
 
+// The `min` shows the compiler that the index is safe, which spares each shader a guard.
 pub fn dye_color(dye: u8) -> Rgb { dye_colors[min(dye, brass)] }
 
 pub fn deep_color(dye: u8) -> Rgb { deep_colors[min(dye, brass)] }

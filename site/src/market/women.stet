@@ -1,5 +1,6 @@
 // The twelve members of the circle.
 import ../rules/rota { Member }
+import ../rules/tontine { Dye, brass }
 import ./stalls { Stall }
 
 // `deep_color` is what her coins leave in the ground.
@@ -21,3 +22,7 @@ pub table Woman | color: u32 | deep_color: u32 | color_name: Str | trade: Str {
 pub fn Woman.of(member: Member) -> Woman { Woman.all[member] }
 
 pub fn name_of(member: Member) -> Str { Stall.of_member(member).keeper }
+
+pub fn color_of(dye: Dye) -> u32 {
+  if dye == brass { 0xb9935c } else { Woman.of(dye).color }
+}

@@ -7,6 +7,7 @@ import shading { Vec2, vec2 }
 import ../camera { Camera }
 import ../draw/scene { Scene }
 import ../show { Command, Pace, Show }
+import ../story { Bulletin }
 
 // A hidden tab gets no frames, and the market waits for it. This is in milliseconds.
 const longest_frame = 250
@@ -14,6 +15,7 @@ const longest_frame = 250
 pub var has_gpu: Bool? = none
 pub var camera = Camera(window_size())
 pub var pace = Pace.stroll
+pub var bulletin = Bulletin {}
 
 var screen: HTMLCanvasElement? = none
 var is_gpu_new = false
@@ -70,4 +72,5 @@ task play {
 fn publish(show: Show) {
   @camera = show.camera
   @pace = show.pace
+  @bulletin = Bulletin.of(show.market)
 }

@@ -1,0 +1,13 @@
+import ../market/women { color_of }
+import ../rules/tontine { Dye }
+
+// A patch of one dye. In a flex box, it takes room in proportion to its `weight`.
+pub view Swatch(dye: Dye, weight: Int = 0) {
+  color = color_of(dye)
+
+  <i
+    class="swatch"
+    style.flex-grow={weight}
+    style.background-color="rgb({color >> 16} {(color >> 8) & 255} {color & 255})"
+  ></i>
+}

@@ -1,0 +1,82 @@
+// Puts what's happening in the market into words.
+import ./market/ambitions
+import ./market/calendar
+import ./market/circle { Pot }
+import ./market/market { Market }
+import ./market/women { Woman, name_of }
+import ./rules/rota { Member, member_count }
+import ./rules/tontine { pot_size, share }
+
+pub table Standing | label: Str {
+  served           | "has had her pot"
+  next             | "next pot"
+  waiting          | "waiting"
+}
+
+pub data Turn { key member: Member, standing: Standing }
+
+// All that the page always shows. `turns` are in this round's order, and `pots` are the latest few.
+pub data Bulletin {
+  dateline: Text = "",
+  headline: Text = "",
+  turns: List<Turn> = [],
+  pots: List<Pot> = [],
+}
+
+pub fn Bulletin.of(market: Market) -> Bulletin {
+  rota = market.money.tontine.rota
+  turns = List.filled_by(member_count, place => Turn {
+    member: rota.order[place],
+    standing: if place < rota.turn {
+      :served
+    } else if place == rota.turn {
+      :next
+    } else {
+      :waiting
+    },
+  })
+
+  pots = market.circle.pots
+  Bulletin {
+    dateline: dateline(market),
+    headline: headline(market),
+    turns,
+    pots: pots[max(pots.size - member_count, 0)..],
+  }
+}
+
+fn dateline(market: Market) -> Text {
+  week = calendar.week_at(market.now())
+  "Week {week} · Round {week.ceil_div(member_count)} · {calendar.season_at(market.now()).title}"
+}
+
+fn headline(market: Market) -> Text {
+  match market.circle.news {
+    :opening => "The market is open."
+    :swapped(swap) =>
+      "{need(Woman.of(swap.asker))}, so {name_of(swap.friend)} swaps turns with her."
+    :gathering => "The twelve carry their shares to the shade. It's {name_of(market.money.tontine.rota.next())}'s week for the pot."
+    :filling => "Each woman puts {share} coins in the calabash."
+    :awarded(member) => "{name_of(member)} takes the pot, and all {pot_size.with_commas()} coins turn {Woman.of(member).color_name}."
+    :spending(member, pots_had) => {
+      purchase = ambitions.purchase(Woman.of(member), pots_had)
+      paid = purchase.sellers.map(seller => seller.keeper)
+      "{name_of(member)} {purchase.deed}. Her coins go to {paid[0]}, {paid[1]} and {paid[2]}."
+    }
+  }
+}
+
+table need(woman: Woman) -> Str {
+  :aminata   => "Aminata has forty wedding outfits to finish"
+  :fatoumata => "Fatoumata's mangoes have ripened early"
+  :kadiatou  => "Kadiatou has a rush order from Dakar"
+  :oumou     => "Oumou's fish have come in, and won't keep"
+  :mariam    => "Mariam's gatherers have brought twice the usual nuts"
+  :djeneba   => "Djénéba has a naming feast to cook for"
+  :awa       => "Awa's savings went on her son's medicine"
+  :rokia     => "Rokia has to be ready before planting time"
+  :bintou    => "Bintou has lost a month's jars in one firing"
+  :assitan   => "Assitan has a week to take up a hotel's offer"
+  :salimata  => "Salimata has fees that fall due on Monday"
+  :nana      => "Nana's savings went on her sister's roof"
+}
