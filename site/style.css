@@ -17,6 +17,15 @@ main > header > hgroup p { color: inherit; font-size: 0.85rem; }
 h1 { font: italic 500 1.7rem/1.2 var(--font-heading); }
 .tools { grid-area: 1 / 3; display: grid; justify-items: end; gap: 0.35rem; }
 
+.hint { margin: 0.3rem 0 0; padding: 0.3rem 0.9rem; border-radius: 1rem; background: var(--glass); font-size: 0.85rem; text-align: center; }
+.focus { display: grid; grid-template-columns: 0.4rem 1fr auto; column-gap: 0.7rem; width: min(36rem, 100vw - 2.2rem); border-radius: 0.5rem; overflow: hidden; background: var(--glass); box-shadow: 0 0 0 1px #fbeed522; font-size: 0.8rem; line-height: 1.35; pointer-events: auto; }
+.focus > div { padding: 0.35rem 0 0.45rem; }
+.focus h2 { margin: 0; font: 600 1.15rem/1.25 var(--font-heading); }
+.focus h2 small { font: 0.8rem var(--font-sans); }
+.focus p { margin: 0; }
+.focus .lead { font: italic 1rem/1.3 var(--font-heading); }
+.focus div button { margin-top: 0.35rem; }
+
 .pots, .turns { display: flex; margin: 0; padding: 0; list-style: none; pointer-events: auto; }
 .pots { gap: 2px; }
 .pots li { display: flex; flex-direction: column-reverse; width: 1rem; height: 2.2rem; margin: 0; border-radius: 2px; overflow: hidden; box-shadow: 0 0 0 1px #000a; }
@@ -31,6 +40,7 @@ main > footer { inset: auto 0 0; display: grid; grid-template-columns: minmax(0,
 .turns b { font-weight: 600; }
 .turns small { font-size: 0.66rem; color: inherit; opacity: 0.7; }
 .turns button:hover { background: #43303a; }
+.turns button[aria-pressed=true] { outline: 2px solid #e0a94e; outline-offset: -2px; }
 .turns button.turn-next { background: var(--cream); color: #24161a; }
 
 .signs { position: absolute; inset: 0; pointer-events: none; }

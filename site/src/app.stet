@@ -2,10 +2,13 @@
 import extra/gestures
 import widgets/tooltips
 import ./page/board { Pots, Signs, Turns }
+import ./page/cards { FocusCard }
 import ./page/controls { MarketCanvas, PaceButtons, ZoomButtons }
 import ./page/stage
 
 fn press(event: KeyEvent) {
+  if event.key == "Escape" { stage.send(:let_go) }
+
   window = stage.camera.window
   if gestures.key(event, F64(window.x), F64(window.y)) is some(motion) { controls.follow(motion) }
 }
@@ -16,6 +19,7 @@ view Page() {
     if stage.has_gpu == true { <Signs/> }
     <header>
       <hgroup><h1>"Her Week for the Pot"</h1><p>{stage.bulletin.dateline}</p></hgroup>
+      <FocusCard/>
       <div class="tools"><PaceButtons/><Pots/></div>
     </header>
     <footer>

@@ -108,3 +108,39 @@ test "the wheel zooms in on the pot, and the picture comes back after the GPU is
   expect tab.color_at(css("canvas"), 675.0, 330.0).g < 60
   expect tab.color_at(css("canvas"), 1020.0, 381.0).r > 120
 }
+
+test "touching Aminata lights up her coins, and darkens the others" {
+  set_time_limit(12m)
+  tab = open_market()
+  tab.set_gpu_drawing(false)
+  wait(22s)
+  tab.point_at(css("canvas"), 412.0, 210.0)
+  tab.pointer_down()
+  tab.pointer_up()
+  look_after(tab, 2s)
+  expect tab.texts(css(".focus h2")) == ["Aminata Tailor"]
+  expect tab.is_visible("She means to run a tailoring school under her own name.")
+  expect tab.is_visible("She has put in 250 and taken 3,000. Her turn comes after 11 more pots.")
+  expect tab.has_text(css(".focus"), "Her color is on 3,000 coins")
+  expect is_red(coins_at(tab, 72.5, 171.5))
+  expect coins_at(tab, 338.5, 181.5).g < 60
+
+  tab.press("escape")
+  look_after(tab, 1s)
+  expect coins_at(tab, 338.5, 181.5).g > 110
+}
+
+test "asking for a swap moves her to the front" {
+  set_time_limit(12m)
+  tab = open_market()
+  tab.set_gpu_drawing(false)
+  tab.click("Oumou")
+  wait(500ms)
+  tab.click("Ask Aminata to swap turns")
+  wait(500ms)
+  expect tab.texts(css(".turns b"))[..4] == ["Oumou", "Fatoumata", "Kadiatou", "Aminata"]
+  expect tab.is_visible(
+    "Oumou's fish have come in, and won't keep, so Aminata swaps turns with her."
+  )
+  expect not tab.is_visible("Ask Aminata to swap turns")
+}

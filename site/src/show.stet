@@ -2,6 +2,9 @@
 import shading { Vec2 }
 import ./camera { Camera }
 import ./market/market { Market }
+import ./market/plan
+import ./market/stalls { Stall }
+import ./rules/rota { Member }
 
 pub table Pace | label: Str | speed: Size {
   paused       | "Pause"    | 0
@@ -11,14 +14,28 @@ pub table Pace | label: Str | speed: Size {
 }
 
 // What the viewer can ask for. Points are in the window's pixels.
-pub type Command = set_pace(Pace) | drag(from: Vec2, to: Vec2, growth: F32) | zoom_by(F32)
+pub type Command =
+  | set_pace(Pace)
+  | drag(from: Vec2, to: Vec2, growth: F32)
+  | zoom_by(F32)
+  | touch(Vec2)
+  | pick(Member)
+  | let_go
+  | ask_for_swap(Member)
 
-// `haste` rises to 1 at the fastest pace, and `watched` is in real milliseconds.
+pub type Focus = nothing | woman(Member)
+
+// `haste` rises to 1 at the fastest pace, and `watched` is in real milliseconds. `dimming` rises to
+// 1 while there's a focus, and `last_focus` outlasts it, so that its light can fade.
 pub type Show {
   pub readonly market: Market,
   pub readonly camera: Camera,
   pub readonly pace: Pace = :stroll,
   pub readonly haste: F32 = 0,
+  pub readonly focus: Focus = :nothing,
+  pub readonly last_focus: Focus = :nothing,
+  pub readonly focus_seconds: F32 = 0,
+  pub readonly dimming: F32 = 0,
   watched: Int = 0,
 }
 
@@ -37,6 +54,8 @@ pub fn Show.advance(edit self, milliseconds: Size, window: Vec2) {
   @watched += milliseconds
   @market.advance(milliseconds * @pace.speed)
   @haste = fade(@haste, @pace == :race, seconds)
+  @dimming = fade(@dimming, @focus != :nothing, seconds * 3)
+  @focus_seconds += seconds
   @camera.resize(window)
   @camera.glide(seconds, none)
 }
@@ -50,5 +69,36 @@ pub fn Show.obey(edit self, command: Command) {
     :set_pace(pace) => @pace = pace
     :drag(from, to, growth) => @camera.drag(from, to, growth)
     :zoom_by(factor) => @camera.zoom_by(factor)
+    :touch(pixel) => @touch(@camera.to_market(pixel))
+    :pick(member) => @pick(member)
+    :let_go => @focus_on(:nothing)
+    :ask_for_swap(asker) => @market.ask_for_swap(asker)
   }
+}
+
+fn Show.touch(edit self, place: Vec2) {
+  if @woman_at(place) is some(member) { @pick(member) } else { @focus_on(:nothing) }
+}
+
+// A woman can be touched where she stands, or at her stall. From far away, a near miss counts.
+fn Show.woman_at(self, place: Vec2) -> Member? {
+  members = @market.money.tontine.rota.order
+  nearest = try members.min_by(
+    member => (@market.place_of(member) - place).length_squared().to_int_clamped()
+  )
+  if (@market.place_of(nearest) - place).length() < max(3, 18 / @camera.scale()) { return nearest }
+
+  members.first_where(member => {
+    offset = (place - Stall.of_member(member).block().stall_center()).abs()
+    offset.x < plan.stall_width / 2 and offset.y < plan.mat_width / 2
+  })
+}
+
+fn Show.pick(edit self, member: Member) {
+  @focus_on(if @focus == :woman(member) { :nothing } else { :woman(member) })
+}
+
+fn Show.focus_on(edit self, focus: Focus) {
+  @focus = focus
+  if focus != :nothing { (@last_focus, @focus_seconds) = (focus, 0) }
 }

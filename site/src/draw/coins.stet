@@ -4,12 +4,13 @@ import graphics { RenderPass }
 import shading { Rgb, Rgba, Vec2, abs, exp, random, saturate, sin, smoothstep, vec2, white }
 import ../market/speck { Pose, Speck, dyeing_seconds }
 import ./palette { dye_color }
+import ./spotlight { Spotlight }
 
 const radius: F32 = 0.37
 const streak_milliseconds: u32 = 45
 
 // `now` is the market's time and `seconds` is the viewer's, so coins still glint during a pause.
-pub data Shine { now: u32, seconds: F32, blur: F32 }
+pub data Shine { now: u32, seconds: F32, blur: F32, spotlight: Spotlight }
 
 // What a corner passes on to its pixels. `point` is measured from the coin, with x along its path.
 data Glint { point: Vec2, tail: F32, color: Rgb }
@@ -58,12 +59,21 @@ fn corner_of(speck: Speck, holder: Pose, corner: Size, shine: Shine) -> (Vec2, G
     if corner < 2 { reach } else { -reach - tail },
     if corner % 2 == 0 { reach } else { -reach },
   )
-  (head + point.rotate(along), Glint { point, tail, color: light_of(speck, shine) })
+  color = shine.spotlight.on_coin(light_of(speck, shine), head, dye_of(speck, shine))
+  (head + point.rotate(along), Glint { point, tail, color })
+}
+
+fn dye_of(speck: Speck, shine: Shine) -> u8 {
+  if speck.seconds_since_leaving(shine.now) < -dyeing_seconds {
+    speck.former_dye
+  } else {
+    speck.dye
+  }
 }
 
 fn light_of(speck: Speck, shine: Shine) -> Rgb {
   since_dyeing = speck.seconds_since_leaving(shine.now) + dyeing_seconds
-  color = dye_color(if since_dyeing < 0 { speck.former_dye } else { speck.dye })
+  color = dye_color(dye_of(speck, shine))
   flash: F32 = if speck.dye == speck.former_dye { 0 } else { exp(abs(since_dyeing) * -9) }
 
   luck = random(speck.coin)

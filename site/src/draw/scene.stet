@@ -17,6 +17,7 @@ import ./marks
 import ./people
 import ./shapes { Shape, Sketch }
 import ./sky { Sky }
+import ./spotlight { Spotlight }
 import ./trees
 import ./weave
 
@@ -61,8 +62,14 @@ pub fn Scene.draw(self, canvas: HTMLCanvasElement, show: Show) {
   market = show.market
   (camera, seconds) = (show.camera, show.seconds())
   var frame = Frame.new(canvas)
-  (visible, sky) = (camera.visible(), Sky.at(market.now(), seconds).steadied(show.haste))
-  shine = Shine { now: u32.wrap(market.now()), seconds, blur: visible.size.y / F32(frame.height) }
+  (visible, sky) =
+    (camera.visible(), Sky.at(market.now(), seconds).steadied(max(show.haste, show.dimming)))
+  shine = Shine {
+    now: u32.wrap(market.now()),
+    seconds,
+    blur: visible.size.y / F32(frame.height),
+    spotlight: Spotlight.of(show),
+  }
 
   lighting = light.render_light(edit frame, visible, sky)
   picture = frame.render_to_texture(frame.width, frame.height, black.opaque(), (edit pass) => {
@@ -92,15 +99,17 @@ pub fn Scene.draw(self, canvas: HTMLCanvasElement, show: Show) {
 
 fn Scene.draw_solids(self, edit pass: RenderPass, market: Market, shine: Shine) {
   pass.fill(pixel => {
-    bare = ground.color_at(pixel.position_2d(), shine.seconds, shine.blur)
-    weave.color_at(pixel.position_2d(), bare, @stitches.items(), shine.seconds, shine.blur)
+    place = pixel.position_2d()
+    bare = ground.color_at(place, shine.seconds, shine.blur)
+    dyed = weave.color_at(place, bare, @stitches.items(), shine.seconds, shine.blur)
+    shine.spotlight.on_ground(dyed, place, weave.reached_at(place, @stitches.items()))
   })
 
   var figures = Sketch()
   assets.sketch_assets(edit figures, market.circle.unveiled)
   boats.sketch_boats(edit figures, shine.seconds)
   people.sketch_people(edit figures, market)
-  shapes.draw(edit pass, @booths, shine.blur)
-  shapes.draw(edit pass, gpu.Buffer.of(figures.shapes), shine.blur)
-  shapes.draw(edit pass, @trees, shine.blur)
+  shapes.draw(edit pass, @booths, shine.blur, shine.spotlight)
+  shapes.draw(edit pass, gpu.Buffer.of(figures.shapes), shine.blur, shine.spotlight)
+  shapes.draw(edit pass, @trees, shine.blur, shine.spotlight)
 }

@@ -5,6 +5,7 @@ import graphics { RenderPass }
 import shading {
   Quad, Rgb, Rgba, Vec2, abs, direction, fract, saturate, sin, smoothstep, srgb, vec2,
 }
+import ./spotlight { Spotlight }
 
 pub type Outline = box | oval | leaf
 pub type Pattern = plain | stripes | spokes | rings | dots | grid | rim
@@ -59,12 +60,15 @@ pub fn Sketch.disc(edit self, x: F32, y: F32, width: F32, paint: Paint) {
 }
 
 // `blur` is the width of a pixel, over which edges fade.
-pub fn draw(edit pass: RenderPass, shapes: gpu.Buffer<Shape>, blur: F32) {
+pub fn draw(edit pass: RenderPass, shapes: gpu.Buffer<Shape>, blur: F32, spotlight: Spotlight) {
   pass.draw_quads(
     shapes,
     :premultiplied,
     shape => shape.quad(blur),
-    (pixel, shape) => shape.color_at(pixel.position_2d(), blur),
+    (pixel, shape) => {
+      color = shape.color_at(pixel.position_2d(), blur)
+      (color.rgb() * spotlight.shade(pixel.position_2d())).with_alpha(color.a)
+    },
   )
 }
 

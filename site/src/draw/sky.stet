@@ -32,7 +32,8 @@ pub fn Sky.at(now: Time, seconds: F32) -> Sky {
   }
 }
 
-// When the weeks race by, day and night would flash, so the sky settles into an even twilight.
+// When the weeks race by, day and night would flash, so the sky settles into an even twilight. It
+// does the same behind a spotlight.
 pub fn Sky.steadied(self, amount: F32) -> Sky {
   Sky {
     daylight: @daylight.mix(mild_sun * 0.6, amount),

@@ -7,13 +7,20 @@ import ./palette { deep_color }
 const fringe_length: F32 = 6
 
 pub fn color_at(place: Vec2, ground: Rgb, stitches: [Stitch], seconds: F32, blur: F32) -> Rgb {
-  beyond = (place - plan.center).abs() - plan.center - hem
+  beyond = beyond_hem(place)
   if beyond.y > 0 or beyond.x > fringe_length { return ground }
   if beyond.x > 0 { return fringe(place, beyond.x, ground, stitches, seconds) }
 
   stitch = stitches[stitch_at(place)]
   ground.mix(deep_color(stitch.dye) * relief(place, blur), strength(stitch))
 }
+
+pub fn reached_at(place: Vec2, stitches: [Stitch]) -> u16 {
+  beyond = beyond_hem(place)
+  if max(beyond.x, beyond.y) > 0 { 0 } else { stitches[stitch_at(place)].reached }
+}
+
+fn beyond_hem(place: Vec2) -> Vec2 { (place - plan.center).abs() - plan.center - hem }
 
 fn strength(stitch: Stitch) -> F32 { F32(stitch.depth) / full_depth * 0.93 }
 

@@ -11,7 +11,12 @@ pub view Turns() {
   <ol class="turns" aria-label="This round's turns">
     for turn in stage.bulletin.turns {
       <li>
-        <button class="plain turn-{turn.standing.name}" aria-label={name_of(turn.member)}>
+        <button
+          class="plain turn-{turn.standing.name}"
+          aria-label={name_of(turn.member)}
+          aria-pressed={stage.portrait?.member == turn.member}
+          on.click={stage.send(:pick(turn.member))}
+        >
           <Swatch dye={turn.member}/>
           <b>{name_of(turn.member)}</b>
           <small>{turn.standing.label}</small>

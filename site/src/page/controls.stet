@@ -21,7 +21,7 @@ pub view MarketCanvas() {
     on.mount={stage.attach(element)}
     on.pointerdown={if event.button == 0 { @pointers.press(event) }}
     on.pointermove={if @pointers.move(event) is some(motion) { follow(motion) }}
-    on.pointerup={@pointers.lift(event)}
+    on.pointerup={if @pointers.lift(event) { stage.send(:touch(vec2(F32(event.x), F32(event.y)))) }}
     on.pointercancel={@pointers.cancel(event)}
     on.wheel.prevent={follow(gestures.wheel(event, always_zooms: true))}
   ></canvas>

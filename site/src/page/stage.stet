@@ -6,6 +6,7 @@ import graphics
 import shading { Vec2, vec2 }
 import ../camera { Camera }
 import ../draw/scene { Scene }
+import ../portrait { Portrait }
 import ../show { Command, Pace, Show }
 import ../story { Bulletin }
 
@@ -16,6 +17,7 @@ pub var has_gpu: Bool? = none
 pub var camera = Camera(window_size())
 pub var pace = Pace.stroll
 pub var bulletin = Bulletin {}
+pub var portrait: Portrait? = none
 
 var screen: HTMLCanvasElement? = none
 var is_gpu_new = false
@@ -73,4 +75,5 @@ fn publish(show: Show) {
   @camera = show.camera
   @pace = show.pace
   @bulletin = Bulletin.of(show.market)
+  @portrait = if show.focus is :woman(member) { Portrait.of(member, show.market) } else { none }
 }

@@ -1,0 +1,50 @@
+// When a woman is touched, the market darkens, and everywhere that her coins have been lights up.
+import shading { Rgb, Vec2, mix, smoothstep }
+import ../market/stalls { Stall }
+import ../show { Show }
+import ./palette { dye_color }
+
+// Her color is lit in a circle that grows from `home` by this many units a second.
+const spread_speed: F32 = 260
+
+// `subject` and `home` are two places that stay in the light.
+pub data Spotlight {
+  amount: F32 = 0,
+  dye: u8 = 0,
+  subject: Vec2 = Vec2.zero(),
+  home: Vec2 = Vec2.zero(),
+  spread: F32 = 0,
+}
+
+pub fn Spotlight.of(show: Show) -> Spotlight {
+  match show.last_focus {
+    :nothing => Spotlight {}
+    :woman(member) => Spotlight {
+      amount: show.dimming,
+      dye: u8(member),
+      subject: show.market.place_of(member),
+      home: Stall.of_member(member).block().stall_center(),
+      spread: show.focus_seconds * spread_speed,
+    }
+  }
+}
+
+// How much of its usual light a solid thing gets.
+pub fn Spotlight.shade(self, place: Vec2) -> F32 {
+  distance = min((place - @subject).length(), (place - @home).length())
+  1 - @amount * smoothstep(10, 24, distance) * 0.85
+}
+
+// `reached` has a bit for each member whose coins have been on this ground.
+pub fn Spotlight.on_ground(self, color: Rgb, place: Vec2, reached: u16) -> Rgb {
+  trace = dye_color(@dye) * (F32((reached >> (@dye % 16)) & 1) * @arrival(place) * 0.2)
+  color.mix(color * 0.1 + trace, @amount)
+}
+
+pub fn Spotlight.on_coin(self, color: Rgb, place: Vec2, dye: u8) -> Rgb {
+  color * mix(1, if dye == @dye { 0.1 + @arrival(place) * 2 } else { 0.035 }, @amount)
+}
+
+fn Spotlight.arrival(self, place: Vec2) -> F32 {
+  smoothstep(0, 30, @spread - (place - @home).length())
+}

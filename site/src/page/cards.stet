@@ -1,0 +1,44 @@
+// The card that describes whatever has been touched.
+import icons { Icon }
+import ../market/ambitions { ambition }
+import ../market/women { Woman, name_of }
+import ../portrait { Portrait }
+import ../rules/tontine { Dye }
+import ./stage
+import ./swatch { Swatch }
+
+pub view FocusCard() {
+  if stage.portrait is some(portrait) {
+    <WomanCard portrait={portrait}/>
+  } else {
+    <p class="hint">"Touch a woman to see where her turn has reached."</p>
+  }
+}
+
+view WomanCard(portrait: Portrait) {
+  woman = Woman.of(portrait.member)
+
+  <Card dye={portrait.member} title={name_of(portrait.member)} subtitle={woman.trade}>
+    <p class="lead">{ambition(woman)}</p>
+    <p>{portrait.reach}</p>
+    <p>{portrait.turn}</p>
+    if portrait.can_swap_with is some(friend) {
+      <button class="small" on.click={stage.send(:ask_for_swap(portrait.member))}>
+        "Ask {name_of(friend)} to swap turns"
+      </button>
+    }
+  </Card>
+}
+
+view Card(dye: Dye, title: Str, subtitle: Str, children: view()) {
+  <aside class="focus" aria-label="About {title}">
+    <Swatch dye={dye}/>
+    <div>
+      <h2>"{title} " <small>{subtitle}</small></h2>
+      children()
+    </div>
+    <button class="ghost icon small" aria-label="Let go" on.click={stage.send(:let_go)}>
+      <Icon name={icons.x}/>
+    </button>
+  </aside>
+}

@@ -1,0 +1,51 @@
+// What the page says about a woman who has been touched.
+import ./market/ambitions
+import ./market/market { Market }
+import ./market/stalls { Stall }
+import ./market/women { Woman }
+import ./rules/rota { Member, member_count }
+import ./rules/tontine { bowl }
+
+// `can_swap_with` is the friend who's next, if the rota would let the two change places.
+pub data Portrait { member: Member, turn: Text, reach: Text, can_swap_with: Member? }
+
+pub fn Portrait.of(member: Member, market: Market) -> Portrait {
+  rota = market.money.tontine.rota
+  can_swap = rota.is_waiting(member) and rota.next() != member
+  Portrait {
+    member,
+    turn: turn(member, market),
+    reach: reach(member, market),
+    can_swap_with: if can_swap { rota.next() } else { none },
+  }
+}
+
+fn turn(member: Member, market: Market) -> Text {
+  circle = market.money.tontine
+  wait = circle.rota.pots_before(member)
+  when = if wait == 0 {
+    "The next pot is hers."
+  } else {
+    "Her turn comes after {wait.with_noun("more pot", "more pots")}."
+  }
+
+  "She has put in {circle.paid_in[member].with_commas()} and taken {circle.taken_out[member].with_commas()}. {when}"
+}
+
+fn reach(member: Member, market: Market) -> Text {
+  money = market.money
+  if money.tontine.taken_out[member] == 0 {
+    return "With her first pot, she {ambitions.purchase(Woman.of(member), 0).deed}."
+  }
+
+  var with_friends = 0
+  for friend in 0..member_count {
+    if friend == member { continue }
+    with_friends += money.mix_of(Stall.of_member(friend).purse())[member]
+      + money.mix_of(bowl(friend))[member]
+  }
+
+  coins = money.tontine.dyes.count(dye => dye == member)
+  stalls = Stall.all.count(stall => money.mix_of(stall.purse())[member] > 0)
+  "Her color is on {coins.with_commas()} coins, at {stalls} of the {Stall.all.size} stalls. Her friends hold {with_friends.with_commas()}."
+}
