@@ -83,9 +83,7 @@ fn Show.touch(edit self, place: Vec2) {
 // A woman can be touched where she stands, or at her stall. From far away, a near miss counts.
 fn Show.woman_at(self, place: Vec2) -> Member? {
   members = @market.money.tontine.rota.order
-  nearest = try members.min_by(
-    member => (@market.place_of(member) - place).length_squared().to_int_clamped()
-  )
+  nearest = try members.min_by(member => plan.gap(@market.place_of(member), place))
   if (@market.place_of(nearest) - place).length() < max(3, 18 / @camera.scale()) { return nearest }
 
   members.first_where(member => {

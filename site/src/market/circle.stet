@@ -3,9 +3,10 @@ import math { tau }
 import random { Rng }
 import shading { direction }
 import ../rules/rota { Member, member_count }
-import ../rules/tontine { bowl, pot, share }
+import ../rules/tontine { bowl, brass, pot, share }
 import ./ambitions
 import ./calendar { Custom }
+import ./homing { Homing }
 import ./lanes { Walk }
 import ./money { Money }
 import ./seating
@@ -56,12 +57,12 @@ pub fn Circle.bowl_pose(self, member: Member, now: Time) -> Pose {
   }
 }
 
-pub fn Circle.step(edit self, edit money: Money, edit rng: Rng) {
+pub fn Circle.step(edit self, edit money: Money, homing: Homing?, edit rng: Rng) {
   custom = Custom.due_at(money.now) else return
   match custom {
     :unveil => if money.tontine.rota.takers.last() is some(taker) { @unveiled[taker] += 1 }
     :ask_for_swap => @meet_a_need(edit money, edit rng)
-    :set_out => @set_out(edit money)
+    :set_out => @set_out(edit money, homing)
     :fill_pot => @fill_pot(edit money)
     :award_pot => @award_pot(edit money)
     :spend_pot => @spend_pot(edit money)
@@ -85,7 +86,9 @@ fn Circle.meet_a_need(edit self, edit money: Money, edit rng: Rng) {
   @ask_for_swap(asker, edit money)
 }
 
-fn Circle.set_out(edit self, edit money: Money) {
+fn Circle.set_out(edit self, edit money: Money, homing: Homing?) {
+  if homing is some(followed) { save_for_pot(followed, edit money) }
+
   meeting_time = money.now + Custom.fill_pot.starts_at - Custom.set_out.starts_at
   for member in 0..member_count {
     count_out_share(member, edit money)
@@ -95,14 +98,24 @@ fn Circle.set_out(edit self, edit money: Money) {
   @news = :gathering
 }
 
+// A brass coin that's being followed is the first to be counted into a share.
+fn save_for_pot(homing: Homing, edit money: Money) {
+  member = homing.home.member() else return
+  if money.tontine.dyes[homing.coin] == brass
+      and money.holder_of(homing.coin) == homing.home.purse() {
+    money.hand_over(homing.coin, bowl(member))
+  }
+}
+
 // After a very thin week, she makes up her share by selling stock to whoever has done best.
 fn count_out_share(member: Member, edit money: Money) {
   own = Stall.of_member(member).purse()
-  saved = min(money.balance(own), share)
+  due = share - money.balance(bowl(member))
+  saved = min(money.balance(own), due)
   money.pay(own, bowl(member), saved, :handful)
-  if saved < share {
+  if saved < due {
     buyer = Stall.all.max_by(stall => money.balance(stall.purse())) else panic("there are stalls")
-    money.pay(buyer.purse(), bowl(member), share - saved, :stream)
+    money.pay(buyer.purse(), bowl(member), due - saved, :stream)
   }
 }
 

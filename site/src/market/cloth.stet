@@ -30,9 +30,8 @@ pub fn stitch_at(place: Vec2) -> Size {
 // A mat takes the color of each coin on it, and the ground under the stall takes the commonest.
 pub fn Cloth.soak(edit self, stall: Stall, money: Money) {
   for coin in money.tontine.ledger.purses[stall.purse()] {
-    speck = money.specks[coin]
-    if speck.progress(u32.wrap(money.now)) == 1 {
-      @stitches[stitch_at(money.place_of(coin))].soak(speck.dye)
+    if money.has_landed(coin) {
+      @stitches[stitch_at(money.place_of(coin))].soak(money.specks[coin].dye)
     }
   }
 

@@ -4,6 +4,7 @@
 import random { Rng }
 import shading { Vec2, vec2 }
 import ../rules/ledger { Purse, purse_count }
+import ./homing { Homing }
 import ./lanes { Junction, Walk }
 import ./money { Money }
 import ./plan
@@ -14,16 +15,16 @@ pub const usual_load = 26
 const most_load = 64
 const bargaining_time = 1400
 
-// `track` is how far they keep from the middle of a lane. They're on the lane from `behind` to
-// `ahead`, and their walk ends beside `errand`.
+// A stretch of lane, and the stall on it at which a walker stops.
+type Leg { from: Junction, to: Junction, errand: Stall }
+
+// `track` is how far they keep from the middle of a lane.
 pub type Walker {
   pub readonly purse: Purse,
   pub readonly walk: Walk,
   track: Vec2,
   speed: F32,
-  behind: Junction,
-  ahead: Junction,
-  errand: Stall? = none,
+  leg: Leg,
 }
 
 // Every purse that's left over after the stalls' belongs to a walker.
@@ -39,17 +40,26 @@ fn Walker.new(purse: Purse, edit rng: Rng) -> Walker {
   track = vec2(F32(rng.below(6)), F32(rng.below(6))) - 2.5
   speed = F32(rng.between(65, 99)) / 10
   walk = Walk([start.place() + track], 0, speed)
-  var walker = Walker { purse, walk, track, speed, behind: start, ahead: start }
-  walker.set_off(-rng.below(2500), edit rng)
+  leg = random_leg(start, near, edit rng)
+  var walker = Walker { purse, walk, track, speed, leg }
+  walker.set_off(leg, -rng.below(2500), edit rng)
   walker
 }
 
 pub fn Walker.is_porter(self) -> Bool { @purse % 5 == 0 }
 
-pub fn Walker.step(edit self, edit money: Money, edit rng: Rng) {
+pub fn Walker.step(edit self, edit money: Money, homing: Homing?, edit rng: Rng) {
   if money.now < @walk.ends_at { return }
-  if @errand is some(stall) { @deal(stall, edit money, edit rng) }
-  @set_off(money.now + bargaining_time, edit rng)
+  @deal(@leg.errand, edit money, edit rng)
+  if homing is some(followed) { @pass_along(followed, @leg.errand, edit money) }
+
+  leg = if homing is some(followed) and money.holder_of(followed.coin) == @purse {
+    @leg.toward(followed)
+  } else {
+    random_leg(@leg.to, @leg.from, edit rng)
+  }
+
+  @set_off(leg, money.now + bargaining_time, edit rng)
 }
 
 // Trade is a matter of luck, but it leans toward whoever is short.
@@ -63,14 +73,43 @@ fn Walker.deal(self, stall: Stall, edit money: Money, edit rng: Rng) {
   }
 }
 
-// Goes on through the next junction, to a stall on one of the lanes beyond it.
-fn Walker.set_off(edit self, time: Time, edit rng: Rng) {
-  ways = @ahead.neighbors().filter(way => way != @behind)
-  (@behind, @ahead) = (@ahead, rng.choice(ways) else panic("no lane is a dead end"))
-  @errand =
-    rng.choice(lanes.blocks_beside(@behind, @ahead).filter_map(block => Stall.in_block(block)))
+// Leaves the followed coin at this stall, or picks it up if the next stall is nearer its home.
+fn Walker.pass_along(self, homing: Homing, stall: Stall, edit money: Money) {
+  if not money.has_landed(homing.coin) { return }
+  holder = money.holder_of(homing.coin)
+  if holder == @purse {
+    money.hand_over(homing.coin, stall.purse())
+  } else if holder == stall.purse() and homing.remoteness(@leg.toward(homing).errand) < homing.remoteness(stall) {
+    money.hand_over(homing.coin, @purse)
+  }
+}
 
-  stop = @behind.place().mix(@ahead.place(), F32(rng.between(20, 80)) / 100)
+fn Walker.set_off(edit self, leg: Leg, time: Time, edit rng: Rng) {
   here = @walk.pose(@walk.ends_at).at
-  @walk = Walk([here, @behind.place() + @track, stop + @track], time, @speed)
+  stop = leg.from.place().mix(leg.to.place(), F32(rng.between(20, 80)) / 100)
+  @walk = Walk([here, leg.from.place() + @track, stop + @track], time, @speed)
+  @leg = leg
+}
+
+// Takes any lane out of a junction, except the one that leads back.
+fn random_leg(from: Junction, behind: Junction, edit rng: Rng) -> Leg {
+  to = rng.choice(from.neighbors().filter(way => way != behind)) else panic("no lane is a dead end")
+  errand = rng.choice(stalls_beside(from, to)) else panic("every lane has a stall")
+  Leg { from, to, errand }
+}
+
+// Of the stalls that are one junction away, ahead or behind, goes to the nearest to the coin's home.
+fn Leg.toward(self, homing: Homing) -> Leg {
+  var legs = List<Leg>()
+  for from in [@to, @from] {
+    for to in from.neighbors() {
+      for stall in stalls_beside(from, to) { legs.push(Leg { from, to, errand: stall }) }
+    }
+  }
+
+  legs.min_by(leg => homing.remoteness(leg.errand)) else panic("every lane has a stall")
+}
+
+fn stalls_beside(from: Junction, to: Junction) -> List<Stall> {
+  lanes.blocks_beside(from, to).filter_map(block => Stall.in_block(block))
 }

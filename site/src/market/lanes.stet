@@ -24,8 +24,7 @@ pub fn Junction.neighbors(self) -> List<Junction> {
 pub fn nearest(junctions: [Junction], place: Vec2) -> Junction {
   require not junctions.is_empty()
 
-  junctions.min_by(junction => (junction.place() - place).length_squared().to_int_clamped())
-    else panic("there's a junction")
+  junctions.min_by(junction => plan.gap(junction.place(), place)) else panic("there's a junction")
 }
 
 // The blocks on the two sides of the lane between neighboring junctions.

@@ -1,13 +1,15 @@
 // The whole market, as it moves on through time. Nothing here draws.
 import random { Rng }
 import shading { Vec2 }
-import ../rules/ledger { purse_count }
+import ../rules/ledger { Coin, purse_count }
 import ../rules/rota { Member, member_count }
 import ../rules/tontine { bowl }
 import ./circle { Circle }
 import ./cloth { Cloth }
 import ./crowd { Walker }
+import ./homing { Homing }
 import ./money { Money }
+import ./plan
 import ./speck { Time }
 import ./stalls { Stall }
 
@@ -19,6 +21,7 @@ pub type Market {
   pub readonly crowd: List<Walker>,
   pub readonly circle: Circle,
   pub readonly cloth: Cloth,
+  pub followed: Coin? = none,
   rng: Rng,
 }
 
@@ -45,6 +48,15 @@ pub fn Market.now(self) -> Time { @money.now }
 
 pub fn Market.place_of(self, member: Member) -> Vec2 { @money.poses[bowl(member)].at }
 
+// The coin of her color that has strayed farthest from her stall.
+pub fn Market.farthest_coin(self, member: Member) -> Coin? {
+  home = Stall.of_member(member).block().center()
+  @money.specks
+    .filter(speck => speck.dye == member)
+    .map(speck => Coin(speck.coin))
+    .max_by(coin => plan.gap(@money.place_of(coin), home))
+}
+
 pub fn Market.advance(edit self, milliseconds: Size) {
   end = @now() + milliseconds
   for number in @now() / tick + 1..=end / tick { @step(number) }
@@ -53,17 +65,19 @@ pub fn Market.advance(edit self, milliseconds: Size) {
 
 fn Market.step(edit self, number: Int) {
   @move_people(number * tick)
+  homing = @followed.map(coin => Homing.of(coin, @money))
   for edit walker in @crowd {
     if walker.walk.is_under_way(@money.now) { @cloth.lay_thread(walker.purse, @money) }
-    walker.step(edit @money, edit @rng)
+    walker.step(edit @money, homing, edit @rng)
   }
 
-  @circle.step(edit @money, edit @rng)
+  @circle.step(edit @money, homing, edit @rng)
 
   // The stalls take turns, which spreads their work evenly over the frames.
   stall = Stall.all[number % Stall.all.size]
   @cloth.soak(stall, @money)
   @share_windfall(stall)
+  if homing is some(followed) { followed.pass_next_door(stall, edit @money) }
 }
 
 pub fn Market.ask_for_swap(edit self, asker: Member) { @circle.ask_for_swap(asker, edit @money) }

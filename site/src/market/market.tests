@@ -1,6 +1,5 @@
 import ../rules/ledger { coin_count }
 import ./calendar { week_length }
-import ./plan
 
 test "the same things happen at any frame rate" {
   var smooth = Market(5), jerky = Market(5)

@@ -10,6 +10,7 @@ import ./mat { Mat, Motif, Piece, Spot, golden_angle }
 import ./plan
 import ./speck { Pose, Speck, Time, dyeing_seconds }
 import ./stalls { Stall }
+import ./trail { Stop, Trail }
 
 // Coins lie on a mat, circle round a member who's carrying them, or are heaped in a walker's load.
 type Layout = mat(Mat) | ring | heap
@@ -35,6 +36,7 @@ pub table Toss | stagger: Int | seconds: F32 | scatter: F32 {
 pub type Money {
   pub readonly tontine: Tontine,
   pub readonly specks: List<Speck>,
+  pub readonly trails: List<Trail> = List.filled(coin_count, Trail()),
   pub poses: List<Pose>,
   pub now: Time = 0,
   layouts: List<Layout>,
@@ -68,6 +70,7 @@ pub fn Money.new(seed: Int, amounts: [Size]) -> Money {
 
   // The dealing was over before the market opened.
   for edit speck in money.specks { speck.leaves_at = u32.wrap(-60_000) }
+  money.trails.fill(Trail())
   money
 }
 
@@ -94,6 +97,8 @@ pub fn Money.place_of(self, coin: Coin) -> Vec2 {
   @specks[coin].place(@poses[@holder_of(coin)], u32.wrap(@now))
 }
 
+pub fn Money.has_landed(self, coin: Coin) -> Bool { @specks[coin].progress(u32.wrap(@now)) == 1 }
+
 // The specks that have been sent somewhere new after this time, in the order of their coins.
 pub fn Money.launched_since(self, time: Time) -> List<Speck> {
   var launched = List<Speck>()
@@ -115,7 +120,18 @@ pub fn Money.mix_of(self, purse: Purse) -> List<Int> {
 pub fn Money.pay(edit self, from: Purse, to: Purse, amount: Size, toss: Toss) {
   size = @balance(from)
   for k in 0..amount { @tontine.stir(from, @rng.below(size - k), size - 1 - k) }
+  @pay_from_top(from, to, amount, toss)
+}
 
+// Pays with one particular coin.
+pub fn Money.hand_over(edit self, coin: Coin, to: Purse) {
+  from = @holder_of(coin)
+  position = @tontine.ledger.purses[from].find(coin) else panic("a speck knows its holder")
+  @tontine.stir(from, position, @balance(from) - 1)
+  @pay_from_top(from, to, 1, :stream)
+}
+
+fn Money.pay_from_top(edit self, from: Purse, to: Purse, amount: Size, toss: Toss) {
   @tontine.trade(from, to, amount)
   @settle(to, toss)
   @settle(from, :nudge)
@@ -170,9 +186,11 @@ fn Money.launch(edit self, coin: Coin, purse: Purse, spot: Spot, toss: Toss) {
   way = @poses[purse].at + to - from
   (angle, reach) = @rng.float32_pair()
   before = @specks[coin]
+  if before.holder == pot { @trails[coin] = Trail() }
+  if before.holder != purse { @trails[coin].add(Stop { holder: before.holder, at: from }) }
 
   // A coin that's already in the air can't stop there to wait for its turn.
-  delay = if before.progress(u32.wrap(@now)) < 1 { 0 } else { @rng.between(0, toss.stagger) }
+  delay = if @has_landed(coin) { @rng.between(0, toss.stagger) } else { 0 }
   @spots[coin] = spot
   @launched_at[coin] = @now
   @specks[coin] = Speck {

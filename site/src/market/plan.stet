@@ -34,3 +34,6 @@ pub fn Block.yard(self, k: Int) -> Vec2 {
   across: F32 = if k == 2 { 3.2 } else { -3.2 }
   @stall_center() + @stall_side() * across + vec2(0, if k == 0 { 3.7 } else { 10.2 })
 }
+
+// The distance between two places in hundredths of a unit, for sorting by.
+pub fn gap(one: Vec2, other: Vec2) -> Int { ((one - other).length() * 100).to_int_clamped() }

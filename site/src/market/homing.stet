@@ -1,0 +1,38 @@
+// A coin could wander for a year before it came home by chance. So the one that's being followed
+// has luck on its side, and is handed to people who are going its way.
+import ../rules/ledger { Coin }
+import ../rules/rota { Member, member_count }
+import ../rules/tontine { bowl }
+import ./money { Money }
+import ./plan
+import ./stalls { Stall }
+
+pub data Homing { coin: Coin, home: Stall }
+
+// Home is the stall of the woman whose color it has. A brass coin has none yet, so it makes for the
+// nearest member, who can take it to the pot.
+pub fn Homing.of(coin: Coin, money: Money) -> Homing {
+  if Member.of(money.tontine.dyes[coin]) is some(owner) {
+    return Homing { coin, home: Stall.of_member(owner) }
+  }
+
+  place = money.poses[money.holder_of(coin)].at
+  nearest = Stall.all[..member_count].min_by(stall => plan.gap(stall.block().mat_center(), place))
+  Homing { coin, home: nearest else panic("the circle has members") }
+}
+
+pub fn Homing.remoteness(self, stall: Stall) -> Int {
+  plan.gap(stall.block().center(), @home.block().center())
+}
+
+// If nobody has come by to carry the coin, the stall spends it next door.
+pub fn Homing.pass_next_door(self, stall: Stall, edit money: Money) {
+  if money.holder_of(@coin) != stall.purse() or not money.has_landed(@coin) { return }
+  neighbor = stall.neighbors().min_by(other => @remoteness(other)) else return
+  if @remoteness(neighbor) < @remoteness(stall) { money.hand_over(@coin, neighbor.purse()) }
+}
+
+pub fn is_home(coin: Coin, money: Money) -> Bool {
+  owner = Member.of(money.tontine.dyes[coin]) else return false
+  money.holder_of(coin) == bowl(owner) or money.holder_of(coin) == Stall.of_member(owner).purse()
+}
