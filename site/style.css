@@ -24,7 +24,7 @@ h1 { font: italic 500 1.7rem/1.2 var(--font-heading); }
 .focus h2 small { font: 0.8rem var(--font-sans); }
 .focus p { margin: 0; }
 .focus .lead { font: italic 1rem/1.3 var(--font-heading); }
-.focus div button { margin-top: 0.35rem; }
+.focus div button { margin: 0.35rem 0.4rem 0 0; }
 
 .pots, .turns { display: flex; margin: 0; padding: 0; list-style: none; pointer-events: auto; }
 .pots { gap: 2px; }
@@ -45,3 +45,24 @@ main > footer { inset: auto 0 0; display: grid; grid-template-columns: minmax(0,
 
 .signs { position: absolute; inset: 0; pointer-events: none; }
 .signs span { position: absolute; transform: translate(-50%, -50%); padding: 0 0.35em; border-radius: 0.3em; background: var(--glass); font: 0.75rem/1.3 var(--font-heading); white-space: nowrap; }
+
+@media (width < 78rem) {
+  main > header { grid-template-columns: 1fr 0 auto; column-gap: 0; }
+  .focus, .hint { grid-area: 2 / 1 / 3 / 4; justify-self: start; }
+  .focus { max-width: 27rem; }
+  .tools { grid-auto-flow: column; direction: rtl; }
+  .tools > * { direction: ltr; }
+}
+
+@media (width < 88rem) {
+  .zoom { bottom: 100%; }
+}
+
+@media (width < 46rem) {
+  h1 { font-size: 1.15rem; }
+  main > header > hgroup p { font-size: 0.68rem; }
+  .tools { grid-auto-flow: row; direction: ltr; }
+  .tools button { padding-inline: 0.5rem; }
+  .pots li { width: 0.65rem; height: 1.4rem; }
+  .headline { font-size: 1rem; }
+}

@@ -144,3 +144,20 @@ test "asking for a swap moves her to the front" {
   )
   expect not tab.is_visible("Ask Aminata to swap turns")
 }
+
+test "a touched coin is ringed in the middle of the window, and its card says who has it" {
+  set_time_limit(12m)
+  tab = open_market()
+  tab.set_gpu_drawing(false)
+  tab.click("Pause")
+  tab.point_at(css("canvas"), 490.0, 232.0)
+  tab.pointer_down()
+  tab.pointer_up()
+  look_after(tab, 3s)
+  expect tab.texts(css(".focus p"))
+    == ["It has no home yet, so it's making for the pot.", "the kola seller"]
+  expect tab.count(css(".signs span")) == 44
+
+  // The ring breathes, so it's somewhere from 14 to 18 pixels out. Brass has far less blue in it.
+  expect [593.0, 594.0, 595.0, 596.0].any(x => tab.color_at(css("canvas"), x, 381.0).b > 235)
+}

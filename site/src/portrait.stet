@@ -7,7 +7,13 @@ import ./rules/rota { Member, member_count }
 import ./rules/tontine { bowl }
 
 // `can_swap_with` is the friend who's next, if the rota would let the two change places.
-pub data Portrait { member: Member, turn: Text, reach: Text, can_swap_with: Member? }
+pub data Portrait {
+  member: Member,
+  turn: Text,
+  reach: Text,
+  has_coins: Bool,
+  can_swap_with: Member?,
+}
 
 pub fn Portrait.of(member: Member, market: Market) -> Portrait {
   rota = market.money.tontine.rota
@@ -16,6 +22,7 @@ pub fn Portrait.of(member: Member, market: Market) -> Portrait {
     member,
     turn: turn(member, market),
     reach: reach(member, market),
+    has_coins: market.money.tontine.dyes.has(member),
     can_swap_with: if can_swap { rota.next() } else { none },
   }
 }

@@ -5,6 +5,7 @@ test "a woman who's waiting has a plan, and may swap with whoever is next" {
     member: 2,
     turn: "She has put in 250 and taken 0. Her turn comes after 1 more pot.",
     reach: "With her first pot, she sets up three indigo vats.",
+    has_coins: false,
     can_swap_with: 1,
   }
 
@@ -18,6 +19,7 @@ test "a pot starts at four stalls, and turns up weeks later in her friends' hand
     member: 0,
     turn: "She has put in 250 and taken 3,000. Her turn comes after 11 more pots.",
     reach: "Her color is on 3,000 coins, at 4 of the 44 stalls. Her friends hold 0.",
+    has_coins: true,
     can_swap_with: none,
   }
 

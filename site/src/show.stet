@@ -4,7 +4,11 @@ import ./camera { Camera }
 import ./market/market { Market }
 import ./market/plan
 import ./market/stalls { Stall }
+import ./rules/ledger { Coin }
 import ./rules/rota { Member }
+
+// How close the camera goes to a followed coin, in pixels for each of the market's units.
+const following_scale: F32 = 8
 
 pub table Pace | label: Str | speed: Size {
   paused       | "Pause"    | 0
@@ -22,8 +26,9 @@ pub type Command =
   | pick(Member)
   | let_go
   | ask_for_swap(Member)
+  | follow_coin_of(Member)
 
-pub type Focus = nothing | woman(Member)
+pub type Focus = nothing | woman(Member) | coin(Coin)
 
 // `haste` rises to 1 at the fastest pace, and `watched` is in real milliseconds. `dimming` rises to
 // 1 while there's a focus, and `last_focus` outlasts it, so that its light can fade.
@@ -36,6 +41,8 @@ pub type Show {
   pub readonly last_focus: Focus = :nothing,
   pub readonly focus_seconds: F32 = 0,
   pub readonly dimming: F32 = 0,
+  is_tracking: Bool = false,
+  scale_before_following: F32 = 0,
   watched: Int = 0,
 }
 
@@ -57,7 +64,8 @@ pub fn Show.advance(edit self, milliseconds: Size, window: Vec2) {
   @dimming = fade(@dimming, @focus != :nothing, seconds * 3)
   @focus_seconds += seconds
   @camera.resize(window)
-  @camera.glide(seconds, none)
+  tracked = if @is_tracking and @focus is :coin(coin) { @market.money.place_of(coin) } else { none }
+  @camera.glide(seconds, tracked)
 }
 
 fn fade(level: F32, is_on: Bool, by: F32) -> F32 {
@@ -67,17 +75,36 @@ fn fade(level: F32, is_on: Bool, by: F32) -> F32 {
 pub fn Show.obey(edit self, command: Command) {
   match command {
     :set_pace(pace) => @pace = pace
-    :drag(from, to, growth) => @camera.drag(from, to, growth)
+    :drag(from, to, growth) => {
+      @camera.drag(from, to, growth)
+      if growth == 1 { @is_tracking = false }
+    }
     :zoom_by(factor) => @camera.zoom_by(factor)
     :touch(pixel) => @touch(@camera.to_market(pixel))
     :pick(member) => @pick(member)
     :let_go => @focus_on(:nothing)
     :ask_for_swap(asker) => @market.ask_for_swap(asker)
+    :follow_coin_of(member) => if @market.farthest_coin(member) is some(coin) {
+      @focus_on(:coin(coin))
+    }
   }
 }
 
 fn Show.touch(edit self, place: Vec2) {
-  if @woman_at(place) is some(member) { @pick(member) } else { @focus_on(:nothing) }
+  if @woman_at(place) is some(member) { return @pick(member) }
+  @focus_on(if @coin_at(place) is some(coin) { :coin(coin) } else { :nothing })
+}
+
+// While a woman is lit up, only her coins can be seen, so only they can be touched.
+fn Show.coin_at(self, place: Vec2) -> Coin? {
+  var nearest: Coin? = none, reach = max(0.8, 8 / @camera.scale())
+  for speck in @market.money.specks {
+    if @focus is :woman(member) and speck.dye != member { continue }
+    distance = (@market.money.place_of(speck.coin) - place).length()
+    if distance < reach { (nearest, reach) = (Coin(speck.coin), distance) }
+  }
+
+  nearest
 }
 
 // A woman can be touched where she stands, or at her stall. From far away, a near miss counts.
@@ -97,6 +124,19 @@ fn Show.pick(edit self, member: Member) {
 }
 
 fn Show.focus_on(edit self, focus: Focus) {
+  @follow(if focus is :coin(coin) { coin } else { none })
   @focus = focus
   if focus != :nothing { (@last_focus, @focus_seconds) = (focus, 0) }
+}
+
+// The camera closes in on a coin that's followed, and draws back again when it's let go.
+fn Show.follow(edit self, coin: Coin?) {
+  if coin is not none and @market.followed is none {
+    @scale_before_following = @camera.scale()
+    @camera.zoom_to_scale(max(@camera.scale(), following_scale))
+  } else if coin is none and @market.followed is not none {
+    @camera.zoom_to_scale(min(@camera.scale(), @scale_before_following))
+  }
+
+  (@market.followed, @is_tracking) = (coin, coin is not none)
 }

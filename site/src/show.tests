@@ -26,3 +26,19 @@ test "the pace sets how fast the market's clock runs" {
   show.advance(100, window)
   expect show.market.now() == expected
 }
+
+test "touching a coin has the camera follow it, and letting go draws back" {
+  var show = Show(1, window)
+  show.obey(:set_pace(:paused))
+  show.obey(:touch(vec2(27 + 108.5 * 3, 84 + 49.5 * 3)))
+  :coin(coin) = show.focus else panic("no coin was picked")
+  expect show.market.money.holder_of(coin) == Stall.tailoring.purse()
+
+  show.advance(5000, window)
+  expect (show.camera.to_window(show.market.money.place_of(coin)) - window / 2).length() < 1
+  expect 7.9 < show.camera.scale() < 8.1
+
+  show.obey(:let_go)
+  show.advance(5000, window)
+  expect show.market.followed is none and show.camera.scale() < 3.01
+}

@@ -2,22 +2,34 @@
 import gpu
 import graphics { RenderPass }
 import math { pi }
-import shading { Quad, Rgb, Rgba, Vec2, saturate, sin }
+import shading { Quad, Rgb, Rgba, Vec2, saturate, sin, white }
 import ../market/calendar { Custom, week_length }
 import ../market/market { Market }
+import ../market/money { Money }
 import ../market/stalls { Stall }
+import ../rules/ledger { Coin }
 import ../rules/rota { Member }
+import ../show { Show }
 import ./palette { dye_color }
 
 // A line that keeps `radius` away from a segment. So it's a ring if the segment is only a point.
 pub data Mark { from: Vec2, to: Vec2, radius: F32 = 0, color: Rgba }
+
+pub fn of(show: Show) -> List<Mark> {
+  var marks = unveiling(show.market) + braid(show.market, show.seconds())
+  if show.focus is :coin(coin) {
+    marks.append(journey(coin, show.market.money, show.seconds()))
+  }
+
+  marks
+}
 
 fn ring(at: Vec2, radius: F32, color: Rgba) -> Mark { Mark { from: at, to: at, radius, color } }
 
 fn bright(member: Member) -> Rgb { dye_color(u8(member)) * 2 }
 
 // Ripples spread from a new purchase as its owner sets it down.
-pub fn unveiling(market: Market) -> List<Mark> {
+fn unveiling(market: Market) -> List<Mark> {
   age = F32(market.now() % week_length - Custom.unveil.starts_at) / 3000
   owner = market.money.tontine.rota.takers.last() else return []
   count = market.circle.unveiled[owner]
@@ -28,11 +40,22 @@ pub fn unveiling(market: Market) -> List<Mark> {
 }
 
 // Two friends who have swapped turns are joined by a braid of their colors until the pot is taken.
-pub fn braid(market: Market, seconds: F32) -> List<Mark> {
+fn braid(market: Market, seconds: F32) -> List<Mark> {
   swap = market.circle.swap else return []
   (from, to) = (market.place_of(swap.friend), market.place_of(swap.asker))
   strand(from, to, seconds * 2, bright(swap.friend))
     + strand(from, to, seconds * 2 + pi, bright(swap.asker))
+}
+
+// A followed coin has a ring round it, and trails a thread with a knot wherever it changed hands.
+fn journey(coin: Coin, money: Money, seconds: F32) -> List<Mark> {
+  (place, color) = (money.place_of(coin), (dye_color(money.specks[coin].dye) * 2).opaque())
+  stops = money.trails[coin].stops.map(stop => stop.at)
+  var marks = thread(stops + [place], color)
+  for stop in stops { marks.push(ring(stop, 0.6, color)) }
+  marks.push(ring(place, 0.25, color))
+  marks.push(ring(place, 2 + sin(seconds * 4) * 0.2, (white * 2).opaque()))
+  marks
 }
 
 const strand_pieces = 120

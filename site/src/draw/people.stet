@@ -58,7 +58,7 @@ fn sketch_member(edit sketch: Sketch, woman: Woman, stride: F32) {
 
 // The pen is at the load, where the coins are, and the walker comes behind it.
 fn sketch_walker(edit sketch: Sketch, walker: Walker, stride: F32) {
-  if walker.is_porter() {
+  if crowd.is_porter(walker.purse) {
     for side in [F32(-1), 1] {
       sketch.add(:box, 0, side * 1.9, 2.2, 0.5, hair)
       sketch.add(:box, -2.6, side * 1.2, 1.8, 0.3, handle)

@@ -79,12 +79,7 @@ pub fn Scene.draw(self, canvas: HTMLCanvasElement, show: Show) {
 
     // The coins come after the lighting, since they shine by themselves.
     coins.draw(edit pass, @specks, gpu.Buffer.of(market.money.poses), shine)
-    marks.draw(
-      edit pass,
-      marks.unveiling(market) + marks.braid(market, seconds),
-      2 / camera.scale(),
-      shine.blur,
-    )
+    marks.draw(edit pass, marks.of(show), 2 / camera.scale(), shine.blur)
   })
 
   glow = light.render_glow(edit frame, picture)

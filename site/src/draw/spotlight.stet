@@ -1,5 +1,6 @@
 // When a woman is touched, the market darkens, and everywhere that her coins have been lights up.
 import shading { Rgb, Vec2, mix, smoothstep }
+import ../market/homing { Homing }
 import ../market/stalls { Stall }
 import ../show { Show }
 import ./palette { dye_color }
@@ -7,9 +8,11 @@ import ./palette { dye_color }
 // Her color is lit in a circle that grows from `home` by this many units a second.
 const spread_speed: F32 = 260
 
-// `subject` and `home` are two places that stay in the light.
+// `subject` and `home` are two places that stay in the light. When a coin is followed they're all
+// that does, and no one color is lit.
 pub data Spotlight {
   amount: F32 = 0,
+  lights_dye: Bool = false,
   dye: u8 = 0,
   subject: Vec2 = Vec2.zero(),
   home: Vec2 = Vec2.zero(),
@@ -21,10 +24,16 @@ pub fn Spotlight.of(show: Show) -> Spotlight {
     :nothing => Spotlight {}
     :woman(member) => Spotlight {
       amount: show.dimming,
+      lights_dye: true,
       dye: u8(member),
       subject: show.market.place_of(member),
       home: Stall.of_member(member).block().stall_center(),
       spread: show.focus_seconds * spread_speed,
+    }
+    :coin(coin) => Spotlight {
+      amount: show.dimming * 0.85,
+      subject: show.market.money.place_of(coin),
+      home: Homing.of(coin, show.market.money).home.block().center(),
     }
   }
 }
@@ -37,11 +46,13 @@ pub fn Spotlight.shade(self, place: Vec2) -> F32 {
 
 // `reached` has a bit for each member whose coins have been on this ground.
 pub fn Spotlight.on_ground(self, color: Rgb, place: Vec2, reached: u16) -> Rgb {
-  trace = dye_color(@dye) * (F32((reached >> (@dye % 16)) & 1) * @arrival(place) * 0.2)
-  color.mix(color * 0.1 + trace, @amount)
+  if not @lights_dye { return color * @shade(place) }
+  stain = dye_color(@dye) * (F32((reached >> (@dye % 16)) & 1) * @arrival(place) * 0.2)
+  color.mix(color * 0.1 + stain, @amount)
 }
 
 pub fn Spotlight.on_coin(self, color: Rgb, place: Vec2, dye: u8) -> Rgb {
+  if not @lights_dye { return color * @shade(place) }
   color * mix(1, if dye == @dye { 0.1 + @arrival(place) * 2 } else { 0.035 }, @amount)
 }
 

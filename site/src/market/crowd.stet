@@ -46,7 +46,7 @@ fn Walker.new(purse: Purse, edit rng: Rng) -> Walker {
   walker
 }
 
-pub fn Walker.is_porter(self) -> Bool { @purse % 5 == 0 }
+pub fn is_porter(purse: Purse) -> Bool { purse % 5 == 0 }
 
 pub fn Walker.step(edit self, edit money: Money, homing: Homing?, edit rng: Rng) {
   if money.now < @walk.ends_at { return }
@@ -79,7 +79,8 @@ fn Walker.pass_along(self, homing: Homing, stall: Stall, edit money: Money) {
   holder = money.holder_of(homing.coin)
   if holder == @purse {
     money.hand_over(homing.coin, stall.purse())
-  } else if holder == stall.purse() and homing.remoteness(@leg.toward(homing).errand) < homing.remoteness(stall) {
+  } else if holder == stall.purse()
+      and homing.remoteness(@leg.toward(homing).errand) < homing.remoteness(stall) {
     money.hand_over(homing.coin, @purse)
   }
 }
@@ -98,7 +99,8 @@ fn random_leg(from: Junction, behind: Junction, edit rng: Rng) -> Leg {
   Leg { from, to, errand }
 }
 
-// Of the stalls that are one junction away, ahead or behind, goes to the nearest to the coin's home.
+// Of the stalls that are one junction away, ahead or behind, goes to the nearest to the coin's
+// home.
 fn Leg.toward(self, homing: Homing) -> Leg {
   var legs = List<Leg>()
   for from in [@to, @from] {

@@ -4,14 +4,19 @@ import ../market/ambitions { ambition }
 import ../market/women { Woman, name_of }
 import ../portrait { Portrait }
 import ../rules/tontine { Dye }
+import ../tale { Tale }
 import ./stage
 import ./swatch { Swatch }
 
 pub view FocusCard() {
   if stage.portrait is some(portrait) {
     <WomanCard portrait={portrait}/>
+  } else if stage.tale is some(told) {
+    <CoinCard told={told}/>
   } else {
-    <p class="hint">"Touch a woman to see where her turn has reached."</p>
+    <p class="hint">
+      "Touch a woman to see where her turn has reached, or a coin to follow it home."
+    </p>
   }
 }
 
@@ -22,11 +27,23 @@ view WomanCard(portrait: Portrait) {
     <p class="lead">{ambition(woman)}</p>
     <p>{portrait.reach}</p>
     <p>{portrait.turn}</p>
+    if portrait.has_coins {
+      <button class="small" on.click={stage.send(:follow_coin_of(portrait.member))}>
+        "Follow her farthest coin home"
+      </button>
+    }
     if portrait.can_swap_with is some(friend) {
       <button class="small" on.click={stage.send(:ask_for_swap(portrait.member))}>
         "Ask {name_of(friend)} to swap turns"
       </button>
     }
+  </Card>
+}
+
+view CoinCard(told: Tale) {
+  <Card dye={told.dye} title={told.title} subtitle={told.origin}>
+    <p class="lead" role="status">{told.progress}</p>
+    <p>{told.hands}</p>
   </Card>
 }
 

@@ -9,6 +9,7 @@ import ../draw/scene { Scene }
 import ../portrait { Portrait }
 import ../show { Command, Pace, Show }
 import ../story { Bulletin }
+import ../tale { Tale }
 
 // A hidden tab gets no frames, and the market waits for it. This is in milliseconds.
 const longest_frame = 250
@@ -18,6 +19,7 @@ pub var camera = Camera(window_size())
 pub var pace = Pace.stroll
 pub var bulletin = Bulletin {}
 pub var portrait: Portrait? = none
+pub var tale: Tale? = none
 
 var screen: HTMLCanvasElement? = none
 var is_gpu_new = false
@@ -75,5 +77,6 @@ fn publish(show: Show) {
   @camera = show.camera
   @pace = show.pace
   @bulletin = Bulletin.of(show.market)
+  @tale = if show.focus is :coin(coin) { Tale.of(coin, show.market.money) } else { none }
   @portrait = if show.focus is :woman(member) { Portrait.of(member, show.market) } else { none }
 }
