@@ -11,20 +11,21 @@ canvas { position: absolute; inset: 0; width: 100%; height: 100%; touch-action: 
 main > header, main > footer, .zoom { position: absolute; pointer-events: none; }
 main button { pointer-events: auto; }
 
-main > header { inset: 0 0 auto; display: grid; grid-template-columns: 1fr auto 1fr; align-items: start; gap: 0.5rem 1rem; padding: 0.6rem 1.1rem; }
+main > header { inset: 0 0 auto; display: grid; grid-template-columns: 1fr auto 1fr; align-items: start; gap: 0.5rem 1rem; padding: 0.6rem 1.1rem; min-height: 6rem; background: linear-gradient(#170f16cc, #170f1688 55%, transparent) top / 100% 6rem no-repeat; }
 main > header > hgroup { text-shadow: 0 1px 3px #000, 0 0 12px #000; white-space: nowrap; }
 main > header > hgroup p { color: inherit; font-size: 0.85rem; }
 h1 { font: italic 500 1.7rem/1.2 var(--font-heading); }
 .tools { grid-area: 1 / 3; display: grid; justify-items: end; gap: 0.35rem; }
 
 .hint { margin: 0.3rem 0 0; padding: 0.3rem 0.9rem; border-radius: 1rem; background: var(--glass); font-size: 0.85rem; text-align: center; }
-.focus { display: grid; grid-template-columns: 0.4rem 1fr auto; column-gap: 0.7rem; width: min(36rem, 100vw - 2.2rem); border-radius: 0.5rem; overflow: hidden; background: var(--glass); box-shadow: 0 0 0 1px #fbeed522; font-size: 0.8rem; line-height: 1.35; pointer-events: auto; }
-.focus > div { padding: 0.35rem 0 0.45rem; }
+.focus { display: grid; grid-template-columns: 0.4rem 1fr auto; column-gap: 0.7rem; width: min(44rem, 100vw - 2.2rem); border-radius: 0.5rem; overflow: hidden; background: var(--glass); box-shadow: 0 0 0 1px #fbeed522; font-size: 0.8rem; line-height: 1.35; pointer-events: auto; }
+.focus .words { display: grid; grid-template-columns: 1fr auto; column-gap: 0.5rem; padding: 0.35rem 0 0.45rem; }
+.focus .words > * { grid-column: 1; }
 .focus h2 { margin: 0; font: 600 1.15rem/1.25 var(--font-heading); }
 .focus h2 small { font: 0.8rem var(--font-sans); }
 .focus p { margin: 0; }
 .focus .lead { font: italic 1rem/1.3 var(--font-heading); }
-.focus div button { margin: 0.35rem 0.4rem 0 0; }
+.focus .actions { grid-area: 1 / 2 / 5; display: grid; align-content: center; gap: 0.3rem; }
 
 .pots, .turns { display: flex; margin: 0; padding: 0; list-style: none; pointer-events: auto; }
 .pots { gap: 2px; }
@@ -32,10 +33,11 @@ h1 { font: italic 500 1.7rem/1.2 var(--font-heading); }
 
 main > footer { inset: auto 0 0; display: grid; grid-template-columns: minmax(0, 1fr); justify-items: center; gap: 0.4rem; padding: 0 0.6rem 0.5rem; }
 .zoom { inset: auto 0 0 auto; width: 10rem; }
-.headline { margin: 0; font: italic 1.15rem/1.3 var(--font-heading); text-align: center; text-shadow: 0 1px 3px #000, 0 0 10px #000; }
+.headline { margin: 0; padding: 0.05rem 0.8rem; border-radius: 0.8rem; background: var(--glass); font: italic 1.15rem/1.3 var(--font-heading); text-align: center; }
+.headline:empty { background: none; }
 .turns { gap: 0.2rem; max-width: 100%; overflow-x: auto; scrollbar-width: none; }
 .turns li { margin: 0; }
-.turns button { display: grid; gap: 0; width: 5.7rem; padding: 0 0 0.25rem; border-radius: 0.4rem; overflow: hidden; background: var(--glass); color: inherit; font-size: 0.8rem; line-height: 1.3; text-align: center; }
+.turns button { display: grid; grid-template-columns: 100%; gap: 0; width: 5.7rem; padding: 0 0 0.25rem; border-radius: 0.4rem; overflow: hidden; background: var(--glass); color: inherit; font-size: 0.8rem; line-height: 1.3; text-align: center; }
 .turns .swatch { height: 0.3rem; margin-bottom: 0.25rem; }
 .turns b { font-weight: 600; }
 .turns small { font-size: 0.66rem; color: inherit; opacity: 0.7; }
@@ -50,8 +52,9 @@ main > footer { inset: auto 0 0; display: grid; grid-template-columns: minmax(0,
   main > header { grid-template-columns: 1fr 0 auto; column-gap: 0; }
   .focus, .hint { grid-area: 2 / 1 / 3 / 4; justify-self: start; }
   .focus { max-width: 27rem; }
-  .tools { grid-auto-flow: column; direction: rtl; }
-  .tools > * { direction: ltr; }
+  .focus .actions { grid-area: auto / 1; display: flex; flex-wrap: wrap; margin-top: 0.3rem; }
+  .tools { grid-auto-flow: column; }
+  .pots { order: -1; }
 }
 
 @media (width < 88rem) {
@@ -61,7 +64,8 @@ main > footer { inset: auto 0 0; display: grid; grid-template-columns: minmax(0,
 @media (width < 46rem) {
   h1 { font-size: 1.15rem; }
   main > header > hgroup p { font-size: 0.68rem; }
-  .tools { grid-auto-flow: row; direction: ltr; }
+  .tools { grid-auto-flow: row; }
+  .pots { order: 0; }
   .tools button { padding-inline: 0.5rem; }
   .pots li { width: 0.65rem; height: 1.4rem; }
   .headline { font-size: 1rem; }

@@ -123,11 +123,11 @@ test "touching Aminata lights up her coins, and darkens the others" {
   expect tab.is_visible("She has put in 250 and taken 3,000. Her turn comes after 11 more pots.")
   expect tab.has_text(css(".focus"), "Her color is on 3,000 coins")
   expect is_red(coins_at(tab, 72.5, 171.5))
-  expect coins_at(tab, 338.5, 181.5).g < 60
+  expect coins_at(tab, 345.5, 174.5).g < 60
 
   tab.press("escape")
   look_after(tab, 1s)
-  expect coins_at(tab, 338.5, 181.5).g > 110
+  expect coins_at(tab, 345.5, 174.5).g > 110
 }
 
 test "asking for a swap moves her to the front" {

@@ -42,7 +42,7 @@ fn turn(member: Member, market: Market) -> Text {
 fn reach(member: Member, market: Market) -> Text {
   money = market.money
   if money.tontine.taken_out[member] == 0 {
-    return "With her first pot, she {ambitions.purchase(Woman.of(member), 0).deed}."
+    return "When her pot comes, she {ambitions.purchase(Woman.of(member), 0).deed}."
   }
 
   var with_friends = 0

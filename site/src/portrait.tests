@@ -4,7 +4,7 @@ test "a woman who's waiting has a plan, and may swap with whoever is next" {
   expect Portrait.of(2, market) == Portrait {
     member: 2,
     turn: "She has put in 250 and taken 0. Her turn comes after 1 more pot.",
-    reach: "With her first pot, she sets up three indigo vats.",
+    reach: "When her pot comes, she sets up three indigo vats.",
     has_coins: false,
     can_swap_with: 1,
   }

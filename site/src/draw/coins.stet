@@ -6,14 +6,13 @@ import ../market/speck { Pose, Speck, dyeing_seconds }
 import ./palette { dye_color }
 import ./spotlight { Spotlight }
 
-const radius: F32 = 0.37
 const streak_milliseconds: u32 = 45
 
 // `now` is the market's time and `seconds` is the viewer's, so coins still glint during a pause.
 pub data Shine { now: u32, seconds: F32, blur: F32, spotlight: Spotlight }
 
 // What a corner passes on to its pixels. `point` is measured from the coin, with x along its path.
-data Glint { point: Vec2, tail: F32, color: Rgb }
+data Glint { point: Vec2, radius: F32, tail: F32, color: Rgb }
 
 // Replaces some of the specks that the GPU has. `changed` is in the order of its coins.
 pub fn update(edit specks: gpu.Buffer<Speck>, changed: [Speck]) {
@@ -54,13 +53,14 @@ fn corner_of(speck: Speck, holder: Pose, corner: Size, shine: Shine) -> (Vec2, G
   tail = path.length()
   along = if tail > 0.001 { path / tail } else { vec2(1, 0) }
 
+  radius = speck.radius(shine.now) * (1 + twinkle(speck, shine.seconds) * 0.3)
   reach = radius + shine.blur
   point = vec2(
     if corner < 2 { reach } else { -reach - tail },
     if corner % 2 == 0 { reach } else { -reach },
   )
   color = shine.spotlight.on_coin(light_of(speck, shine), head, dye_of(speck, shine))
-  (head + point.rotate(along), Glint { point, tail, color })
+  (head + point.rotate(along), Glint { point, radius, tail, color })
 }
 
 fn dye_of(speck: Speck, shine: Shine) -> u8 {
@@ -76,19 +76,24 @@ fn light_of(speck: Speck, shine: Shine) -> Rgb {
   color = dye_color(dye_of(speck, shine))
   flash: F32 = if speck.dye == speck.former_dye { 0 } else { exp(abs(since_dyeing) * -9) }
 
-  luck = random(speck.coin)
-  twinkle = smoothstep(0.992, 1, sin(shine.seconds * (0.35 + luck * 0.5) + luck * 400))
   progress = speck.progress(shine.now)
   flight = saturate(progress * (1 - progress) * 8) * min(speck.hop_seconds, 2)
-  color * (0.85 + luck * 0.3 + flight * 0.5) + color.mix(white, 0.35) * (twinkle * 1.8 + flash * 3)
+  color * (0.85 + random(speck.coin) * 0.3 + flight * 0.5)
+    + color.mix(white, 0.35) * (twinkle(speck, shine.seconds) * 3 + flash * 3)
+}
+
+// Each coin catches the light for a moment, every ten seconds or so.
+fn twinkle(speck: Speck, seconds: F32) -> F32 {
+  luck = random(speck.coin)
+  smoothstep(0.992, 1, sin(seconds * (0.35 + luck * 0.5) + luck * 400))
 }
 
 fn Glint.color_at(self, blur: F32) -> Rgba {
   behind = saturate(-@point.x / max(@tail, 0.001))
   distance = (@point + vec2(behind * @tail, 0)).length()
-  cover = saturate(0.5 + (radius - distance) / blur) * (1 - behind * saturate(@tail))
+  cover = saturate(0.5 + (@radius - distance) / blur) * (1 - behind * saturate(@tail))
 
   // From close by, a coin has a ring stamped inside its rim.
-  stamp = smoothstep(0.05, 0.02, abs(distance - radius * 0.7)) * smoothstep(0.12, 0.05, blur)
+  stamp = smoothstep(0.05, 0.02, abs(distance - @radius * 0.7)) * smoothstep(0.12, 0.05, blur)
   (@color * (1 - stamp * 0.4)).opaque() * cover
 }

@@ -1,14 +1,14 @@
 // The red earth, the dark mats that lie on it, and the Niger along the market's southern edge.
 import math { tau }
 import shading {
-  Rgb, Vec2, abs, floor, fract, modulo, noise, saturate, sin, smoothstep, srgb, vec2,
+  Rgb, Vec2, abs, cos, floor, fract, modulo, noise, saturate, sin, smoothstep, srgb, vec2,
 }
 import ../market/mat { pot_radius }
 import ../market/plan
 import ../market/seating { circle_radius }
 
-const laterite = srgb(0x6b3822)
-const dust = srgb(0x875231)
+const laterite = srgb(0x5e2c20)
+const dust = srgb(0x7d452c)
 const mud_cloth = srgb(0x1e1419)
 const indigo = srgb(0x1f2452)
 const pale_indigo = srgb(0x4a5594)
@@ -33,23 +33,31 @@ pub fn color_at(place: Vec2, seconds: F32, blur: F32) -> Rgb {
   earth.mix(mud_cloth, within(0, mat_distance(place), blur))
 }
 
-// The pot is a great calabash with a carved rim, and it stands on a round indigo cloth.
+// The pot stands on a round indigo cloth, which has a zigzag stitched along each edge.
 fn meeting_ground(point: Vec2, earth: Rgb, blur: F32) -> Rgb {
-  radius = point.length()
-  zigzag = abs(fract(point.y.atan2(point.x + 0.0001) / tau * 36) - 0.5) - 0.25
-  stitches =
-    min(abs(radius - circle_radius - 3 + zigzag * 2), abs(radius - pot_radius - 3.8 + zigzag * 2))
-  cloth = indigo.mix(pale_indigo, within(0.2, stitches, blur))
-    * smoothstep(pot_radius, pot_radius + 5, radius)
-  rim = gourd.mix(laterite, within(0.17, abs(radius - pot_radius - 1.5 + zigzag * 1.8), blur))
+  (radius, angle) = (point.length(), point.y.atan2(point.x + 0.0001))
+  wavering = radius + zigzag(angle) * 2
+  to_stitches = min(abs(wavering - circle_radius - 3), abs(wavering - pot_radius - 3.8))
+  shadow = smoothstep(pot_radius, pot_radius + 5, radius)
+  cloth = indigo.mix(pale_indigo, within(0.2, to_stitches, blur)) * shadow
   earth
     .mix(cloth, within(circle_radius + 4.3, radius, blur))
-    .mix(rim, within(pot_radius + 2.4, radius, blur))
-    .mix(
-      gourd * (0.03 + (radius / pot_radius).powi(4) * 0.12),
-      within(pot_radius + 0.6, radius, blur),
-    )
+    .mix(calabash(radius, angle, blur), within(pot_radius + 2.4, radius, blur))
 }
+
+// It has a carved rim, and a flower of twelve petals scratched inside.
+fn calabash(radius: F32, angle: F32, blur: F32) -> Rgb {
+  rim = gourd.mix(
+    laterite,
+    within(0.17, abs(radius - pot_radius - 1.5 + zigzag(angle) * 1.8), blur),
+  )
+  to_petal = abs(modulo(radius * (1 - cos(angle * 12) * 0.11), 3) - 1.5)
+  inside =
+    gourd * (0.05 + (radius / pot_radius).powi(4) * 0.12 + within(0.14, to_petal, blur) * 0.12)
+  rim.mix(inside, within(pot_radius + 0.6, radius, blur))
+}
+
+fn zigzag(angle: F32) -> F32 { abs(fract(angle / tau * 36) - 0.5) - 0.25 }
 
 // How much of a pixel at this distance is within the limit.
 fn within(limit: F32, distance: F32, blur: F32) -> F32 { saturate(0.5 + (limit - distance) / blur) }

@@ -1,5 +1,5 @@
 // People, as they look from overhead. Each is sketched facing along the pen's x axis.
-import shading { sin, vec2 }
+import shading { vec2 }
 import ../market/crowd { Walker }
 import ../market/market { Market }
 import ../market/stalls { Stall }
@@ -7,7 +7,7 @@ import ../market/women { Woman }
 import ./booths { cotton, straw, wood }
 import ./shapes { Paint, Sketch, plain, printed }
 
-const skin = plain(0x5a3320)
+const skin = plain(0x6b3d26)
 const hair = plain(0x1c1210)
 const basket = printed(0x24161a, :rim, straw)
 const barrow = printed(0x24161a, :rim, 0x3f7f8c)
@@ -27,13 +27,13 @@ pub fn sketch_people(edit sketch: Sketch, market: Market) {
   for walker in market.crowd {
     pose = market.money.poses[walker.purse]
     sketch.move_to(pose.at, pose.facing)
-    sketch_walker(edit sketch, walker, sin(walker.walk.distance_covered(market.now()) * 1.1))
+    sketch_walker(edit sketch, walker, walker.walk.stride(market.now()))
   }
 
   for member, walk in market.circle.walks {
     pose = walk.pose(market.now())
     sketch.move_to(pose.at, pose.facing, 1.5)
-    sketch_member(edit sketch, Woman.of(member), sin(walk.distance_covered(market.now()) * 0.6))
+    sketch_member(edit sketch, Woman.of(member), walk.stride(market.now()))
   }
 }
 
@@ -48,12 +48,21 @@ pub fn sketch_keepers(edit sketch: Sketch) {
 
 // She wears a flowing boubou and a head tie with a bow, both in her own color.
 fn sketch_member(edit sketch: Sketch, woman: Woman, stride: F32) {
-  sketch_body(edit sketch, 0, printed(woman.color, :dots, 0x3a2030), stride)
+  sketch.add(
+    :oval,
+    -0.5,
+    0,
+    3.1,
+    3.7,
+    printed(woman.color, :spokes, woman.deep_color),
+    angle: stride * -0.2,
+  )
+  sketch_body(edit sketch, 0, printed(woman.color, :rim, cotton), stride)
   for side in [F32(-1), 1] {
     sketch.add(:leaf, -1.05, side * 0.45, 1.4, 0.7, plain(woman.color), angle: side * -0.8)
   }
 
-  sketch.disc(-0.1, 0, 1.7, printed(woman.color, :rim, cotton))
+  sketch.disc(-0.2, 0, 1.7, printed(woman.color, :stripes, woman.deep_color))
 }
 
 // The pen is at the load, where the coins are, and the walker comes behind it.

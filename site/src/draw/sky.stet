@@ -52,7 +52,9 @@ fn is_in(season: Season, wanted: Season) -> F32 {
 pub fn Sky.light_at(self, place: Vec2) -> Rgb {
   cloud = smoothstep(0.5, 0.85, noise(place * 0.011 + vec2(@seconds * 0.035, 0)))
   sway = vec2(sin(@seconds * 0.9 + place.y * 0.2), sin(@seconds * 0.7 + place.x * 0.2)) * 0.25
-  leaves = smoothstep(0.7, 0.45, noise(place * 0.4 + sway))
+  gaps =
+    (noise(place.rotate(vec2(0.3, 0.2)) + sway) + noise(place.rotate(vec2(0.3, 0.7)) - sway)) / 2
+  leaves = smoothstep(0.7, 0.45, gaps)
     * smoothstep(34, 24, ((place - plan.center) * vec2(0.75, 1)).length())
   outskirts = ((place - plan.center).abs() - plan.center).max(Vec2.zero()).length()
   @daylight * ((1 - cloud * 0.3) * (1 - leaves * 0.45) * mix(1, 0.3, smoothstep(2, 28, outskirts)))

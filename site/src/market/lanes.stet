@@ -66,6 +66,12 @@ pub fn Walk.distance_covered(self, now: Time) -> F32 {
   @length * (F32(now - @starts_at) / F32(@ends_at - @starts_at)).clamp(0, 1)
 }
 
+// This swings from -1 to 1 with each pair of steps, and comes to rest as the walk ends.
+pub fn Walk.stride(self, now: Time) -> F32 {
+  covered = @distance_covered(now)
+  (covered * 0.9).sin() * min(@length - covered, 1)
+}
+
 // Looking a little ahead and behind makes the walker turn smoothly at corners.
 pub fn Walk.pose(self, now: Time) -> Pose {
   covered = @distance_covered(now)

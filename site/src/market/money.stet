@@ -4,24 +4,14 @@ import math { tau }
 import random { Rng }
 import shading { Vec2, direction, sqrt, vec2 }
 import ../rules/ledger { Coin, Purse, coin_count, purse_count }
-import ../rules/rota { Member, member_count }
+import ../rules/rota { Member }
 import ../rules/tontine { Tontine, bowl, brass, dye_count, pot }
-import ./mat { Mat, Motif, Piece, Spot, golden_angle }
+import ./layout { Layout }
+import ./mat { Piece, Spot }
 import ./plan
 import ./speck { Pose, Speck, Time, dyeing_seconds }
 import ./stalls { Stall }
 import ./trail { Stop, Trail }
-
-// Coins lie on a mat, circle round a member who's carrying them, or are heaped in a walker's load.
-type Layout = mat(Mat) | ring | heap
-
-fn Layout.place_of(self, spot: Spot) -> Vec2 {
-  match self {
-    :mat(mat) => mat.place_of(spot)
-    :ring => direction(F32(spot) * golden_angle) * sqrt(12 + F32(spot) * 0.03)
-    :heap => direction(F32(spot) * golden_angle) * sqrt(F32(spot) * 0.035)
-  }
-}
 
 // How a payment travels. Its coins leave over `stagger` milliseconds, and spread by up to
 // `scatter`.
@@ -53,16 +43,12 @@ pub fn Money.new(seed: Int, amounts: [Size]) -> Money {
     if purse != dealer and amount > 0 { tontine.trade(dealer, purse, amount) }
   }
 
-  var layouts = List.filled(purse_count, Layout.heap)
   var poses = List.filled(purse_count, Pose { at: plan.center })
-  layouts[pot] = :mat(Mat.flower())
-  for member in 0..member_count { layouts[bowl(member)] = :ring }
   for stall in Stall.all {
-    motif = Motif.all[(stall.column * 2 + stall.row * 5) % Motif.all.size]
-    layouts[stall.purse()] = :mat(Mat.woven(motif, Int(stall) % dye_count))
     poses[stall.purse()] = Pose { at: stall.block().mat_center() }
   }
 
+  layouts = layout.for_each_purse()
   specks = List.filled_by(coin_count, coin => unplaced(coin))
   spots = List.filled(coin_count, Spot(0))
   var money = Money { tontine, specks, poses, layouts, spots, rng: random.new(seed) }
@@ -82,6 +68,8 @@ fn unplaced(coin: Coin) -> Speck {
     swing: nowhere,
     leaves_at: 0,
     hop_seconds: 1,
+    from_radius: 0,
+    to_radius: 0,
     coin: u16(coin),
     holder: pot,
     dye: brass,
@@ -199,6 +187,8 @@ fn Money.launch(edit self, coin: Coin, purse: Purse, spot: Spot, toss: Toss) {
     swing: vec2(0, -0.16) * way.length() + direction(angle * tau) * (sqrt(reach) * toss.scatter),
     leaves_at: u32.wrap(@now + delay),
     hop_seconds: max(toss.seconds, way.length() / 60),
+    from_radius: before.radius(u32.wrap(@now)),
+    to_radius: @layouts[purse].coin_radius(),
     coin: before.coin,
     holder: u8(purse),
     dye: u8(@tontine.dyes[coin]),

@@ -1,6 +1,6 @@
 // A coin as it's seen. Its place is a function of the time, so the CPU only says when each hop
 // begins, and the GPU moves all thirty thousand.
-import shading { Vec2, saturate, smoothstep, vec2 }
+import shading { Vec2, mix, saturate, smoothstep, vec2 }
 
 // The market's clock counts milliseconds.
 pub type Time = Int
@@ -19,6 +19,8 @@ pub data Speck {
   swing: Vec2,
   leaves_at: u32,
   hop_seconds: F32,
+  from_radius: F32,
+  to_radius: F32,
   coin: u16,
   holder: u8,
   dye: u8,
@@ -34,6 +36,8 @@ pub fn Speck.seconds_since_leaving(self, now: u32) -> F32 {
 pub fn Speck.progress(self, now: u32) -> F32 {
   saturate(@seconds_since_leaving(now) / @hop_seconds)
 }
+
+pub fn Speck.radius(self, now: u32) -> F32 { mix(@from_radius, @to_radius, @progress(now)) }
 
 pub fn Speck.place(self, holder: Pose, now: u32) -> Vec2 {
   eased = smoothstep(0, 1, @progress(now))

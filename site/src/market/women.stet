@@ -24,5 +24,5 @@ pub fn Woman.of(member: Member) -> Woman { Woman.all[member] }
 pub fn name_of(member: Member) -> Str { Stall.of_member(member).keeper }
 
 pub fn color_of(dye: Dye) -> u32 {
-  if dye == brass { 0xb9935c } else { Woman.of(dye).color }
+  if dye == brass { 0xc9a163 } else { Woman.of(dye).color }
 }

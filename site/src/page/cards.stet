@@ -27,16 +27,18 @@ view WomanCard(portrait: Portrait) {
     <p class="lead">{ambition(woman)}</p>
     <p>{portrait.reach}</p>
     <p>{portrait.turn}</p>
-    if portrait.has_coins {
-      <button class="small" on.click={stage.send(:follow_coin_of(portrait.member))}>
-        "Follow her farthest coin home"
-      </button>
-    }
-    if portrait.can_swap_with is some(friend) {
-      <button class="small" on.click={stage.send(:ask_for_swap(portrait.member))}>
-        "Ask {name_of(friend)} to swap turns"
-      </button>
-    }
+    <div class="actions">
+      if portrait.has_coins {
+        <button class="small" on.click={stage.send(:follow_coin_of(portrait.member))}>
+          "Follow her farthest coin home"
+        </button>
+      }
+      if portrait.can_swap_with is some(friend) {
+        <button class="small" on.click={stage.send(:ask_for_swap(portrait.member))}>
+          "Ask {name_of(friend)} to swap turns"
+        </button>
+      }
+    </div>
   </Card>
 }
 
@@ -50,7 +52,7 @@ view CoinCard(told: Tale) {
 view Card(dye: Dye, title: Str, subtitle: Str, children: view()) {
   <aside class="focus" aria-label="About {title}">
     <Swatch dye={dye}/>
-    <div>
+    <div class="words">
       <h2>"{title} " <small>{subtitle}</small></h2>
       children()
     </div>
