@@ -16,6 +16,9 @@ main > header > hgroup { text-shadow: 0 1px 3px #000, 0 0 12px #000; white-space
 main > header > hgroup p { color: inherit; font-size: 0.85rem; }
 h1 { font: italic 500 1.7rem/1.2 var(--font-heading); }
 .tools { grid-area: 1 / 3; display: grid; justify-items: end; gap: 0.35rem; }
+.tools .row { --gap: 0.3rem; flex-wrap: nowrap; }
+.about { pointer-events: auto; }
+.about p { margin-block: 0.8rem; }
 
 .hint { margin: 0.3rem 0 0; padding: 0.3rem 0.9rem; border-radius: 1rem; background: var(--glass); font-size: 0.85rem; text-align: center; }
 .focus { display: grid; grid-template-columns: 0.4rem 1fr auto; column-gap: 0.7rem; width: min(44rem, 100vw - 2.2rem); border-radius: 0.5rem; overflow: hidden; background: var(--glass); box-shadow: 0 0 0 1px #fbeed522; font-size: 0.8rem; line-height: 1.35; pointer-events: auto; }
@@ -66,7 +69,7 @@ main > footer { inset: auto 0 0; display: grid; grid-template-columns: minmax(0,
   main > header > hgroup p { font-size: 0.68rem; }
   .tools { grid-auto-flow: row; }
   .pots { order: 0; }
-  .tools button { padding-inline: 0.5rem; }
+  .tools button { padding-inline: 0.35rem; }
   .pots li { width: 0.65rem; height: 1.4rem; }
   .headline { font-size: 1rem; }
 }

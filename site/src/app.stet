@@ -1,6 +1,7 @@
 // The page: the market fills the window, and its words and controls lie round the edges.
 import extra/gestures
 import widgets/tooltips
+import ./page/about { About }
 import ./page/board { Pots, Signs, Turns }
 import ./page/cards { FocusCard }
 import ./page/controls { MarketCanvas, PaceButtons, ZoomButtons }
@@ -9,8 +10,10 @@ import ./page/stage
 fn press(event: KeyEvent) {
   if event.key == "Escape" { stage.send(:let_go) }
 
+  // No button has a use for the camera's keys, so they work wherever the focus is.
+  key = KeyEvent { ..event, target_is_self: true }
   window = stage.camera.window
-  if gestures.key(event, F64(window.x), F64(window.y)) is some(motion) { controls.follow(motion) }
+  if gestures.key(key, F64(window.x), F64(window.y)) is some(motion) { controls.follow(motion) }
 }
 
 view Page() {
@@ -20,7 +23,7 @@ view Page() {
     <header>
       <hgroup><h1>"Her Week for the Pot"</h1><p>{stage.bulletin.dateline}</p></hgroup>
       <FocusCard/>
-      <div class="tools"><PaceButtons/><Pots/></div>
+      <div class="tools"><div class="row"><PaceButtons/><About/></div><Pots/></div>
     </header>
     <footer>
       <ZoomButtons/>

@@ -161,3 +161,22 @@ test "a touched coin is ringed in the middle of the window, and its card says wh
   // The ring breathes, so it's somewhere from 14 to 18 pixels out. Brass has far less blue in it.
   expect [593.0, 594.0, 595.0, 596.0].any(x => tab.color_at(css("canvas"), x, 381.0).b > 235)
 }
+
+test "a dialog explains the circle" {
+  tab = open_tab("/")
+  tab.click("About this market")
+  expect tab.has_text(css("dialog"), "each puts 250 coins in a calabash")
+  tab.click("Back to the market")
+  expect tab.count(css("dialog")) == 0
+}
+
+test "the keys zoom in, even after a button has been pressed" {
+  set_time_limit(12m)
+  tab = open_market()
+  tab.set_gpu_drawing(false)
+  tab.click("Pause")
+  tab.press("+")
+  tab.press("+")
+  wait(500ms)
+  expect tab.count(css(".signs span")) == 44
+}
