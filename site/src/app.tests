@@ -1,4 +1,8 @@
+import shading { vec2 }
 import test_tabs { BrowserTab, TestColor, css, open_blank_tab, open_tab, wait }
+import ./market/cloth { Stitch, stitch_at }
+import ./market/market { Market }
+import ./market/stalls { Stall }
 
 with test_tabs
 
@@ -8,7 +12,7 @@ fn open_market() -> BrowserTab {
   tab.add_gpu()
   tab.resize(1158, 762)
   tab.set_frame_rate(4)
-  tab.visit("/")
+  tab.visit("/?seed=1")
   look_after(tab, 500ms)
   tab
 }
@@ -57,7 +61,7 @@ test "the first screen has earth, a river, stalls and coins" {
   expect green_awning.g > green_awning.r
 
   // The millet seller's mat has square bands of brass, with a bare line between each two.
-  (band, bare_line) = (color_of(tab, 62.5, 41.5), color_of(tab, 62.5, 43.5))
+  (band, bare_line) = (coins_at(tab, 62.5, 41.5), color_of(tab, 62.5, 43.5))
   expect band.r > 140 and band.r > band.b
   expect bare_line.r < 90
 }
@@ -179,4 +183,46 @@ test "the keys zoom in, even after a button has been pressed" {
   tab.press("+")
   wait(500ms)
   expect tab.count(css(".signs span")) == 44
+}
+
+// These tests run a twin of the page's market, to learn where in the picture to look.
+test "a porter's barrow stands where he's bargaining" {
+  set_time_limit(12m)
+  var twin = Market(1)
+  twin.advance(20_000)
+  porter = twin.crowd.first_where(
+    walker => walker.purse % 5 == 0 and walker.walk.distance_covered(20_750) == 0
+  ) else panic("no porter is standing still")
+  pose = twin.money.poses[porter.purse]
+
+  // The barrow's front edge is painted blue, and it stands on red earth.
+  edge = pose.at + pose.facing * 2.05
+  color = color_of(open_market(), F64(edge.x), F64(edge.y))
+  expect color.b > color.r
+}
+
+test "by the eighth week the ground is dyed, the pots are mixed, and the rains have come" {
+  set_time_limit(12m)
+  tab = open_market()
+  dry_earth = color_of(tab, 184.0, 70.0)
+  tab.set_gpu_drawing(false)
+  tab.click("10×")
+  wait(30s)
+  tab.click("Pause")
+  look_after(tab, 2s)
+  expect tab.is_visible("Week 8 · Round 1 · The rains")
+  expect tab.attribute(css(".pots li:last-child"), "aria-label") == "Week 7's pot held 6 colors"
+  expect Int(color_of(tab, 184.0, 70.0).r) * 10 < Int(dry_earth.r) * 9
+
+  // The ground between the two heaps of stock is turquoise wherever Oumou's coins have led.
+  var twin = Market(1)
+  twin.advance(320_000)
+  dyed = Stall.all[12..]
+      .map(stall => stall.block().yard(1).mix(stall.block().yard(2), 0.5) + vec2(0, 2.8))
+      .first_where(
+        place => twin.cloth.stitches[stitch_at(place)] is Stitch { dye: 3, depth: 15..=20, .. }
+      )
+    else panic("no stall is turquoise")
+  ground = color_of(tab, F64(dyed.x), F64(dyed.y))
+  expect ground.g > ground.r + 15 and ground.b > ground.r + 15
 }

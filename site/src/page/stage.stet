@@ -34,6 +34,12 @@ fn window_size() -> Vec2 {
   vec2(F32(width), F32(height))
 }
 
+// Each visit has its own luck, unless the address ends in something like `?seed=7`.
+fn choose_seed() -> Int {
+  address = Window.address()
+  address.cut_text("?seed=").1?.to_int() else Random.below(1_000_000)
+}
+
 // A browser may take its GPU away, as after a long sleep. Only the scene is lost with it.
 task find_gpu {
   loop {
@@ -51,7 +57,7 @@ task find_gpu {
 task play {
   run while @screen is some(canvas)
 
-  var show = Show(Random.below(1_000_000), window_size())
+  var show = Show(choose_seed(), window_size())
   var scene: Scene? = none
   var last_frame = (await Window.next_frame()).to_int_clamped()
   loop {
