@@ -26,7 +26,10 @@ pub fn Camera.new(window: Vec2) -> Camera {
   camera
 }
 
-pub fn Camera.resize(edit self, window: Vec2) { @window = window.max(vec2(1, 1)) }
+pub fn Camera.resize(edit self, window: Vec2) {
+  @window = window.max(vec2(1, 1))
+  @wanted_zoom = @limit(@wanted_zoom)
+}
 
 // How many pixels one of the market's units covers.
 pub fn Camera.scale(self) -> F32 {

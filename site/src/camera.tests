@@ -24,3 +24,11 @@ test "no gestures lose the market" (drags: List<(i16, i16, u8)>) {
 test "a window with no size still has a scale" {
   expect Camera(vec2(0, 0)).to_market(vec2(0, 0)).is_finite()
 }
+
+test "a window that grows doesn't end up closer than the limit" {
+  var camera = Camera(window / 4)
+  camera.zoom_by(1000)
+  camera.resize(window)
+  camera.glide(10, none)
+  expect camera.scale() < 32.01
+}
