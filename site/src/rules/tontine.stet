@@ -57,11 +57,16 @@ pub fn Tontine.trade(edit self, from: Purse, to: Purse, amount: Size) {
 
 pub fn Tontine.stir(edit self, purse: Purse, first: Size, second: Size) {
   require first < @ledger.balance(purse) and second < @ledger.balance(purse)
+  claim @dyes == old @dyes
 
   @ledger.stir(purse, first, second)
 }
 
 pub fn Tontine.swap_turns(edit self, asker: Member, friend: Member) -> Bool {
+  claim result == (asker != friend and old @rota.is_waiting(asker) and old @rota.is_waiting(friend))
+  claim if result { @rota.order[old @rota.place_of(friend)] == asker }
+  claim @dyes == old @dyes and @ledger.purses == old @ledger.purses
+
   @rota.swap(asker, friend)
 }
 
@@ -69,6 +74,7 @@ pub fn Tontine.swap_turns(edit self, asker: Member, friend: Member) -> Bool {
 pub fn Tontine.fill_pot(edit self) -> Bool {
   spec all_can_pay = every member: Member { (old @ledger).balance(bowl(member)) >= share }
   claim result == (all_can_pay and not old @is_pot_full)
+  claim @dyes == old @dyes
   claim if result { @is_pot_full } else { identical(self, old self) }
   claim if result {
     every member: Member {
