@@ -25,7 +25,12 @@ pub fn Rota.new() -> Rota {
   Rota { order: [0, 1, 2, 3, 4, 5, 6, 7, 8, 9, 10, 11] }
 }
 
-pub fn Rota.next(self) -> Member { @order[@turn] }
+pub fn Rota.next(self) -> Member {
+  claim result == @order[@takers.size % member_count]
+  claim @takers.count_of(result) == @rounds_done
+
+  @order[@turn]
+}
 
 // Whether her pot is still to come in this round.
 pub fn Rota.is_waiting(self, member: Member) -> Bool {
@@ -59,17 +64,21 @@ pub fn Rota.advance(edit self) {
   }
 }
 
+// The two have each other's places, and nothing else has changed.
+pub spec fn is_swap(before: Rota, after: Rota, one: Member, other: Member) -> Bool {
+  after.takers == before.takers
+    and after.turn == before.turn
+    and after.rounds_done == before.rounds_done
+    and every place, was in before.order {
+      after.order[place] == (if was == one { other } else if was == other { one } else { was })
+    }
+}
+
 // Two friends change places. It's refused if either has had her pot in this round, since she would
 // then get a second one.
 pub fn Rota.swap(edit self, asker: Member, friend: Member) -> Bool {
   claim result == (asker != friend and old @is_waiting(asker) and old @is_waiting(friend))
-  claim result or identical(self, old self)
-  claim @takers == old @takers
-  claim if result {
-    every place, was in old @order {
-      @order[place] == (if was == asker { friend } else if was == friend { asker } else { was })
-    }
-  }
+  claim if result { is_swap(old self, self, asker, friend) } else { identical(self, old self) }
 
   if asker == friend or not @is_waiting(asker) or not @is_waiting(friend) { return false }
   @order.swap(@place_of(asker), @place_of(friend))

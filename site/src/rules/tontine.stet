@@ -2,7 +2,7 @@
 // all. The rest of the program can only move coins through a Tontine, so it can't break these
 // rules.
 import ./ledger { Coin, Ledger, Purse, coin_count }
-import ./rota { Member, Rota, member_count }
+import ./rota { Member, Rota, is_swap, member_count }
 
 pub const share = 250
 pub const pot_size = share * member_count
@@ -50,14 +50,14 @@ pub fn Tontine.trade(edit self, from: Purse, to: Purse, amount: Size) {
   require from != pot and to != pot and from != to and amount <= @ledger.balance(from)
   claim @ledger.balance(from) == old @ledger.balance(from) - amount
   claim @ledger.balance(to) == old @ledger.balance(to) + amount
-  claim @dyes == old @dyes
+  claim identical(self, Tontine { ..old self, ledger: @ledger })
 
   @ledger.pay(from, to, amount)
 }
 
 pub fn Tontine.stir(edit self, purse: Purse, first: Size, second: Size) {
   require first < @ledger.balance(purse) and second < @ledger.balance(purse)
-  claim @dyes == old @dyes
+  claim identical(self, Tontine { ..old self, ledger: @ledger })
 
   @ledger.stir(purse, first, second)
 }
@@ -65,7 +65,8 @@ pub fn Tontine.stir(edit self, purse: Purse, first: Size, second: Size) {
 pub fn Tontine.swap_turns(edit self, asker: Member, friend: Member) -> Bool {
   claim result == (asker != friend and old @rota.is_waiting(asker) and old @rota.is_waiting(friend))
   claim if result { @rota.order[old @rota.place_of(friend)] == asker }
-  claim @dyes == old @dyes and @ledger.purses == old @ledger.purses
+  claim if result { is_swap(old @rota, @rota, asker, friend) } else { identical(self, old self) }
+  claim identical(self, Tontine { ..old self, rota: @rota })
 
   @rota.swap(asker, friend)
 }
@@ -74,7 +75,7 @@ pub fn Tontine.swap_turns(edit self, asker: Member, friend: Member) -> Bool {
 pub fn Tontine.fill_pot(edit self) -> Bool {
   spec all_can_pay = every member: Member { (old @ledger).balance(bowl(member)) >= share }
   claim result == (all_can_pay and not old @is_pot_full)
-  claim @dyes == old @dyes
+  claim @dyes == old @dyes and identical(@rota, old @rota)
   claim if result { @is_pot_full } else { identical(self, old self) }
   claim if result {
     every member: Member {
@@ -102,6 +103,7 @@ pub fn Tontine.award_pot(edit self) {
   spec taker = old @rota.next()
   spec coins = (old @ledger).purses[pot]
   claim @rota.takers == old @rota.takers + [taker]
+  claim @rota.order == old @rota.order
   claim @ledger.purses[bowl(taker)] == (old @ledger).purses[bowl(taker)] + coins
   claim every coin: Coin {
     @dyes[coin] == (if coins.has(coin) { taker } else { (old @dyes)[coin] })
