@@ -29,15 +29,20 @@ pub fn Ledger.new(first: Purse) -> Ledger {
 
 pub fn Ledger.balance(self, purse: Purse) -> Size { @purses[purse].size }
 
+// Apart from these two, every purse has the same coins in the same order.
+pub spec fn differ_only_in(before: Ledger, after: Ledger, one: Purse, other: Purse) -> Bool {
+  every purse: Purse {
+    purse == one or purse == other or after.purses[purse] == before.purses[purse]
+  }
+}
+
 // Moves coins from the top of one purse to the top of another.
 pub fn Ledger.pay(edit self, from: Purse, to: Purse, amount: Size) {
   require from != to and amount <= @balance(from)
   spec kept = old @balance(from) - amount
   claim @purses[from] == (old @purses)[from][..kept]
   claim @purses[to] == (old @purses)[to] + (old @purses)[from][kept..]
-  claim every other: Purse {
-    other == from or other == to or @purses[other] == (old @purses)[other]
-  }
+  claim differ_only_in(old self, self, from, to)
 
   left = @balance(from) - amount
   handful: List<Coin> = @purses[from][left..]

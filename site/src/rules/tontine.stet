@@ -1,7 +1,7 @@
 // The savings circle. Each week its members put the same share in a pot, and one of them takes it
 // all. The rest of the program can only move coins through a Tontine, so it can't break these
 // rules.
-import ./ledger { Coin, Ledger, Purse, coin_count }
+import ./ledger { Coin, Ledger, Purse, coin_count, differ_only_in }
 import ./rota { Member, Rota, is_swap, member_count }
 
 pub const share = 250
@@ -15,6 +15,14 @@ pub const dye_count = member_count + 1
 
 // The purse in which a member brings her share to a meeting, and takes her pot away.
 pub fn bowl(member: Member) -> Purse { 1 + member }
+
+pub spec fn is_bowl(purse: Purse) -> Bool {
+  any member: Member { purse == bowl(member) }
+}
+
+pub proof fn each_has_her_own_bowl(one: Member, other: Member) {
+  claim bowl(one) != pot and (bowl(one) == bowl(other)) == (one == other)
+}
 
 pub type Tontine {
   pub readonly ledger: Ledger,
@@ -32,9 +40,14 @@ pub type Tontine {
   claim every member: Member {
     @taken_out[member] == pot_size * @rota.takers.count_of(member)
   }
+  // These two also bind any method that's added later.
+  claim every method except [swap_turns] { @rota.order == old @rota.order }
+  claim every method except [award_pot] { @dyes == old @dyes and @rota.takers == old @rota.takers }
 
 pub fn Tontine.new(first_holder: Purse) -> Tontine {
   require first_holder != pot
+  claim result.ledger.balance(first_holder) == coin_count and result.rota.takers.is_empty()
+  claim every dye in result.dyes { dye == brass }
 
   Tontine {
     ledger: Ledger(first_holder),
@@ -50,6 +63,10 @@ pub fn Tontine.trade(edit self, from: Purse, to: Purse, amount: Size) {
   require from != pot and to != pot and from != to and amount <= @ledger.balance(from)
   claim @ledger.balance(from) == old @ledger.balance(from) - amount
   claim @ledger.balance(to) == old @ledger.balance(to) + amount
+  spec kept = old @ledger.balance(from) - amount
+  claim @ledger.purses[from] == (old @ledger).purses[from][..kept]
+  claim @ledger.purses[to] == (old @ledger).purses[to] + (old @ledger).purses[from][kept..]
+  claim differ_only_in(old @ledger, @ledger, from, to)
   claim identical(self, Tontine { ..old self, ledger: @ledger })
 
   @ledger.pay(from, to, amount)
@@ -57,6 +74,8 @@ pub fn Tontine.trade(edit self, from: Purse, to: Purse, amount: Size) {
 
 pub fn Tontine.stir(edit self, purse: Purse, first: Size, second: Size) {
   require first < @ledger.balance(purse) and second < @ledger.balance(purse)
+  claim is_permutation(@ledger.purses[purse], (old @ledger).purses[purse])
+  claim differ_only_in(old @ledger, @ledger, purse, purse)
   claim identical(self, Tontine { ..old self, ledger: @ledger })
 
   @ledger.stir(purse, first, second)
@@ -83,6 +102,14 @@ pub fn Tontine.fill_pot(edit self) -> Bool {
     }
   }
 
+  claim every purse: Purse {
+    purse == pot or is_bowl(purse) or @ledger.purses[purse] == (old @ledger).purses[purse]
+  }
+
+  claim every member: Member {
+    @ledger.purses[bowl(member)].is_prefix_of((old @ledger).purses[bowl(member)])
+  }
+
   if @is_pot_full { return false }
   for member in 0..member_count {
     if @ledger.balance(bowl(member)) < share { return false }
@@ -105,6 +132,7 @@ pub fn Tontine.award_pot(edit self) {
   claim @rota.takers == old @rota.takers + [taker]
   claim @rota.order == old @rota.order
   claim @ledger.purses[bowl(taker)] == (old @ledger).purses[bowl(taker)] + coins
+  claim not @is_pot_full and differ_only_in(old @ledger, @ledger, pot, bowl(taker))
   claim every coin: Coin {
     @dyes[coin] == (if coins.has(coin) { taker } else { (old @dyes)[coin] })
   }
