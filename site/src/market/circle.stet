@@ -2,6 +2,7 @@
 import math { tau }
 import random { Rng }
 import shading { direction }
+import ../rules/ledger { Coin }
 import ../rules/rota { Member, member_count }
 import ../rules/tontine { bowl, brass, pot, share }
 import ./ambitions
@@ -91,7 +92,7 @@ fn Circle.set_out(edit self, edit money: Money, homing: Homing?) {
 
   meeting_time = money.now + Custom.fill_pot.starts_at - Custom.set_out.starts_at
   for member in 0..member_count {
-    count_out_share(member, edit money)
+    count_out_share(member, homing?.coin, edit money)
     @walks[member] = seating.walk_to_meeting(member, meeting_time)
   }
 
@@ -107,16 +108,22 @@ fn save_for_pot(homing: Homing, edit money: Money) {
   }
 }
 
-// After a very thin week, she makes up her share by selling stock to whoever has done best.
-fn count_out_share(member: Member, edit money: Money) {
+// After a very thin week, she makes up her share by selling stock to whoever has done best. She
+// leaves out a followed coin that has a friend's color, which it would lose in the pot.
+fn count_out_share(member: Member, followed: Coin?, edit money: Money) {
+  kept_back = if followed is some(coin) and is_a_friends(coin, member, money) { coin } else { none }
   own = Stall.of_member(member).purse()
   due = share - money.balance(bowl(member))
-  saved = min(money.balance(own), due)
-  money.pay(own, bowl(member), saved, :handful)
+  saved = min(money.spendable(own, kept_back), due)
+  money.pay(own, bowl(member), saved, :handful, kept_back: kept_back)
   if saved < due {
     buyer = Stall.all.max_by(stall => money.balance(stall.purse())) else panic("there are stalls")
-    money.pay(buyer.purse(), bowl(member), due - saved, :stream)
+    money.pay(buyer.purse(), bowl(member), due - saved, :stream, kept_back: kept_back)
   }
+}
+
+fn is_a_friends(coin: Coin, member: Member, money: Money) -> Bool {
+  Member.of(money.tontine.dyes[coin]) is some(owner) and owner != member
 }
 
 fn Circle.fill_pot(edit self, edit money: Money) {

@@ -2,8 +2,45 @@ import ../rules/ledger { purse_count }
 
 test "a member with an empty mat still brings a whole share" {
   var money = Money(1, List.filled(purse_count, Size(0)))
-  count_out_share(3, edit money)
+  count_out_share(3, none, edit money)
   expect money.balance(bowl(3)) == 250
+}
+
+// Aminata has the first pot in her bowl, and the rice seller has all the other coins.
+fn after_first_pot() -> Money {
+  var money = Money(1, List.filled(purse_count, Size(0)))
+  for member in 0..member_count { count_out_share(member, none, edit money) }
+  _ = money.fill_pot()
+  money.award_pot()
+  money
+}
+
+test "a friend leaves a followed coin on her mat, even if that makes her short" {
+  others = each(0, 249, 250, 251)
+  var money = after_first_pot()
+  (coin, mat) = (money.tontine.ledger.purses[bowl(0)][0], Stall.dried_fish.purse())
+  money.pay(Stall.rice.purse(), mat, others, :nudge)
+  money.hand_over(coin, mat)
+  count_out_share(3, coin, edit money)
+  expect money.holder_of(coin) == mat and money.balance(bowl(3)) == 250
+}
+
+test "the stall that makes up a thin share doesn't do it with the followed coin" {
+  var money = after_first_pot()
+  (coin, rice) = (money.tontine.ledger.purses[bowl(0)][0], Stall.rice.purse())
+  money.pay(rice, 100, 27_000 - 250, :nudge)
+  money.hand_over(coin, rice)
+  count_out_share(3, coin, edit money)
+  expect money.tontine.ledger.purses[rice] == [coin] and money.balance(bowl(3)) == 250
+}
+
+test "a followed coin that has come home can go in her own share" {
+  var money = after_first_pot()
+  coin = money.tontine.ledger.purses[bowl(0)][0]
+  money.hand_over(coin, Stall.tailoring.purse())
+  money.pay(bowl(0), Stall.rice.purse(), 2999, :nudge)
+  count_out_share(0, coin, edit money)
+  expect money.holder_of(coin) == bowl(0)
 }
 
 test "a need in the third week brings one turn forward, and puts one back" {

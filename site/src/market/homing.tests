@@ -11,14 +11,19 @@ fn comes_home(edit market: Market, coin: Coin, weeks: Int) -> Bool {
   false
 }
 
-test "each woman's farthest coin comes home within three weeks" {
+test "each woman's farthest coin comes home to her within three weeks, and keeps her color" {
   set_time_limit(3m)
-  var market = Market(each(1, 2))
+  var market = Market(each(1, 2, 7))
   market.advance(12 * week_length)
   for member in 0..member_count {
     coin = market.farthest_coin(member) else panic("she has had a pot")
     expect not is_home(coin, market.money)
     expect comes_home(edit market, coin, 3)
+
+    // A coin that had been through the pot would be at home too, but with someone else.
+    books = market.money.tontine
+    expect books.dyes[coin] == member
+    expect [1 + member, 13 + member].any(hers => books.ledger.purses[hers].has(coin))
   }
 }
 

@@ -104,10 +104,24 @@ pub fn Money.mix_of(self, purse: Purse) -> List<Int> {
   counts
 }
 
+// How many coins a purse has, apart from one that's to be kept back.
+pub fn Money.spendable(self, purse: Purse, kept_back: Coin?) -> Size {
+  @balance(purse) - Int(kept_back is some(coin) and @tontine.ledger.purses[purse].has(coin))
+}
+
 // Pays with coins that are picked at random, which is what mixes the colors.
-pub fn Money.pay(edit self, from: Purse, to: Purse, amount: Size, toss: Toss) {
+pub fn Money.pay(edit self, from: Purse, to: Purse, amount: Size, toss: Toss, kept_back: Coin? = none) {
+  require amount <= @spendable(from, kept_back)
+
+  // A coin that's kept back goes to the bottom, and the others are picked from above it.
+  var lowest = 0
+  if kept_back is some(coin) and @tontine.ledger.purses[from].find(coin) is some(position) {
+    @tontine.stir(from, position, 0)
+    lowest = 1
+  }
+
   size = @balance(from)
-  for k in 0..amount { @tontine.stir(from, @rng.below(size - k), size - 1 - k) }
+  for k in 0..amount { @tontine.stir(from, lowest + @rng.below(size - lowest - k), size - 1 - k) }
   @pay_from_top(from, to, amount, toss)
 }
 
