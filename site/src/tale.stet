@@ -27,6 +27,10 @@ fn progress(coin: Coin, money: Money) -> Text {
   keeper = Homing.of(coin, money).home.keeper
   if money.holder_of(coin) == pot { return "It's in the pot, and is about to take a new color." }
   if money.tontine.dyes[coin] == brass { return "It has no home yet, so it's making for the pot." }
+  if homing.is_pledged(coin, money) {
+    return "It's in {holder_name(money.holder_of(coin))}'s share, so it's going back to the pot."
+  }
+
   if not homing.is_home(coin, money) { return "It's on its way home to {keeper}." }
   "It's home with {keeper}, after {money.trails[coin].hops.with_noun("hop", "hops")}."
 }

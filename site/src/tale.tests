@@ -17,6 +17,17 @@ test "a coin's tale goes from the pot to the carpenter and the tea seller, and h
   expect home.hands == "… → Aminata → the carpenter → the tea seller → a porter → Aminata's stall"
 }
 
+test "a coin that's touched when it's already in a friend's share isn't said to be going home" {
+  var market = Market(1)
+  market.advance(37_000)
+  var money = copy market.money
+  coin = money.tontine.ledger.purses[Stall.carpenter.purse()].last() else panic("he was paid")
+  money.hand_over(coin, bowl(11))
+  expect Tale.of(coin, money).progress == "It's in Nana's share, so it's going back to the pot."
+  money.hand_over(coin, bowl(0))
+  expect Tale.of(coin, money).progress == "It's home with Aminata, after 4 hops."
+}
+
 test "a coin that has never moved is brass, and has had one holder" {
   expect Tale.of(0, Market(1).money) == Tale {
     dye: brass,

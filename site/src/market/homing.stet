@@ -2,7 +2,7 @@
 // has luck on its side, and is handed to people who are going its way.
 import ../rules/ledger { Coin }
 import ../rules/rota { Member, member_count }
-import ../rules/tontine { bowl }
+import ../rules/tontine { bowl, pot }
 import ./money { Money }
 import ./plan
 import ./stalls { Stall }
@@ -35,4 +35,10 @@ pub fn Homing.pass_next_door(self, stall: Stall, edit money: Money) {
 pub fn is_home(coin: Coin, money: Money) -> Bool {
   owner = Member.of(money.tontine.dyes[coin]) else return false
   money.holder_of(coin) == bowl(owner) or money.holder_of(coin) == Stall.of_member(owner).purse()
+}
+
+// A coin that's already in the pot, or in a friend's share, is past helping.
+pub fn is_pledged(coin: Coin, money: Money) -> Bool {
+  holder = money.holder_of(coin)
+  holder == pot or (bowl(0) <= holder <= bowl(member_count - 1) and not is_home(coin, money))
 }

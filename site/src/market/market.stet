@@ -7,7 +7,7 @@ import ../rules/tontine { bowl }
 import ./circle { Circle }
 import ./cloth { Cloth }
 import ./crowd { Walker }
-import ./homing { Homing }
+import ./homing { Homing, is_pledged }
 import ./money { Money }
 import ./plan
 import ./speck { Time }
@@ -48,11 +48,11 @@ pub fn Market.now(self) -> Time { @money.now }
 
 pub fn Market.place_of(self, member: Member) -> Vec2 { @money.poses[bowl(member)].at }
 
-// The coin of her color that has strayed farthest from her stall.
+// The coin of her color that has strayed farthest from her stall, and can still get home.
 pub fn Market.farthest_coin(self, member: Member) -> Coin? {
   home = Stall.of_member(member).block().center()
   @money.specks
-    .filter(speck => speck.dye == member)
+    .filter(speck => speck.dye == member and not is_pledged(speck.coin, @money))
     .map(speck => Coin(speck.coin))
     .max_by(coin => plan.gap(@money.place_of(coin), home))
 }

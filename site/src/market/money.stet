@@ -110,7 +110,14 @@ pub fn Money.spendable(self, purse: Purse, kept_back: Coin?) -> Size {
 }
 
 // Pays with coins that are picked at random, which is what mixes the colors.
-pub fn Money.pay(edit self, from: Purse, to: Purse, amount: Size, toss: Toss, kept_back: Coin? = none) {
+pub fn Money.pay(
+  edit self,
+  from: Purse,
+  to: Purse,
+  amount: Size,
+  toss: Toss,
+  kept_back: Coin? = none,
+) {
   require amount <= @spendable(from, kept_back)
 
   // A coin that's kept back goes to the bottom, and the others are picked from above it.
@@ -121,7 +128,10 @@ pub fn Money.pay(edit self, from: Purse, to: Purse, amount: Size, toss: Toss, ke
   }
 
   size = @balance(from)
-  for k in 0..amount { @tontine.stir(from, lowest + @rng.below(size - lowest - k), size - 1 - k) }
+  for k in 0..amount {
+    @tontine.stir(from, lowest + @rng.below(size - lowest - k), size - 1 - k)
+  }
+
   @pay_from_top(from, to, amount, toss)
 }
 
