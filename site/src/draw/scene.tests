@@ -1,0 +1,108 @@
+import shading { vec2 }
+import ../rules/rota { Member }
+import ../show { Pace }
+
+const window = vec2(1158, 762)
+
+// One frame, in the order in which page/stage.stet plays it.
+fn play_frame(edit show: Show, edit scene: Scene, milliseconds: Size) {
+  show.advance(milliseconds, window)
+  scene.catch_up(show)
+}
+
+// The GPU has a speck for each of the 30,000 coins, with the holder and color that the books give.
+fn shows_the_books(scene: Scene, market: Market) -> Bool {
+  (specks, books) = (scene.specks.read(), market.money.tontine)
+  for purse, coins in books.ledger.purses {
+    for coin in coins {
+      speck = specks[coin]
+      if speck.coin != coin or speck.holder != purse or speck.dye != books.dyes[coin] {
+        return false
+      }
+    }
+  }
+
+  specks.size == 30_000 and specks == market.money.specks
+}
+
+test "the GPU has every coin as the market does, after each frame of a week at each pace" {
+  set_time_limit(3m)
+  (pace, frame) = each((Pace.stroll, 250), (Pace.bustle, 100), (Pace.race, 17))
+  var show = Show(7, window)
+  var scene = Scene(show.market)
+  show.obey(:set_pace(pace))
+  while show.market.now() < 64_000 {
+    play_frame(edit show, edit scene, frame)
+    expect shows_the_books(scene, show.market)
+  }
+}
+
+type FrameLength = Int where 0 <= it <= 250
+
+type Event =
+  | set_pace(Pace)
+  | touch(x: u8, y: u8)
+  | follow_a_red_coin
+  | ask_for_swap(Member)
+  | let_go
+  | lose_gpu
+
+// Each event is followed by a few frames of the given length.
+fn keeps_up_through(events: [(Event, FrameLength)], start: Size) -> Bool {
+  var show = Show(1, window)
+  show.advance(start, window)
+  var scene = Scene(show.market)
+  for (event, frame) in events {
+    match event {
+      :set_pace(pace) => show.obey(:set_pace(pace))
+      :touch(x, y) => show.obey(:touch(window * vec2(F32(x), F32(y)) / 255))
+      :follow_a_red_coin => show.obey(:follow_coin_of(0))
+      :ask_for_swap(member) => show.obey(:ask_for_swap(member))
+      :let_go => show.obey(:let_go)
+      :lose_gpu => scene = Scene(show.market)
+    }
+
+    for _ in 0..3 {
+      play_frame(edit show, edit scene, frame)
+      if not shows_the_books(scene, show.market) { return false }
+    }
+  }
+
+  true
+}
+
+// Coins only set off on a tick, and the pot is filled, awarded and spent 99 ms after these starts.
+test "a pause or a lost GPU loses no coin, just before a tick, on it or just after it" {
+  set_time_limit(3m)
+  (start, frame) = (each(6901, 11_901, 16_901), each(32, 33, 34))
+  events: List<(Event, FrameLength)> = [
+    (:set_pace(:stroll), frame),
+    (:set_pace(:paused), 250),
+    (each(Event.lose_gpu, Event.follow_a_red_coin), 0),
+    (:set_pace(:stroll), 1),
+    (:set_pace(:race), 250),
+    (:lose_gpu, 250),
+  ]
+  expect keeps_up_through(events, start)
+}
+
+test "the GPU keeps up, whatever the viewer does" (
+  events: List<(Event, FrameLength)>,
+  seconds: u8,
+) {
+  set_time_limit(5m)
+  expect keeps_up_through(events, Size(seconds % 20) * 1000)
+}
+
+test "the GPU's cloth is at most a tenth of a second old, and is up to date in a pause" {
+  var show = Show(1, window)
+  show.advance(30_000, window)
+  var scene = Scene(show.market)
+  play_frame(edit show, edit scene, 101)
+  expect scene.stitches.read() == show.market.cloth.stitches
+
+  play_frame(edit show, edit scene, 99)
+  show.obey(:set_pace(:paused))
+  play_frame(edit show, edit scene, 16)
+  expect scene.stitches.read() == show.market.cloth.stitches
+}
