@@ -1,8 +1,9 @@
-import shading { vec2 }
+import shading { Vec2, vec2 }
 import test_tabs { BrowserTab, TestColor, css, open_blank_tab, open_tab, wait }
 import ./market/cloth { Stitch, stitch_at }
 import ./market/market { Market }
 import ./market/stalls { Stall }
+import ./rules/tontine { Dye, brass }
 
 with test_tabs
 
@@ -228,4 +229,51 @@ test "by the eighth week the ground is dyed, the pots are mixed, and the rains h
     else panic("no stall is turquoise")
   ground = color_of(tab, F64(dyed.x), F64(dyed.y))
   expect ground.g > ground.r + 15 and ground.b > ground.r + 15
+}
+
+// Where three coins of one dye lie on a mat. They're the latest to have come to rest there.
+fn latest_arrivals(twin: Market, stall: Stall, dye: Dye) -> List<Vec2> {
+  money = twin.money
+  resting = money.specks
+    .filter(
+      speck => speck.holder == stall.purse() and speck.dye == dye and money.has_landed(speck.coin)
+    )
+    .sorted_by(speck => -Int(i32.wrap(speck.leaves_at)))
+  resting[..3].map(speck => money.place_of(speck.coin))
+}
+
+fn middle_color(tab: BrowserTab, places: [Vec2]) -> TestColor {
+  places.map(place => color_of(tab, F64(place.x), F64(place.y))).sorted_by(color => color.g)[1]
+}
+
+fn expect_first_pot_spent(tab: BrowserTab, twin: Market) {
+  expect coins_at(tab, 184.0, 99.0).r < 90
+  for stall in [Stall.machines, :carpenter, :weaver, :tailoring] {
+    expect is_red(middle_color(tab, latest_arrivals(twin, stall, 0)))
+  }
+
+  for stall in [Stall.nursery, :bread, :indigo, :rice] {
+    expect middle_color(tab, latest_arrivals(twin, stall, brass)).g > 110
+  }
+}
+
+test "a lost GPU gives back the coins as they now lie, and goes on following them" {
+  set_time_limit(12m)
+  tab = open_market()
+  tab.set_gpu_drawing(false)
+  tab.click("10×")
+  wait(1s)
+  tab.click("Pause")
+  tab.lose_gpu(missing_for: 1s)
+  look_after(tab, 4s)
+  expect coins_at(tab, 184.0, 99.0).g > 110
+
+  tab.set_gpu_drawing(false)
+  tab.click("3×")
+  wait(5s)
+  tab.click("Pause")
+  look_after(tab, 500ms)
+  var twin = Market(1)
+  twin.advance(45_250)
+  expect_first_pot_spent(tab, twin)
 }
