@@ -234,7 +234,7 @@ test "by the eighth week the ground is dyed, the pots are mixed, and the rains h
 // Where three coins of one dye lie on a mat. They're the latest to have come to rest there.
 fn latest_arrivals(twin: Market, stall: Stall, dye: Dye) -> List<Vec2> {
   money = twin.money
-  resting = money.specks
+  resting = money.swarm.specks
     .filter(
       speck => speck.holder == stall.purse() and speck.dye == dye and money.has_landed(speck.coin)
     )

@@ -98,7 +98,7 @@ fn Show.touch(edit self, place: Vec2) {
 // While a woman is lit up, only her coins can be seen, so only they can be touched.
 fn Show.coin_at(self, place: Vec2) -> Coin? {
   var nearest: Coin? = none, reach = max(0.8, 8 / @camera.scale())
-  for speck in @market.money.specks {
+  for speck in @market.money.swarm.specks {
     if @focus is :woman(member) and speck.dye != member { continue }
     distance = (@market.money.place_of(speck.coin) - place).length()
     if distance < reach { (nearest, reach) = (Coin(speck.coin), distance) }

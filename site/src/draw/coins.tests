@@ -2,7 +2,7 @@ import ../market/market { Market }
 import ../rules/ledger { Coin }
 
 fn replaces_just(coins: [Coin]) -> Bool {
-  var wanted = copy Market(1).money.specks
+  var wanted = copy Market(1).money.swarm.specks
   var specks = gpu.Buffer.of(wanted)
   for coin in coins { wanted[coin].dye = 5 }
   update(edit specks, wanted.filter(speck => speck.dye == 5))

@@ -49,7 +49,7 @@ fn braid(market: Market, seconds: F32) -> List<Mark> {
 
 // A followed coin has a ring round it, and trails a thread with a knot wherever it changed hands.
 fn journey(coin: Coin, money: Money, seconds: F32) -> List<Mark> {
-  (place, color) = (money.place_of(coin), (dye_color(money.specks[coin].dye) * 2).opaque())
+  (place, color) = (money.place_of(coin), (dye_color(money.swarm.specks[coin].dye) * 2).opaque())
   stops = money.trails[coin].stops.map(stop => stop.at)
   var marks = thread(stops + [place], color)
   for stop in stops { marks.push(ring(stop, 0.6, color)) }

@@ -26,7 +26,7 @@ pub type Scene {
   booths: gpu.Buffer<Shape>,
   trees: gpu.Buffer<Shape>,
   specks: gpu.Buffer<Speck>,
-  specks_sent_at: Time,
+  specks_edition: Int,
   stitches: gpu.Buffer<Stitch>,
   stitches_sent_at: Time,
 }
@@ -39,8 +39,8 @@ pub fn Scene.new(market: Market) -> Scene {
   Scene {
     booths: gpu.Buffer.of(stalls.shapes),
     trees: gpu.Buffer.of(canopy.shapes),
-    specks: gpu.Buffer.of(market.money.specks),
-    specks_sent_at: market.now(),
+    specks: gpu.Buffer.of(market.money.swarm.specks),
+    specks_edition: market.money.swarm.edition,
     stitches: gpu.Buffer.of(market.cloth.stitches),
     stitches_sent_at: market.now(),
   }
@@ -50,8 +50,8 @@ pub fn Scene.new(market: Market) -> Scene {
 // have begun a hop, and gets the cloth ten times a second.
 pub fn Scene.catch_up(edit self, show: Show) {
   market = show.market
-  coins.update(edit @specks, market.money.launched_since(@specks_sent_at))
-  @specks_sent_at = market.now()
+  coins.update(edit @specks, market.money.swarm.changed_since(@specks_edition))
+  @specks_edition = market.money.swarm.edition
   if market.now() - @stitches_sent_at > 100 * show.pace.speed {
     @stitches = gpu.Buffer.of(market.cloth.stitches)
     @stitches_sent_at = market.now()

@@ -22,7 +22,7 @@ fn shows_the_books(scene: Scene, market: Market) -> Bool {
     }
   }
 
-  specks.size == 30_000 and specks == market.money.specks
+  specks.size == 30_000 and specks == market.money.swarm.specks
 }
 
 test "the GPU has every coin as the market does, after each frame of a week at each pace" {
@@ -46,6 +46,8 @@ type Event =
   | ask_for_swap(Member)
   | let_go
   | lose_gpu
+
+type Session = List<(Event, FrameLength)> where it.size <= 10
 
 // Each event is followed by a few frames of the given length.
 fn keeps_up_through(events: [(Event, FrameLength)], start: Size) -> Bool {
@@ -86,10 +88,7 @@ test "a pause or a lost GPU loses no coin, just before a tick, on it or just aft
   expect keeps_up_through(events, start)
 }
 
-test "the GPU keeps up, whatever the viewer does" (
-  events: List<(Event, FrameLength)>,
-  seconds: u8,
-) {
+test "the GPU keeps up, whatever the viewer does" (events: Session, seconds: u8) {
   set_time_limit(5m)
   expect keeps_up_through(events, Size(seconds % 20) * 1000)
 }

@@ -31,7 +31,7 @@ pub fn stitch_at(place: Vec2) -> Size {
 pub fn Cloth.soak(edit self, stall: Stall, money: Money) {
   for coin in money.tontine.ledger.purses[stall.purse()] {
     if money.has_landed(coin) {
-      @stitches[stitch_at(money.place_of(coin))].soak(money.specks[coin].dye)
+      @stitches[stitch_at(money.place_of(coin))].soak(money.swarm.specks[coin].dye)
     }
   }
 
@@ -50,7 +50,7 @@ pub fn Cloth.soak(edit self, stall: Stall, money: Money) {
 // The thread has the color of the coin that's on top of the walker's load.
 pub fn Cloth.lay_thread(edit self, walker: Purse, money: Money) {
   top = money.tontine.ledger.purses[walker].last() else return
-  dye = money.specks[top].dye
+  dye = money.swarm.specks[top].dye
   edit stitch = @stitches[stitch_at(money.poses[walker].at)]
   stitch.reached |= colors_in(money.mix_of(walker))
   if dye != brass {

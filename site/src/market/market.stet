@@ -51,7 +51,7 @@ pub fn Market.place_of(self, member: Member) -> Vec2 { @money.poses[bowl(member)
 // The coin of her color that has strayed farthest from her stall, and can still get home.
 pub fn Market.farthest_coin(self, member: Member) -> Coin? {
   home = Stall.of_member(member).block().center()
-  @money.specks
+  @money.swarm.specks
     .filter(speck => speck.dye == member and not is_pledged(speck.coin, @money))
     .map(speck => Coin(speck.coin))
     .max_by(coin => plan.gap(@money.place_of(coin), home))

@@ -5,7 +5,7 @@ test "the same things happen at any frame rate" {
   var smooth = Market(5), jerky = Market(5)
   for _ in 0..500 { smooth.advance(16) }
   jerky.advance(8000)
-  expect smooth.money.specks == jerky.money.specks
+  expect smooth.money.swarm.specks == jerky.money.swarm.specks
   expect smooth.money.tontine.ledger.purses != Market(5).money.tontine.ledger.purses
 }
 
@@ -17,7 +17,7 @@ test "each coin has one speck, which shows its true holder and color, and never 
     market.advance(100)
     for purse, coins in market.money.tontine.ledger.purses {
       for coin in coins {
-        (speck, place) = (market.money.specks[coin], market.money.place_of(coin))
+        (speck, place) = (market.money.swarm.specks[coin], market.money.place_of(coin))
         expect speck.holder == purse and speck.dye == market.money.tontine.dyes[coin]
         expect (place - places[coin]).length() < 14
         places[coin] = place
@@ -25,7 +25,7 @@ test "each coin has one speck, which shows its true holder and color, and never 
     }
   }
 
-  expect market.money.specks.size == 30_000
+  expect market.money.swarm.specks.size == 30_000
 }
 
 test "shoppers keep to the lanes, and out of the meeting place" {

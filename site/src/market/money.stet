@@ -11,6 +11,7 @@ import ./mat { Piece, Spot }
 import ./plan
 import ./speck { Pose, Speck, Time, dyeing_seconds }
 import ./stalls { Stall }
+import ./swarm { Swarm }
 import ./trail { Stop, Trail }
 
 // How a payment travels. Its coins leave over `stagger` milliseconds, and spread by up to
@@ -25,13 +26,12 @@ pub table Toss | stagger: Int | seconds: F32 | scatter: F32 {
 // `poses` says where each purse is at the time `now`.
 pub type Money {
   pub readonly tontine: Tontine,
-  pub readonly specks: List<Speck>,
+  pub readonly swarm: Swarm,
   pub readonly trails: List<Trail> = List.filled(coin_count, Trail()),
   pub poses: List<Pose>,
   pub now: Time = 0,
   layouts: List<Layout>,
   spots: List<Spot>,
-  launched_at: List<Time> = List.filled(coin_count, 0),
   rng: Rng,
 }
 
@@ -49,18 +49,18 @@ pub fn Money.new(seed: Int, amounts: [Size]) -> Money {
   }
 
   layouts = layout.for_each_purse()
-  specks = List.filled_by(coin_count, coin => unplaced(coin))
+  swarm = Swarm(unplaced())
   spots = List.filled(coin_count, Spot(0))
-  var money = Money { tontine, specks, poses, layouts, spots, rng: random.new(seed) }
+  var money = Money { tontine, swarm, poses, layouts, spots, rng: random.new(seed) }
   for purse in 0..purse_count { money.settle(purse, :nudge) }
 
   // The dealing was over before the market opened.
-  for edit speck in money.specks { speck.leaves_at = u32.wrap(-60_000) }
+  for coin in 0..coin_count { money.swarm.reschedule(coin, -60_000) }
   money.trails.fill(Trail())
   money
 }
 
-fn unplaced(coin: Coin) -> Speck {
+fn unplaced() -> Speck {
   nowhere = Vec2.zero()
   Speck {
     from: nowhere,
@@ -70,7 +70,7 @@ fn unplaced(coin: Coin) -> Speck {
     hop_seconds: 1,
     from_radius: 0,
     to_radius: 0,
-    coin: u16(coin),
+    coin: 0,
     holder: pot,
     dye: brass,
     former_dye: brass,
@@ -79,22 +79,14 @@ fn unplaced(coin: Coin) -> Speck {
 
 pub fn Money.balance(self, purse: Purse) -> Size { @tontine.ledger.balance(purse) }
 
-pub fn Money.holder_of(self, coin: Coin) -> Purse { @specks[coin].holder }
+pub fn Money.holder_of(self, coin: Coin) -> Purse { @swarm.specks[coin].holder }
 
 pub fn Money.place_of(self, coin: Coin) -> Vec2 {
-  @specks[coin].place(@poses[@holder_of(coin)], u32.wrap(@now))
+  @swarm.specks[coin].place(@poses[@holder_of(coin)], u32.wrap(@now))
 }
 
-pub fn Money.has_landed(self, coin: Coin) -> Bool { @specks[coin].progress(u32.wrap(@now)) == 1 }
-
-// The specks that have been sent somewhere new after this time, in the order of their coins.
-pub fn Money.launched_since(self, time: Time) -> List<Speck> {
-  var launched = List<Speck>()
-  for coin, at in @launched_at {
-    if at > time { launched.push(@specks[coin]) }
-  }
-
-  launched
+pub fn Money.has_landed(self, coin: Coin) -> Bool {
+  @swarm.specks[coin].progress(u32.wrap(@now)) == 1
 }
 
 // How many coins of each dye a purse has.
@@ -165,8 +157,8 @@ pub fn Money.award_pot(edit self) {
   @tontine.award_pot()
   @settle(purse, :stream)
   for coin in @tontine.ledger.purses[purse] {
-    wait = dyeing_seconds + (@specks[coin].from - plan.center).length() / 10
-    @specks[coin].leaves_at = u32.wrap(@now + (wait * 1000).to_int_clamped())
+    wait = dyeing_seconds + (@swarm.specks[coin].from - plan.center).length() / 10
+    @swarm.reschedule(coin, @now + (wait * 1000).to_int_clamped())
   }
 }
 
@@ -197,15 +189,14 @@ fn Money.launch(edit self, coin: Coin, purse: Purse, spot: Spot, toss: Toss) {
   (from, to) = (@place_of(coin), @layouts[purse].place_of(spot))
   way = @poses[purse].at + to - from
   (angle, reach) = @rng.float32_pair()
-  before = @specks[coin]
+  before = @swarm.specks[coin]
   if before.holder == pot { @trails[coin] = Trail() }
   if before.holder != purse { @trails[coin].add(Stop { holder: before.holder, at: from }) }
 
   // A coin that's already in the air can't stop there to wait for its turn.
   delay = if @has_landed(coin) { @rng.between(0, toss.stagger) } else { 0 }
   @spots[coin] = spot
-  @launched_at[coin] = @now
-  @specks[coin] = Speck {
+  @swarm.put(Speck {
     from,
     to,
     swing: vec2(0, -0.16) * way.length() + direction(angle * tau) * (sqrt(reach) * toss.scatter),
@@ -217,5 +208,5 @@ fn Money.launch(edit self, coin: Coin, purse: Purse, spot: Spot, toss: Toss) {
     holder: u8(purse),
     dye: u8(@tontine.dyes[coin]),
     former_dye: before.dye,
-  }
+  })
 }

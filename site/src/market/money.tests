@@ -8,7 +8,7 @@ fn dealt() -> Money {
 }
 
 fn coins_lying_at(money: Money, stall: Stall) -> Int {
-  money.specks.count(
+  money.swarm.specks.count(
     speck => (money.place_of(speck.coin) - stall.block().mat_center()).max_abs_component() < 13.5
   )
 }
@@ -22,4 +22,15 @@ test "paid coins set off from where they lay, and land on the other mat" {
   money.now += 3000
   expect coins_lying_at(money, :carpenter) == 530
   expect coins_lying_at(money, :tea) == 670
+}
+
+test "a coin that moves while the clock stands still is reported, and only once" {
+  var money = dealt()
+  sent = money.swarm.edition
+  coin = money.tontine.ledger.purses[carpenter][0]
+  money.hand_over(coin, 100)
+  changed = money.swarm.changed_since(sent)
+  expect changed.has(money.swarm.specks[coin])
+  expect changed.all(speck => speck.holder == 100 or speck.holder == carpenter)
+  expect money.swarm.changed_since(money.swarm.edition).is_empty()
 }
