@@ -3,8 +3,8 @@
 import math { tau }
 import random { Rng }
 import shading { Vec2, direction, sqrt, vec2 }
-import ../rules/ledger { Coin, Purse, coin_count, purse_count }
-import ../rules/rota { Member }
+import ../rules/ledger { Coin, Purse, coin_count, differ_only_in, has_one_holder, purse_count }
+import ../rules/rota { Member, is_swap }
 import ../rules/tontine { Tontine, bowl, brass, dye_count, pot }
 import ./layout { Layout }
 import ./mat { Piece, Spot }
@@ -34,12 +34,35 @@ pub type Money {
   spots: List<Spot>,
   rng: Rng,
 }
+  // The two that are left out are private, and do just a part of a payment.
+  claim every method except [settle, launch] {
+    if is_in_step(old @swarm, old @tontine) { is_in_step(@swarm, @tontine) }
+  }
+  claim every method except [swap_turns] { @tontine.rota.order == old @tontine.rota.order }
+  claim every method except [award_pot] {
+    @tontine.dyes == old @tontine.dyes and @tontine.rota.takers == old @tontine.rota.takers
+  }
+
+// Each coin's speck has the holder and the color that the books give it.
+spec fn is_in_step(swarm: Swarm, books: Tontine) -> Bool {
+  every coin: Coin { is_shown(coin, swarm.specks[coin], books) }
+}
+
+spec fn is_shown(coin: Coin, speck: Speck, books: Tontine) -> Bool {
+  speck.holder < purse_count
+    and books.ledger.purses[speck.holder].has(coin)
+    and speck.dye == books.dyes[coin]
+}
 
 // Deals out the coins, so that each purse has what `amounts` says and the last stall has the rest.
 pub fn Money.new(seed: Int, amounts: [Size]) -> Money {
+  claim is_in_step(result.swarm, result.tontine)
+
   dealer = Stall.rice.purse()
   var tontine = Tontine(dealer)
   for purse, amount in amounts {
+    invariant every dye in tontine.dyes { dye == brass }
+
     if purse != dealer and amount > 0 { tontine.trade(dealer, purse, amount) }
   }
 
@@ -52,10 +75,30 @@ pub fn Money.new(seed: Int, amounts: [Size]) -> Money {
   swarm = Swarm(unplaced())
   spots = List.filled(coin_count, Spot(0))
   var money = Money { tontine, swarm, poses, layouts, spots, rng: random.new(seed) }
-  for purse in 0..purse_count { money.settle(purse, :nudge) }
+  for purse in 0..purse_count {
+    invariant every coin: Coin { money.swarm.specks[coin].dye == money.tontine.dyes[coin] }
+    invariant every coin: Coin {
+      every done in 0..purse {
+        if money.tontine.ledger.purses[done].has(coin) {
+          is_shown(coin, money.swarm.specks[coin], money.tontine)
+        }
+      }
+    }
+
+    money.settle(purse, :nudge)
+  }
+
+  prove every coin: Coin { is_shown(coin, money.swarm.specks[coin], money.tontine) } by {
+    has_one_holder(money.tontine.ledger, coin)
+  }
 
   // The dealing was over before the market opened.
-  for coin in 0..coin_count { money.swarm.reschedule(coin, -60_000) }
+  for coin in 0..coin_count {
+    invariant is_in_step(money.swarm, money.tontine)
+
+    money.swarm.reschedule(coin, -60_000)
+  }
+
   money.trails.fill(Trail())
   money
 }
@@ -111,6 +154,8 @@ pub fn Money.pay(
   kept_back: Coin? = none,
 ) {
   require amount <= @spendable(from, kept_back)
+  claim @balance(from) == old @balance(from) - amount and @balance(to) == old @balance(to) + amount
+  claim differ_only_in(old @tontine.ledger, @tontine.ledger, from, to)
 
   // A coin that's kept back goes to the bottom, and the others are picked from above it.
   var lowest = 0
@@ -142,6 +187,16 @@ fn Money.pay_from_top(edit self, from: Purse, to: Purse, amount: Size, toss: Tos
 }
 
 pub fn Money.swap_turns(edit self, asker: Member, friend: Member) -> Bool {
+  spec before = old @tontine.rota
+  claim result == (asker != friend and before.is_waiting(asker) and before.is_waiting(friend))
+  claim if result {
+    is_swap(before, @tontine.rota, asker, friend)
+  } else {
+    identical(@tontine.rota, before)
+  }
+
+  claim identical(@tontine.ledger, old @tontine.ledger)
+
   @tontine.swap_turns(asker, friend)
 }
 
@@ -164,6 +219,17 @@ pub fn Money.award_pot(edit self) {
 
 // Sends each of a purse's coins to its spot there, unless it has that spot already.
 fn Money.settle(edit self, purse: Purse, toss: Toss) {
+  claim identical(@tontine, old @tontine)
+  claim every coin: Coin {
+    spec was = (old @swarm).specks[coin]
+    spec speck = @swarm.specks[coin]
+    if @tontine.ledger.purses[purse].has(coin) {
+      speck.holder == purse and (speck.dye == @tontine.dyes[coin] or identical(speck, was))
+    } else {
+      identical(speck, was)
+    }
+  }
+
   coins = copy @tontine.ledger.purses[purse]
   spots = match @layouts[purse] {
     :mat(mat) => mat.arrange(coins.map(coin => @piece(coin, purse)))
@@ -186,6 +252,12 @@ fn Money.piece(self, coin: Coin, purse: Purse) -> Piece {
 }
 
 fn Money.launch(edit self, coin: Coin, purse: Purse, spot: Spot, toss: Toss) {
+  claim identical(@tontine, old @tontine)
+  claim @swarm.specks[coin].holder == purse and @swarm.specks[coin].dye == @tontine.dyes[coin]
+  claim every other: Coin {
+    other == coin or identical(@swarm.specks[other], (old @swarm).specks[other])
+  }
+
   (from, to) = (@place_of(coin), @layouts[purse].place_of(spot))
   way = @poses[purse].at + to - from
   (angle, reach) = @rng.float32_pair()

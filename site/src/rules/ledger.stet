@@ -58,3 +58,13 @@ pub fn Ledger.stir(edit self, purse: Purse, first: Size, second: Size) {
 
   @purses[purse].swap(first, second)
 }
+
+// No coin is lost, and no two purses have the same one.
+pub proof fn has_one_holder(ledger: Ledger, coin: Coin) {
+  claim any purse: Purse { ledger.purses[purse].has(coin) }
+  claim every one: Purse {
+    every other: Purse {
+      one == other or not (ledger.purses[one].has(coin) and ledger.purses[other].has(coin))
+    }
+  }
+}

@@ -90,6 +90,17 @@ pub fn Tontine.swap_turns(edit self, asker: Member, friend: Member) -> Bool {
   @rota.swap(asker, friend)
 }
 
+// Each coin is either where it was or in the pot.
+spec fn only_feeds_pot(before: Ledger, after: Ledger) -> Bool {
+  every purse: Purse {
+    every coin: Coin {
+      if before.purses[purse].has(coin) {
+        after.purses[purse].has(coin) or after.purses[pot].has(coin)
+      }
+    }
+  }
+}
+
 // Takes one share from every bowl. If anyone is short, then nobody pays.
 pub fn Tontine.fill_pot(edit self) -> Bool {
   spec all_can_pay = every member: Member { (old @ledger).balance(bowl(member)) >= share }
@@ -110,12 +121,16 @@ pub fn Tontine.fill_pot(edit self) -> Bool {
     @ledger.purses[bowl(member)].is_prefix_of((old @ledger).purses[bowl(member)])
   }
 
+  claim only_feeds_pot(old @ledger, @ledger)
+
   if @is_pot_full { return false }
   for member in 0..member_count {
     if @ledger.balance(bowl(member)) < share { return false }
   }
 
   for member in 0..member_count {
+    invariant only_feeds_pot(old @ledger, @ledger)
+
     @ledger.pay(bowl(member), pot, share)
     @paid_in[member] += share
   }
