@@ -1,12 +1,13 @@
 // What the page says about a woman who has been touched.
 import ./market/ambitions
+import ./market/circle { friend_to_ask }
 import ./market/market { Market }
 import ./market/stalls { Stall }
 import ./market/women { Woman }
 import ./rules/rota { Member, member_count }
 import ./rules/tontine { bowl }
 
-// `can_swap_with` is the friend who's next, if the rota would let the two change places.
+// `can_swap_with` is the friend who's next, if the two may change places.
 pub data Portrait {
   member: Member,
   turn: Text,
@@ -16,14 +17,12 @@ pub data Portrait {
 }
 
 pub fn Portrait.of(member: Member, market: Market) -> Portrait {
-  rota = market.money.tontine.rota
-  can_swap = rota.is_waiting(member) and rota.next() != member
   Portrait {
     member,
     turn: turn(member, market),
     reach: reach(member, market),
     has_coins: market.money.tontine.dyes.has(member),
-    can_swap_with: if can_swap { rota.next() } else { none },
+    can_swap_with: friend_to_ask(member, market.money),
   }
 }
 

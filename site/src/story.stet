@@ -4,7 +4,7 @@ import ./market/calendar
 import ./market/circle { Pot }
 import ./market/market { Market }
 import ./market/women { Woman, name_of }
-import ./rules/rota { Member, member_count }
+import ./rules/rota { Member, Rota, member_count }
 import ./rules/tontine { pot_size, share }
 
 pub table Standing | label: Str {
@@ -24,30 +24,49 @@ pub data Bulletin {
 }
 
 pub fn Bulletin.of(market: Market) -> Bulletin {
-  rota = market.money.tontine.rota
-  turns = List.filled_by(member_count, place => Turn {
-    member: rota.order[place],
-    standing: if place < rota.turn {
-      :served
-    } else if place == rota.turn {
-      :next
-    } else {
-      :waiting
-    },
-  })
+  spec now = market.now()
+  spec round = calendar.round_at(now)
+  claim result.dateline
+    == "Week {calendar.week_at(now)} · Round {round} · {calendar.season_at(now).title}"
+  claim every turn in result.turns {
+    (turn.standing == :served) == (market.money.tontine.rota.takers.count_of(turn.member) >= round)
+  }
 
   pots = market.circle.pots
   Bulletin {
     dateline: dateline(market),
     headline: headline(market),
-    turns,
+    turns: turns(market.money.tontine.rota, calendar.round_at(market.now())),
     pots: pots[max(pots.size - member_count, 0)..],
   }
 }
 
+fn turns(rota: Rota, round: Int) -> List<Turn> {
+  claim result.map(turn => turn.member) == rota.order
+  claim every turn in result {
+    (turn.standing == :served) == (rota.takers.count_of(turn.member) >= round)
+  }
+
+  claim every turn in result {
+    (turn.standing == :next) == (turn.member == rota.next() and round == rota.rounds_done + 1)
+  }
+
+  pots_taken = rota.takers.size - (round - 1) * member_count
+  List.filled_by(member_count, place => Turn {
+    member: rota.order[place],
+    standing: if place < pots_taken {
+      :served
+    } else if place == pots_taken {
+      :next
+    } else {
+      :waiting
+    },
+  })
+}
+
 fn dateline(market: Market) -> Text {
-  week = calendar.week_at(market.now())
-  "Week {week} · Round {week.ceil_div(member_count)} · {calendar.season_at(market.now()).title}"
+  (week, round) = (calendar.week_at(market.now()), calendar.round_at(market.now()))
+  "Week {week} · Round {round} · {calendar.season_at(market.now()).title}"
 }
 
 fn headline(market: Market) -> Text {

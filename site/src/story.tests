@@ -1,3 +1,5 @@
+import ./portrait { Portrait }
+
 test "the headlines tell the first week as it happens" {
   var market = Market(1)
   market.advance(20_000)
@@ -28,4 +30,54 @@ test "the thirteenth week begins a new round, and only the latest twelve pots ar
   expect bulletin.dateline == "Week 13 · Round 2 · Cool season"
   expect bulletin.turns.all(turn => turn.standing != :served)
   expect bulletin.pots.map(pot => pot.week) == List.filled_by(12, k => k + 2)
+}
+
+test "as Rokia takes the twelfth pot it's still round 1, and all twelve have had theirs" {
+  set_time_limit(2m)
+  var market = Market(7)
+  market.advance(11 * 44_000 + 32_000)
+  bulletin = Bulletin.of(market)
+  expect bulletin.headline == "Rokia takes the pot, and all 3,000 coins turn lime."
+  expect bulletin.dateline == "Week 12 · Round 1 · Cool season"
+  expect bulletin.turns.all(turn => turn.standing.label == "has had her pot")
+
+  // Nobody is waiting, so nobody can swap until the new round begins.
+  asker = bulletin.turns[5].member
+  expect Portrait.of(asker, market).can_swap_with is none
+  market.ask_for_swap(asker)
+  expect Bulletin.of(market) == bulletin
+
+  market.advance(12_000)
+  market.ask_for_swap(asker)
+  expect Bulletin.of(market).turns[0] == Turn { member: asker, standing: :next }
+}
+
+// This keeps its own tally, as a viewer could, from the headlines that say who takes the pot.
+test "the dateline, the turns, the headlines and the cards agree at each second of two rounds" {
+  set_time_limit(3m)
+  var market = Market(7), pots_had = List.filled(12, 0), previous = ""
+  for second in 1..=24 * 44 {
+    market.advance(1000)
+    bulletin = Bulletin.of(market)
+    for member in 0..12 {
+      if bulletin.headline != previous
+          and bulletin.headline.starts_with("{name_of(member)} takes the pot") {
+        pots_had[member] += 1
+      }
+    }
+
+    round = second / (12 * 44) + 1
+    expect bulletin.dateline.contains("· Round {round} ·")
+    for turn in bulletin.turns {
+      expect pots_had[turn.member] == (if turn.standing == :served { round } else { round - 1 })
+    }
+
+    turn = bulletin.turns[second % 12]
+    expect (Portrait.of(turn.member, market).can_swap_with is not none)
+      == (turn.standing == :waiting)
+    previous = bulletin.headline
+    if second % 17 == 0 { market.ask_for_swap(turn.member) }
+  }
+
+  expect pots_had == List.filled(12, 2)
 }

@@ -1,5 +1,6 @@
 // A week passes like one long day. The market trades while the sun is up, the circle meets as it
 // goes down, and the pot is spent by lamplight.
+import ../rules/rota { member_count }
 import ./speck { Time }
 
 pub const week_length = 44_000
@@ -21,6 +22,9 @@ pub fn Custom.due_at(now: Time) -> Custom? {
 
 // The first week is week 1.
 pub fn week_at(now: Time) -> Int { now / week_length + 1 }
+
+// A round lasts to the end of its twelfth week, though the rota turns over when that pot is taken.
+pub fn round_at(now: Time) -> Int { week_at(now).ceil_div(member_count) }
 
 pub table Season | title: Str {
   cool           | "Cool season"

@@ -73,9 +73,17 @@ pub fn Circle.step(edit self, edit money: Money, homing: Homing?, edit rng: Rng)
   }
 }
 
-// She changes places with the friend who's next. Nothing happens if the rota refuses.
+// A woman who's still waiting in this round may ask the friend who's next.
+pub fn friend_to_ask(asker: Member, money: Money) -> Member? {
+  rota = money.tontine.rota
+  is_round_over = rota.rounds_done >= calendar.round_at(money.now)
+  if is_round_over or not rota.is_waiting(asker) or asker == rota.next() { return none }
+  rota.next()
+}
+
+// She changes places with the friend who's next. Nothing happens if she may not ask.
 pub fn Circle.ask_for_swap(edit self, asker: Member, edit money: Money) {
-  asked = Swap { asker, friend: money.tontine.rota.next() }
+  asked = Swap { asker, friend: friend_to_ask(asker, money) else return }
   if money.swap_turns(asker, asked.friend) { (@swap, @news) = (asked, :swapped(asked)) }
 }
 
