@@ -1,11 +1,19 @@
 // The page: the market fills the window, and its words and controls lie round the edges.
 import extra/gestures
 import widgets/tooltips
+import ./market/circle { Circle }
 import ./page/about { About }
 import ./page/board { Pots, Signs, Turns }
 import ./page/cards { FocusCard }
 import ./page/controls { MarketCanvas, PaceButtons, ZoomButtons }
 import ./page/stage
+import ./rules/rota { Rota }
+import ./rules/tontine { Tontine }
+import ./show { Show }
+
+// The books are only opened as the show begins, and turns are only swapped when a woman asks.
+claim never uses Tontine.new except [Show.new]
+claim never uses Rota.swap except [Circle.ask_for_swap]
 
 fn press(event: KeyEvent) {
   if event.key == "Escape" { stage.send(:let_go) }

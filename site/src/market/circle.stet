@@ -2,8 +2,8 @@
 import math { tau }
 import random { Rng }
 import shading { direction }
-import ../rules/ledger { Coin }
-import ../rules/rota { Member, member_count }
+import ../rules/ledger { Coin, stays_put }
+import ../rules/rota { Member, is_swap, member_count }
 import ../rules/tontine { bowl, brass, pot, share }
 import ./ambitions
 import ./calendar { Custom }
@@ -75,14 +75,31 @@ pub fn Circle.step(edit self, edit money: Money, homing: Homing?, edit rng: Rng)
 
 // A woman who's still waiting in this round may ask the friend who's next.
 pub fn friend_to_ask(asker: Member, money: Money) -> Member? {
+  claim result is none or result == money.tontine.rota.next()
+  claim if result is not none {
+    money.tontine.rota.takers.count_of(asker) < calendar.round_at(money.now)
+  }
+
   rota = money.tontine.rota
   is_round_over = rota.rounds_done >= calendar.round_at(money.now)
   if is_round_over or not rota.is_waiting(asker) or asker == rota.next() { return none }
   rota.next()
 }
 
+// The swap that her card offers has been made, if it offers one, and nobody else has moved.
+pub spec fn answers_request(before: Money, after: Money, asker: Member) -> Bool {
+  identical(after.tontine.ledger, before.tontine.ledger)
+    and if friend_to_ask(asker, before) is some(friend) {
+      is_swap(before.tontine.rota, after.tontine.rota, asker, friend)
+    } else {
+      identical(after.tontine.rota, before.tontine.rota)
+    }
+}
+
 // She changes places with the friend who's next. Nothing happens if she may not ask.
 pub fn Circle.ask_for_swap(edit self, asker: Member, edit money: Money) {
+  claim answers_request(old money, money, asker)
+
   asked = Swap { asker, friend: friend_to_ask(asker, money) else return }
   if money.swap_turns(asker, asked.friend) { (@swap, @news) = (asked, :swapped(asked)) }
 }
@@ -119,6 +136,11 @@ fn save_for_pot(homing: Homing, edit money: Money) {
 // After a very thin week, she makes up her share by selling stock to whoever has done best. She
 // leaves out a followed coin that has a friend's color, which it would lose in the pot.
 fn count_out_share(member: Member, followed: Coin?, edit money: Money) {
+  claim money.balance(bowl(member)) == share
+  claim if followed is some(coin) and is_a_friends(coin, member, old money) {
+    stays_put(coin, old money.tontine.ledger, money.tontine.ledger)
+  }
+
   kept_back = if followed is some(coin) and is_a_friends(coin, member, money) { coin } else { none }
   own = Stall.of_member(member).purse()
   due = share - money.balance(bowl(member))

@@ -4,7 +4,7 @@ import shading { Vec2 }
 import ../rules/ledger { Coin, purse_count }
 import ../rules/rota { Member, member_count }
 import ../rules/tontine { bowl }
-import ./circle { Circle }
+import ./circle { Circle, answers_request }
 import ./cloth { Cloth }
 import ./crowd { Walker }
 import ./homing { Homing, is_pledged }
@@ -80,7 +80,11 @@ fn Market.step(edit self, number: Int) {
   if homing is some(followed) { followed.pass_next_door(stall, edit @money) }
 }
 
-pub fn Market.ask_for_swap(edit self, asker: Member) { @circle.ask_for_swap(asker, edit @money) }
+pub fn Market.ask_for_swap(edit self, asker: Member) {
+  claim answers_request(old @money, @money, asker)
+
+  @circle.ask_for_swap(asker, edit @money)
+}
 
 fn Market.move_people(edit self, now: Time) {
   @money.now = now

@@ -3,7 +3,9 @@
 import math { tau }
 import random { Rng }
 import shading { Vec2, direction, sqrt, vec2 }
-import ../rules/ledger { Coin, Purse, coin_count, differ_only_in, has_one_holder, purse_count }
+import ../rules/ledger {
+  Coin, Purse, coin_count, differ_only_in, has_one_holder, purse_count, stays_put,
+}
 import ../rules/rota { Member, is_swap }
 import ../rules/tontine { Tontine, bowl, brass, dye_count, pot }
 import ./layout { Layout }
@@ -156,6 +158,7 @@ pub fn Money.pay(
   require amount <= @spendable(from, kept_back)
   claim @balance(from) == old @balance(from) - amount and @balance(to) == old @balance(to) + amount
   claim differ_only_in(old @tontine.ledger, @tontine.ledger, from, to)
+  claim if kept_back is some(coin) { stays_put(coin, old @tontine.ledger, @tontine.ledger) }
 
   // A coin that's kept back goes to the bottom, and the others are picked from above it.
   var lowest = 0
@@ -166,6 +169,8 @@ pub fn Money.pay(
 
   size = @balance(from)
   for k in 0..amount {
+    invariant lowest == 0 or @tontine.ledger.purses[from].first() == kept_back
+
     @tontine.stir(from, lowest + @rng.below(size - lowest - k), size - 1 - k)
   }
 

@@ -36,6 +36,12 @@ pub spec fn differ_only_in(before: Ledger, after: Ledger, one: Purse, other: Pur
   }
 }
 
+pub spec fn stays_put(coin: Coin, before: Ledger, after: Ledger) -> Bool {
+  every purse: Purse {
+    if before.purses[purse].has(coin) { after.purses[purse].has(coin) }
+  }
+}
+
 // Moves coins from the top of one purse to the top of another.
 pub fn Ledger.pay(edit self, from: Purse, to: Purse, amount: Size) {
   require from != to and amount <= @balance(from)
