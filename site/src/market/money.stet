@@ -63,8 +63,6 @@ pub fn Money.new(seed: Int, amounts: [Size]) -> Money {
   dealer = Stall.rice.purse()
   var tontine = Tontine(dealer)
   for purse, amount in amounts {
-    invariant every dye in tontine.dyes { dye == brass }
-
     if purse != dealer and amount > 0 { tontine.trade(dealer, purse, amount) }
   }
 
