@@ -5,8 +5,8 @@ An imagined Bamako market, seen from above, where each of 30,000 coins is a spec
 A week passes in 44 seconds, like one long day, through the harmattan, the heat and the rains.
 
 - **Touch a woman,** her stall or her name, to light up her coins and the ground that they've crossed, and to read what she's working toward.
-- **Touch a coin** to follow it home to the woman whose color it has. A brass one makes for the pot. A followed coin is given some help, and is handed to people who are going its way.
-- **Ask for a swap** on the card of a woman who's still waiting. Friends also swap by themselves when one has a need. The new order stands in later rounds.
+- **Touch a coin** to follow it home to the woman whose color it has. A brass one makes for the pot. A followed coin is given some help, and is handed to people who are going its way. Her friends leave it out of their shares. But one that's already in a share or the pot when you touch it goes through the pot, and then belongs to whoever takes that. So may one that has got home, if she counts it into her own share.
+- **Ask for a swap** on the card of a woman who's still waiting. Friends also swap by themselves when one has a need. The new order stands in later rounds. A round lasts to the end of its twelfth week, so from its last pot until then, nobody is waiting and nobody can swap.
 - **Drag, scroll or pinch** to look closer, or use the arrows, `+`, `-` and `0`. Escape lets go. At 10×, a whole round takes under a minute.
 
 It needs a browser that has WebGPU. Add `?seed=7` to the address to get the same luck each time.
@@ -20,18 +20,29 @@ It needs a browser that has WebGPU. Add `?seed=7` to the address to get the same
 These are **proved** of the books that site/src/rules keeps. No other code can write to those, except through their methods.
 
 - Coins never appear or vanish. Each of the 30,000 is always in exactly one purse.
-- Everyone pays the same share. Filling the pot takes 250 coins from each woman's bowl, and if one is short, nobody pays. The pot is always either empty or holds all twelve shares.
-- The whole pot goes to the woman whose turn it is. Those coins turn her color, and no others do.
+- A payment moves just its amount, between just its two purses.
+- Everyone pays the same share. Filling the pot takes 250 coins from each woman's bowl and none from anywhere else, and if one is short, nobody pays. The pot is always either empty or holds all twelve shares.
+- The whole pot goes to the woman whose turn it is, and no other purse changes. Those coins turn her color, and nothing else ever dyes a coin.
 - Each woman receives the pot exactly once in each round, however they swap. So when a round ends, each has taken out just what she put in.
-- Two different women can swap if and only if both are still waiting in this round, and a swap moves nobody else.
+- Two different women can swap if and only if both are still waiting for their pots, and a swap moves nobody else and no money. Nothing else changes the order: not a refused swap, a payment or a pot.
 
-That a payment is no more than its payer has is checked on every call.
+These are **proved** of the code round the books. Each says where its proof stops.
 
-These are **only tested:**
+- Asking for a swap exchanges her with the woman who's next, or else moves nobody. The compiler checks that the page has no other way to swap, and that it only opens new books when a show begins. That each woman who's shown as waiting is offered a swap is only tested.
+- Each coin has one speck, which has the holder and color that the books give it. Where the speck lies is only tested.
+- Every speck that changes is in the list of changes for the GPU. Sending that list and applying it are only tested.
+- Counting out a woman's share leaves exactly 250 coins in her bowl, and never takes a followed coin that has a friend's color. That it's told which coin is being followed is only tested.
+- A woman's turn is marked as served if and only if she has had her pot in the round that the dateline names. That this is the right round for the week, and the words on the screen, are only tested.
 
-- The meeting is held each week, and a woman who has had a thin week still brings her share.
-- Each coin has one speck, which has its true holder and color, and doesn't jump from place to place.
-- Each pot holds more of the women's colors than the last, until it has all twelve, and most of the ground is dyed within a round. A followed coin gets home. These depend on luck, and are tried on one or two seeds.
+No proof says that a call won't panic. These are **checked on every call,** and a failure would stop the show: a payment is no more than its payer has, and isn't to the same purse or to or from the pot; everyone has her share when the pot is filled; and the pot is full when it's awarded.
+
+These are **only tested** too:
+
+- The meeting is held each week, and a woman who has had a thin week can still make up her share.
+- A speck doesn't jump from place to place.
+- After each frame, the GPU's copy of all 30,000 specks equals the market's: at each pace, through pauses, and after a lost GPU. Those tests run the GPU's loop on the CPU, and play the frames themselves. In a browser, only some coins' pixels are read back, with and without a lost GPU.
+- The dateline, the turns, the headlines and the offers to swap agree at each second of two rounds.
+- Each pot holds more of the women's colors than the last, until it has all twelve, and most of the ground is dyed within a round. A woman's farthest coin gets home to her within three weeks, still in her color. These depend on luck, and are tried on one to three seeds.
 - What the headlines and cards say, and that the picture has the earth, river, trees, stalls, women, porters, coins, a purchase, the dyed ground, the spotlight and a followed coin's ring in the right places.
 
 The boats, the fringe, the lamps, the dust, the raindrops and most of the things that the women buy have only been looked at.
@@ -41,7 +52,7 @@ The boats, the fringe, the lamps, the dust, the raindrops and most of the things
 It's all in site/src.
 
 - rules/ has the ledger, the rota and the tontine, in whole numbers, with their claims.
-- market/ moves the people and the coins, and draws nothing. Start with market.stet.
+- market/ moves the people and the coins, and draws nothing. Start with market.stet. Its main claims are in money.stet, swarm.stet and circle.stet.
 - show.stet holds a market and how it's being watched. story.stet, portrait.stet and tale.stet put it into words.
 - draw/ has the shaders. Start with scene.stet. There are no images.
 - page/ and app.stet have the views.
