@@ -6,6 +6,13 @@ test "a member with an empty mat still brings a whole share" {
   expect money.balance(bowl(3)) == 250
 }
 
+test "a friend who has the fullest mat doesn't pay toward a thin share" {
+  var money = Money(1, List.filled(purse_count, Size(0)))
+  money.pay(Stall.rice.purse(), Stall.spices.purse(), 16_000, :nudge)
+  count_out_share(0, none, edit money)
+  expect money.balance(Stall.spices.purse()) == 16_000 and money.balance(bowl(0)) == 250
+}
+
 // Aminata has the first pot in her bowl, and the rice seller has all the other coins.
 fn after_first_pot() -> Money {
   var money = Money(1, List.filled(purse_count, Size(0)))
