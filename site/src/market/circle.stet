@@ -112,11 +112,31 @@ fn Circle.meet_a_need(edit self, edit money: Money, edit rng: Rng) {
   @ask_for_swap(asker, edit money)
 }
 
+// All that a woman has, on her mat and in her bowl.
+spec fn wealth(member: Member, money: Money) -> Int {
+  money.tontine.ledger.purses[Stall.of_member(member).purse()].size
+    + money.tontine.ledger.purses[bowl(member)].size
+}
+
+// Her bowl has her share, and she's no poorer yet. If she could afford it, it's all her own money.
+spec fn brings_own_share(member: Member, before: Money, after: Money) -> Bool {
+  after.tontine.ledger.purses[bowl(member)].size == share
+    and wealth(member, after) >= wealth(member, before)
+    and if wealth(member, before) > share { wealth(member, after) == wealth(member, before) }
+}
+
 fn Circle.set_out(edit self, edit money: Money, homing: Homing?) {
+  claim every member: Member { brings_own_share(member, old money, money) }
+
   if homing is some(followed) { save_for_pot(followed, edit money) }
 
   meeting_time = money.now + Custom.fill_pot.starts_at - Custom.set_out.starts_at
   for member in 0..member_count {
+    invariant every done in 0..member { brings_own_share(done, old money, money) }
+    invariant every later in member..member_count {
+      wealth(later, money) == wealth(later, old money)
+    }
+
     count_out_share(member, homing?.coin, edit money)
     @walks[member] = seating.walk_to_meeting(member, meeting_time)
   }
@@ -136,7 +156,14 @@ fn save_for_pot(homing: Homing, edit money: Money) {
 // After a very thin week, she makes up her share by selling stock to whoever has done best. She
 // leaves out a followed coin that has a friend's color, which it would lose in the pot.
 fn count_out_share(member: Member, followed: Coin?, edit money: Money) {
-  claim money.balance(bowl(member)) == share
+  claim brings_own_share(member, old money, money)
+  claim every friend: Member {
+    if friend != member {
+      wealth(friend, money) == wealth(friend, old money)
+        and money.balance(bowl(friend)) == (old money).balance(bowl(friend))
+    }
+  }
+
   claim if followed is some(coin) and is_a_friends(coin, member, old money) {
     stays_put(coin, old money.tontine.ledger, money.tontine.ledger)
   }
