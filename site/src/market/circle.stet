@@ -153,8 +153,9 @@ fn save_for_pot(homing: Homing, edit money: Money) {
   }
 }
 
-// After a very thin week, she makes up her share by selling stock to whoever has done best. She
-// leaves out a followed coin that has a friend's color, which it would lose in the pot.
+// After a very thin week, she makes up her share by selling stock to whoever has done best outside
+// the circle. She leaves out a followed coin that has a friend's color, which it would lose in the
+// pot.
 fn count_out_share(member: Member, followed: Coin?, edit money: Money) {
   claim brings_own_share(member, old money, money)
   claim every friend: Member {
@@ -174,7 +175,8 @@ fn count_out_share(member: Member, followed: Coin?, edit money: Money) {
   saved = min(money.spendable(own, kept_back), due)
   money.pay(own, bowl(member), saved, :handful, kept_back: kept_back)
   if saved < due {
-    buyer = Stall.all.max_by(stall => money.balance(stall.purse())) else panic("there are stalls")
+    outsiders = Stall.all.filter(stall => stall.member() is none)
+    buyer = outsiders.max_by(stall => money.balance(stall.purse())) else panic("there are stalls")
     money.pay(buyer.purse(), bowl(member), due - saved, :stream, kept_back: kept_back)
   }
 }
