@@ -42,3 +42,10 @@ test "touching a coin has the camera follow it, and letting go draws back" {
   show.advance(5000, window)
   expect show.market.followed is none and show.camera.scale() < 3.01
 }
+
+test "a coin in the light round a woman who's still waiting can be followed" {
+  var show = Show(1, window)
+  show.obey(:pick(3))
+  show.obey(:touch(show.camera.to_window(Stall.dried_fish.block().mat_center())))
+  expect show.focus is :coin(coin) and show.market.money.holder_of(coin) == Stall.dried_fish.purse()
+}
