@@ -95,11 +95,18 @@ fn Show.touch(edit self, place: Vec2) {
   @focus_on(if @coin_at(place) is some(coin) { :coin(coin) } else { :nothing })
 }
 
-// While a woman is lit up, only her coins can be seen, so only they can be touched.
+// The woman whose color this focus lights up, which hides all other coins. One who has yet to have
+// a pot has no color to light.
+pub fn Focus.lit_color(self, market: Market) -> Member? {
+  if self is :woman(member) and market.money.tontine.taken_out[member] > 0 { member } else { none }
+}
+
+// Only a coin that can be seen can be touched.
 fn Show.coin_at(self, place: Vec2) -> Coin? {
+  lit_color = @focus.lit_color(@market)
   var nearest: Coin? = none, reach = max(0.8, 8 / @camera.scale())
   for speck in @market.money.swarm.specks {
-    if @focus is :woman(member) and speck.dye != member { continue }
+    if lit_color is some(member) and speck.dye != member { continue }
     distance = (@market.money.place_of(speck.coin) - place).length()
     if distance < reach { (nearest, reach) = (Coin(speck.coin), distance) }
   }

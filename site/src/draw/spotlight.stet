@@ -25,7 +25,7 @@ pub fn Spotlight.of(show: Show) -> Spotlight {
     :nothing => Spotlight {}
     :woman(member) => Spotlight {
       amount: show.dimming,
-      lights_dye: show.market.money.tontine.taken_out[member] > 0,
+      lights_dye: show.last_focus.lit_color(show.market) is not none,
       dye: u8(member),
       subject: show.market.place_of(member),
       home: Stall.of_member(member).block().stall_center(),
