@@ -18,6 +18,27 @@ fn open_market() -> BrowserTab {
   tab
 }
 
+// For tests that don't look at the picture.
+fn open_undrawn(address: Str, width: Int = 1158, height: Int = 762) -> BrowserTab {
+  tab = open_blank_tab()
+  tab.add_gpu()
+  tab.resize(width, height)
+  tab.set_frame_rate(4)
+  tab.visit(address)
+  tab.set_gpu_drawing(false)
+  wait(500ms)
+  tab
+}
+
+// Returns the heading of the card that the touch brings up, if it does.
+fn touch(tab: BrowserTab, x: F64, y: F64) -> List<Text> {
+  tab.point_at(css("canvas"), x, y)
+  tab.pointer_down()
+  tab.pointer_up()
+  wait(250ms)
+  tab.texts(css(".focus h2"))
+}
+
 // Drawing in software is slow, so only the last frame of a wait is drawn.
 fn look_after(tab: BrowserTab, time: Duration) {
   tab.set_gpu_drawing(false)
@@ -136,6 +157,13 @@ test "touching Aminata lights up her coins, and darkens the others" {
   tab.press("escape")
   look_after(tab, 1s)
   expect coins_at(tab, 345.5, 174.5).g > 110
+}
+
+test "touching the first letter of Fatoumata's sign picks her" {
+  set_time_limit(12m)
+  tab = open_undrawn("/?seed=1")
+  sign = tab.bounding_box(css(".signs span", text: "Fatoumata"))
+  expect touch(tab, sign.x + 7.0, sign.y + sign.height / 2.0) == ["Fatoumata Mango seller"]
 }
 
 test "asking for a swap moves her to the front" {
