@@ -166,6 +166,21 @@ test "touching the first letter of Fatoumata's sign picks her" {
   expect touch(tab, sign.x + 7.0, sign.y + sign.height / 2.0) == ["Fatoumata Mango seller"]
 }
 
+test "each woman's sign picks her from corner to corner, in a large window or a small one" {
+  set_time_limit(12m)
+  (width, height) = each((1158, 762), (600, 1000))
+  tab = open_undrawn("/?seed=1", width, height)
+  tab.click("Pause")
+  for stall in Stall.all[..12] {
+    sign = tab.bounding_box(css(".signs span", text: stall.keeper))
+    for part in [0.1, 0.9] {
+      headings = touch(tab, sign.x + sign.width * part, sign.y + sign.height * part)
+      expect headings is [heading] and heading.starts_with(stall.keeper)
+      tab.press("escape")
+    }
+  }
+}
+
 test "asking for a swap moves her to the front" {
   set_time_limit(12m)
   tab = open_market()
