@@ -171,6 +171,8 @@ test "each woman's sign picks her from corner to corner, in a large window or a 
   (width, height) = each((1158, 762), (600, 1000))
   tab = open_undrawn("/?seed=1", width, height)
   tab.click("Pause")
+  tab.press("0")
+  wait(250ms)
   for stall in Stall.all[..12] {
     sign = tab.bounding_box(css(".signs span", text: stall.keeper))
     for part in [0.1, 0.9] {

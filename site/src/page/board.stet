@@ -1,8 +1,9 @@
 // The order of turns, the latest pots, and the signs over the stalls.
+import page
 import shading { vec2 }
 import ../market/stalls { Stall }
 import ../market/women { name_of }
-import ../rules/rota { member_count }
+import ../rules/rota { Member, member_count }
 import ../rules/tontine { dye_count }
 import ./stage
 import ./swatch { Swatch }
@@ -49,7 +50,18 @@ pub view Signs() {
     for stall in Stall.all {
       if stall.member() is none and stage.camera.scale() < 6 { continue }
       at = stage.camera.to_window(stall.block().stall_center() - vec2(0, 12.5))
-      <span style.translate="{F64(at.x)}px {F64(at.y)}px">{stall.keeper}</span>
+      <span id="sign-{stall.name}" style.translate="{F64(at.x)}px {F64(at.y)}px">{stall.keeper}</span>
     }
   </div>
+}
+
+// Whose sign is at this point of the window. Signs leave the pointer to the canvas, so that a drag
+// or a pinch can begin on one.
+pub fn sign_at(x: F64, y: F64) -> Member? {
+  for member in 0..member_count {
+    sign = page.rect("#sign-{Stall.of_member(member).name}") else continue
+    if 0.0 <= x - sign.x <= sign.width and 0.0 <= y - sign.y <= sign.height { return member }
+  }
+
+  none
 }

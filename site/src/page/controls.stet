@@ -5,11 +5,20 @@ import shading { vec2 }
 import extra/gestures { Motion }
 import extra/zoomable/buttons
 import ../show { Pace }
+import ./board
 import ./stage
 
 pub fn follow(motion: Motion) {
   to = vec2(F32(motion.x), F32(motion.y))
   stage.send(:drag(to - vec2(F32(motion.dx), F32(motion.dy)), to, F32(motion.scale)))
+}
+
+fn touch(event: PointerEvent) {
+  if board.sign_at(event.client_x, event.client_y) is some(member) {
+    stage.send(:pick(member))
+  } else {
+    stage.send(:touch(vec2(F32(event.x), F32(event.y))))
+  }
 }
 
 pub view MarketCanvas() {
@@ -21,7 +30,7 @@ pub view MarketCanvas() {
     on.mount={stage.attach(element)}
     on.pointerdown={if event.button == 0 { @pointers.press(event) }}
     on.pointermove={if @pointers.move(event) is some(motion) { follow(motion) }}
-    on.pointerup={if @pointers.lift(event) { stage.send(:touch(vec2(F32(event.x), F32(event.y)))) }}
+    on.pointerup={if @pointers.lift(event) { touch(event) }}
     on.pointercancel={@pointers.cancel(event)}
     on.wheel.prevent={follow(gestures.wheel(event, always_zooms: true))}
   ></canvas>
