@@ -35,9 +35,8 @@ pub fn Cloth.soak(edit self, stall: Stall, money: Money) {
     }
   }
 
-  mix = money.mix_of(stall.purse())
-  (dye, reached, middle) =
-    (leading_dye(mix), colors_in(mix), stitch_at(stall.block().stall_center()))
+  (dye, reached) = (leading_dye(money.mix_of(stall.purse())), money.colors_held[stall.purse()])
+  middle = stitch_at(stall.block().stall_center())
   for row in -13..=13 {
     for column in -6..=6 {
       edit stitch = @stitches[middle + row * width + column]

@@ -25,11 +25,13 @@ pub table Toss | stagger: Int | seconds: F32 | scatter: F32 {
   burst        | 2200         | 3.8          | 46
 }
 
-// `poses` says where each purse is at the time `now`.
+// `poses` says where each purse is at the time `now`. For each purse, `colors_held` has a bit for
+// each member whose coins have ever been in it.
 pub type Money {
   pub readonly tontine: Tontine,
   pub readonly swarm: Swarm,
   pub readonly trails: List<Trail> = List.filled(coin_count, Trail()),
+  pub readonly colors_held: List<u16> = List.filled(purse_count, u16(0)),
   pub poses: List<Pose>,
   pub now: Time = 0,
   layouts: List<Layout>,
@@ -267,6 +269,7 @@ fn Money.launch(edit self, coin: Coin, purse: Purse, spot: Spot, toss: Toss) {
   before = @swarm.specks[coin]
   if before.holder == pot { @trails[coin] = Trail() }
   if before.holder != purse { @trails[coin].add(Stop { holder: before.holder, at: from }) }
+  if @tontine.dyes[coin] != brass { @colors_held[purse] |= u16(1) << @tontine.dyes[coin] }
 
   // A coin that's already in the air can't stop there to wait for its turn.
   delay = if @has_landed(coin) { @rng.between(0, toss.stagger) } else { 0 }
