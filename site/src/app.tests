@@ -234,6 +234,23 @@ test "the keys zoom in, even after a button has been pressed" {
   expect tab.count(css(".signs span")) == 44
 }
 
+test "a seed gives the same luck, whatever else is in the address" {
+  set_time_limit(12m)
+  var coins = List<List<Text>>()
+  for address in [
+    "/?seed=7", "/?seed=7&from=mail", "/?from=mail&seed=7", "/?seed=7#top", "/?seed=8",
+  ] {
+    tab = open_undrawn(address)
+    tab.click("10×")
+    wait(1s)
+    coins.push(touch(tab, 579.0, 381.0))
+    tab.close()
+  }
+
+  // Each is the coin in the middle of the first pot.
+  expect coins.map(coin => coin == coins[0]) == [true, true, true, true, false]
+}
+
 // These tests run a twin of the page's market, to learn where in the picture to look.
 test "a porter's barrow stands where he's bargaining" {
   set_time_limit(12m)
