@@ -3,6 +3,7 @@
 import browser
 import gpu
 import graphics
+import router
 import shading { Vec2, vec2 }
 import ../camera { Camera }
 import ../draw/scene { Scene }
@@ -34,11 +35,8 @@ fn window_size() -> Vec2 {
   vec2(F32(width), F32(height))
 }
 
-// Each visit has its own luck, unless the address ends in something like `?seed=7`.
-fn choose_seed() -> Int {
-  address = Window.address()
-  address.cut_text("?seed=").1?.to_int() else Random.below(1_000_000)
-}
+// Each visit has its own luck, unless the address has something like `?seed=7`.
+fn choose_seed() -> Int { router.query("seed")?.to_int() else Random.below(1_000_000) }
 
 // A browser may take its GPU away, as after a long sleep. Only the scene is lost with it.
 task find_gpu {
