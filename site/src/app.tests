@@ -234,6 +234,39 @@ test "the keys zoom in, even after a button has been pressed" {
   expect tab.count(css(".signs span")) == 44
 }
 
+fn tab_to(tab: BrowserTab, target: Str) -> Bool {
+  for _ in 0..60 {
+    if tab.is_focused(target) { return true }
+    tab.press("tab")
+  }
+
+  false
+}
+
+test "the keyboard can bring up a pot's caption" {
+  set_time_limit(12m)
+  tab = open_undrawn("/?seed=1")
+  wait(8s)
+  expect tab_to(tab, css(".pots li"))
+  wait(500ms)
+  expect tab.texts(css("[role=tooltip]")) == ["Week 1's pot was all brass"]
+}
+
+test "the keyboard can follow a brass coin, and the arrows choose which" {
+  set_time_limit(12m)
+  tab = open_undrawn("/?seed=1")
+  for _ in 0..12 { tab.press("+") }
+
+  // From this close, twenty steps up and seven to the left lead to the kola seller's mat.
+  for _ in 0..20 { tab.press("up") }
+  for _ in 0..7 { tab.press("left") }
+  expect tab.is_visible("a coin") and tab_to(tab, "a coin")
+  tab.press("enter")
+  wait(250ms)
+  expect tab.texts(css(".focus p"))
+    == ["It has no home yet, so it's making for the pot.", "the kola seller"]
+}
+
 test "a seed gives the same luck, whatever else is in the address" {
   set_time_limit(12m)
   var coins = List<List<Text>>()
