@@ -252,6 +252,22 @@ test "the keyboard can bring up a pot's caption" {
   expect tab.texts(css("[role=tooltip]")) == ["Week 1's pot was all brass"]
 }
 
+test "Tab stops at everything that has a tooltip" {
+  set_time_limit(12m)
+  tab = open_undrawn("/?seed=1")
+  tab.click("10×")
+  wait(6s)
+  var tips = Set<Text>()
+  for _ in 0..40 {
+    tab.press("tab")
+    focused = css("[data-tip]:focus")
+    if tab.count(focused) == 1 and tab.attribute(focused, "data-tip") is some(tip) { tips.add(tip) }
+  }
+
+  expect tab.count(css(".pots li")) == 2
+  expect tips.size == tab.count(css("[data-tip]:not(:disabled)"))
+}
+
 test "the keyboard can follow a brass coin, and the arrows choose which" {
   set_time_limit(12m)
   tab = open_undrawn("/?seed=1")
