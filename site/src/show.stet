@@ -27,6 +27,7 @@ pub type Command =
   | let_go
   | ask_for_swap(Member)
   | follow_coin_of(Member)
+  | follow_middle_coin
 
 pub type Focus = nothing | woman(Member) | coin(Coin)
 
@@ -87,12 +88,16 @@ pub fn Show.obey(edit self, command: Command) {
     :follow_coin_of(member) => if @market.farthest_coin(member) is some(coin) {
       @focus_on(:coin(coin))
     }
+    :follow_middle_coin => if @nearest_coin(@camera.center, plan.size.length()) is some(coin) {
+      @focus_on(:coin(coin))
+    }
   }
 }
 
 fn Show.touch(edit self, place: Vec2) {
   if @woman_at(place) is some(member) { return @pick(member) }
-  @focus_on(if @coin_at(place) is some(coin) { :coin(coin) } else { :nothing })
+  reach = max(0.8, 8 / @camera.scale())
+  @focus_on(if @nearest_coin(place, reach) is some(coin) { :coin(coin) } else { :nothing })
 }
 
 // The woman whose color this focus lights up, which hides all other coins. One who has yet to have
@@ -102,13 +107,13 @@ pub fn Focus.lit_color(self, market: Market) -> Member? {
 }
 
 // Only a coin that can be seen can be touched.
-fn Show.coin_at(self, place: Vec2) -> Coin? {
+fn Show.nearest_coin(self, place: Vec2, reach: F32) -> Coin? {
   lit_color = @focus.lit_color(@market)
-  var nearest: Coin? = none, reach = max(0.8, 8 / @camera.scale())
+  var nearest: Coin? = none, least = reach
   for speck in @market.money.swarm.specks {
     if lit_color is some(member) and speck.dye != member { continue }
     distance = (@market.money.place_of(speck.coin) - place).length()
-    if distance < reach { (nearest, reach) = (Coin(speck.coin), distance) }
+    if distance < least { (nearest, least) = (Coin(speck.coin), distance) }
   }
 
   nearest

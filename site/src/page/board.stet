@@ -37,7 +37,7 @@ pub view Pots() {
       } else {
         "Week {pot.week}'s pot held {colors.with_noun("color", "colors")}"
       }
-      <li aria-label={caption} data-tip={caption}>
+      <li tabindex="0" aria-label={caption} data-tip={caption}>
         for dye in 0..dye_count { <Swatch dye={dye} weight={pot.mix[dye]}/> }
       </li>
     }

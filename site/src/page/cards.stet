@@ -15,7 +15,15 @@ pub view FocusCard() {
     <CoinCard told={told}/>
   } else {
     <p class="hint">
-      "Touch a woman to see where her turn has reached, or a coin to follow it home."
+      "Touch a woman to see where her turn has reached, or "
+      <button
+        class="link"
+        data-tip="Follow the coin that's nearest the middle of the window"
+        on.click={stage.send(:follow_middle_coin)}
+      >
+        "a coin"
+      </button>
+      " to follow it home."
     </p>
   }
 }
