@@ -50,7 +50,9 @@ pub view Signs() {
     for stall in Stall.all {
       if stall.member() is none and stage.camera.scale() < 6 { continue }
       at = stage.camera.to_window(stall.block().stall_center() - vec2(0, 12.5))
-      <span id="sign-{stall.name}" style.translate="{F64(at.x)}px {F64(at.y)}px">{stall.keeper}</span>
+      <span id="sign-{stall.name}" style.translate="{F64(at.x)}px {F64(at.y)}px">
+        {stall.keeper}
+      </span>
     }
   </div>
 }
