@@ -118,6 +118,8 @@ pub fn steps(woman: Woman) -> List<Purchase> {
 
 // Once she has got there, her pots keep up what she has built.
 pub fn purchase(woman: Woman, pots_had: Size) -> Purchase {
+  claim result.sellers.size == 3 and every seller in result.sellers { seller.member() is none }
+
   planned = steps(woman)
   if pots_had < planned.size { return planned[pots_had] }
   Purchase {

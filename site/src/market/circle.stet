@@ -196,7 +196,17 @@ fn Circle.award_pot(edit self, edit money: Money) {
   money.award_pot()
 }
 
+// She keeps all that she doesn't pay her sellers, and no friend gains or loses by it.
 fn Circle.spend_pot(edit self, edit money: Money) {
+  claim every member: Member {
+    if member == (old money).tontine.rota.takers.last() {
+      wealth(member, money) == wealth(member, old money) - prices.sum()
+        and money.balance(bowl(member)) == 0
+    } else {
+      wealth(member, money) == wealth(member, old money)
+    }
+  }
+
   taker = money.tontine.rota.takers.last() else panic("a pot is awarded before it's spent")
   pots_had = @unveiled[taker]
   for k, seller in ambitions.purchase(Woman.of(taker), pots_had).sellers {
