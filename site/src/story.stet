@@ -28,6 +28,7 @@ pub fn Bulletin.of(market: Market) -> Bulletin {
   spec round = calendar.round_at(now)
   claim result.dateline
     == "Week {calendar.week_at(now)} · Round {round} · {calendar.season_at(now).title}"
+  claim result.turns.map(turn => turn.member) == market.money.tontine.rota.order
   claim every turn in result.turns {
     (turn.standing == :served) == (market.money.tontine.rota.takers.count_of(turn.member) >= round)
   }

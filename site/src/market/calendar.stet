@@ -24,7 +24,13 @@ pub fn Custom.due_at(now: Time) -> Custom? {
 pub fn week_at(now: Time) -> Int { now / week_length + 1 }
 
 // A round lasts to the end of its twelfth week, though the rota turns over when that pot is taken.
-pub fn round_at(now: Time) -> Int { week_at(now).ceil_div(member_count) }
+pub fn round_at(now: Time) -> Int {
+  claim if now >= 0 {
+    (result - 1) * 12 * week_length <= now < result * 12 * week_length
+  }
+
+  week_at(now).ceil_div(member_count)
+}
 
 pub table Season | title: Str {
   cool           | "Cool season"

@@ -80,6 +80,11 @@ pub fn friend_to_ask(asker: Member, money: Money) -> Member? {
     money.tontine.rota.takers.count_of(asker) < calendar.round_at(money.now)
   }
 
+  claim if money.tontine.rota.is_waiting(asker)
+      and money.tontine.rota.takers.count_of(asker) < calendar.round_at(money.now) {
+    (result is none) == (asker == money.tontine.rota.next())
+  }
+
   rota = money.tontine.rota
   is_round_over = rota.rounds_done >= calendar.round_at(money.now)
   if is_round_over or not rota.is_waiting(asker) or asker == rota.next() { return none }
