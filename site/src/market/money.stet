@@ -179,6 +179,9 @@ pub fn Money.pay(
 
 // Pays with one particular coin.
 pub fn Money.hand_over(edit self, coin: Coin, to: Purse) {
+  claim @tontine.ledger.purses[to] == (old @tontine).ledger.purses[to] + [coin]
+  claim differ_only_in(old @tontine.ledger, @tontine.ledger, old @holder_of(coin), to)
+
   from = @holder_of(coin)
   position = @tontine.ledger.purses[from].find(coin) else panic("a speck knows its holder")
   @tontine.stir(from, position, @balance(from) - 1)

@@ -60,6 +60,7 @@ pub fn Ledger.pay(edit self, from: Purse, to: Purse, amount: Size) {
 pub fn Ledger.stir(edit self, purse: Purse, first: Size, second: Size) {
   require first < @balance(purse) and second < @balance(purse)
   claim is_permutation(@purses[purse], (old @purses)[purse])
+  claim @purses[purse][second] == (old @purses)[purse][first]
   claim every other: Purse { other == purse or @purses[other] == (old @purses)[other] }
 
   @purses[purse].swap(first, second)

@@ -75,6 +75,7 @@ pub fn Tontine.trade(edit self, from: Purse, to: Purse, amount: Size) {
 pub fn Tontine.stir(edit self, purse: Purse, first: Size, second: Size) {
   require first < @ledger.balance(purse) and second < @ledger.balance(purse)
   claim is_permutation(@ledger.purses[purse], (old @ledger).purses[purse])
+  claim @ledger.purses[purse][second] == (old @ledger).purses[purse][first]
   claim differ_only_in(old @ledger, @ledger, purse, purse)
   claim identical(self, Tontine { ..old self, ledger: @ledger })
 
