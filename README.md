@@ -4,8 +4,8 @@ An imagined Bamako market, seen from above, where each of 30,000 coins is a spec
 
 A week passes in 44 seconds, like one long day, through the harmattan, the heat and the rains.
 
-- **Touch a woman,** her stall or her name, to light up her coins and the ground that they've crossed, and to read what she's working toward.
-- **Touch a coin** to follow it home to the woman whose color it has. A brass one makes for the pot. A followed coin is given some help, and is handed to people who are going its way. Her friends leave it out of their shares. But one that's already in a share or the pot when you touch it goes through the pot, and then belongs to whoever takes that. So may one that has got home, if she counts it into her own share.
+- **Touch a woman,** her stall or her name, to light up her coins and the stalls and lanes that they've been through, and to read what she's working toward.
+- **Touch a coin** to follow it home to the woman whose color it has. A brass one makes for the pot. A followed coin is given some help, and is handed to people who are going its way. Her friends leave it out of their shares. But one that's already in a share or the pot when you touch it goes through the pot, and then belongs to whoever takes that. One that has got home gets no help to stay there, so she may spend it or count it into her own share. With a keyboard, move the view and press "a coin" in the hint, which follows the one nearest the middle.
 - **Ask for a swap** on the card of a woman who's still waiting. Friends also swap by themselves when one has a need. The new order stands in later rounds. A round lasts to the end of its twelfth week, so from its last pot until then, nobody is waiting and nobody can swap.
 - **Drag, scroll or pinch** to look closer, or use the arrows, `+`, `-` and `0`. Escape lets go. At 10×, a whole round takes under a minute.
 
@@ -14,6 +14,16 @@ It needs a browser that has WebGPU. Add `?seed=7` to the address to get the same
     stet run                          # serves it at http://127.0.0.1:8080
     stet prove --thorough
     stet test --thorough --scripts    # takes a few minutes, since it draws in software
+
+## Questions for the owner
+
+The spec doesn't settle these. Each says what's built, and then the alternative.
+
+- **What if a woman can't afford her share?** About one week in twenty, one can't. She sells stock to the richest stall outside the circle, and no headline says so. The page could tell of it, or she could borrow and repay.
+- **Should a swap last for just one round?** Now the new order stands for good, so the friend who gave way is later in every round. Each round could begin in the first order again.
+- **Should a followed coin stay once it's home?** Now about half leave within a week, to a shopper or into her share, and a few within seconds. She could keep it for as long as it's followed.
+- **Should a coin that's touched in a friend's share be taken out of it?** Now it goes through the pot, and mostly ends up with another woman, as its card warns. The friend could exchange it for another.
+- **May friends swap for the next round before it begins?** Now nobody can for the 12 seconds after a round's last pot.
 
 ## Its rules
 
@@ -28,11 +38,13 @@ These are **proved** of the books that site/src/rules keeps. No other code can w
 
 These are **proved** of the code round the books. Each says where its proof stops.
 
-- Asking for a swap exchanges her with the woman who's next, or else moves nobody. The compiler checks that the page has no other way to swap, and that it only opens new books when a show begins. That each woman who's shown as waiting is offered a swap is only tested.
+- A woman who's still waiting in this round, and asks for a swap, changes places with the one who's next. Any other request moves nobody. The compiler checks that the page has no other way to swap, and that it only opens new books when a show begins. That her card shows the offer is only tested.
 - Each coin has one speck, which has the holder and color that the books give it. Where the speck lies is only tested.
 - Every speck that changes is in the list of changes for the GPU. Sending that list and applying it are only tested.
-- Counting out a woman's share leaves exactly 250 coins in her bowl, and never takes a followed coin that has a friend's color. That it's told which coin is being followed is only tested.
-- A woman's turn is marked as served if and only if she has had her pot in the round that the dateline names. That this is the right round for the week, and the words on the screen, are only tested.
+- When the twelve set out, each has exactly 250 coins in her bowl, and none has paid toward another's. One who had more than 250 has had no help with hers.
+- Counting out a share never takes a followed coin that has a friend's color. That it's told which coin is being followed is only tested.
+- When a woman spends her pot, she keeps all but the price of her purchase, and no friend gains or loses by it. Which stalls she pays is only tested.
+- All twelve turns are listed, in order. A woman's is marked as served if and only if she has had her pot in the round that the dateline names, and each round lasts twelve weeks. The words on the screen are only tested.
 
 No proof says that a call won't panic. These are **checked on every call,** and a failure would stop the show: a payment is no more than its payer has, and isn't to the same purse or to or from the pot; everyone has her share when the pot is filled; and the pot is full when it's awarded.
 
@@ -43,6 +55,7 @@ These are **only tested** too:
 - After each frame, the GPU's copy of all 30,000 specks equals the market's: at each pace, through pauses, and after a lost GPU. Those tests run the GPU's loop on the CPU, and play the frames themselves. In a browser, only some coins' pixels are read back, with and without a lost GPU.
 - The dateline, the turns, the headlines and the offers to swap agree at each second of two rounds.
 - Each pot holds more of the women's colors than the last, until it has all twelve, and most of the ground is dyed within a round. A woman's farthest coin gets home to her within three weeks, still in her color. These depend on luck, and are tried on one to three seeds.
+- A woman lights each stall that has held her color, within five seconds of the market's time, and no other. A coin can be touched if and only if the spotlight shows it.
 - What the headlines and cards say, and that the picture has the earth, river, trees, stalls, women, porters, coins, a purchase, the dyed ground, the spotlight and a followed coin's ring in the right places.
 
 The boats, the fringe, the lamps, the dust, the raindrops and most of the things that the women buy have only been looked at.
