@@ -5,8 +5,8 @@ An imagined Bamako market, seen from above, where each of 30,000 coins is a spec
 A week passes in 44 seconds, like one long day, through the harmattan, the heat and the rains.
 
 - **Touch a woman,** her stall or her name, to light up her coins and the stalls and lanes that they've been through, and to read what she's working toward.
-- **Touch a coin** to follow it home to the woman whose color it has. A brass one makes for the pot. A followed coin is given some help, and is handed to people who are going its way. Her friends leave it out of their shares. But one that's already in a share or the pot when you touch it goes through the pot, and then belongs to whoever takes that. One that has got home gets no help to stay there, so she may spend it or count it into her own share. With a keyboard, move the view and press "a coin" in the hint, which follows the one nearest the middle.
-- **Ask for a swap** on the card of a woman who's still waiting. Friends also swap by themselves when one has a need. The new order stands in later rounds. A round lasts to the end of its twelfth week, so from its last pot until then, nobody is waiting and nobody can swap.
+- **Touch a coin** to follow it home to the woman whose color it has. A brass one makes for the pot. A followed coin is given some help, and is handed to people who are going its way. If it has a color, nobody counts it into a share. With a keyboard, move the view and press "a coin" in the hint, which follows the one nearest the middle.
+- **Ask for a swap** on the card of a woman who's still waiting. Friends also swap by themselves when one has a need.
 - **Drag, scroll or pinch** to look closer, or use the arrows, `+`, `-` and `0`. Escape lets go. At 10×, a whole round takes under a minute.
 
 It needs a browser that has WebGPU. Add `?seed=7` to the address to get the same luck each time.
@@ -15,17 +15,13 @@ It needs a browser that has WebGPU. Add `?seed=7` to the address to get the same
     stet prove --thorough
     stet test --thorough --scripts    # takes a few minutes, since it draws in software
 
-## Questions for the owner
-
-The spec doesn't settle these. Each says what's built, and then the alternative.
-
-- **What if a woman can't afford her share?** About one week in twenty, one can't. She sells stock to the richest stall outside the circle, and no headline says so. The page could tell of it, or she could borrow and repay.
-- **Should a swap last for just one round?** Now the new order stands for good, so the friend who gave way is later in every round. Each round could begin in the first order again.
-- **Should a followed coin stay once it's home?** Now about half leave within a week, to a shopper or into her share, and a few within seconds. She could keep it for as long as it's followed.
-- **Should a coin that's touched in a friend's share be taken out of it?** Now it goes through the pot, and mostly ends up with another woman, as its card warns. The friend could exchange it for another.
-- **May friends swap for the next round before it begins?** Now nobody can for the 12 seconds after a round's last pot.
-
 ## Its rules
+
+- **A swap lasts for its own round only.** Every round begins in the first order: Aminata, Fatoumata, Kadiatou, Oumou, Mariam, Djénéba, Awa, Rokia, Bintou, Assitan, Salimata, Nana. The row of turns keeps a round's own order to the end of its twelfth week, and changes when the dateline does. Once a woman has had her pot, her card counts the pots until her usual place in the next round, which can be as many as 22.
+- **Nobody swaps for a round before it begins.** From a round's last pot to the end of that week, nobody is waiting and no card offers a swap.
+- **A followed coin stays home.** Once it's with the woman whose color it has, she keeps it for as long as it's followed, and trades, buys and pays her share with other coins. That includes a coin that has just turned her color in the pot. If she's short without it, that's a thin week. Once it's let go, it's an ordinary coin.
+- **A coin that's already in a share when it's touched goes through the pot,** and then belongs to whoever takes that. This holds for its own woman's share too, and its card warns of it.
+- **A thin week is her own business.** She makes up her share by selling stock to the richest stall outside the circle, and no headline tells of it.
 
 These are **proved** of the books that site/src/rules keeps. No other code can write to those, except through their methods.
 
