@@ -28,7 +28,7 @@ pub fn Bulletin.of(market: Market) -> Bulletin {
   spec round = calendar.round_at(now)
   claim result.dateline
     == "Week {calendar.week_at(now)} · Round {round} · {calendar.season_at(now).title}"
-  claim result.turns.map(turn => turn.member) == market.money.tontine.rota.order
+  claim result.turns.map(turn => turn.member) == market.money.tontine.rota.order_in(round)
   claim every turn in result.turns {
     (turn.standing == :served) == (market.money.tontine.rota.takers.count_of(turn.member) >= round)
   }
@@ -43,7 +43,7 @@ pub fn Bulletin.of(market: Market) -> Bulletin {
 }
 
 fn turns(rota: Rota, round: Int) -> List<Turn> {
-  claim result.map(turn => turn.member) == rota.order
+  claim result.map(turn => turn.member) == rota.order_in(round)
   claim every turn in result {
     (turn.standing == :served) == (rota.takers.count_of(turn.member) >= round)
   }
@@ -52,9 +52,10 @@ fn turns(rota: Rota, round: Int) -> List<Turn> {
     (turn.standing == :next) == (turn.member == rota.next() and round == rota.rounds_done + 1)
   }
 
+  order = rota.order_in(round)
   pots_taken = rota.takers.size - (round - 1) * member_count
   List.filled_by(member_count, place => Turn {
-    member: rota.order[place],
+    member: order[place],
     standing: if place < pots_taken {
       :served
     } else if place == pots_taken {

@@ -81,3 +81,32 @@ test "the dateline, the turns, the headlines and the cards agree at each second 
 
   expect pots_had == List.filled(12, 2)
 }
+
+test "Nana's swap with Aminata lasts to the end of the twelfth week, and no longer" {
+  set_time_limit(2m)
+  var market = Market(7)
+  market.advance(20_000)
+  market.ask_for_swap(11)
+  market.advance(12_000)
+  expect Portrait.of(11, market).turn
+    == "She has put in 250 and taken 3,000. Her turn comes after 22 more pots."
+  expect Portrait.of(0, market).turn
+    == "She has put in 250 and taken 0. Her turn comes after 10 more pots."
+
+  market.advance(11 * 44_000 - 1)
+  order = Bulletin.of(market).turns.map(turn => turn.member)
+  expect order[0] == 11
+  for pause in [1, 11_999] {
+    market.advance(pause)
+    expect Bulletin.of(market).turns == order.map(member => Turn { member, standing: :served })
+    expect Portrait.of(0, market).turn
+      == "She has put in 3,000 and taken 3,000. The next pot is hers."
+    expect Portrait.of(11, market).turn.ends_with("Her turn comes after 11 more pots.")
+    expect order.all(member => Portrait.of(member, market).can_swap_with is none)
+  }
+
+  market.advance(1)
+  expect dateline(market) == "Week 13 · Round 2 · Cool season"
+  expect Bulletin.of(market).turns.map(turn => name_of(turn.member)).join(", ")
+    == "Aminata, Fatoumata, Kadiatou, Oumou, Mariam, Djénéba, Awa, Rokia, Bintou, Assitan, Salimata, Nana"
+}

@@ -6,7 +6,7 @@ import shading { Vec2, direction, sqrt, vec2 }
 import ../rules/ledger {
   Coin, Purse, coin_count, differ_only_in, has_one_holder, purse_count, stays_put,
 }
-import ../rules/rota { Member, is_swap }
+import ../rules/rota { Member, first_order, is_swap, member_count }
 import ../rules/tontine { Tontine, bowl, brass, dye_count, pot }
 import ./layout { Layout }
 import ./mat { Piece, Spot }
@@ -42,7 +42,9 @@ pub type Money {
   claim every method except [settle, launch] {
     if is_in_step(old @swarm, old @tontine) { is_in_step(@swarm, @tontine) }
   }
-  claim every method except [swap_turns] { @tontine.rota.order == old @tontine.rota.order }
+  claim every method except [swap_turns, award_pot] {
+    @tontine.rota.order == old @tontine.rota.order
+  }
   claim every method except [award_pot] {
     @tontine.dyes == old @tontine.dyes and @tontine.rota.takers == old @tontine.rota.takers
   }
@@ -216,6 +218,10 @@ pub fn Money.fill_pot(edit self) -> Bool {
 
 // Her color spreads from the middle of the pot to its rim, and the coins rise in the same order.
 pub fn Money.award_pot(edit self) {
+  spec before = old @tontine.rota
+  claim @tontine.rota.order
+    == (if before.turn == member_count - 1 { first_order } else { before.order })
+
   purse = bowl(@tontine.rota.next())
   @tontine.award_pot()
   @settle(purse, :stream)

@@ -4,6 +4,9 @@ pub const member_count = 12
 
 pub type Member = Int where 0 <= it < member_count
 
+// Every round begins in this order, so a member's number is her usual place.
+pub const first_order: List<Member> = [0, 1, 2, 3, 4, 5, 6, 7, 8, 9, 10, 11]
+
 // `order` is this round's, and its first `turn` members have had their pots. `takers` records who
 // took each pot since the circle began.
 pub type Rota {
@@ -18,11 +21,17 @@ pub type Rota {
     @takers.count_of(member) == @rounds_done + @order[..@turn].count_of(member)
   }
   claim @takers.size == @rounds_done * member_count + @turn
+  claim @takers[@rounds_done * member_count..] == @order[..@turn]
+  claim every round in 1..=@rounds_done {
+    every member: Member {
+      @takers[(round - 1) * member_count..round * member_count].count_of(member) == 1
+    }
+  }
 
 pub fn Rota.new() -> Rota {
-  claim result.takers.is_empty()
+  claim result.takers.is_empty() and result.order == first_order
 
-  Rota { order: [0, 1, 2, 3, 4, 5, 6, 7, 8, 9, 10, 11] }
+  Rota { order: first_order }
 }
 
 pub fn Rota.next(self) -> Member {
@@ -45,20 +54,41 @@ pub fn Rota.place_of(self, member: Member) -> Size {
   @order.find(member) else panic("every member has a place")
 }
 
-// How many pots go to others before her next one, if nobody swaps.
-pub fn Rota.pots_before(self, member: Member) -> Int {
-  (@place_of(member) - @turn).floor_mod(member_count)
+// The first round is round 1. One that's over keeps the order in which its pots were taken.
+pub fn Rota.order_in(self, round: Int) -> List<Member> {
+  require 1 <= round <= @rounds_done + 1
+  claim result.size == member_count and if round > @rounds_done { result == @order }
+  claim every member: Member { result.count_of(member) == 1 }
+  claim every place, member in result {
+    if @takers.get((round - 1) * 12 + place) is some(taker) { member == taker }
+  }
+
+  if round > @rounds_done { return @order }
+  @takers[(round - 1) * member_count..round * member_count]
 }
 
-// Records that the next member has taken her pot.
+// How many pots go to others before her next one, if nobody swaps.
+pub fn Rota.pots_before(self, member: Member) -> Int {
+  claim 0 <= result <= 22 and (result == 0) == (member == @next())
+
+  if @is_waiting(member) { @place_of(member) - @turn } else { member_count - @turn + member }
+}
+
+// Records that the next member has taken her pot. A round's swaps end with its last one.
 pub fn Rota.advance(edit self) {
   claim @takers == old @takers + [old @next()]
-  claim @order == old @order
+  claim @order == (if @takers.size % member_count == 0 { first_order } else { old @order })
+
+  // Each of the others has just one pot less to wait, even across the end of a round.
+  claim every member: Member {
+    member == old @next() or @pots_before(member) == (old self).pots_before(member) - 1
+  }
 
   @takers.push(@next())
   if @turn + 1 < member_count {
     @turn += 1
   } else {
+    @order = first_order
     @turn = 0
     @rounds_done += 1
   }

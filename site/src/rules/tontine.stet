@@ -2,7 +2,7 @@
 // all. The rest of the program can only move coins through a Tontine, so it can't break these
 // rules.
 import ./ledger { Coin, Ledger, Purse, coin_count, differ_only_in }
-import ./rota { Member, Rota, is_swap, member_count }
+import ./rota { Member, Rota, first_order, is_swap, member_count }
 
 pub const share = 250
 pub const pot_size = share * member_count
@@ -41,7 +41,7 @@ pub type Tontine {
     @taken_out[member] == pot_size * @rota.takers.count_of(member)
   }
   // These two also bind any method that's added later.
-  claim every method except [swap_turns] { @rota.order == old @rota.order }
+  claim every method except [swap_turns, award_pot] { @rota.order == old @rota.order }
   claim every method except [award_pot] { @dyes == old @dyes and @rota.takers == old @rota.takers }
 
 pub fn Tontine.new(first_holder: Purse) -> Tontine {
@@ -146,7 +146,8 @@ pub fn Tontine.award_pot(edit self) {
   spec taker = old @rota.next()
   spec coins = (old @ledger).purses[pot]
   claim @rota.takers == old @rota.takers + [taker]
-  claim @rota.order == old @rota.order
+  claim @rota.order
+    == (if @rota.takers.size % member_count == 0 { first_order } else { old @rota.order })
   claim @ledger.purses[bowl(taker)] == (old @ledger).purses[bowl(taker)] + coins
   claim not @is_pot_full and differ_only_in(old @ledger, @ledger, pot, bowl(taker))
   claim every coin: Coin {
