@@ -17,7 +17,7 @@ test "a coin's tale goes from the pot to the carpenter and the tea seller, and h
   expect home.hands == "… → Aminata → the carpenter → the tea seller → a porter → Aminata's stall"
 }
 
-test "a coin that's touched when it's already in a friend's share isn't said to be going home" {
+test "a coin that's touched when it's already in a share isn't said to be home, or going there" {
   var market = Market(1)
   market.advance(37_000)
   var money = copy market.money
@@ -25,7 +25,7 @@ test "a coin that's touched when it's already in a friend's share isn't said to 
   money.hand_over(coin, bowl(11))
   expect Tale.of(coin, money).progress == "It's in Nana's share, so it's going back to the pot."
   money.hand_over(coin, bowl(0))
-  expect Tale.of(coin, money).progress == "It's home with Aminata, after 4 hops."
+  expect Tale.of(coin, money).progress == "It's in Aminata's share, so it's going back to the pot."
 }
 
 test "a coin that has never moved is brass, and has had one holder" {

@@ -159,8 +159,7 @@ fn save_for_pot(homing: Homing, edit money: Money) {
 }
 
 // After a very thin week, she makes up her share by selling stock to whoever has done best outside
-// the circle. She leaves out a followed coin that has a friend's color, which it would lose in the
-// pot.
+// the circle. She leaves out a followed coin that has a color, which it would lose in the pot.
 fn count_out_share(member: Member, followed: Coin?, edit money: Money) {
   claim brings_own_share(member, old money, money)
   claim every friend: Member {
@@ -170,11 +169,11 @@ fn count_out_share(member: Member, followed: Coin?, edit money: Money) {
     }
   }
 
-  claim if followed is some(coin) and is_a_friends(coin, member, old money) {
+  claim if followed is some(coin) and (old money).tontine.dyes[coin] != brass {
     stays_put(coin, old money.tontine.ledger, money.tontine.ledger)
   }
 
-  kept_back = if followed is some(coin) and is_a_friends(coin, member, money) { coin } else { none }
+  kept_back = if followed is some(coin) and money.tontine.dyes[coin] != brass { coin } else { none }
   own = Stall.of_member(member).purse()
   due = share - money.balance(bowl(member))
   saved = min(money.spendable(own, kept_back), due)
@@ -184,10 +183,6 @@ fn count_out_share(member: Member, followed: Coin?, edit money: Money) {
     buyer = outsiders.max_by(stall => money.balance(stall.purse())) else panic("there are stalls")
     money.pay(buyer.purse(), bowl(member), due - saved, :stream, kept_back: kept_back)
   }
-}
-
-fn is_a_friends(coin: Coin, member: Member, money: Money) -> Bool {
-  Member.of(money.tontine.dyes[coin]) is some(owner) and owner != member
 }
 
 fn Circle.fill_pot(edit self, edit money: Money) {

@@ -33,21 +33,26 @@ test "a friend leaves a followed coin on her mat, even if that makes her short" 
 }
 
 test "the stall that makes up a thin share doesn't do it with the followed coin" {
+  member = each(0, 3)
   var money = after_first_pot()
   (coin, rice) = (money.tontine.ledger.purses[bowl(0)][0], Stall.rice.purse())
   money.pay(rice, 100, 27_000 - 250, :nudge)
   money.hand_over(coin, rice)
-  count_out_share(3, coin, edit money)
-  expect money.tontine.ledger.purses[rice] == [coin] and money.balance(bowl(3)) == 250
+  money.pay(bowl(0), 100, 2999, :nudge)
+  count_out_share(member, coin, edit money)
+  expect money.tontine.ledger.purses[rice] == [coin] and money.balance(bowl(member)) == 250
 }
 
-test "a followed coin that has come home can go in her own share" {
+test "she leaves her own followed coin on her mat, and sells stock if she's short without it" {
+  (others, sold) = each((0, 250), (249, 1), (250, 0), (251, 0))
   var money = after_first_pot()
-  coin = money.tontine.ledger.purses[bowl(0)][0]
-  money.hand_over(coin, Stall.tailoring.purse())
-  money.pay(bowl(0), Stall.rice.purse(), 2999, :nudge)
+  (coin, mat) = (money.tontine.ledger.purses[bowl(0)][0], Stall.tailoring.purse())
+  money.hand_over(coin, mat)
+  money.pay(bowl(0), mat, others, :nudge)
+  money.pay(bowl(0), 100, 2999 - others, :nudge)
   count_out_share(0, coin, edit money)
-  expect money.holder_of(coin) == bowl(0)
+  expect money.holder_of(coin) == mat and money.balance(bowl(0)) == 250
+  expect money.balance(Stall.rice.purse()) == 27_000 - sold
 }
 
 test "a need in the third week brings one turn forward, and puts one back" {

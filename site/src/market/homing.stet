@@ -2,7 +2,7 @@
 // has luck on its side, and is handed to people who are going its way.
 import ../rules/ledger { Coin }
 import ../rules/rota { Member, member_count }
-import ../rules/tontine { bowl, pot }
+import ../rules/tontine { bowl, pot, share }
 import ./money { Money }
 import ./plan
 import ./stalls { Stall }
@@ -32,12 +32,16 @@ pub fn Homing.pass_next_door(self, stall: Stall, edit money: Money) {
   if @remoteness(neighbor) < @remoteness(stall) { money.hand_over(@coin, neighbor.purse()) }
 }
 
+// It's on her mat, or in the pot that she has just taken. A bowl with no more than a share in it is
+// on its way to the pot.
 pub fn is_home(coin: Coin, money: Money) -> Bool {
   owner = Member.of(money.tontine.dyes[coin]) else return false
-  money.holder_of(coin) == bowl(owner) or money.holder_of(coin) == Stall.of_member(owner).purse()
+  purses = money.tontine.ledger.purses
+  purses[Stall.of_member(owner).purse()].has(coin)
+    or (purses[bowl(owner)].size > share and purses[bowl(owner)].has(coin))
 }
 
-// A coin that's already in the pot, or in a friend's share, is past helping.
+// A coin that's already in the pot, or in anyone's share, is past helping.
 pub fn is_pledged(coin: Coin, money: Money) -> Bool {
   holder = money.holder_of(coin)
   holder == pot or (bowl(0) <= holder <= bowl(member_count - 1) and not is_home(coin, money))

@@ -57,7 +57,7 @@ test "the first pot is filled by twelve seated women, and spent on Aminata's sew
   expect market.money.mix_of(Stall.tea.purse())[0] > 0
 }
 
-test "her farthest coin is never one that's already in a friend's share" {
+test "her farthest coin is never one that's already in a share" {
   var market = Market(1)
   market.advance(week_length)
   coin = market.farthest_coin(0) else panic("she has had a pot")
@@ -65,7 +65,7 @@ test "her farthest coin is never one that's already in a friend's share" {
   // No time passes, so the coin is still where it lay.
   market.money.hand_over(coin, Stall.mangoes.purse())
   expect market.farthest_coin(0) == coin
-  market.money.hand_over(coin, bowl(1))
+  market.money.hand_over(coin, bowl(each(0, 1)))
   expect market.farthest_coin(0) is some(other) and other != coin
 }
 
