@@ -150,5 +150,6 @@ fn Show.follow(edit self, coin: Coin?) {
     @camera.zoom_to_scale(min(@camera.scale(), @scale_before_following))
   }
 
-  (@market.followed, @is_tracking) = (coin, coin is not none)
+  @market.follow(coin)
+  @is_tracking = coin is not none
 }

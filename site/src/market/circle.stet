@@ -2,12 +2,12 @@
 import math { tau }
 import random { Rng }
 import shading { direction }
-import ../rules/ledger { Coin, stays_put }
+import ../rules/ledger { Coin, has_one_holder, stays_put }
 import ../rules/rota { Member, is_swap, member_count }
 import ../rules/tontine { bowl, brass, pot, share }
 import ./ambitions
 import ./calendar { Custom }
-import ./homing { Homing }
+import ./homing { Homing, if_home, is_home, stays_home }
 import ./lanes { Walk }
 import ./money { Money }
 import ./seating
@@ -59,6 +59,8 @@ pub fn Circle.bowl_pose(self, member: Member, now: Time) -> Pose {
 }
 
 pub fn Circle.step(edit self, edit money: Money, homing: Homing?, edit rng: Rng) {
+  claim if homing is some(followed) { stays_home(followed.coin, old money, money) }
+
   custom = Custom.due_at(money.now) else return
   match custom {
     :unveil => if money.tontine.rota.takers.last() is some(taker) { @unveiled[taker] += 1 }
@@ -66,7 +68,7 @@ pub fn Circle.step(edit self, edit money: Money, homing: Homing?, edit rng: Rng)
     :set_out => @set_out(edit money, homing)
     :fill_pot => @fill_pot(edit money)
     :award_pot => @award_pot(edit money)
-    :spend_pot => @spend_pot(edit money)
+    :spend_pot => @spend_pot(edit money, homing)
     :go_home => for member in 0..member_count {
       @walks[member] = seating.walk_home(member, money.now)
     }
@@ -132,6 +134,7 @@ spec fn brings_own_share(member: Member, before: Money, after: Money) -> Bool {
 
 fn Circle.set_out(edit self, edit money: Money, homing: Homing?) {
   claim every member: Member { brings_own_share(member, old money, money) }
+  claim if homing is some(followed) { stays_home(followed.coin, old money, money) }
 
   if homing is some(followed) { save_for_pot(followed, edit money) }
 
@@ -186,18 +189,30 @@ fn count_out_share(member: Member, followed: Coin?, edit money: Money) {
 }
 
 fn Circle.fill_pot(edit self, edit money: Money) {
+  require every member in 0..member_count { money.balance(bowl(member)) == share }
+  claim every coin: Coin { stays_home(coin, old money, money) }
+
   if not money.fill_pot() { panic("everyone set out with her share") }
   @pots.push(Pot { week: calendar.week_at(money.now), mix: money.mix_of(pot) })
   @news = :filling
 }
 
 fn Circle.award_pot(edit self, edit money: Money) {
+  claim every coin: Coin { stays_home(coin, old money, money) }
+
+  prove every coin: Coin {
+    not (is_home(coin, money) and money.tontine.ledger.purses[pot].has(coin))
+  } by {
+    has_one_holder(money.tontine.ledger, coin)
+  }
+
   (@swap, @news) = (none, :awarded(money.tontine.rota.next()))
   money.award_pot()
 }
 
 // She keeps all that she doesn't pay her sellers, and no friend gains or loses by it.
-fn Circle.spend_pot(edit self, edit money: Money) {
+fn Circle.spend_pot(edit self, edit money: Money, homing: Homing?) {
+  claim if homing is some(followed) { stays_home(followed.coin, old money, money) }
   claim every member: Member {
     if member == (old money).tontine.rota.takers.last() {
       wealth(member, money) == wealth(member, old money) - prices.sum()
@@ -208,9 +223,20 @@ fn Circle.spend_pot(edit self, edit money: Money) {
   }
 
   taker = money.tontine.rota.takers.last() else panic("a pot is awarded before it's spent")
-  pots_had = @unveiled[taker]
+  (pots_had, kept_back) = (@unveiled[taker], if_home(homing?.coin, money))
   for k, seller in ambitions.purchase(Woman.of(taker), pots_had).sellers {
-    money.pay(bowl(taker), seller.purse(), prices[k], :burst)
+    invariant every member: Member {
+      spec spent = if member == taker { prices[..k].sum() } else { 0 }
+      wealth(member, money) == wealth(member, old money) - spent
+        and money.balance(bowl(member)) == (old money).balance(bowl(member)) - spent
+    }
+
+    invariant money.tontine.dyes == (old money).tontine.dyes
+    invariant if kept_back is some(coin) {
+      stays_put(coin, old money.tontine.ledger, money.tontine.ledger)
+    }
+
+    money.pay(bowl(taker), seller.purse(), prices[k], :burst, kept_back: kept_back)
   }
 
   money.pay(bowl(taker), Stall.of_member(taker).purse(), money.balance(bowl(taker)), :burst)

@@ -3,8 +3,8 @@
 // other.
 import random { Rng }
 import shading { Vec2, vec2 }
-import ../rules/ledger { Purse, purse_count }
-import ./homing { Homing }
+import ../rules/ledger { Coin, Purse, purse_count }
+import ./homing { Homing, if_home, is_home, stays_home }
 import ./lanes { Junction, Walk }
 import ./money { Money }
 import ./plan
@@ -25,7 +25,7 @@ pub type Walker {
   track: Vec2,
   speed: F32,
   leg: Leg,
-}
+} where purse > Stall.rice.purse()
 
 // Every purse that's left over after the stalls' belongs to a walker.
 pub fn gather(edit rng: Rng) -> List<Walker> {
@@ -49,8 +49,10 @@ fn Walker.new(purse: Purse, edit rng: Rng) -> Walker {
 pub fn is_porter(purse: Purse) -> Bool { purse % 5 == 0 }
 
 pub fn Walker.step(edit self, edit money: Money, homing: Homing?, edit rng: Rng) {
+  claim if homing is some(followed) { stays_home(followed.coin, old money, money) }
+
   if money.now < @walk.ends_at { return }
-  @deal(@leg.errand, edit money, edit rng)
+  @deal(@leg.errand, if_home(homing?.coin, money), edit money, edit rng)
   if homing is some(followed) { @pass_along(followed, @leg.errand, edit money) }
 
   leg = if homing is some(followed) and money.holder_of(followed.coin) == @purse {
@@ -63,19 +65,24 @@ pub fn Walker.step(edit self, edit money: Money, homing: Homing?, edit rng: Rng)
 }
 
 // Trade is a matter of luck, but it leans toward whoever is short.
-fn Walker.deal(self, stall: Stall, edit money: Money, edit rng: Rng) {
-  (load, takings) = (money.balance(@purse), money.balance(stall.purse()))
+fn Walker.deal(self, stall: Stall, kept_back: Coin?, edit money: Money, edit rng: Rng) {
+  claim if kept_back is some(coin) { stays_home(coin, old money, money) }
+
+  (load, takings) = (money.balance(@purse), money.spendable(stall.purse(), kept_back))
   spent = rng.between(-24, 24) + (load - usual_load) / 2 + (stall.usual_takings() - takings) / 9
   if spent > 0 {
     money.pay(@purse, stall.purse(), min(spent, load), :handful)
   } else {
-    money.pay(stall.purse(), @purse, min(-spent, min(takings, max(most_load - load, 0))), :handful)
+    earned = min(-spent, min(takings, max(most_load - load, 0)))
+    money.pay(stall.purse(), @purse, earned, :handful, kept_back: kept_back)
   }
 }
 
 // Leaves the followed coin at this stall, or picks it up if the next stall is nearer its home.
 fn Walker.pass_along(self, homing: Homing, stall: Stall, edit money: Money) {
-  if not money.has_landed(homing.coin) { return }
+  claim stays_home(homing.coin, old money, money)
+
+  if not money.has_landed(homing.coin) or is_home(homing.coin, money) { return }
   holder = money.holder_of(homing.coin)
   if holder == @purse {
     money.hand_over(homing.coin, stall.purse())

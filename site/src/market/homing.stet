@@ -25,9 +25,18 @@ pub fn Homing.remoteness(self, stall: Stall) -> Int {
   plan.gap(stall.block().center(), @home.block().center())
 }
 
+// Once the followed coin is home, she keeps it back. That can begin partway through a tick, so each
+// payment has to ask afresh.
+pub fn if_home(followed: Coin?, money: Money) -> Coin? {
+  if followed is some(coin) and is_home(coin, money) { coin } else { none }
+}
+
 // If nobody has come by to carry the coin, the stall spends it next door.
 pub fn Homing.pass_next_door(self, stall: Stall, edit money: Money) {
+  claim stays_home(@coin, old money, money)
+
   if money.holder_of(@coin) != stall.purse() or not money.has_landed(@coin) { return }
+  if is_home(@coin, money) { return }
   neighbor = stall.neighbors().min_by(other => @remoteness(other)) else return
   if @remoteness(neighbor) < @remoteness(stall) { money.hand_over(@coin, neighbor.purse()) }
 }
@@ -39,6 +48,13 @@ pub fn is_home(coin: Coin, money: Money) -> Bool {
   purses = money.tontine.ledger.purses
   purses[Stall.of_member(owner).purse()].has(coin)
     or (purses[bowl(owner)].size > share and purses[bowl(owner)].has(coin))
+}
+
+// If it was home, then it still is, with the same woman.
+pub spec fn stays_home(coin: Coin, before: Money, after: Money) -> Bool {
+  if is_home(coin, before) {
+    is_home(coin, after) and after.tontine.dyes[coin] == before.tontine.dyes[coin]
+  }
 }
 
 // A coin that's already in the pot, or in anyone's share, is past helping.

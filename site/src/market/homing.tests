@@ -2,7 +2,7 @@ import ./calendar { week_length }
 import ./market { Market }
 
 fn comes_home(edit market: Market, coin: Coin, weeks: Int) -> Bool {
-  market.followed = coin
+  market.follow(coin)
   for _ in 0..weeks * week_length / 100 {
     if is_home(coin, market.money) { return true }
     market.advance(100)

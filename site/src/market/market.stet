@@ -7,7 +7,7 @@ import ../rules/tontine { bowl }
 import ./circle { Circle, answers_request }
 import ./cloth { Cloth }
 import ./crowd { Walker }
-import ./homing { Homing, is_pledged }
+import ./homing { Homing, if_home, is_pledged, stays_home }
 import ./money { Money }
 import ./plan
 import ./speck { Time }
@@ -21,9 +21,14 @@ pub type Market {
   pub readonly crowd: List<Walker>,
   pub readonly circle: Circle,
   pub readonly cloth: Cloth,
-  pub followed: Coin? = none,
+  pub readonly followed: Coin? = none,
   rng: Rng,
 }
+  // Nothing that happens in the market lets go of the followed coin, or takes it from its home.
+  claim every method except [follow] {
+    @followed == old @followed
+      and if @followed is some(coin) { stays_home(coin, old @money, @money) }
+  }
 
 pub fn Market.new(seed: Int) -> Market {
   var rng = random.stream(seed, 1)
@@ -55,6 +60,12 @@ pub fn Market.farthest_coin(self, member: Member) -> Coin? {
     .filter(speck => speck.dye == member and not is_pledged(speck.coin, @money))
     .map(speck => Coin(speck.coin))
     .max_by(coin => plan.gap(@money.place_of(coin), home))
+}
+
+pub fn Market.follow(edit self, coin: Coin?) {
+  claim identical(self, Market { ..old self, followed: coin })
+
+  @followed = coin
 }
 
 pub fn Market.advance(edit self, milliseconds: Size) {
@@ -97,5 +108,6 @@ fn Market.share_windfall(edit self, stall: Stall) {
   windfall = @money.balance(stall.purse()) - stall.usual_takings()
   if windfall < 120 { return }
   neighbor = @rng.choice(stall.neighbors()) else panic("every stall has neighbors")
-  @money.pay(stall.purse(), neighbor.purse(), windfall / 7, :stream)
+  kept_back = if_home(@followed, @money)
+  @money.pay(stall.purse(), neighbor.purse(), windfall / 7, :stream, kept_back: kept_back)
 }

@@ -161,6 +161,10 @@ pub fn Money.pay(
   claim @balance(from) == old @balance(from) - amount and @balance(to) == old @balance(to) + amount
   claim differ_only_in(old @tontine.ledger, @tontine.ledger, from, to)
   claim if kept_back is some(coin) { stays_put(coin, old @tontine.ledger, @tontine.ledger) }
+  claim every coin: Coin {
+    stays_put(coin, old @tontine.ledger, @tontine.ledger)
+      or ((old @tontine).ledger.purses[from].has(coin) and @tontine.ledger.purses[to].has(coin))
+  }
 
   // A coin that's kept back goes to the bottom, and the others are picked from above it.
   var lowest = 0
@@ -221,6 +225,13 @@ pub fn Money.award_pot(edit self) {
   spec before = old @tontine.rota
   claim @tontine.rota.order
     == (if before.turn == member_count - 1 { first_order } else { before.order })
+  claim every purse: Purse {
+    purse == pot or (old @tontine).ledger.purses[purse].is_prefix_of(@tontine.ledger.purses[purse])
+  }
+
+  claim every coin: Coin {
+    (old @tontine).ledger.purses[pot].has(coin) or @tontine.dyes[coin] == (old @tontine).dyes[coin]
+  }
 
   purse = bowl(@tontine.rota.next())
   @tontine.award_pot()
