@@ -83,7 +83,7 @@ fn light_of(speck: Speck, shine: Shine) -> Rgb {
 }
 
 // Each coin catches the light for a moment, every ten seconds or so.
-fn twinkle(speck: Speck, seconds: F32) -> F32 {
+pub fn twinkle(speck: Speck, seconds: F32) -> F32 {
   luck = random(speck.coin)
   smoothstep(0.992, 1, sin(seconds * (0.35 + luck * 0.5) + luck * 400))
 }

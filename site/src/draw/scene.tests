@@ -1,6 +1,6 @@
-import shading { vec2 }
+import shading { Rgb, Vec2, vec2 }
 import ../rules/rota { Member }
-import ../show { Pace }
+import ../show { Command, Pace }
 
 const window = vec2(1158, 762)
 
@@ -104,4 +104,62 @@ test "the GPU's cloth is at most a tenth of a second old, and is up to date in a
   show.obey(:set_pace(:paused))
   play_frame(edit show, edit scene, 16)
   expect scene.stitches.read() == show.market.cloth.stitches
+}
+
+// All that moves by the viewer's clock, and so goes on in a pause.
+type Scenery = boats | river | fringe | shade | dust | rain | glints | marks
+
+fn sampled(color_at: fn(Vec2) -> Rgb) -> List<F32> {
+  List.filled_by(2000, k => color_at(vec2(F32(k / 40), F32(k % 40)) * 4.37).r)
+}
+
+// Some numbers that say how it looks.
+fn Scenery.look(self, show: Show) -> List<F32> {
+  seconds = show.seconds()
+  sky = Sky.at(15_000, seconds)
+  match self {
+    :boats => {
+      var sketch = Sketch()
+      boats.sketch_boats(edit sketch, seconds)
+
+      // A boat starts again as far upstream as it had gone downstream.
+      sketch.shapes.map(shape => (shape.at.x - 184).abs())
+    }
+    :river => sampled(place => ground.color_at(place + vec2(0, 220), seconds, 0.3))
+    :fringe => {
+      cloth = show.market.cloth.stitches.map(stitch => Stitch { ..stitch, dye: 0, depth: 20 })
+      sampled(place => weave.color_at(place * vec2(-0.06, 1), black, cloth, seconds, 0.3))
+    }
+    :shade => sampled(place => sky.light_at(place))
+    :dust => sampled(place => Sky { ..sky, dust: 1 }.veil(black, place))
+    :rain => sampled(place => Sky { ..sky, rain: 1 }.veil(black, place))
+    :glints => show.market.money.swarm.specks.map(speck => coins.twinkle(speck, seconds))
+    :marks => marks.of(show).map(mark => mark.from.y + mark.radius * 100)
+  }
+}
+
+fn Scenery.change_in(self, milliseconds: Size, edit show: Show) -> F32 {
+  before = @look(show)
+  show.advance(milliseconds, window)
+  var change: F32 = 0
+  for k, number in @look(show) { change += (number - before[k]).abs() }
+  change
+}
+
+test "nothing jumps or freezes, however long the page has been open" (hours: u8) {
+  set_time_limit(3m)
+  var show = Show(1, window)
+  for command in [Command.set_pace(:paused), :ask_for_swap(6), :follow_middle_coin] {
+    show.obey(command)
+  }
+
+  var jerky = List<Scenery>()
+  for scenery in Scenery.all {
+    var later = copy show
+    later.advance((Size(hours) + 1) * 3_600_000 - 1, window)
+    on_the_hour = scenery.change_in(2, edit later)
+    if not (0 < on_the_hour < scenery.change_in(10, edit later)) { jerky.push(scenery) }
+  }
+
+  expect jerky == []
 }
