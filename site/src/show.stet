@@ -44,7 +44,7 @@ pub type Show {
   pub readonly dimming: F32 = 0,
   is_tracking: Bool = false,
   scale_before_following: F32 = 0,
-  watched: Int = 0,
+  pub readonly watched: Int = 0,
 }
 
 // It opens with the women already on their way to the first meeting.
@@ -53,9 +53,6 @@ pub fn Show.new(seed: Int, window: Vec2) -> Show {
   market.advance(20_000)
   Show { market, camera: Camera(window) }
 }
-
-// The time for ripples and glints. It starts again each hour, before an F32 gets too coarse for it.
-pub fn Show.seconds(self) -> F32 { F32(@watched % 3_600_000) / 1000 }
 
 pub fn Show.advance(edit self, milliseconds: Size, window: Vec2) {
   seconds = F32(milliseconds) / 1000

@@ -5,7 +5,7 @@ const window = vec2(1158, 762)
 
 fn places(show: Show) -> List<Vec2> {
   var sketch = Sketch()
-  sketch_boats(edit sketch, show.seconds())
+  sketch_boats(edit sketch, show.watched)
   sketch.shapes.map(shape => shape.at)
 }
 

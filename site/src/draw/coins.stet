@@ -1,15 +1,16 @@
 // Each coin is a speck of light, which glints as it lies and draws a streak as it flies.
 import gpu
 import graphics { RenderPass }
-import shading { Rgb, Rgba, Vec2, abs, exp, random, saturate, sin, smoothstep, vec2, white }
+import shading { Rgb, Rgba, Vec2, abs, exp, random, saturate, smoothstep, vec2, white }
 import ../market/speck { Pose, Speck, dyeing_seconds }
+import ./dial { Dial }
 import ./palette { dye_color }
 import ./spotlight { Spotlight }
 
 const streak_milliseconds: u32 = 45
 
-// `now` is the market's time and `seconds` is the viewer's, so coins still glint during a pause.
-pub data Shine { now: u32, seconds: F32, blur: F32, spotlight: Spotlight }
+// `now` is the market's time and `dial` has the viewer's, so coins still glint during a pause.
+pub data Shine { now: u32, dial: Dial, blur: F32, spotlight: Spotlight }
 
 // What a corner passes on to its pixels. `point` is measured from the coin, with x along its path.
 data Glint { point: Vec2, radius: F32, tail: F32, color: Rgb }
@@ -53,7 +54,7 @@ fn corner_of(speck: Speck, holder: Pose, corner: Size, shine: Shine) -> (Vec2, G
   tail = path.length()
   along = if tail > 0.001 { path / tail } else { vec2(1, 0) }
 
-  radius = speck.radius(shine.now) * (1 + twinkle(speck, shine.seconds) * 0.3)
+  radius = speck.radius(shine.now) * (1 + twinkle(speck, shine.dial) * 0.3)
   reach = radius + shine.blur
   point = vec2(
     if corner < 2 { reach } else { -reach - tail },
@@ -79,13 +80,13 @@ fn light_of(speck: Speck, shine: Shine) -> Rgb {
   progress = speck.progress(shine.now)
   flight = saturate(progress * (1 - progress) * 8) * min(speck.hop_seconds, 2)
   color * (0.85 + random(speck.coin) * 0.3 + flight * 0.5)
-    + color.mix(white, 0.35) * (twinkle(speck, shine.seconds) * 3 + flash * 3)
+    + color.mix(white, 0.35) * (twinkle(speck, shine.dial) * 3 + flash * 3)
 }
 
 // Each coin catches the light for a moment, every ten seconds or so.
-pub fn twinkle(speck: Speck, seconds: F32) -> F32 {
+pub fn twinkle(speck: Speck, dial: Dial) -> F32 {
   luck = random(speck.coin)
-  smoothstep(0.992, 1, sin(seconds * (0.35 + luck * 0.5) + luck * 400))
+  smoothstep(0.992, 1, dial.wave(0.35 + luck * 0.5, luck * 400))
 }
 
 fn Glint.color_at(self, blur: F32) -> Rgba {

@@ -6,6 +6,7 @@ import shading {
 import ../market/mat { pot_radius }
 import ../market/plan
 import ../market/seating { circle_radius }
+import ./dial { Dial }
 
 const laterite = srgb(0x5e2c20)
 const dust = srgb(0x7d452c)
@@ -18,12 +19,12 @@ const bright_water = srgb(0x3c7378)
 
 pub const riverbank: F32 = plan.size.y + 11
 
-pub fn color_at(place: Vec2, seconds: F32, blur: F32) -> Rgb {
+pub fn color_at(place: Vec2, dial: Dial, blur: F32) -> Rgb {
   grit = noise(place * 0.09) * 0.6 + noise(place * 1.7) * 0.3
   earth = laterite.mix(dust, grit)
   depth = place.y - riverbank - sin(place.x * 0.031) * 1.6 - grit * 2
   if depth > 0 {
-    return earth.mix(river(place, seconds), smoothstep(0, 1.5, depth))
+    return earth.mix(river(place, dial), smoothstep(0, 1.5, depth))
   }
 
   if (place - plan.center).length() < circle_radius + 6 {
@@ -62,9 +63,9 @@ fn zigzag(angle: F32) -> F32 { abs(fract(angle / tau * 36) - 0.5) - 0.25 }
 // How much of a pixel at this distance is within the limit.
 fn within(limit: F32, distance: F32, blur: F32) -> F32 { saturate(0.5 + (limit - distance) / blur) }
 
-fn river(place: Vec2, seconds: F32) -> Rgb {
-  swell = noise(place * vec2(0.05, 0.2) - vec2(seconds * 0.1, 0))
-  ripple = noise(place * vec2(0.14, 0.9) + vec2(seconds * -0.4, swell * 3))
+fn river(place: Vec2, dial: Dial) -> Rgb {
+  swell = dial.drift(0.1, place * vec2(0.05, 0.2))
+  ripple = dial.drift(0.4, place * vec2(0.14, 0.9) + vec2(0, swell * 3))
   deep_water.mix(bright_water, smoothstep(0.55, 0.95, ripple) * 0.7 + swell * 0.2)
 }
 

@@ -10,16 +10,16 @@ import ../market/stalls { Stall }
 import ../rules/ledger { Coin }
 import ../rules/rota { Member }
 import ../show { Show }
+import ./dial { Dial }
 import ./palette { dye_color }
 
 // A line that keeps `radius` away from a segment. So it's a ring if the segment is only a point.
 pub data Mark { from: Vec2, to: Vec2, radius: F32 = 0, color: Rgba }
 
 pub fn of(show: Show) -> List<Mark> {
-  var marks = unveiling(show.market) + braid(show.market, show.seconds())
-  if show.focus is :coin(coin) {
-    marks.append(journey(coin, show.market.money, show.seconds()))
-  }
+  dial = Dial.at(show.watched)
+  var marks = unveiling(show.market) + braid(show.market, dial)
+  if show.focus is :coin(coin) { marks.append(journey(coin, show.market.money, dial)) }
 
   marks
 }
@@ -40,32 +40,32 @@ fn unveiling(market: Market) -> List<Mark> {
 }
 
 // Two friends who have swapped turns are joined by a braid of their colors until the pot is taken.
-fn braid(market: Market, seconds: F32) -> List<Mark> {
+fn braid(market: Market, dial: Dial) -> List<Mark> {
   swap = market.circle.swap else return []
   (from, to) = (market.place_of(swap.friend), market.place_of(swap.asker))
-  strand(from, to, seconds * 2, bright(swap.friend))
-    + strand(from, to, seconds * 2 + pi, bright(swap.asker))
+  strand(from, to, dial, 0, bright(swap.friend)) + strand(from, to, dial, pi, bright(swap.asker))
 }
 
 // A followed coin has a ring round it, and trails a thread with a knot wherever it changed hands.
-fn journey(coin: Coin, money: Money, seconds: F32) -> List<Mark> {
+fn journey(coin: Coin, money: Money, dial: Dial) -> List<Mark> {
   (place, color) = (money.place_of(coin), (dye_color(money.swarm.specks[coin].dye) * 2).opaque())
   stops = money.trails[coin].stops.map(stop => stop.at)
   var marks = thread(stops + [place], color)
   for stop in stops { marks.push(ring(stop, 0.6, color)) }
   marks.push(ring(place, 0.25, color))
-  marks.push(ring(place, 2 + sin(seconds * 4) * 0.2, (white * 2).opaque()))
+  marks.push(ring(place, 2 + dial.wave(4, 0) * 0.2, (white * 2).opaque()))
   marks
 }
 
 const strand_pieces = 120
 
-fn strand(from: Vec2, to: Vec2, phase: F32, color: Rgb) -> List<Mark> {
+fn strand(from: Vec2, to: Vec2, dial: Dial, phase: F32, color: Rgb) -> List<Mark> {
   (length, sideways) = ((to - from).length(), (to - from).normalize_or_zero().perpendicular())
   points = List.filled_by(strand_pieces + 1, k => {
     along = F32(k) / strand_pieces
-    from.mix(to, along)
-      + sideways * (sin(along * pi) * length * 0.1 + sin(along * length * 0.35 - phase) * 1.1)
+    from.mix(to, along) + sideways * (
+      sin(along * pi) * length * 0.1 + dial.wave(-2, along * length * 0.35 - phase) * 1.1
+    )
   })
 
   thread(points, color.opaque())

@@ -1,10 +1,10 @@
 test "a braid runs from one friend to the other, until the pot is taken" {
   var market = Market(1)
-  expect braid(market, 0).is_empty()
+  expect braid(market, Dial.at(0)).is_empty()
   market.ask_for_swap(6)
-  pieces = braid(market, 0)
+  pieces = braid(market, Dial.at(0))
   expect (pieces[0].from - Stall.tailoring.block().seat()).length() < 1.5
   expect (pieces[pieces.size - 1].to - Stall.phones.block().seat()).length() < 1.5
   market.advance(32_000)
-  expect braid(market, 0).is_empty()
+  expect braid(market, Dial.at(0)).is_empty()
 }

@@ -11,6 +11,7 @@ import ./assets
 import ./boats
 import ./booths
 import ./coins { Shine }
+import ./dial { Dial }
 import ./ground
 import ./light
 import ./marks
@@ -60,13 +61,13 @@ pub fn Scene.catch_up(edit self, show: Show) {
 
 pub fn Scene.draw(self, canvas: HTMLCanvasElement, show: Show) {
   market = show.market
-  (camera, seconds) = (show.camera, show.seconds())
+  (camera, dial) = (show.camera, Dial.at(show.watched))
   var frame = Frame.new(canvas)
   (visible, sky) =
-    (camera.visible(), Sky.at(market.now(), seconds).steadied(max(show.haste, show.dimming)))
+    (camera.visible(), Sky.at(market.now(), dial).steadied(max(show.haste, show.dimming)))
   shine = Shine {
     now: u32.wrap(market.now()),
-    seconds,
+    dial,
     blur: visible.size.y / F32(frame.height),
     spotlight: Spotlight.of(show),
   }
@@ -74,7 +75,7 @@ pub fn Scene.draw(self, canvas: HTMLCanvasElement, show: Show) {
   lighting = light.render_light(edit frame, visible, sky)
   picture = frame.render_to_texture(frame.width, frame.height, black.opaque(), (edit pass) => {
     pass.camera = visible
-    @draw_solids(edit pass, market, shine)
+    @draw_solids(edit pass, show, shine)
     pass.fill_with_alpha(:multiply, pixel => lighting.sample(pixel.uv))
 
     // The coins come after the lighting, since they shine by themselves.
@@ -92,18 +93,18 @@ pub fn Scene.draw(self, canvas: HTMLCanvasElement, show: Show) {
   })
 }
 
-fn Scene.draw_solids(self, edit pass: RenderPass, market: Market, shine: Shine) {
+fn Scene.draw_solids(self, edit pass: RenderPass, show: Show, shine: Shine) {
   pass.fill(pixel => {
     place = pixel.position_2d()
-    bare = ground.color_at(place, shine.seconds, shine.blur)
-    dyed = weave.color_at(place, bare, @stitches.items(), shine.seconds, shine.blur)
+    bare = ground.color_at(place, shine.dial, shine.blur)
+    dyed = weave.color_at(place, bare, @stitches.items(), shine.dial, shine.blur)
     shine.spotlight.on_ground(dyed, place, weave.reached_at(place, @stitches.items()))
   })
 
   var figures = Sketch()
-  assets.sketch_assets(edit figures, market.circle.unveiled)
-  boats.sketch_boats(edit figures, shine.seconds)
-  people.sketch_people(edit figures, market)
+  assets.sketch_assets(edit figures, show.market.circle.unveiled)
+  boats.sketch_boats(edit figures, show.watched)
+  people.sketch_people(edit figures, show.market)
   shapes.draw(edit pass, @booths, shine.blur, shine.spotlight)
   shapes.draw(edit pass, gpu.Buffer.of(figures.shapes), shine.blur, shine.spotlight)
   shapes.draw(edit pass, @trees, shine.blur, shine.spotlight)

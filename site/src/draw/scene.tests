@@ -115,25 +115,25 @@ fn sampled(color_at: fn(Vec2) -> Rgb) -> List<F32> {
 
 // Some numbers that say how it looks.
 fn Scenery.look(self, show: Show) -> List<F32> {
-  seconds = show.seconds()
-  sky = Sky.at(15_000, seconds)
+  dial = Dial.at(show.watched)
+  sky = Sky.at(15_000, dial)
   match self {
     :boats => {
       var sketch = Sketch()
-      boats.sketch_boats(edit sketch, seconds)
+      boats.sketch_boats(edit sketch, show.watched)
 
       // A boat starts again as far upstream as it had gone downstream.
       sketch.shapes.map(shape => (shape.at.x - 184).abs())
     }
-    :river => sampled(place => ground.color_at(place + vec2(0, 220), seconds, 0.3))
+    :river => sampled(place => ground.color_at(place + vec2(0, 220), dial, 0.3))
     :fringe => {
       cloth = show.market.cloth.stitches.map(stitch => Stitch { ..stitch, dye: 0, depth: 20 })
-      sampled(place => weave.color_at(place * vec2(-0.06, 1), black, cloth, seconds, 0.3))
+      sampled(place => weave.color_at(place * vec2(-0.06, 1), black, cloth, dial, 0.3))
     }
     :shade => sampled(place => sky.light_at(place))
     :dust => sampled(place => Sky { ..sky, dust: 1 }.veil(black, place))
     :rain => sampled(place => Sky { ..sky, rain: 1 }.veil(black, place))
-    :glints => show.market.money.swarm.specks.map(speck => coins.twinkle(speck, seconds))
+    :glints => show.market.money.swarm.specks.map(speck => coins.twinkle(speck, dial))
     :marks => marks.of(show).map(mark => mark.from.y + mark.radius * 100)
   }
 }

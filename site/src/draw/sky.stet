@@ -1,8 +1,9 @@
 // The light that falls on the market, and the weather that blows across it.
-import shading { Rgb, Vec2, abs, floor, fract, mix, noise, rgb, sin, smoothstep, vec2 }
+import shading { Rgb, Vec2, abs, floor, fract, mix, noise, rgb, smoothstep, vec2 }
 import ../market/calendar { Season, week_length }
 import ../market/plan
 import ../market/speck { Time }
+import ./dial { Dial }
 
 const mild_sun = rgb(0.86, 0.82, 0.8)
 const fierce_sun = rgb(1.15, 0.95, 0.7)
@@ -13,10 +14,10 @@ const dust_color = rgb(0.62, 0.36, 0.16)
 const rain_color = rgb(0.13, 0.19, 0.26)
 
 // `night`, `dust` and `rain` go from 0 to 1.
-pub data Sky { daylight: Rgb, night: F32, dust: F32, rain: F32, seconds: F32 }
+pub data Sky { daylight: Rgb, night: F32, dust: F32, rain: F32, dial: Dial }
 
 // The weather rises and dies down within each week, and always clears for the meeting.
-pub fn Sky.at(now: Time, seconds: F32) -> Sky {
+pub fn Sky.at(now: Time, dial: Dial) -> Sky {
   (hour, season) = (F32(now % week_length) / 1000, calendar.season_at(now))
   spell = smoothstep(4, 9, hour) * smoothstep(27, 21, hour)
   rain = spell * is_in(season, :rains)
@@ -28,7 +29,7 @@ pub fn Sky.at(now: Time, seconds: F32) -> Sky {
     night,
     dust: spell * is_in(season, :harmattan),
     rain,
-    seconds,
+    dial,
   }
 }
 
@@ -40,7 +41,7 @@ pub fn Sky.steadied(self, amount: F32) -> Sky {
     night: mix(@night, 0.3, amount),
     dust: @dust * (1 - amount),
     rain: @rain * (1 - amount),
-    seconds: @seconds,
+    dial: @dial,
   }
 }
 
@@ -50,8 +51,8 @@ fn is_in(season: Season, wanted: Season) -> F32 {
 
 // Clouds pass over, leaves dapple the meeting place, and the light fades away beyond the market.
 pub fn Sky.light_at(self, place: Vec2) -> Rgb {
-  cloud = smoothstep(0.5, 0.85, noise(place * 0.011 + vec2(@seconds * 0.035, 0)))
-  sway = vec2(sin(@seconds * 0.9 + place.y * 0.2), sin(@seconds * 0.7 + place.x * 0.2)) * 0.25
+  cloud = smoothstep(0.5, 0.85, @dial.drift(-0.035, place * 0.011))
+  sway = vec2(@dial.wave(0.9, place.y * 0.2), @dial.wave(0.7, place.x * 0.2)) * 0.25
   gaps =
     (noise(place.rotate(vec2(0.3, 0.2)) + sway) + noise(place.rotate(vec2(0.3, 0.7)) - sway)) / 2
   leaves = smoothstep(0.7, 0.45, gaps)
@@ -69,20 +70,21 @@ pub fn Sky.veil(self, color: Rgb, place: Vec2) -> Rgb {
   if @dust == 0 { return color }
 
   // The harmattan blows from the northeast.
-  downwind = place.rotate(vec2(0.94, 0.34)) + vec2(@seconds * 30, 0)
-  gust = noise(downwind * vec2(0.008, 0.03)) * (0.5 + noise(downwind * vec2(0.03, 0.4)) * 0.5)
+  downwind = place.rotate(vec2(0.94, 0.34))
+  gust = @dial.drift(-0.24, downwind * vec2(0.008, 0.03))
+    * (0.5 + @dial.drift(-0.9, downwind * vec2(0.03, 0.4)) * 0.5)
   color.mix(dust_color, @dust * (0.004 + gust.powi(4) * 0.55))
 }
 
 fn Sky.rainfall(self, place: Vec2) -> F32 {
   slanted = place.rotate(vec2(0.97, -0.24)) * vec2(0.6, 0.02)
-  along = fract(slanted.y - @seconds * 1.7 + noise(vec2(floor(slanted.x), 0)) * 20)
+  along = @dial.cycle(-1.7, slanted.y + noise(vec2(floor(slanted.x), 0)) * 20)
   smoothstep(0.16, 0, abs(fract(slanted.x) - 0.5)) * smoothstep(0.82, 1, along)
 }
 
 fn Sky.splashes(self, place: Vec2) -> F32 {
   cell = (place / 7).map(floor)
-  age = fract(@seconds * 0.8 + noise(cell) * 9)
+  age = @dial.cycle(0.8, noise(cell) * 9)
   drop = (cell + vec2(noise(cell + 31), noise(cell + 57)) * 0.4 + 0.3) * 7
   smoothstep(0.25, 0, abs((place - drop).length() - age * 1.8)) * (1 - age) * 0.5
 }

@@ -1,15 +1,16 @@
 // Draws the dye that has soaked into the ground as woven cloth, with a fringe at each end.
-import shading { Rgb, Vec2, abs, floor, fract, mix, modulo, noise, sin, smoothstep, vec2 }
+import shading { Rgb, Vec2, abs, floor, fract, mix, modulo, noise, smoothstep, vec2 }
 import ../market/cloth { Stitch, full_depth, hem, stitch_at }
 import ../market/plan
+import ./dial { Dial }
 import ./palette { deep_color }
 
 const fringe_length: F32 = 6
 
-pub fn color_at(place: Vec2, ground: Rgb, stitches: [Stitch], seconds: F32, blur: F32) -> Rgb {
+pub fn color_at(place: Vec2, ground: Rgb, stitches: [Stitch], dial: Dial, blur: F32) -> Rgb {
   beyond = beyond_hem(place)
   if beyond.y > 0 or beyond.x > fringe_length { return ground }
-  if beyond.x > 0 { return fringe(place, beyond.x, ground, stitches, seconds) }
+  if beyond.x > 0 { return fringe(place, beyond.x, ground, stitches, dial) }
 
   stitch = stitches[stitch_at(place)]
   ground.mix(deep_color(stitch.dye) * relief(place, blur), strength(stitch))
@@ -33,8 +34,8 @@ fn relief(place: Vec2, blur: F32) -> F32 {
 }
 
 // The loose ends have the colors of the nearest mats, and stir in the wind.
-fn fringe(place: Vec2, beyond: F32, ground: Rgb, stitches: [Stitch], seconds: F32) -> Rgb {
-  y = place.y + sin(place.y * 0.2 + seconds * 1.3 - beyond * 0.5) * beyond * 0.12
+fn fringe(place: Vec2, beyond: F32, ground: Rgb, stitches: [Stitch], dial: Dial) -> Rgb {
+  y = place.y + dial.wave(1.3, place.y * 0.2 - beyond * 0.5) * beyond * 0.12
   stitch = stitches[stitch_at(vec2(place.x.clamp(20, plan.size.x - 20), y))]
   length = fringe_length * (0.6 + noise(vec2(floor(y), 0)) * 0.4)
   thread = smoothstep(0.45, 0.25, abs(fract(y) - 0.5)) * smoothstep(length, length - 1, beyond)
