@@ -1,5 +1,7 @@
 import shading { Vec2, vec2 }
-import test_tabs { BrowserTab, TestColor, css, open_blank_tab, open_tab, wait }
+import test_tabs {
+  BoundingBox, BrowserTab, TestColor, becomes_true, css, open_blank_tab, open_tab, wait,
+}
 import ./market/cloth { Stitch, stitch_at }
 import ./market/market { Market }
 import ./market/stalls { Stall }
@@ -387,4 +389,26 @@ test "a lost GPU gives back the coins as they now lie, and goes on following the
   var twin = Market(1)
   twin.advance(45_250)
   expect_first_pot_spent(tab, twin)
+}
+
+fn is_inside(inner: BoundingBox, outer: BoundingBox) -> Bool {
+  0.0 <= inner.x - outer.x <= outer.width - inner.width
+    and 0.0 <= inner.y - outer.y <= outer.height - inner.height
+}
+
+fn shows_who_is_next(tab: BrowserTab) -> Bool {
+  is_inside(tab.bounding_box(css(".turn-next")), tab.bounding_box(css(".turns")))
+}
+
+test "a phone shows that Nana is next in week 8, and Aminata in week 13" {
+  set_time_limit(12m)
+  tab = open_undrawn("/?seed=7", 390, 780)
+  tab.click("10×")
+  wait(30s)
+  expect tab.is_visible("Nana's savings went on her sister's roof, so Rokia swaps turns with her.")
+  expect tab.texts(css(".turn-next")) == ["Nana next pot"] and shows_who_is_next(tab)
+
+  expect becomes_true(22s, () => tab.has_text(css("hgroup"), "Week 13"))
+  expect tab.texts(css(".turn-next")) == ["Aminata next pot"] and shows_who_is_next(tab)
+  expect tab.texts(css(".turns b")) == Stall.all[..12].map(stall => "{stall.keeper}")
 }
