@@ -412,3 +412,35 @@ test "a phone shows that Nana is next in week 8, and Aminata in week 13" {
   expect tab.texts(css(".turn-next")) == ["Aminata next pot"] and shows_who_is_next(tab)
   expect tab.texts(css(".turns b")) == Stall.all[..12].map(stall => "{stall.keeper}")
 }
+
+// Nana's swap gives Aminata the last pot of one round, and then the first of the next.
+test "the row shows each woman as she becomes next, and otherwise stays where it's scrolled" {
+  set_time_limit(12m)
+  tab = open_undrawn("/?seed=1", each(390, 700), 780)
+  tab.click("Nana")
+  wait(250ms)
+  tab.click("Ask Aminata to swap turns")
+  tab.click("10×")
+
+  var next = tab.texts(css(".turn-next b")), shown = 0
+  while not tab.has_text(css("hgroup"), "Week 14") {
+    start = tab.bounding_box(css(".turns li:first-child")).x
+    wait(250ms)
+    was_next = replace(edit next, tab.texts(css(".turn-next b")))
+    if next == was_next or next.is_empty() {
+      expect tab.bounding_box(css(".turns li:first-child")).x == start
+      continue
+    }
+
+    expect shows_who_is_next(tab)
+    shown += 1
+    (way, end) = if shown % 3 == 1 { (2000.0, "last") } else { (-2000.0, "first") }
+    tab.scroll_by(css(".turns"), way, 0.0)
+    expect is_inside(
+      tab.bounding_box(css(".turns li:{end}-child")),
+      tab.bounding_box(css(".turns")),
+    )
+  }
+
+  expect shown > 13
+}
