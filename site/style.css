@@ -38,7 +38,8 @@ main > footer { inset: auto 0 0; display: grid; grid-template-columns: minmax(0,
 .zoom { inset: auto 0 0 auto; width: 10rem; }
 .headline { margin: 0; padding: 0.05rem 0.8rem; border-radius: 0.8rem; background: var(--glass); font: italic 1.15rem/1.3 var(--font-heading); text-align: center; }
 .headline:empty { background: none; }
-.turns { gap: 0.2rem; max-width: 100%; overflow-x: auto; scrollbar-width: none; }
+/* The row scrolls by whole pixels, so without padding it would shave the edge off a name. */
+.turns { gap: 0.2rem; max-width: 100%; padding-inline: 1px; scroll-padding-inline: 1px; overflow-x: auto; scrollbar-width: none; }
 .turns li { margin: 0; }
 .turns button { display: grid; grid-template-columns: 100%; gap: 0; width: 5.7rem; padding: 0 0 0.25rem; border-radius: 0.4rem; overflow: hidden; background: var(--glass); color: inherit; font-size: 0.8rem; line-height: 1.3; text-align: center; }
 .turns .swatch { height: 0.3rem; margin-bottom: 0.25rem; }

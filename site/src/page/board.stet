@@ -9,9 +9,18 @@ import ./stage
 import ./swatch { Swatch }
 
 pub view Turns() {
+  live next = stage.bulletin.turns.first_where(turn => turn.standing == :next)?.member
+
+  // A narrow window has room for only a few names.
+  task show_who_is_next {
+    restart on @next
+
+    if @next is some(member) { Window.scroll_into_view("turn-{member}") }
+  }
+
   <ol class="turns" aria-label="This round's turns">
     for turn in stage.bulletin.turns {
-      <li>
+      <li id="turn-{turn.member}">
         <button
           class="plain turn-{turn.standing.name}"
           aria-label={name_of(turn.member)}
