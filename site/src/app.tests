@@ -444,3 +444,58 @@ test "the row shows each woman as she becomes next, and otherwise stays where it
 
   expect shown > 13
 }
+
+fn signs(tab: BrowserTab) -> List<BoundingBox> { tab.bounding_boxes(css(".signs span"))[..12] }
+
+fn are_in_sight(tab: BrowserTab, boxes: [BoundingBox]) -> Bool {
+  window = tab.bounding_box(css("canvas"))
+  covers = tab.bounding_boxes(css("hgroup, .focus, .headline, .pots li, button"))
+  boxes.all(box => is_inside(box, window) and not covers.any(cover => cover.overlaps(box)))
+}
+
+// A stall is 13 units by 27, and its sign hangs one unit from its top. Rokia's sign is 138 units
+// from Assitan's.
+fn sees_stall_and_sign(tab: BrowserTab, member: Int) -> Bool {
+  all = signs(tab)
+  (sign, unit) =
+    (all[member], (all[9].x + all[9].width / 2.0 - all[7].x - all[7].width / 2.0) / 138.0)
+  stall = BoundingBox {
+    x: sign.x + sign.width / 2.0 - 6.5 * unit,
+    y: sign.y + sign.height / 2.0 - unit,
+    width: 13.0 * unit,
+    height: 27.0 * unit,
+  }
+
+  are_in_sight(tab, [sign, stall])
+}
+
+fn pick(tab: BrowserTab, name: Str) {
+  tab.click(name)
+  wait(3s)
+}
+
+test "a phone glides to Nana when she's picked, and then stays where it's dragged" {
+  set_time_limit(12m)
+  tab = open_undrawn("/?seed=7", 390, 780)
+  tab.click("Pause")
+  pick(tab, "Nana")
+  expect sees_stall_and_sign(tab, 11)
+
+  start = signs(tab)[11]
+  tab.point_at(css("canvas"), 300.0, 450.0)
+  tab.pointer_down()
+  tab.point_at(css("canvas"), 100.0, 450.0)
+  tab.pointer_up()
+  wait(3s)
+  expect signs(tab)[11].x.is_near(start.x - 200.0, 0.01) and signs(tab)[11].y == start.y
+}
+
+test "at 1280 by 800, Assitan's card and Aminata's leave all twelve signs whole, and in place" {
+  set_time_limit(12m)
+  tab = open_undrawn("/?seed=7", 1280, 800)
+  opening = signs(tab)
+  for name in ["Assitan", "Aminata"] {
+    pick(tab, name)
+    expect signs(tab) == opening and are_in_sight(tab, opening)
+  }
+}
