@@ -499,3 +499,42 @@ test "at 1280 by 800, Assitan's card and Aminata's leave all twelve signs whole,
     expect signs(tab) == opening and are_in_sight(tab, opening)
   }
 }
+
+test "any woman who's picked is in sight within three seconds, and the view only moves for that" {
+  set_time_limit(12m)
+  (width, height, zooms) = each((390, 780, 0), (390, 780, 12), (780, 390, 0), (1100, 700, 0))
+  tab = open_undrawn("/?seed=7", width, height)
+  tab.click("Pause")
+  for _ in 0..zooms { tab.press("+") }
+  for member in 0..12 {
+    // This frame draws her card.
+    tab.click(Stall.of_member(member).keeper)
+    wait(250ms)
+    (was_in_sight, start) = (sees_stall_and_sign(tab, member), signs(tab))
+    wait(2750ms)
+    expect sees_stall_and_sign(tab, member)
+    if was_in_sight { expect signs(tab) == start }
+  }
+}
+
+// In week 14, most cards have both buttons, and the longest name is on one of them.
+test "no card covers a woman's sign in the opening view at 1280 by 800" {
+  set_time_limit(12m)
+  tab = open_undrawn("/?seed=1", 1280, 800)
+  opening = signs(tab)
+  for time in [250ms, 56s] {
+    tab.click("10×")
+    wait(time)
+    tab.click("Pause")
+    for stall in Stall.all[..12] {
+      tab.click(stall.keeper)
+      wait(750ms)
+      expect signs(tab) == opening and are_in_sight(tab, opening)
+    }
+  }
+
+  expect tab.is_visible("Ask Fatoumata to swap turns")
+  tab.click("Follow her farthest coin home")
+  wait(250ms)
+  expect are_in_sight(tab, opening)
+}
