@@ -52,6 +52,13 @@ main > footer { inset: auto 0 0; display: grid; grid-template-columns: minmax(0,
 .signs { position: absolute; inset: 0; pointer-events: none; }
 .signs span { position: absolute; transform: translate(-50%, -50%); padding: 0 0.35em; border-radius: 0.3em; background: var(--glass); font: 0.75rem/1.3 var(--font-heading); white-space: nowrap; }
 
+/* Beside the title, a card has to fit four lines above the top row of signs, and wrap none. */
+@media (width >= 78rem) {
+  .focus { width: min(47rem, 100vw - 33rem); margin-top: -0.3rem; line-height: 1.25; }
+  .focus .words { padding: 0.2rem 0 0.3rem; }
+  .focus h2, .focus .lead { line-height: 1.2; }
+}
+
 @media (width < 78rem) {
   main > header { grid-template-columns: 1fr 0 auto; column-gap: 0; }
   .focus, .hint { grid-area: 2 / 1 / 3 / 4; justify-self: start; }
