@@ -19,6 +19,7 @@ It needs a browser that has WebGPU. Add `?seed=7` to the address to get the same
 
 - **A swap lasts for its own round only.** Every round begins in the first order: Aminata, Fatoumata, Kadiatou, Oumou, Mariam, Djénéba, Awa, Rokia, Bintou, Assitan, Salimata, Nana. The row of turns keeps a round's own order to the end of its twelfth week, and changes when the dateline does. Once a woman has had her pot, her card counts the pots until her usual place in the next round, which can be as many as 22.
 - **Nobody swaps for a round before it begins.** From a round's last pot to the end of that week, nobody is waiting and no card offers a swap.
+- **A picked woman is kept in sight.** If her stall or sign is off the screen or covered, the view glides until both are clear, also in a pause, and draws back if they don't fit. Otherwise it stays still, as it does if the window has no room for them at all. Once you drag or zoom, it's left to you, and zooming all the way out puts the market back in the middle. In the opening view at 1280 × 800, no card covers a woman's sign.
 - **The row of turns shows who's next.** It scrolls to her name whenever that becomes another woman, and is left alone in between.
 - **A followed coin stays home.** Once it's with the woman whose color it has, she keeps it for as long as it's followed, and trades, buys and pays her share with other coins. That includes a coin that has just turned her color in the pot. If she's short without it, that's a thin week. Once it's let go, it's an ordinary coin.
 - **A coin that's already in a share when it's touched goes through the pot,** and then belongs to whoever takes that. This holds for its own woman's share too, and its card warns of it.
@@ -63,7 +64,7 @@ It's all in site/src.
 
 - rules/ has the ledger, the rota and the tontine, in whole numbers, with their claims.
 - market/ moves the people and the coins, and draws nothing. Start with market.stet. Its main claims are in money.stet, swarm.stet and circle.stet.
-- show.stet holds a market and how it's being watched. story.stet, portrait.stet and tale.stet put it into words.
+- show.stet holds a market and how it's being watched. story.stet, portrait.stet and tale.stet put it into words, and sight.stet finds a clear place in the window for a picked woman's stall.
 - draw/ has the shaders. Start with scene.stet. There are no images.
 - page/ and app.stet have the views.
 

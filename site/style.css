@@ -12,10 +12,10 @@ main > header, main > footer, .zoom { position: absolute; pointer-events: none; 
 main button { pointer-events: auto; }
 
 main > header { inset: 0 0 auto; display: grid; grid-template-columns: 1fr auto 1fr; align-items: start; gap: 0.5rem 1rem; padding: 0.6rem 1.1rem; min-height: 6rem; background: linear-gradient(#170f16cc, #170f1688 55%, transparent) top / 100% 6rem no-repeat; }
-main > header > hgroup { text-shadow: 0 1px 3px #000, 0 0 12px #000; white-space: nowrap; }
+main > header > hgroup { justify-self: start; text-shadow: 0 1px 3px #000, 0 0 12px #000; white-space: nowrap; }
 main > header > hgroup p { color: inherit; font-size: 0.85rem; }
 h1 { font: italic 500 1.7rem/1.2 var(--font-heading); }
-.tools { grid-area: 1 / 3; display: grid; justify-items: end; gap: 0.35rem; }
+.tools { grid-area: 1 / 3; justify-self: end; display: grid; justify-items: end; gap: 0.35rem; }
 .tools .row { --gap: 0.3rem; flex-wrap: nowrap; }
 .about { pointer-events: auto; }
 .about p { margin-block: 0.8rem; }

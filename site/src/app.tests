@@ -455,8 +455,7 @@ fn are_in_sight(tab: BrowserTab, boxes: [BoundingBox]) -> Bool {
 
 // A stall is 13 units by 27, and its sign hangs one unit from its top. Rokia's sign is 138 units
 // from Assitan's.
-fn sees_stall_and_sign(tab: BrowserTab, member: Int) -> Bool {
-  all = signs(tab)
+fn stall_and_sign(all: [BoundingBox], member: Int) -> List<BoundingBox> {
   (sign, unit) =
     (all[member], (all[9].x + all[9].width / 2.0 - all[7].x - all[7].width / 2.0) / 138.0)
   stall = BoundingBox {
@@ -466,7 +465,7 @@ fn sees_stall_and_sign(tab: BrowserTab, member: Int) -> Bool {
     height: 27.0 * unit,
   }
 
-  are_in_sight(tab, [sign, stall])
+  [stall, sign]
 }
 
 fn pick(tab: BrowserTab, name: Str) {
@@ -479,7 +478,7 @@ test "a phone glides to Nana when she's picked, and then stays where it's dragge
   tab = open_undrawn("/?seed=7", 390, 780)
   tab.click("Pause")
   pick(tab, "Nana")
-  expect sees_stall_and_sign(tab, 11)
+  expect are_in_sight(tab, stall_and_sign(signs(tab), 11))
 
   start = signs(tab)[11]
   tab.point_at(css("canvas"), 300.0, 450.0)
@@ -507,13 +506,14 @@ test "any woman who's picked is in sight within three seconds, and the view only
   tab.click("Pause")
   for _ in 0..zooms { tab.press("+") }
   for member in 0..12 {
-    // This frame draws her card.
-    tab.click(Stall.of_member(member).keeper)
-    wait(250ms)
-    (was_in_sight, start) = (sees_stall_and_sign(tab, member), signs(tab))
-    wait(2750ms)
-    expect sees_stall_and_sign(tab, member)
-    if was_in_sight { expect signs(tab) == start }
+    start = stall_and_sign(signs(tab), member)
+    pick(tab, Stall.of_member(member).keeper)
+    end = stall_and_sign(signs(tab), member)
+    expect are_in_sight(tab, end)
+
+    // The last woman's glide may have had a fraction of a pixel to go.
+    distance = (end[0].x - start[0].x).hypot(end[0].y - start[0].y)
+    expect (distance < 0.5) == are_in_sight(tab, start)
   }
 }
 

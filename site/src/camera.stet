@@ -9,12 +9,16 @@ const whole_view: Vec2 = plan.size + vec2(18, 56)
 const closest_scale: F32 = 32
 const least_opening_scale: F32 = 2.2
 
-// `window` is measured in CSS pixels, and a `zoom` of 1 shows the whole market.
+// `window` is measured in CSS pixels, and a `zoom` of 1 shows the whole market. `leeway` is how
+// much farther than usual the center may go, since a stall at the edge may have to clear a card.
 pub type Camera {
   pub readonly window: Vec2,
   pub readonly center: Vec2 = plan.center,
   pub readonly zoom: F32 = 1,
+  leeway: Vec2 = Vec2.zero(),
+  wanted_center: Vec2? = none,
   wanted_zoom: F32 = 1,
+  wanted_leeway: Vec2 = Vec2.zero(),
 }
 
 // A phone would make the whole market too small to see, so there it opens on the middle.
@@ -46,33 +50,57 @@ pub fn Camera.visible(self) -> Camera2d {
 
 pub fn Camera.can_zoom_in(self) -> Bool { @wanted_zoom < @limit(@wanted_zoom * 2) * 0.99 }
 
-pub fn Camera.can_zoom_out(self) -> Bool { @wanted_zoom > 1 }
+pub fn Camera.can_zoom_out(self) -> Bool { @wanted_zoom > 1 or @wanted_leeway != Vec2.zero() }
 
-// These two take effect gradually, as the camera glides.
-pub fn Camera.zoom_by(edit self, factor: F32) { @wanted_zoom = @limit(@wanted_zoom * factor) }
+// These three take effect gradually, as the camera glides.
+pub fn Camera.zoom_by(edit self, factor: F32) { @ask_for_zoom(@wanted_zoom * factor) }
 
 pub fn Camera.zoom_to_scale(edit self, scale: F32) {
-  @wanted_zoom = @limit(scale / @scale() * @zoom)
+  (@wanted_zoom, @wanted_leeway) = (@limit(scale / @scale() * @zoom), Vec2.zero())
+}
+
+pub fn Camera.head_for(edit self, center: Vec2, zoom: F32) {
+  (@wanted_center, @wanted_zoom) = (center, zoom)
+  @wanted_leeway = @wanted_leeway.max((center - plan.center).abs() - @at_rest().slack())
+}
+
+pub fn Camera.halt(edit self) { @wanted_center = none }
+
+// Where its glide will end.
+pub fn Camera.at_rest(self) -> Camera {
+  var rested = Camera { ..self, zoom: @wanted_zoom, leeway: @wanted_leeway }
+  rested.move_to(@wanted_center else @center)
+  rested
 }
 
 // Follows a drag or a pinch, so that what was under the fingers stays under them.
 pub fn Camera.drag(edit self, from: Vec2, to: Vec2, growth: F32) {
   held = @to_market(from)
-  @zoom = @limit(@zoom * growth)
-  @wanted_zoom = @zoom
+  @ask_for_zoom(@zoom * growth)
+  @zoom = @wanted_zoom
   @move_to(@center + held - @to_market(to))
 }
 
 pub fn Camera.glide(edit self, seconds: F32, target: Vec2?) {
   part = 1 - exp(seconds * -3)
   @zoom = mix(@zoom, @wanted_zoom, part)
-  @move_to(@center.mix(target else @center, part))
+  @leeway = @leeway.mix(@wanted_leeway, part)
+  @move_to(@center.mix(target else @wanted_center else @center, part))
+}
+
+// The viewer has taken over. Zooming all the way out puts the market back in the middle.
+fn Camera.ask_for_zoom(edit self, zoom: F32) {
+  @halt()
+  @wanted_zoom = @limit(zoom)
+  if zoom < 1 { @wanted_leeway = Vec2.zero() }
 }
 
 fn Camera.limit(self, zoom: F32) -> F32 { max(min(zoom, closest_scale / @scale() * @zoom), 1) }
 
+fn Camera.slack(self) -> Vec2 { ((whole_view - @window / @scale()) / 2).max(Vec2.zero()) }
+
 // The market can't be dragged out of sight.
 fn Camera.move_to(edit self, center: Vec2) {
-  slack = ((whole_view - @window / @scale()) / 2).max(Vec2.zero())
+  slack = @slack() + @leeway
   @center = center.max(plan.center - slack).min(plan.center + slack)
 }

@@ -6,6 +6,7 @@ import ./market/plan
 import ./market/stalls { Stall }
 import ./rules/ledger { Coin }
 import ./rules/rota { Member }
+import ./sight { Overlay, bring_into_sight }
 
 // How close the camera goes to a followed coin, in pixels for each of the market's units.
 const following_scale: F32 = 8
@@ -66,6 +67,13 @@ pub fn Show.advance(edit self, milliseconds: Size, window: Vec2) {
   @camera.glide(seconds, tracked)
 }
 
+// A picked woman's stall is kept clear, even as her card grows, until the viewer drags or zooms.
+pub fn Show.keep_in_sight(edit self, member: Member, overlay: Overlay) {
+  if @is_tracking and @focus == :woman(member) {
+    bring_into_sight(Stall.of_member(member).block(), overlay, edit @camera)
+  }
+}
+
 fn fade(level: F32, is_on: Bool, by: F32) -> F32 {
   (level + (if is_on { by } else { -by })).clamp(0, 1)
 }
@@ -75,9 +83,12 @@ pub fn Show.obey(edit self, command: Command) {
     :set_pace(pace) => @pace = pace
     :drag(from, to, growth) => {
       @camera.drag(from, to, growth)
-      if growth == 1 { @is_tracking = false }
+      if growth == 1 or @focus is :woman(_) { @is_tracking = false }
     }
-    :zoom_by(factor) => @camera.zoom_by(factor)
+    :zoom_by(factor) => {
+      @camera.zoom_by(factor)
+      if @focus is :woman(_) { @is_tracking = false }
+    }
     :touch(pixel) => @touch(@camera.to_market(pixel))
     :pick(member) => @pick(member)
     :let_go => @focus_on(:nothing)
@@ -134,7 +145,8 @@ fn Show.pick(edit self, member: Member) {
 
 fn Show.focus_on(edit self, focus: Focus) {
   @follow(if focus is :coin(coin) { coin } else { none })
-  @focus = focus
+  @camera.halt()
+  (@focus, @is_tracking) = (focus, focus != :nothing)
   if focus != :nothing { (@last_focus, @focus_seconds) = (focus, 0) }
 }
 
@@ -148,5 +160,4 @@ fn Show.follow(edit self, coin: Coin?) {
   }
 
   @market.follow(coin)
-  @is_tracking = coin is not none
 }

@@ -1,4 +1,5 @@
 import shading { vec2 }
+import ./sight { Area }
 
 const window = vec2(1158, 762)
 
@@ -48,4 +49,78 @@ test "a coin in the light round a woman who's still waiting can be followed" {
   show.obey(:pick(3))
   show.obey(:touch(show.camera.to_window(Stall.dried_fish.block().mat_center())))
   expect show.focus is :coin(coin) and show.market.money.holder_of(coin) == Stall.dried_fish.purse()
+}
+
+const phone = vec2(390, 780)
+
+// Three seconds of frames on a phone, whose card reaches this far down.
+fn watch_under_card(edit show: Show, bottom: F32) {
+  card = Area { center: vec2(195, bottom / 2), size: vec2(390, bottom) }
+  for _ in 0..60 {
+    show.advance(50, phone)
+    if show.focus is :woman(member) {
+      show.keep_in_sight(member, Overlay { sign_size: vec2(44, 16), covers: [card] })
+    }
+  }
+}
+
+fn assitans_sign(show: Show) -> Vec2 { show.camera.to_window(vec2(193.5, 4)) }
+
+fn showing_assitan() -> Show {
+  var show = Show(1, phone)
+  show.obey(:set_pace(:paused))
+  show.obey(:pick(9))
+  watch_under_card(edit show, 220)
+  show
+}
+
+test "her sign stays clear of a card that grows, and is left alone as it shrinks or closes" {
+  var show = showing_assitan()
+  expect (assitans_sign(show).y - 240).abs() < 0.1
+  watch_under_card(edit show, 300)
+  expect (assitans_sign(show).y - 320).abs() < 0.1
+  watch_under_card(edit show, 220)
+  show.obey(:let_go)
+  watch_under_card(edit show, 0)
+  expect (assitans_sign(show).y - 320).abs() < 0.1
+}
+
+test "a drag, a pinch or a zoom may put her back under the card" {
+  var show = showing_assitan()
+  show.obey(
+    each(
+      Command.drag(vec2(9, 400), vec2(9, 360), 1),
+      Command.drag(phone / 2, phone / 2, 1.3),
+      Command.zoom_by(1.3),
+    )
+  )
+  watch_under_card(edit show, 220)
+  expect 194 < assitans_sign(show).y < 201
+}
+
+test "a drag ends a glide that's under way" {
+  var show = showing_assitan()
+  show.obey(:pick(11))
+  show.keep_in_sight(11, Overlay { sign_size: vec2(44, 16), covers: [] })
+  show.advance(100, phone)
+  start = assitans_sign(show)
+  show.obey(:drag(vec2(200, 400), vec2(190, 400), 1))
+  watch_under_card(edit show, 220)
+  expect (assitans_sign(show) - start + vec2(10, 0)).length() < 0.1
+}
+
+test "zooming all the way out puts the market back in the middle" {
+  var show = showing_assitan()
+  show.obey(each(Command.zoom_by(0), Command.drag(phone / 2, phone / 2, 0)))
+  watch_under_card(edit show, 220)
+  expect (show.camera.center - plan.center).length() < 0.1 and not show.camera.can_zoom_out()
+}
+
+test "she's brought into sight while the camera draws back from a coin" {
+  var show = showing_assitan()
+  show.obey(:follow_middle_coin)
+  watch_under_card(edit show, 220)
+  show.obey(:pick(9))
+  watch_under_card(edit show, 220)
+  expect (assitans_sign(show).y - 240).abs() < 0.2 and show.camera.scale() < 2.21
 }

@@ -13,6 +13,7 @@ pub const center: Vec2 = size / 2
 // A block has a stall at one side, and beside it a square mat for the takings.
 pub const stall_width: F32 = 13
 pub const mat_width: F32 = 27
+pub const stall_size: Vec2 = vec2(stall_width, mat_width)
 
 pub data Block { column: Int, row: Int }
 
@@ -24,6 +25,8 @@ fn Block.stall_side(self) -> Vec2 {
 }
 
 pub fn Block.stall_center(self) -> Vec2 { @center() + @stall_side() * (mat_width / 2) }
+
+pub fn Block.sign_center(self) -> Vec2 { @stall_center() - vec2(0, 12.5) }
 
 pub fn Block.mat_center(self) -> Vec2 { @center() - @stall_side() * (stall_width / 2) }
 

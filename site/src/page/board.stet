@@ -1,10 +1,11 @@
 // The order of turns, the latest pots, and the signs over the stalls.
-import page
+import page { Rect }
 import shading { vec2 }
 import ../market/stalls { Stall }
 import ../market/women { name_of }
 import ../rules/rota { Member, member_count }
 import ../rules/tontine { dye_count }
+import ../sight { Area, Overlay }
 import ./stage
 import ./swatch { Swatch }
 
@@ -58,7 +59,7 @@ pub view Signs() {
   <div class="signs" aria-hidden="true">
     for stall in Stall.all {
       if stall.member() is none and stage.camera.scale() < 6 { continue }
-      at = stage.camera.to_window(stall.block().stall_center() - vec2(0, 12.5))
+      at = stage.camera.to_window(stall.block().sign_center())
       <span id="sign-{stall.name}" style.translate="{F64(at.x)}px {F64(at.y)}px">
         {stall.keeper}
       </span>
@@ -66,13 +67,31 @@ pub view Signs() {
   </div>
 }
 
+fn sign_of(member: Member) -> Rect? { page.rect("#sign-{Stall.of_member(member).name}") }
+
 // Whose sign is at this point of the window. Signs leave the pointer to the canvas, so that a drag
 // or a pinch can begin on one.
 pub fn sign_at(x: F64, y: F64) -> Member? {
   for member in 0..member_count {
-    sign = page.rect("#sign-{Stall.of_member(member).name}") else continue
+    sign = sign_of(member) else continue
     if 0.0 <= x - sign.x <= sign.width and 0.0 <= y - sign.y <= sign.height { return member }
   }
 
   none
+}
+
+// All that lies over the market, and could hide a stall.
+const covers = ["header > hgroup", ".focus", ".tools", ".zoom > *", ".headline", ".turns"]
+
+// Measures the page as it's now drawn.
+pub fn overlay_for(member: Member) -> Overlay? {
+  Overlay {
+    sign_size: area_of(try sign_of(member)).size,
+    covers: covers.filter_map(selector => page.rect(selector)).map(area_of),
+  }
+}
+
+fn area_of(rect: Rect) -> Area {
+  size = vec2(F32(rect.width), F32(rect.height))
+  Area { center: vec2(F32(rect.x), F32(rect.y)) + size / 2, size }
 }

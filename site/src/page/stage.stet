@@ -11,6 +11,7 @@ import ../portrait { Portrait }
 import ../show { Command, Pace, Show }
 import ../story { Bulletin }
 import ../tale { Tale }
+import ./board
 
 // A hidden tab gets no frames, and the market waits for it. This is in milliseconds.
 const longest_frame = 250
@@ -67,6 +68,12 @@ task play {
 
     for command in replace(edit @commands, []) { show.obey(command) }
     show.advance(elapsed, window_size())
+
+    // A card can only be measured in the frame after it's published.
+    if @portrait is some(card) and board.overlay_for(card.member) is some(overlay) {
+      show.keep_in_sight(card.member, overlay)
+    }
+
     if edit scene is some(picture) {
       graphics.resize_to_display(canvas)
       picture.catch_up(show)
