@@ -13,7 +13,7 @@ It needs a browser that has WebGPU. Add `?seed=7` to the address to get the same
 
     stet run                          # serves it at http://127.0.0.1:8080
     stet prove --thorough
-    stet test --thorough --scripts    # takes a few minutes, since it draws in software
+    stet test --thorough --scripts    # takes ten minutes or more, since it draws in software
 
 ## Its rules
 
@@ -32,7 +32,9 @@ These are **proved** of the books that site/src/rules keeps. No other code can w
 - Everyone pays the same share. Filling the pot takes 250 coins from each woman's bowl and none from anywhere else, and if one is short, nobody pays. The pot is always either empty or holds all twelve shares.
 - The whole pot goes to the woman whose turn it is, and no other purse changes. Those coins turn her color, and nothing else ever dyes a coin.
 - Each woman receives the pot exactly once in each round, however they swap. So when a round ends, each has taken out just what she put in.
-- Two different women can swap if and only if both are still waiting for their pots, and a swap moves nobody else and no money. Nothing else changes the order: not a refused swap, a payment or a pot.
+- Two different women can swap if and only if both are still waiting for their pots, and a swap moves nobody else and no money.
+- A round's last pot puts back the first order, whatever was swapped. Nothing else changes the order: not a refused swap, a payment or any other pot.
+- If nobody swaps again, a woman's turn comes after exactly the number of pots that the books give her to wait, which is at most 22. That her card prints that number is only tested.
 
 These are **proved** of the code round the books. Each says where its proof stops.
 
@@ -40,11 +42,12 @@ These are **proved** of the code round the books. Each says where its proof stop
 - Each coin has one speck, which has the holder and color that the books give it. Where the speck lies is only tested.
 - Every speck that changes is in the list of changes for the GPU. Sending that list and applying it are only tested.
 - When the twelve set out, each has exactly 250 coins in her bowl, and none has paid toward another's. One who had more than 250 has had no help with hers.
-- Counting out a share never takes a followed coin that has a friend's color. That it's told which coin is being followed is only tested.
+- Counting out a share never takes a followed coin that has a color. For one that's still on its way, it's only tested that the count is told which coin that is.
+- A followed coin that's home stays home, in the same woman's color, whatever happens in the market until it's let go. Home is her mat, or the pot that she has just taken. It's only tested that the card says "home" just then, and that the page tells the market which coin is followed.
 - When a woman spends her pot, she keeps all but the price of her purchase, and no friend gains or loses by it. Which stalls she pays is only tested.
-- All twelve turns are listed, in order. A woman's is marked as served if and only if she has had her pot in the round that the dateline names, and each round lasts twelve weeks. The words on the screen are only tested.
+- All twelve turns are listed, in the order of the round that the dateline names, even after its last pot. A woman's is marked as served if and only if she has had her pot in that round, and each round lasts twelve weeks. The words on the screen are only tested.
 
-No proof says that a call won't panic. These are **checked on every call,** and a failure would stop the show: a payment is no more than its payer has, and isn't to the same purse or to or from the pot; everyone has her share when the pot is filled; and the pot is full when it's awarded.
+No proof says that a call won't panic. These are **checked on every call,** and a failure would stop the show: a payment is no more than its payer has, and isn't to the same purse or to or from the pot; everyone has exactly her share in her bowl when the pot is filled; the pot is full when it's awarded; and the dateline is never a round ahead of the books.
 
 These are **only tested** too:
 
@@ -54,16 +57,18 @@ These are **only tested** too:
 - The dateline, the turns, the headlines and the offers to swap agree at each second of two rounds.
 - Each pot holds more of the women's colors than the last, until it has all twelve, and most of the ground is dyed within a round. A woman's farthest coin gets home to her within three weeks, still in her color. These depend on luck, and are tried on one to three seeds.
 - A woman lights each stall that has held her color, within five seconds of the market's time, and no other. A coin can be touched if and only if the spotlight shows it.
+- A picked woman comes into sight, in windows of three sizes, and no card covers a sign at 1280 × 800. Those are measured in one browser, with its fonts. The row shows who's next at each frame of a round.
+- The boats, the river, the weather and the glints don't jump or freeze at the end of an hour.
 - What the headlines and cards say, and that the picture has the earth, river, trees, stalls, women, porters, coins, a purchase, the dyed ground, the spotlight and a followed coin's ring in the right places.
 
-The boats, the fringe, the lamps, the dust, the raindrops and most of the things that the women buy have only been looked at.
+No test checks the look of the boats, the fringe, the lamps, the dust, the raindrops or most of the things that the women buy.
 
 ## The code
 
 It's all in site/src.
 
 - rules/ has the ledger, the rota and the tontine, in whole numbers, with their claims.
-- market/ moves the people and the coins, and draws nothing. Start with market.stet. Its main claims are in money.stet, swarm.stet and circle.stet.
+- market/ moves the people and the coins, and draws nothing. Start with market.stet. Its main claims are there, and in money.stet, swarm.stet and circle.stet.
 - show.stet holds a market and how it's being watched. story.stet, portrait.stet and tale.stet put it into words, and sight.stet finds a clear place in the window for a picked woman's stall.
 - draw/ has the shaders. Start with scene.stet. There are no images.
 - page/ and app.stet have the views.
