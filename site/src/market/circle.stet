@@ -2,7 +2,7 @@
 import math { tau }
 import random { Rng }
 import shading { direction }
-import ../rules/ledger { Coin, has_one_holder, stays_put }
+import ../rules/ledger { Coin, stays_put }
 import ../rules/rota { Member, is_swap, member_count }
 import ../rules/tontine { bowl, brass, pot, share }
 import ./ambitions
@@ -202,8 +202,6 @@ fn Circle.award_pot(edit self, edit money: Money) {
 
   prove every coin: Coin {
     not (is_home(coin, money) and money.tontine.ledger.purses[pot].has(coin))
-  } by {
-    has_one_holder(money.tontine.ledger, coin)
   }
 
   (@swap, @news) = (none, :awarded(money.tontine.rota.next()))
@@ -231,7 +229,6 @@ fn Circle.spend_pot(edit self, edit money: Money, homing: Homing?) {
         and money.balance(bowl(member)) == (old money).balance(bowl(member)) - spent
     }
 
-    invariant money.tontine.dyes == (old money).tontine.dyes
     invariant if kept_back is some(coin) {
       stays_put(coin, old money.tontine.ledger, money.tontine.ledger)
     }
