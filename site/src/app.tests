@@ -145,6 +145,7 @@ test "touching Aminata lights up her coins, and darkens the others" {
   tab = open_market()
   tab.set_gpu_drawing(false)
   wait(22s)
+  opening = signs(tab)[0]
   tab.point_at(css("canvas"), 412.0, 210.0)
   tab.pointer_down()
   tab.pointer_up()
@@ -153,12 +154,15 @@ test "touching Aminata lights up her coins, and darkens the others" {
   expect tab.is_visible("She means to run a tailoring school under her own name.")
   expect tab.is_visible("She has put in 250 and taken 3,000. Her turn comes after 11 more pots.")
   expect tab.has_text(css(".focus"), "Her color is on 3,000 coins")
-  expect is_red(coins_at(tab, 72.5, 171.5))
-  expect coins_at(tab, 345.5, 174.5).g < 60
+
+  // In this window her card would cover her sign, so the market has slid down.
+  slide = (signs(tab)[0].y - opening.y) / 3.0
+  expect is_red(coins_at(tab, 72.5, 171.5 + slide))
+  expect coins_at(tab, 345.5, 174.5 + slide).g < 60
 
   tab.press("escape")
   look_after(tab, 1s)
-  expect coins_at(tab, 345.5, 174.5).g > 110
+  expect coins_at(tab, 345.5, 174.5 + slide).g > 110
 }
 
 test "touching the first letter of Fatoumata's sign picks her" {
@@ -176,8 +180,8 @@ test "each woman's sign picks her from corner to corner, in a large window or a 
   tab.press("0")
   wait(250ms)
   for stall in Stall.all[..12] {
-    sign = tab.bounding_box(css(".signs span", text: stall.keeper))
     for part in [0.1, 0.9] {
+      sign = tab.bounding_box(css(".signs span", text: stall.keeper))
       headings = touch(tab, sign.x + sign.width * part, sign.y + sign.height * part)
       expect headings is [heading] and heading.starts_with(stall.keeper)
       tab.press("escape")
