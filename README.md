@@ -24,6 +24,13 @@ It needs a browser that has WebGPU. Add `?seed=7` to the address to get the same
 - **A followed coin stays home.** Once it's with the woman whose color it has, she keeps it for as long as it's followed, and trades, buys and pays her share with other coins. That includes a coin that has just turned her color in the pot. If she's short without it, that's a thin week. Once it's let go, it's an ordinary coin.
 - **A coin that's already in a share when it's touched goes through the pot,** and then belongs to whoever takes that. This holds for its own woman's share too, and its card warns of it.
 - **A thin week is her own business.** She makes up her share by selling stock to the richest stall outside the circle, and no headline tells of it.
+- **A coin belongs to the last pot that it was taken in,** even if the same woman took an earlier one. It changes pots when the new one is taken, and not while that's being filled. So each coin is brass or belongs to exactly one pot, the book's counts add up to 30,000, and a woman's pots add up to the coins of her color.
+- **The book tells what happened.** A round has a page from when the dateline names it, and keeps it for good. Each finished round names each woman once, and a spent pot's line never changes, except for its count. A swap is written as it's made, in its headline's words, under the pot that was next.
+- **Each woman has three needs,** which she gives in turn when she asks for a swap. Being asked uses up none.
+- **A round that came out even is news.** Its foot says so from the twelfth pot, and the headline does from the start of the next round until there's other news.
+- **A step toward her ambition counts once she has paid for it,** though it's only set down in her yard the next morning. Until then it's still her next purchase. After the third, she has got there.
+- **Reading changes nothing in the market,** and nor does it change a seed's luck. The book keeps up without turning its page or moving what's being read. Escape closes it, and lets go of nothing.
+- **Only a taken pot can be chosen,** even one that has no coins left. That closes the book and lets go of any woman or coin. Just its coins are lit, and only those can be touched. The ground is lit at her stall, and at her three sellers' once she has paid them, but not under their mats. The view doesn't glide to them. It's let go as a woman is, which includes pressing its strip again.
 
 These are **proved** of the books that site/src/rules keeps. No other code can write to those, except through their methods.
 
