@@ -17,7 +17,11 @@ pub fn Tale.of(coin: Coin, money: Money) -> Tale {
   Tale {
     dye,
     title: "Coin {(coin + 1).with_commas()}",
-    origin: if dye == brass { "Plain brass" } else { "From {name_of(dye)}'s pot" },
+    origin: if dye == brass {
+      "Plain brass"
+    } else {
+      "From {name_of(dye)}'s pot in week {money.tontine.origins[coin]}"
+    },
     progress: progress(coin, money),
     hands: hands(coin, money),
   }

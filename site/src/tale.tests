@@ -9,7 +9,8 @@ test "a coin's tale goes from the pot to the carpenter and the tea seller, and h
   coin = money.tontine.ledger.purses[Stall.carpenter.purse()].last() else panic("he was paid")
   money.hand_over(coin, Stall.tea.purse())
   away = Tale.of(coin, money)
-  expect (away.origin, away.progress) == ("From Aminata's pot", "It's on its way home to Aminata.")
+  expect (away.origin, away.progress)
+    == ("From Aminata's pot in week 1", "It's on its way home to Aminata.")
   expect away.hands == "the pot → Aminata → the carpenter → the tea seller"
 
   money.hand_over(coin, 100)

@@ -10,13 +10,17 @@ fn play_frame(edit show: Show, edit scene: Scene, milliseconds: Size) {
   scene.catch_up(show)
 }
 
-// The GPU has a speck for each of the 30,000 coins, with the holder and color that the books give.
+// The GPU has a speck for each of the 30,000 coins, with the holder, color and pot that the books
+// give.
 fn shows_the_books(scene: Scene, market: Market) -> Bool {
   (specks, books) = (scene.specks.read(), market.money.tontine)
   for purse, coins in books.ledger.purses {
     for coin in coins {
       speck = specks[coin]
-      if speck.coin != coin or speck.holder != purse or speck.dye != books.dyes[coin] {
+      if speck.coin != coin
+          or speck.holder != purse
+          or speck.dye != books.dyes[coin]
+          or speck.origin != books.origins[coin] {
         return false
       }
     }

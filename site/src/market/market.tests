@@ -87,3 +87,28 @@ test "over two rounds with swaps, each woman has a pot in each, and the pots gro
   colors = market.circle.pots.map(pot => pot.mix[..12].count(coins => coins > 0))
   expect colors == List.filled_by(24, week => min(week, 12))
 }
+
+test "week 14's pot takes coins from every earlier one, but only as Aminata takes it" {
+  set_time_limit(2m)
+  var market = Market(7)
+  market.advance(13 * week_length + 31_900)
+  expect market.money.tontine.is_pot_full and market.money.tontine.tally()[..2] == [7349, 868]
+  market.advance(100)
+  expect market.money.tontine.tally()
+    == [6591, 776, 812, 891, 994, 1066, 1381, 1389, 1692, 1871, 2082, 2218, 2459, 2778, 3000]
+}
+
+// These digests were taken before the circle kept a book.
+test "a seed's luck stays as it was" {
+  set_time_limit(2m)
+  (seed, expected) = each((7, 27_022_361), (1, 313_629_064))
+  var market = Market(seed), digest = 0
+  market.advance(20_000)
+  market.ask_for_swap(11)
+  market.advance(14 * week_length)
+  for speck in market.money.swarm.specks {
+    digest = (digest * 31 + Int(speck.holder) * 13 + speck.dye + speck.leaves_at) % 1_000_000_007
+  }
+
+  expect digest == expected
+}

@@ -7,7 +7,7 @@ import ../rules/ledger {
   Coin, Purse, coin_count, differ_only_in, has_one_holder, purse_count, stays_put,
 }
 import ../rules/rota { Member, first_order, is_swap, member_count }
-import ../rules/tontine { Tontine, bowl, brass, dye_count, pot }
+import ../rules/tontine { Tontine, bowl, brass, dye_count, no_pot, pot }
 import ./layout { Layout }
 import ./mat { Piece, Spot }
 import ./plan
@@ -46,10 +46,10 @@ pub type Money {
     @tontine.rota.order == old @tontine.rota.order
   }
   claim every method except [award_pot] {
-    @tontine.dyes == old @tontine.dyes and @tontine.rota.takers == old @tontine.rota.takers
+    @tontine.dyes == old @tontine.dyes and @tontine.origins == old @tontine.origins and @tontine.rota.takers == old @tontine.rota.takers
   }
 
-// Each coin's speck has the holder and the color that the books give it.
+// Each coin's speck has the holder, the color and the pot that the books give it.
 spec fn is_in_step(swarm: Swarm, books: Tontine) -> Bool {
   every coin: Coin { is_shown(coin, swarm.specks[coin], books) }
 }
@@ -57,7 +57,11 @@ spec fn is_in_step(swarm: Swarm, books: Tontine) -> Bool {
 spec fn is_shown(coin: Coin, speck: Speck, books: Tontine) -> Bool {
   speck.holder < purse_count
     and books.ledger.purses[speck.holder].has(coin)
-    and speck.dye == books.dyes[coin]
+    and is_marked(coin, speck, books)
+}
+
+spec fn is_marked(coin: Coin, speck: Speck, books: Tontine) -> Bool {
+  speck.dye == books.dyes[coin] and speck.origin == books.origins[coin]
 }
 
 // Deals out the coins, so that each purse has what `amounts` says and the last stall has the rest.
@@ -80,7 +84,7 @@ pub fn Money.new(seed: Int, amounts: [Size]) -> Money {
   spots = List.filled(coin_count, Spot(0))
   var money = Money { tontine, swarm, poses, layouts, spots, rng: random.new(seed) }
   for purse in 0..purse_count {
-    invariant every coin: Coin { money.swarm.specks[coin].dye == money.tontine.dyes[coin] }
+    invariant every coin: Coin { is_marked(coin, money.swarm.specks[coin], money.tontine) }
     invariant every coin: Coin {
       every done in 0..purse {
         if money.tontine.ledger.purses[done].has(coin) {
@@ -117,6 +121,7 @@ fn unplaced() -> Speck {
     hop_seconds: 1,
     from_radius: 0,
     to_radius: 0,
+    origin: no_pot,
     coin: 0,
     holder: pot,
     dye: brass,
@@ -249,7 +254,7 @@ fn Money.settle(edit self, purse: Purse, toss: Toss) {
     spec was = (old @swarm).specks[coin]
     spec speck = @swarm.specks[coin]
     if @tontine.ledger.purses[purse].has(coin) {
-      speck.holder == purse and (speck.dye == @tontine.dyes[coin] or identical(speck, was))
+      speck.holder == purse and (is_marked(coin, speck, @tontine) or identical(speck, was))
     } else {
       identical(speck, was)
     }
@@ -278,7 +283,7 @@ fn Money.piece(self, coin: Coin, purse: Purse) -> Piece {
 
 fn Money.launch(edit self, coin: Coin, purse: Purse, spot: Spot, toss: Toss) {
   claim identical(@tontine, old @tontine)
-  claim @swarm.specks[coin].holder == purse and @swarm.specks[coin].dye == @tontine.dyes[coin]
+  claim @swarm.specks[coin].holder == purse and is_marked(coin, @swarm.specks[coin], @tontine)
   claim every other: Coin {
     other == coin or identical(@swarm.specks[other], (old @swarm).specks[other])
   }
@@ -302,6 +307,7 @@ fn Money.launch(edit self, coin: Coin, purse: Purse, spot: Spot, toss: Toss) {
     hop_seconds: max(toss.seconds, way.length() / 60),
     from_radius: before.radius(u32.wrap(@now)),
     to_radius: @layouts[purse].coin_radius(),
+    origin: u32(@tontine.origins[coin]),
     coin: before.coin,
     holder: u8(purse),
     dye: u8(@tontine.dyes[coin]),

@@ -12,7 +12,7 @@ pub data Pose { at: Vec2, facing: Vec2 = vec2(1, 0) }
 pub const dyeing_seconds: F32 = 2
 
 // `from` is a place in the market, and `to` is measured from the holder, who may be walking.
-// `swing` is how far the hop bows out from a straight line.
+// `swing` is how far the hop bows out from a straight line, and `origin` is the week of its pot.
 pub data Speck {
   from: Vec2,
   to: Vec2,
@@ -21,6 +21,7 @@ pub data Speck {
   hop_seconds: F32,
   from_radius: F32,
   to_radius: F32,
+  origin: u32,
   coin: u16,
   holder: u8,
   dye: u8,

@@ -13,6 +13,11 @@ pub type Dye = Int where 0 <= it <= member_count
 pub const brass = member_count
 pub const dye_count = member_count + 1
 
+// A coin belongs to the last pot that it was taken in. Pots are known by their weeks, which begin
+// at 1, and a brass coin belongs to none.
+pub type Origin = Size
+pub const no_pot = 0
+
 // The purse in which a member brings her share to a meeting, and takes her pot away.
 pub fn bowl(member: Member) -> Purse { 1 + member }
 
@@ -28,10 +33,15 @@ pub type Tontine {
   pub readonly ledger: Ledger,
   pub readonly rota: Rota,
   pub readonly dyes: List<Dye>,
+  pub readonly origins: List<Origin>,
   pub readonly paid_in: List<Int>,
   pub readonly taken_out: List<Int>,
   pub readonly is_pot_full: Bool = false,
-} where dyes.size == coin_count and paid_in.size == member_count and taken_out.size == member_count
+}
+  where dyes.size == coin_count
+    and origins.size == coin_count
+    and paid_in.size == member_count
+    and taken_out.size == member_count
   claim @ledger.balance(pot) == (if @is_pot_full { pot_size } else { 0 })
   // Everyone has paid one share for each pot, and has had the whole of each pot that she took.
   claim every member: Member {
@@ -40,9 +50,20 @@ pub type Tontine {
   claim every member: Member {
     @taken_out[member] == pot_size * @rota.takers.count_of(member)
   }
+  // A coin is brass, or else belongs to a pot that has been taken and has its taker's color.
+  claim every coin: Coin {
+    @origins[coin] <= @rota.takers.size and @dyes[coin] == dye_from(@origins[coin], @rota.takers)
+  }
+  claim every week in 1..=@rota.takers.size { @origins.count_of(week) <= pot_size }
   // These two also bind any method that's added later.
   claim every method except [swap_turns, award_pot] { @rota.order == old @rota.order }
-  claim every method except [award_pot] { @dyes == old @dyes and @rota.takers == old @rota.takers }
+  claim every method except [award_pot] {
+    @dyes == old @dyes and @origins == old @origins and @rota.takers == old @rota.takers
+  }
+
+spec fn dye_from(origin: Origin, takers: [Member]) -> Int {
+  if origin == no_pot { brass } else { takers[origin - 1] }
+}
 
 pub fn Tontine.new(first_holder: Purse) -> Tontine {
   require first_holder != pot
@@ -53,6 +74,7 @@ pub fn Tontine.new(first_holder: Purse) -> Tontine {
     ledger: Ledger(first_holder),
     rota: Rota(),
     dyes: List.filled(coin_count, brass),
+    origins: List.filled(coin_count, no_pot),
     paid_in: List.filled(member_count, 0),
     taken_out: List.filled(member_count, 0),
   }
@@ -140,7 +162,8 @@ pub fn Tontine.fill_pot(edit self) -> Bool {
   true
 }
 
-// Gives the whole pot to the member whose turn it is. Those coins turn her color, and no others do.
+// Gives the whole pot to the member whose turn it is. Those coins turn her color and become this
+// week's, and no others do.
 pub fn Tontine.award_pot(edit self) {
   require @is_pot_full
   spec taker = old @rota.next()
@@ -154,12 +177,26 @@ pub fn Tontine.award_pot(edit self) {
     @dyes[coin] == (if coins.has(coin) { taker } else { (old @dyes)[coin] })
   }
 
-  member = @rota.next()
-  for coin in @ledger.purses[pot] { @dyes[coin] = member }
+  claim every coin: Coin {
+    @origins[coin] == (if coins.has(coin) { @rota.takers.size } else { (old @origins)[coin] })
+  }
+
+  (member, week) = (@rota.next(), @rota.takers.size + 1)
+  for coin in @ledger.purses[pot] { (@dyes[coin], @origins[coin]) = (member, week) }
   @ledger.pay(pot, bowl(member), pot_size)
   @taken_out[member] += pot_size
   @rota.advance()
   @is_pot_full = false
+}
+
+// How many coins have each origin: first the brass ones, and then those of each pot in turn.
+pub fn Tontine.tally(self) -> List<Int> {
+  claim result.size == @rota.takers.size + 1 and result.sum() == coin_count
+  claim every origin, coins in result { coins == @origins.count_of(origin) }
+
+  var counts = List.filled(@rota.takers.size + 1, 0)
+  for origin in @origins { counts[origin] += 1 }
+  counts
 }
 
 // The circle costs nobody anything. When a round ends, each has had back just what she put in.

@@ -31,3 +31,23 @@ test "the pot goes to the friend who swapped for it, and turns her color" {
   expect tontine.dyes.count(dye => dye == 4) == 3000
   expect tontine.dyes.count(dye => dye == brass) == 27_000
 }
+
+test "a coin changes pots when the new one is taken, even by the same woman" {
+  var tontine = with_bowls_of(250)
+  expect tontine.tally() == [30_000]
+
+  // Each pot is dealt out again as the next one's shares, but for one coin that its taker keeps.
+  for week in 1..=13 {
+    before = tontine.tally()
+    expect tontine.fill_pot() and tontine.tally() == before
+    taker = tontine.rota.next()
+    tontine.award_pot()
+    tontine.trade(bowl(taker), 100, 1)
+    tontine.trade(bowl(taker), banker, 2999)
+    for member in 0..member_count { tontine.trade(banker, bowl(member), 250) }
+    expect tontine.tally()[week] == 3000
+  }
+
+  expect tontine.tally() == [26_988, 1, 1, 1, 1, 1, 1, 1, 1, 1, 1, 1, 1, 3000]
+  expect tontine.dyes.count(dye => dye == 0) == 3001
+}
