@@ -1,7 +1,7 @@
 // Puts what's happening in the market into words.
 import ./market/ambitions
 import ./market/calendar
-import ./market/circle { Pot }
+import ./market/circle { Pot, Swap }
 import ./market/market { Market }
 import ./market/women { Woman, name_of }
 import ./rules/rota { Member, Rota, member_count }
@@ -74,8 +74,7 @@ fn dateline(market: Market) -> Text {
 fn headline(market: Market) -> Text {
   match market.circle.news {
     :opening => "The market is open."
-    :swapped(swap) =>
-      "{need(Woman.of(swap.asker))}, so {name_of(swap.friend)} swaps turns with her."
+    :swapped(swap) => swap_told(swap)
     :gathering => "The twelve carry their shares to the shade. It's {name_of(market.money.tontine.rota.next())}'s week for the pot."
     :filling => "Each woman puts {share} coins in the calabash."
     :awarded(member) => "{name_of(member)} takes the pot, and all {pot_size.with_commas()} coins turn {Woman.of(member).color_name}."
@@ -87,17 +86,73 @@ fn headline(market: Market) -> Text {
   }
 }
 
-table need(woman: Woman) -> Str {
-  :aminata   => "Aminata has forty wedding outfits to finish"
-  :fatoumata => "Fatoumata's mangoes have ripened early"
-  :kadiatou  => "Kadiatou has a rush order from Dakar"
-  :oumou     => "Oumou's fish have come in, and won't keep"
-  :mariam    => "Mariam's gatherers have brought twice the usual nuts"
-  :djeneba   => "Djénéba has a naming feast to cook for"
-  :awa       => "Awa's savings went on her son's medicine"
-  :rokia     => "Rokia has to be ready before planting time"
-  :bintou    => "Bintou has lost a month's jars in one firing"
-  :assitan   => "Assitan has a week to take up a hotel's offer"
-  :salimata  => "Salimata has fees that fall due on Monday"
-  :nana      => "Nana's savings went on her sister's roof"
+// Its headline, which is also its entry in the book. She gives each of her needs in turn.
+pub fn swap_told(swap: Swap) -> Text {
+  hers = needs(Woman.of(swap.asker))
+  "{hers[swap.asked_before % hers.size]}, so {name_of(swap.friend)} swaps turns with her."
+}
+
+fn needs(woman: Woman) -> [Str; 3] {
+  match woman {
+    :aminata => [
+      "Aminata has forty wedding outfits to finish",
+      "Aminata has a school's uniforms to sew before term",
+      "Aminata's landlord wants the workshop's rent early",
+    ]
+    :fatoumata => [
+      "Fatoumata's mangoes have ripened early",
+      "Fatoumata has a truck from Sikasso to pay for",
+      "Fatoumata's daughter has won a place at the lycée",
+    ]
+    :kadiatou => [
+      "Kadiatou has a rush order from Dakar",
+      "Kadiatou can have a bale of bazin at half price",
+      "Kadiatou is hosting her niece's wedding",
+    ]
+    :oumou => [
+      "Oumou's fish have come in, and won't keep",
+      "Oumou has promised the fishermen an advance",
+      "Oumou has to travel to her mother in Mopti",
+    ]
+    :mariam => [
+      "Mariam's gatherers have brought twice the usual nuts",
+      "Mariam has a buyer waiting for two hundred jars",
+      "Mariam is paying her part of the village's new pump",
+    ]
+    :djeneba => [
+      "Djénéba has a naming feast to cook for",
+      "Djénéba has to lay in rice before the price goes up",
+      "Djénéba has taken in her brother's children",
+    ]
+    :awa => [
+      "Awa's savings went on her son's medicine",
+      "Awa has a crate of spare parts waiting at customs",
+      "Awa has a trade license to renew",
+    ]
+    :rokia => [
+      "Rokia has to be ready before planting time",
+      "Rokia has a fence to mend before the goats find it",
+      "Rokia has her pickers' wages to pay",
+    ]
+    :bintou => [
+      "Bintou has lost a month's jars in one firing",
+      "Bintou has been offered a stand at the fair in Ségou",
+      "Bintou has to bring in clay before the river rises",
+    ]
+    :assitan => [
+      "Assitan has a week to take up a hotel's offer",
+      "Assitan has a thousand bottles to pay for",
+      "Assitan's father is having his eyes seen to",
+    ]
+    :salimata => [
+      "Salimata has fees that fall due on Monday",
+      "Salimata has a neighbor's hospital bill to settle",
+      "Salimata's pepper has come in from Guinea",
+    ]
+    :nana => [
+      "Nana's savings went on her sister's roof",
+      "Nana has cotton to buy for a gallery's order",
+      "Nana is bringing her old teacher from San",
+    ]
+  }
 }

@@ -110,3 +110,23 @@ test "Nana's swap with Aminata lasts to the end of the twelfth week, and no long
   expect Bulletin.of(market).turns.map(turn => name_of(turn.member)).join(", ")
     == "Aminata, Fatoumata, Kadiatou, Oumou, Mariam, Djénéba, Awa, Rokia, Bintou, Assitan, Salimata, Nana"
 }
+
+test "a woman gives her three needs in turn, and each swap is kept in its headline's words" {
+  member = each(1..12)
+  var market = Market(7), headlines = List<Text>()
+  for _ in 0..4 {
+    for asker in [member, 0] {
+      market.ask_for_swap(asker)
+      headlines.push(headline(market))
+    }
+  }
+
+  // She has had her pot by now, so this one is refused.
+  market.advance(32_000)
+  market.ask_for_swap(0)
+  expect market.circle.swaps.map(swap_told) == headlines
+  expect Set.of(headlines[..6]).size == 6 and headlines[6..] == headlines[..2]
+  for k, told in headlines {
+    expect told.starts_with(name_of(if k % 2 == 0 { member } else { 0 }))
+  }
+}

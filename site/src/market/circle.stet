@@ -19,7 +19,8 @@ import ./women { Woman }
 const prices = [950, 800, 650]
 const ring_period = 9000
 
-pub data Swap { asker: Member, friend: Member }
+// `week` is that of the pot that was next, and `asked_before` counts the asker's earlier swaps.
+pub data Swap { week: Int, asker: Member, friend: Member, asked_before: Size }
 
 // The latest thing that happened. `pots_had` doesn't count the pot that she's spending.
 pub type News =
@@ -33,21 +34,31 @@ pub type News =
 // `mix` is how many coins of each dye went in.
 pub data Pot { key week: Int, mix: List<Int> }
 
-// `unveiled` counts the purchases that each member has got home. `swap` is the latest one since the
-// last pot was taken.
+// `unveiled` counts the purchases that each member has got home. `swaps` has all that were ever
+// made, in order.
 pub type Circle {
   pub readonly walks: List<Walk>,
   pub readonly unveiled: List<Size>,
   pub readonly pots: List<Pot> = [],
-  pub readonly swap: Swap? = none,
+  pub readonly swaps: List<Swap> = [],
   pub readonly news: News = :opening,
 }
+  // What has been written down is never changed or lost.
+  claim every method {
+    (old @pots).is_prefix_of(@pots) and (old @swaps).is_prefix_of(@swaps)
+  }
 
 pub fn Circle.new() -> Circle {
   Circle {
     walks: List.filled_by(member_count, member => seating.walk_home(member, -calendar.week_length)),
     unveiled: List.filled(member_count, Size(0)),
   }
+}
+
+// The latest swap since the last pot was taken.
+pub fn Circle.fresh_swap(self, money: Money) -> Swap? {
+  swap = try @swaps.last()
+  if swap.week > money.tontine.rota.takers.size { swap } else { none }
 }
 
 // The coins that a member carries wheel slowly round her.
@@ -107,13 +118,32 @@ pub spec fn answers_request(before: Money, after: Money, asker: Member) -> Bool 
 pub fn Circle.ask_for_swap(edit self, asker: Member, edit money: Money) {
   claim answers_request(old money, money, asker)
 
-  asked = Swap { asker, friend: friend_to_ask(asker, money) else return }
-  if money.swap_turns(asker, asked.friend) { (@swap, @news) = (asked, :swapped(asked)) }
+  // It's written down if and only if it's made, under the pot that's next.
+  claim if friend_to_ask(asker, old money) is some(friend) {
+    @swaps.size == old @swaps.size + 1
+      and @swaps.last() is some(swap)
+      and (swap.week, swap.asker, swap.friend)
+        == (money.tontine.rota.takers.size + 1, asker, friend)
+      and @news == :swapped(swap)
+  } else {
+    @swaps == old @swaps
+  }
+
+  asked = Swap {
+    week: money.tontine.rota.takers.size + 1,
+    asker,
+    friend: friend_to_ask(asker, money) else return,
+    asked_before: @swaps.count(swap => swap.asker == asker),
+  }
+
+  if not money.swap_turns(asker, asked.friend) { return }
+  @swaps.push(asked)
+  @news = :swapped(asked)
 }
 
 // Every fifth week, something comes up for one of those who are still waiting.
 fn Circle.meet_a_need(edit self, edit money: Money, edit rng: Rng) {
-  if calendar.week_at(money.now) % 5 != 3 or @swap is not none { return }
+  if calendar.week_at(money.now) % 5 != 3 or @fresh_swap(money) is not none { return }
   turn = money.tontine.rota.turn
   asker = rng.choice(money.tontine.rota.order[turn + 1..]) else return
   @ask_for_swap(asker, edit money)
@@ -204,7 +234,7 @@ fn Circle.award_pot(edit self, edit money: Money) {
     not (is_home(coin, money) and money.tontine.ledger.purses[pot].has(coin))
   }
 
-  (@swap, @news) = (none, :awarded(money.tontine.rota.next()))
+  @news = :awarded(money.tontine.rota.next())
   money.award_pot()
 }
 
