@@ -28,7 +28,7 @@ h1 { font: italic 500 1.7rem/1.2 var(--font-heading); }
 .focus h2 small { font: 0.8rem var(--font-sans); }
 .focus p { margin: 0; }
 .focus .lead { font: italic 1rem/1.3 var(--font-heading); }
-.focus .actions { grid-area: 1 / 2 / 5; display: grid; align-content: center; gap: 0.3rem; }
+.focus .actions { grid-area: 1 / 2 / 6; display: grid; align-content: center; gap: 0.3rem; }
 
 .pots, .turns { display: flex; margin: 0; padding: 0; list-style: none; pointer-events: auto; }
 .pots { gap: 2px; }
@@ -52,11 +52,12 @@ main > footer { inset: auto 0 0; display: grid; grid-template-columns: minmax(0,
 .signs { position: absolute; inset: 0; pointer-events: none; }
 .signs span { position: absolute; transform: translate(-50%, -50%); padding: 0 0.35em; border-radius: 0.3em; background: var(--glass); font: 0.75rem/1.3 var(--font-heading); white-space: nowrap; }
 
-/* Beside the title, a card has to fit four lines above the top row of signs, and wrap none. */
+/* Beside the title, a card has to fit five lines above the top row of signs, and wrap none. */
 @media (width >= 78rem) {
-  .focus { width: min(47rem, 100vw - 33rem); margin-top: -0.3rem; line-height: 1.25; }
-  .focus .words { padding: 0.2rem 0 0.3rem; }
-  .focus h2, .focus .lead { line-height: 1.2; }
+  .focus { width: min(47rem, 100vw - 33rem); margin-top: -0.4rem; font-size: 0.75rem; line-height: 1.17; }
+  .focus .words { padding: 0.15rem 0 0.25rem; }
+  .focus h2 { font-size: 1.1rem; line-height: 1.1; }
+  .focus .lead { font-size: 0.95rem; line-height: 1.15; }
 }
 
 @media (width < 78rem) {

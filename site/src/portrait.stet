@@ -11,7 +11,8 @@ import ./rules/tontine { bowl }
 pub data Portrait {
   member: Member,
   turn: Text,
-  reach: Text,
+  plan: Text,
+  reach: Text?,
   has_coins: Bool,
   can_swap_with: Member?,
 }
@@ -20,6 +21,7 @@ pub fn Portrait.of(member: Member, market: Market) -> Portrait {
   Portrait {
     member,
     turn: turn(member, market),
+    plan: plan(member, market),
     reach: reach(member, market),
     has_coins: market.money.tontine.dyes.has(member),
     can_swap_with: friend_to_ask(member, market.money),
@@ -38,11 +40,18 @@ fn turn(member: Member, market: Market) -> Text {
   "She has put in {circle.paid_in[member].with_commas()} and taken {circle.taken_out[member].with_commas()}. {when}"
 }
 
-fn reach(member: Member, market: Market) -> Text {
+// A step is behind her once she has paid for it, which is before it stands in her yard.
+fn plan(member: Member, market: Market) -> Text {
+  paid_for = market.circle.receipts.count(receipt => receipt.buyer == member)
+  steps = ambitions.steps(Woman.of(member))
+  step = steps.get(paid_for) else return ambitions.got_there
+  lead = if market.money.tontine.taken_out[member] == 0 { "When her pot comes" } else { "Next" }
+  "{lead}, she {step.deed}."
+}
+
+fn reach(member: Member, market: Market) -> Text? {
   money = market.money
-  if money.tontine.taken_out[member] == 0 {
-    return "When her pot comes, she {ambitions.purchase(Woman.of(member), 0).deed}."
-  }
+  if money.tontine.taken_out[member] == 0 { return none }
 
   var with_friends = 0
   for friend in 0..member_count {

@@ -4,7 +4,8 @@ test "a woman who's waiting has a plan, and may swap with whoever is next" {
   expect Portrait.of(2, market) == Portrait {
     member: 2,
     turn: "She has put in 250 and taken 0. Her turn comes after 1 more pot.",
-    reach: "When her pot comes, she sets up three indigo vats.",
+    plan: "When her pot comes, she sets up three indigo vats.",
+    reach: none,
     has_coins: false,
     can_swap_with: 1,
   }
@@ -18,11 +19,33 @@ test "a pot starts at four stalls, and turns up weeks later in her friends' hand
   expect Portrait.of(0, market) == Portrait {
     member: 0,
     turn: "She has put in 250 and taken 3,000. Her turn comes after 11 more pots.",
+    plan: "Next, she buys a machine for her first apprentice.",
     reach: "Her color is on 3,000 coins, at 4 of the 44 stalls. Her friends hold 0.",
     has_coins: true,
     can_swap_with: none,
   }
 
   market.advance(3 * 44_000)
-  expect not Portrait.of(0, market).reach.ends_with("Her friends hold 0.")
+  expect Portrait.of(0, market).reach is some(told) and not told.ends_with("Her friends hold 0.")
+}
+
+test "Aminata's card names her next purchase until she pays for it, and then that she has got there" {
+  set_time_limit(2m)
+  var market = Market(7), changes = List<(Int, Int, Text)>()
+  for second in 1..=37 * 44 {
+    market.advance(1000)
+    told = Portrait.of(0, market).plan
+    if changes.last()?.2 != told { changes.push((second / 44 + 1, second % 44, told)) }
+    if second == 13 * 44 + 32 {
+      expect Portrait.of(0, market).reach is some(words) and words.contains("is on 3,776 coins")
+    }
+  }
+
+  expect changes == [
+    (1, 1, "When her pot comes, she buys a sewing machine."),
+    (1, 32, "Next, she buys a sewing machine."),
+    (1, 37, "Next, she buys a machine for her first apprentice."),
+    (14, 37, "Next, she opens her tailoring school."),
+    (25, 37, "She has got there, and keeps up all that she has built."),
+  ]
 }

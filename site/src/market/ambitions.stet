@@ -22,6 +22,9 @@ pub type Asset =
   | cart
   | loom
 
+// What's said of a woman who has paid for all three of her steps.
+pub const got_there = "She has got there, and keeps up all that she has built."
+
 // `deed` finishes a sentence that begins with her name.
 pub data Purchase { deed: Text, asset: Asset?, sellers: List<Stall> }
 

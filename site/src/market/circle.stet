@@ -34,18 +34,24 @@ pub type News =
 // `mix` is how many coins of each dye went in.
 pub data Pot { key week: Int, mix: List<Int> }
 
+pub data Payment { seller: Stall, price: Size }
+
+// What a pot was spent on. `deed` finishes a sentence that begins with her name.
+pub data Receipt { buyer: Member, deed: Text, payments: List<Payment> }
+
 // `unveiled` counts the purchases that each member has got home. `swaps` has all that were ever
-// made, in order.
+// made, in order, and `receipts` has one for each pot that has been spent.
 pub type Circle {
   pub readonly walks: List<Walk>,
   pub readonly unveiled: List<Size>,
   pub readonly pots: List<Pot> = [],
   pub readonly swaps: List<Swap> = [],
+  pub readonly receipts: List<Receipt> = [],
   pub readonly news: News = :opening,
 }
   // What has been written down is never changed or lost.
   claim every method {
-    (old @pots).is_prefix_of(@pots) and (old @swaps).is_prefix_of(@swaps)
+    (old @pots).is_prefix_of(@pots) and (old @swaps).is_prefix_of(@swaps) and (old @receipts).is_prefix_of(@receipts)
   }
 
 pub fn Circle.new() -> Circle {
@@ -54,6 +60,9 @@ pub fn Circle.new() -> Circle {
     unveiled: List.filled(member_count, Size(0)),
   }
 }
+
+// There's none until that week's pot has been spent.
+pub fn Circle.receipt_for(self, week: Int) -> Receipt? { @receipts.get(week - 1) }
 
 // The latest swap since the last pot was taken.
 pub fn Circle.fresh_swap(self, money: Money) -> Swap? {
@@ -252,7 +261,9 @@ fn Circle.spend_pot(edit self, edit money: Money, homing: Homing?) {
 
   taker = money.tontine.rota.takers.last() else panic("a pot is awarded before it's spent")
   (pots_had, kept_back) = (@unveiled[taker], if_home(homing?.coin, money))
-  for k, seller in ambitions.purchase(Woman.of(taker), pots_had).sellers {
+  purchase = ambitions.purchase(Woman.of(taker), pots_had)
+  var receipt = Receipt { buyer: taker, deed: purchase.deed, payments: [] }
+  for k, seller in purchase.sellers {
     invariant every member: Member {
       spec spent = if member == taker { prices[..k].sum() } else { 0 }
       wealth(member, money) == wealth(member, old money) - spent
@@ -264,8 +275,10 @@ fn Circle.spend_pot(edit self, edit money: Money, homing: Homing?) {
     }
 
     money.pay(bowl(taker), seller.purse(), prices[k], :burst, kept_back: kept_back)
+    receipt.payments.push(Payment { seller, price: prices[k] })
   }
 
   money.pay(bowl(taker), Stall.of_member(taker).purse(), money.balance(bowl(taker)), :burst)
+  @receipts.push(receipt)
   @news = :spending(taker, pots_had)
 }

@@ -33,7 +33,8 @@ view WomanCard(portrait: Portrait) {
 
   <Card dye={portrait.member} title={name_of(portrait.member)} subtitle={woman.trade}>
     <p class="lead">{ambition(woman)}</p>
-    <p>{portrait.reach}</p>
+    <p>{portrait.plan}</p>
+    if portrait.reach is some(reach) { <p>{reach}</p> }
     <p>{portrait.turn}</p>
     <div class="actions">
       if portrait.has_coins {
