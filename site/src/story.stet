@@ -74,6 +74,7 @@ fn dateline(market: Market) -> Text {
 fn headline(market: Market) -> Text {
   match market.circle.news {
     :opening => "The market is open."
+    :came_out_even(round) => evenness_told(round)
     :swapped(swap) => swap_told(swap)
     :gathering => "The twelve carry their shares to the shade. It's {name_of(market.money.tontine.rota.next())}'s week for the pot."
     :filling => "Each woman puts {share} coins in the calabash."
@@ -84,6 +85,12 @@ fn headline(market: Market) -> Text {
       "{name_of(member)} {purchase.deed}. Her coins go to {paid[0]}, {paid[1]} and {paid[2]}."
     }
   }
+}
+
+// The tontine proves that every round does.
+pub fn evenness_told(round: Int) -> Text {
+  put_in = share * member_count
+  "Round {round} came out even: each woman put in {put_in.with_commas()} and took {pot_size.with_commas()}."
 }
 
 // Its headline, which is also its entry in the book. She gives each of her needs in turn.

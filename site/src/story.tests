@@ -130,3 +130,28 @@ test "a woman gives her three needs in turn, and each swap is kept in its headli
     expect told.starts_with(name_of(if k % 2 == 0 { member } else { 0 }))
   }
 }
+
+test "a round that came out even is the headline as the next begins, until there's other news" {
+  set_time_limit(2m)
+  var market = Market(7), spells = List<(Int, Text, Text)>(), previous = ""
+  for second in 1..=25 * 44 {
+    market.advance(1000)
+    told = headline(market)
+    if told != previous and previous.contains("even:") { spells.push((second, previous, told)) }
+    if told != previous and told.contains("even:") { expect second == (spells.size + 1) * 12 * 44 }
+    previous = told
+  }
+
+  expect spells == [
+    (
+      12 * 44 + 11,
+      "Round 1 came out even: each woman put in 3,000 and took 3,000.",
+      "Fatoumata's mangoes have ripened early, so Aminata swaps turns with her.",
+    ),
+    (
+      24 * 44 + 16,
+      "Round 2 came out even: each woman put in 3,000 and took 3,000.",
+      "The twelve carry their shares to the shade. It's Aminata's week for the pot.",
+    ),
+  ]
+}

@@ -7,6 +7,7 @@ pub const week_length = 44_000
 
 // What the circle does each week, and how many milliseconds into it.
 pub table Custom | starts_at: Int {
+  begin_week     | 0
   unveil         | 6000
   ask_for_swap   | 11_000
   set_out        | 16_000

@@ -25,6 +25,7 @@ pub data Swap { week: Int, asker: Member, friend: Member, asked_before: Size }
 // The latest thing that happened. `pots_had` doesn't count the pot that she's spending.
 pub type News =
   | opening
+  | came_out_even(round: Size)
   | swapped(Swap)
   | gathering
   | filling
@@ -83,6 +84,7 @@ pub fn Circle.step(edit self, edit money: Money, homing: Homing?, edit rng: Rng)
 
   custom = Custom.due_at(money.now) else return
   match custom {
+    :begin_week => if money.tontine.rota.turn == 0 { @news = :came_out_even(money.tontine.rota.rounds_done) }
     :unveil => if money.tontine.rota.takers.last() is some(taker) { @unveiled[taker] += 1 }
     :ask_for_swap => @meet_a_need(edit money, edit rng)
     :set_out => @set_out(edit money, homing)
