@@ -1,0 +1,135 @@
+import ./market/women { name_of }
+import ./story { Bulletin, swap_told }
+
+const first_names = "Aminata, Fatoumata, Kadiatou, Oumou, Mariam, Djénéba, Awa, Rokia, Bintou, Assitan, Salimata, Nana"
+
+// The pot is filled 27 seconds into a week, taken at 32 and spent at 37.
+fn book_at(week: Int, seconds: Int, edit market: Market) -> Book {
+  market.advance((week - 1) * 44_000 + seconds * 1000 - market.now())
+  Book.of(market)
+}
+
+fn names(lines: [Line]) -> Text { lines.map(line => name_of(line.member)).join(", ") }
+
+fn taken(book: Book, week: Int) -> TakenPot {
+  book.lines[week - 1].pot else panic("it's still due")
+}
+
+fn without_count(line: Line) -> Line {
+  Line { ..line, pot: line.pot.map(pot => TakenPot { ..pot, coins: 0 }) }
+}
+
+test "the first line is written as the pot is taken, and finished as it's spent" {
+  var market = Market(7)
+  opening = book_at(1, 20, edit market)
+  expect opening.rounds() == 1 and names(opening.lines) == first_names
+  expect opening.lines.map(line => line.week) == [1, 2, 3, 4, 5, 6, 7, 8, 9, 10, 11, 12]
+  expect opening.lines.all(line => line.pot is none)
+  expect opening.foot(1) == "Each woman has put in 0 this round, and none has had her pot."
+  expect opening.brass_told() == "30,000 coins are still brass."
+
+  full = book_at(1, 27, edit market)
+  expect full.foot(1) == "Each woman has put in 250 this round, and none has had her pot."
+  expect (full.lines, full.brass) == (opening.lines, 30_000)
+
+  hers = book_at(1, 32, edit market)
+  expect names(hers.lines) == first_names and hers.brass == 27_000
+  expect taken(hers, 1) == TakenPot { mix: List.filled(12, 0) + [3000], coins: 3000, receipt: none }
+  expect hers.foot(1) == "Each woman has put in 250 this round, and 1 has had her pot."
+
+  expect taken(book_at(1, 37, edit market), 1).receipt.map(purchase_told)
+    == "She buys a sewing machine, with 950 to the machine dealer, 800 to the carpenter and 650 to the weaver."
+}
+
+test "swaps are written in order, under the pot that was next" {
+  var market = Market(7)
+  market.advance(20_000)
+  for asker in [11, 0, 11] { market.ask_for_swap(asker) }
+  swapped = Book.of(market)
+  expect swapped.swaps_under(1).map(swap_told) == [
+    "Nana's savings went on her sister's roof, so Aminata swaps turns with her.",
+    "Aminata has forty wedding outfits to finish, so Nana swaps turns with her.",
+    "Nana has cotton to buy for a gallery's order, so Aminata swaps turns with her.",
+  ]
+  expect names([swapped.lines[0], swapped.lines[11]]) == "Nana, Aminata"
+
+  market.advance(12_000)
+  market.ask_for_swap(6)
+  later = Book.of(market)
+  expect later.swaps_under(1) == swapped.swaps
+  expect later.swaps_under(2).map(swap_told)
+    == ["Awa's savings went on her son's medicine, so Fatoumata swaps turns with her."]
+  expect names([later.lines[1], later.lines[6]]) == "Awa, Fatoumata"
+}
+
+test "round 1 comes out even at its twelfth pot, and reads the same in week 100" {
+  set_time_limit(5m)
+  var market = Market(7)
+  expect book_at(12, 31, edit market).foot(1)
+    == "Each woman has put in 3,000 this round, and 11 have had their pots."
+
+  ended = book_at(12, 32, edit market)
+  expect names(ended.lines)
+    == "Aminata, Fatoumata, Djénéba, Oumou, Mariam, Kadiatou, Awa, Nana, Bintou, Assitan, Salimata, Rokia"
+  expect ended.swaps.map(swap => swap.week) == [3, 8]
+  expect ended.foot(1) == "Round 1 came out even: each woman put in 3,000 and took 3,000."
+
+  begun = book_at(13, 0, edit market)
+  expect begun.rounds() == 2 and names(begun.lines_in(2)) == first_names
+  expect begun.foot(2) == "Each woman has put in 0 this round, and none has had her pot."
+
+  last = book_at(100, 37, edit market)
+  expect last.rounds() == 9 and last.foot(1) == ended.foot(1)
+  expect last.lines_in(1).map(without_count) == begun.lines_in(1).map(without_count)
+  expect last.swaps.filter(swap => swap.week <= 12) == ended.swaps
+  expect last.foot(9) == "Each woman has put in 1,000 this round, and 4 have had their pots."
+  expect [1, 9, 100].map(week => taken(last, week).coins_told())
+    == ["No coins left", "1 coin left", "3,000 coins left"]
+  expect last.brass_told() == "1 coin is still brass."
+}
+
+// This keeps its own record, as a viewer could, from the headlines and by watching the calabash.
+test "the book agrees with an onlooker at each second of two rounds, whoever swaps" {
+  set_time_limit(5m)
+  var market = Market(each(1, 7)), kept = Book {}, previous = ""
+  var swaps = List<(Int, Text)>(), takers = List<Text>(), bought = List<Text>()
+  var weeks = List.filled(30_000, 0)
+  for second in 1..=25 * 44 {
+    in_calabash = copy market.money.tontine.ledger.purses[0]
+    market.advance(1000)
+    if second % 44 is 3 | 29 | 34 and second % 3 == 0 { market.ask_for_swap(second / 7 % 12) }
+
+    told = Bulletin.of(market).headline
+    if told != previous {
+      if told.ends_with("swaps turns with her.") { swaps.push((takers.size + 1, told)) }
+      if told.cut_text(". Her coins go") is (deed, some(_)) { bought.push(deed) }
+      if told.cut_text(" takes the pot") is (name, some(_)) {
+        takers.push(name)
+        for coin in in_calabash { weeks[coin] = takers.size }
+      }
+    }
+
+    previous = told
+    if kept.edition != edition_of(market) { kept = Book.of(market) }
+    expect kept == Book.of(market) and kept.rounds() == second / (12 * 44) + 1
+    expect kept.swaps.map(swap => (swap.week, swap_told(swap))) == swaps
+    expect names(kept.lines.filter(line => line.pot is not none)) == takers.join(", ")
+    expect kept.lines.filter_map(
+      line => line.pot?.receipt.map(receipt => "{name_of(line.member)} {receipt.deed}")
+    ) == bought
+    if second % 44 is 31 | 32 {
+      expect [kept.brass] + kept.lines.filter_map(line => line.pot?.coins)
+        == List.filled_by(takers.size + 1, week => weeks.count(own => own == week))
+    }
+
+    // A coin's trail begins with the pot and her bowl, and a seller may have passed it on already.
+    if second % 44 == 37 and taken(kept, takers.size).receipt is some(receipt) {
+      payees = market.money.swarm.specks
+        .filter(speck => speck.origin == takers.size)
+        .map(speck => market.money.trails[speck.coin].stops.get(2)?.holder else speck.holder)
+      for payment in receipt.payments {
+        expect payees.count(payee => payee == payment.seller.purse()) == payment.price
+      }
+    }
+  }
+}
