@@ -52,6 +52,44 @@ main > footer { inset: auto 0 0; display: grid; grid-template-columns: minmax(0,
 .signs { position: absolute; inset: 0; pointer-events: none; }
 .signs span { position: absolute; transform: translate(-50%, -50%); padding: 0 0.35em; border-radius: 0.3em; background: var(--glass); font: 0.75rem/1.3 var(--font-heading); white-space: nowrap; }
 
+.book-button { position: absolute; left: 0.75rem; bottom: calc(100% + 0.5rem); background: var(--glass); box-shadow: 0 0 0 1px #e0a94e99; color: inherit; font: italic 1rem var(--font-heading); }
+.book-button:hover { background: #43303a; }
+
+/* A notebook with a mud cloth spine. Its size is fixed, so that nothing shifts as it fills. */
+.book {
+  --ink: #232a52; --red-ink: #9c2b23; --pencil: #6b5d4d; --paper: #f8efd9; --rule: 1.75rem; --margin: 5.6rem; --spine: 1.5rem;
+  display: grid; grid-template: auto minmax(0, 1fr) auto / minmax(0, 1fr); gap: 0;
+  width: min(52rem, 100vw - 0.75rem); height: min(52rem, 100dvh - 1.5rem); max-width: none; max-height: none;
+  margin: auto; padding: 0 0 0 var(--spine); border: 0; border-radius: 0.2rem 0.8rem 0.8rem 0.2rem; overflow: hidden;
+  background:
+    conic-gradient(from 135deg at 50% 35%, #c9954a 90deg, #2b1a14 0) 0 0 / var(--spine) calc(var(--spine) * 0.75) repeat-y,
+    linear-gradient(90deg, #5a3a1c55 var(--spine), transparent calc(var(--spine) * 1.8)),
+    var(--paper);
+  box-shadow: 2px 2px #d9cba8, 4px 4px #b8a67e, 0 1rem 3rem #000;
+  color: var(--ink); font: 1rem/var(--rule) var(--font-heading); pointer-events: auto;
+}
+.book::backdrop { background: #170f1655; backdrop-filter: none; }
+.book :is(h2, h3, p, ol, li) { margin: 0; padding: 0; list-style: none; line-height: inherit; }
+.book > header { display: flex; align-items: center; justify-content: space-between; margin: 0; padding: 0.4rem 0.5rem 0.4rem 0.8rem; border-bottom: 3px double var(--red-ink); }
+.book > footer { display: flex; flex-wrap: wrap; justify-content: space-between; gap: 0 1.5rem; margin: 0; padding: 0.5rem 1rem; border-top: 3px double var(--red-ink); line-height: 1.35; }
+.book > header [aria-current] { background: var(--ink); color: var(--paper); }
+.book .foot { font-style: italic; }
+.book .brass { color: #7a5510; }
+.book .leaf { margin: 0; overflow-y: auto; overscroll-behavior: contain; outline-offset: -2px; scrollbar-color: #b8a67e transparent; }
+.ruled { min-height: 100%; padding: 0 1rem var(--rule) calc(var(--margin) + 0.7rem); background: linear-gradient(#c8574d99 0 0) var(--margin) 0 / 1px 100% no-repeat, linear-gradient(transparent calc(100% - 1px), #6f93b555 0) 0 -0.15rem / 100% var(--rule); }
+.book .ruled h2 { padding-top: calc(var(--rule) * 0.4); font: italic 500 1.9rem/calc(var(--rule) * 1.6) var(--font-heading); }
+.entry { position: relative; }
+.entry .week { position: absolute; right: calc(100% + 0.7rem); width: var(--margin); padding-right: 0.5rem; color: var(--red-ink); font-size: 0.85rem; text-align: right; }
+.entry .head { display: flex; gap: 0.5rem; height: var(--rule); }
+.entry .who { display: flex; flex: 0 0 7rem; align-items: center; gap: 0.4rem; font-weight: 600; }
+.entry .who .swatch { flex: 0 0 0.7rem; height: 0.7rem; border-radius: 50%; box-shadow: 0 0 0 1px #232a5288; }
+.entry .taken { display: flex; flex: 1; align-items: center; gap: 0.5rem; }
+.entry .strip { display: flex; flex: 1; height: 0.7rem; border-radius: 2px; overflow: hidden; box-shadow: 0 0 0 1px #232a5288; }
+.entry .coins { flex: 0 0 7.5em; font-size: 0.9rem; font-variant-numeric: tabular-nums; text-align: right; white-space: nowrap; }
+.entry .due { color: var(--pencil); font-style: italic; }
+.entry p { font-size: 0.92rem; }
+.book .swap { color: var(--red-ink); font-style: italic; }
+
 /* Beside the title, a card has to fit five lines above the top row of signs, and wrap none. */
 @media (width >= 78rem) {
   .focus { width: min(47rem, 100vw - 33rem); margin-top: -0.4rem; font-size: 0.75rem; line-height: 1.17; }
@@ -81,4 +119,9 @@ main > footer { inset: auto 0 0; display: grid; grid-template-columns: minmax(0,
   .tools button { padding-inline: 0.35rem; }
   .pots li { width: 0.65rem; height: 1.4rem; }
   .headline { font-size: 1rem; }
+  .book { --margin: 3.7rem; --spine: 0.7rem; font-size: 0.95rem; }
+  .ruled { padding-right: 0.5rem; }
+  .entry .week { padding-right: 0.25rem; font-size: 0.75rem; }
+  .entry .who { flex-basis: 5.8rem; }
+  .entry .coins { font-size: 0.8rem; }
 }

@@ -6,6 +6,7 @@ import ./page/about { About }
 import ./page/board { Pots, Signs, Turns }
 import ./page/cards { FocusCard }
 import ./page/controls { MarketCanvas, PaceButtons, ZoomButtons }
+import ./page/notebook { Notebook }
 import ./page/stage
 import ./rules/rota { Rota }
 import ./rules/tontine { Tontine }
@@ -16,6 +17,8 @@ claim never uses Tontine.new except [Show.new]
 claim never uses Rota.swap except [Circle.ask_for_swap]
 
 fn press(event: KeyEvent) {
+  // The book's keys are its own, even if nothing in it has the focus.
+  if notebook.is_open { return }
   if event.key == "Escape" { stage.send(:let_go) }
 
   // No button has a use for the camera's keys, so they work wherever the focus is.
@@ -34,6 +37,7 @@ view Page() {
       <div class="tools"><div class="row"><PaceButtons/><About/></div><Pots/></div>
     </header>
     <footer>
+      <Notebook/>
       <ZoomButtons/>
       <p class="headline" role="status">{stage.bulletin.headline}</p>
       <Turns/>

@@ -542,3 +542,93 @@ test "no card covers a woman's sign in the opening view at 1280 by 800" {
   wait(250ms)
   expect are_in_sight(tab, opening)
 }
+
+fn play(tab: BrowserTab, time: Duration) {
+  tab.click("10×")
+  wait(time)
+  tab.click("Pause")
+  wait(250ms)
+}
+
+fn leaf_title(tab: BrowserTab) -> List<Text> { tab.texts(css(".leaf h2")) }
+
+test "the book opens with twelve pots due, and keeps up with the first" {
+  set_time_limit(12m)
+  tab = open_undrawn("/?seed=7")
+  tab.click("The book")
+  expect leaf_title(tab) == ["Round 1"] and tab.count(css(".entry .due")) == 12
+  expect tab.texts(css(".entry .week")) == List.filled_by(12, k => "Week {k + 1}")
+  expect tab.texts(css(".entry .who")) == Stall.all[..12].map(stall => "{stall.keeper}")
+  expect tab.texts(css(".book > footer p")) == [
+    "Each woman has put in 0 this round, and none has had her pot.",
+    "30,000 coins are still brass.",
+  ]
+
+  wait(8s)
+  expect tab.count(css(".entry .due")) == 12 and tab.count(css(".entry .taken")) == 0
+  expect tab.texts(css(".book > footer p")) == [
+    "Each woman has put in 250 this round, and none has had her pot.",
+    "30,000 coins are still brass.",
+  ]
+
+  wait(5s)
+  expect tab.texts(css(".entry .coins, .entry p, .brass"))
+    == ["3,000 coins left", "27,000 coins are still brass."]
+  expect tab.name_of(css(".entry .strip")) == "Week 1's pot was all brass"
+
+  wait(5s)
+  expect tab.texts(css(".entry:first-child p")) == [
+    "She buys a sewing machine, with 950 to the machine dealer, 800 to the carpenter and 650 to the weaver.",
+  ]
+}
+
+test "the book's keys don't move the market, and Escape closes it and lets go of nothing" {
+  set_time_limit(12m)
+  tab = open_undrawn("/?seed=7", 1280, 800)
+  tab.click(each("Oumou", "a coin"))
+  tab.click("Pause")
+  wait(5s)
+  (card, start) = (tab.texts(css(".focus h2")), signs(tab)[0])
+  tab.click("The book")
+  for key in ["+", "+", "left", "escape"] { tab.press(key) }
+  wait(500ms)
+  expect tab.count(css(".book")) == 0 and tab.is_focused("The book")
+  expect card.size == 1 and tab.texts(css(".focus h2")) == card
+  expect signs(tab)[0].x.is_near(start.x, 0.5)
+}
+
+test "a book that's left open keeps its page and its place, and offers round 2 in week 13" {
+  set_time_limit(12m)
+  tab = open_undrawn("/?seed=7", 390, 780)
+  tab.click("10×")
+  wait(30s)
+  tab.click("The book")
+  tab.scroll_by(css(".leaf"), 0.0, 300.0)
+  wait(250ms)
+  place = tab.bounding_box(css(".entry:nth-child(5)"))
+  expect place.y < 400.0
+
+  even = "Round 1 came out even: each woman put in 3,000 and took 3,000."
+  expect becomes_true(22s, () => tab.texts(css(".foot")) == [even])
+  expect tab.has_text(css("hgroup"), "Week 12") and not tab.is_visible("Page 2")
+  expect becomes_true(2s, () => tab.has_text(css("hgroup"), "Week 13"))
+  expect tab.texts(css(".headline")) == [even] and leaf_title(tab) == ["Round 1"]
+  expect tab.bounding_box(css(".entry:nth-child(5)")) == place
+  expect tab.texts(css(".entry .who")).join(", ")
+    == "Aminata, Fatoumata, Djénéba, Oumou, Mariam, Kadiatou, Awa, Nana, Bintou, Assitan, Salimata, Rokia"
+  expect tab.texts(css(".entry:has(.swap) .week")) == ["Week 3", "Week 8"]
+
+  tab.click("Page 2")
+  expect leaf_title(tab) == ["Round 2"] and tab.texts(css(".entry .week"))[0] == "Week 13"
+  tab.click("Close the book")
+  tab.click("The book")
+  expect leaf_title(tab) == ["Round 2"]
+}
+
+test "the book opens and closes even without a GPU" {
+  tab = open_tab("/")
+  tab.click("The book")
+  expect tab.count(css(".entry")) == 12
+  tab.press("escape")
+  expect tab.count(css(".entry")) == 0
+}

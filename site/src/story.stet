@@ -87,6 +87,15 @@ fn headline(market: Market) -> Text {
   }
 }
 
+pub fn mix_told(week: Int, mix: [Int]) -> Text {
+  colors = mix[..member_count].count(coins => coins > 0)
+  if colors == 0 {
+    "Week {week}'s pot was all brass"
+  } else {
+    "Week {week}'s pot held {colors.with_noun("color", "colors")}"
+  }
+}
+
 // The tontine proves that every round does.
 pub fn evenness_told(round: Int) -> Text {
   put_in = share * member_count

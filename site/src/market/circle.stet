@@ -52,7 +52,9 @@ pub type Circle {
 }
   // What has been written down is never changed or lost.
   claim every method {
-    (old @pots).is_prefix_of(@pots) and (old @swaps).is_prefix_of(@swaps) and (old @receipts).is_prefix_of(@receipts)
+    (old @pots).is_prefix_of(@pots)
+      and (old @swaps).is_prefix_of(@swaps)
+      and (old @receipts).is_prefix_of(@receipts)
   }
 
 pub fn Circle.new() -> Circle {
@@ -84,7 +86,9 @@ pub fn Circle.step(edit self, edit money: Money, homing: Homing?, edit rng: Rng)
 
   custom = Custom.due_at(money.now) else return
   match custom {
-    :begin_week => if money.tontine.rota.turn == 0 { @news = :came_out_even(money.tontine.rota.rounds_done) }
+    :begin_week => if money.tontine.rota.turn == 0 {
+      @news = :came_out_even(money.tontine.rota.rounds_done)
+    }
     :unveil => if money.tontine.rota.takers.last() is some(taker) { @unveiled[taker] += 1 }
     :ask_for_swap => @meet_a_need(edit money, edit rng)
     :set_out => @set_out(edit money, homing)

@@ -46,7 +46,9 @@ pub type Money {
     @tontine.rota.order == old @tontine.rota.order
   }
   claim every method except [award_pot] {
-    @tontine.dyes == old @tontine.dyes and @tontine.origins == old @tontine.origins and @tontine.rota.takers == old @tontine.rota.takers
+    @tontine.dyes == old @tontine.dyes
+      and @tontine.origins == old @tontine.origins
+      and @tontine.rota.takers == old @tontine.rota.takers
   }
 
 // Each coin's speck has the holder, the color and the pot that the books give it.

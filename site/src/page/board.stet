@@ -4,10 +4,10 @@ import shading { vec2 }
 import ../market/stalls { Stall }
 import ../market/women { name_of }
 import ../rules/rota { Member, member_count }
-import ../rules/tontine { dye_count }
 import ../sight { Area, Overlay }
+import ../story { mix_told }
 import ./stage
-import ./swatch { Swatch }
+import ./swatch { Strip, Swatch }
 
 pub view Turns() {
   live next = stage.bulletin.turns.first_where(turn => turn.standing == :next)?.member
@@ -41,14 +41,9 @@ pub view Turns() {
 pub view Pots() {
   <ol class="pots" aria-label="The latest pots">
     for pot in stage.bulletin.pots {
-      colors = pot.mix[..member_count].count(coins => coins > 0)
-      caption = if colors == 0 {
-        "Week {pot.week}'s pot was all brass"
-      } else {
-        "Week {pot.week}'s pot held {colors.with_noun("color", "colors")}"
-      }
+      caption = mix_told(pot.week, pot.mix)
       <li tabindex="0" aria-label={caption} data-tip={caption}>
-        for dye in 0..dye_count { <Swatch dye={dye} weight={pot.mix[dye]}/> }
+        <Strip mix={pot.mix}/>
       </li>
     }
   </ol>
@@ -81,7 +76,9 @@ pub fn sign_at(x: F64, y: F64) -> Member? {
 }
 
 // All that lies over the market, and could hide a stall.
-const covers = ["header > hgroup", ".focus", ".tools", ".zoom > *", ".headline", ".turns"]
+const covers = [
+  "header > hgroup", ".focus", ".tools", ".zoom > *", ".book-button", ".headline", ".turns",
+]
 
 // Measures the page as it's now drawn.
 pub fn overlay_for(member: Member) -> Overlay? {

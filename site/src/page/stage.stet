@@ -5,6 +5,7 @@ import gpu
 import graphics
 import router
 import shading { Vec2, vec2 }
+import ../book { Book, edition_of }
 import ../camera { Camera }
 import ../draw/scene { Scene }
 import ../portrait { Portrait }
@@ -20,6 +21,7 @@ pub var has_gpu: Bool? = none
 pub var camera = Camera(window_size())
 pub var pace = Pace.stroll
 pub var bulletin = Bulletin {}
+pub var book = Book {}
 pub var portrait: Portrait? = none
 pub var tale: Tale? = none
 
@@ -58,6 +60,7 @@ task play {
 
   var show = Show(choose_seed(), window_size())
   var scene: Scene? = none
+  @book = Book.of(show.market)
   var last_frame = (await Window.next_frame()).to_int_clamped()
   loop {
     now = (await Window.next_frame()).to_int_clamped()
@@ -88,6 +91,7 @@ fn publish(show: Show) {
   @camera = show.camera
   @pace = show.pace
   @bulletin = Bulletin.of(show.market)
+  if @book.edition != edition_of(show.market) { @book = Book.of(show.market) }
   @tale = if show.focus is :coin(coin) { Tale.of(coin, show.market.money) } else { none }
   @portrait = if show.focus is :woman(member) { Portrait.of(member, show.market) } else { none }
 }
