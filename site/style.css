@@ -78,6 +78,9 @@ main > footer { inset: auto 0 0; display: grid; grid-template-columns: minmax(0,
 .book .leaf { margin: 0; overflow-y: auto; overscroll-behavior: contain; outline-offset: -2px; scrollbar-color: #b8a67e transparent; }
 .ruled { min-height: 100%; padding: 0 1rem var(--rule) calc(var(--margin) + 0.7rem); background: linear-gradient(#c8574d99 0 0) var(--margin) 0 / 1px 100% no-repeat, linear-gradient(transparent calc(100% - 1px), #6f93b555 0) 0 -0.15rem / 100% var(--rule); }
 .book .ruled h2 { padding-top: calc(var(--rule) * 0.4); font: italic 500 1.9rem/calc(var(--rule) * 1.6) var(--font-heading); }
+.book .ruled h3 { margin-top: var(--rule); font: 600 0.8rem/var(--rule) var(--font-heading); letter-spacing: 0.1em; text-transform: uppercase; }
+.book .ambition { font-size: 1.1rem; font-style: italic; }
+.book .arrival { font-weight: 600; }
 .entry { position: relative; }
 .entry .week { position: absolute; right: calc(100% + 0.7rem); width: var(--margin); padding-right: 0.5rem; color: var(--red-ink); font-size: 0.85rem; text-align: right; }
 .entry .head { display: flex; gap: 0.5rem; height: var(--rule); }
@@ -86,7 +89,9 @@ main > footer { inset: auto 0 0; display: grid; grid-template-columns: minmax(0,
 .entry .taken { display: flex; flex: 1; align-items: center; gap: 0.5rem; }
 .entry .strip { display: flex; flex: 1; height: 0.7rem; border-radius: 2px; overflow: hidden; box-shadow: 0 0 0 1px #232a5288; }
 .entry .coins { flex: 0 0 7.5em; font-size: 0.9rem; font-variant-numeric: tabular-nums; text-align: right; white-space: nowrap; }
-.entry .due { color: var(--pencil); font-style: italic; }
+.entry .who button { height: var(--rule); font: inherit; text-decoration: underline #232a5266; text-underline-offset: 0.2em; }
+.entry .who button:hover { color: var(--red-ink); }
+.book .due { color: var(--pencil); font-style: italic; }
 .entry p { font-size: 0.92rem; }
 .book .swap { color: var(--red-ink); font-style: italic; }
 
@@ -94,6 +99,8 @@ main > footer { inset: auto 0 0; display: grid; grid-template-columns: minmax(0,
 @media (width >= 78rem) {
   .focus { width: min(47rem, 100vw - 33rem); margin-top: -0.4rem; font-size: 0.75rem; line-height: 1.17; }
   .focus .words { padding: 0.15rem 0 0.25rem; }
+  .focus .actions { gap: 0.15rem; }
+  .focus .actions button { height: 1.5rem; min-height: 0; padding-block: 0; font-size: inherit; }
   .focus h2 { font-size: 1.1rem; line-height: 1.1; }
   .focus .lead { font-size: 0.95rem; line-height: 1.15; }
 }

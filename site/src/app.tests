@@ -632,3 +632,47 @@ test "the book opens and closes even without a GPU" {
   tab.press("escape")
   expect tab.count(css(".entry")) == 0
 }
+
+test "a swap that I ask for is on its round's page, and on both women's" {
+  set_time_limit(12m)
+  tab = open_undrawn("/?seed=7")
+  wait(12s)
+  tab.click("Awa")
+  wait(250ms)
+  tab.click("Ask Fatoumata to swap turns")
+  wait(250ms)
+  told = "Awa's savings went on her son's medicine, so Fatoumata swaps turns with her."
+  tab.click("Her page in the book")
+  expect leaf_title(tab) == ["Awa"] and tab.texts(css(".her-swaps li")) == ["Week 2 {told}"]
+  expect tab.is_visible("Her first is still to come.")
+
+  tab.click("Round 1")
+  expect tab.texts(css(".entry:nth-child(2) :is(.who, .swap)")) == ["Awa", told]
+  tab.click("Fatoumata's page")
+  expect leaf_title(tab) == ["Fatoumata"] and tab.texts(css(".her-swaps li")) == ["Week 2 {told}"]
+  expect tab.is_focused(css(".leaf"))
+}
+
+test "Aminata's page keeps up with her steps, until it and her card say that she has got there" {
+  set_time_limit(12m)
+  tab = open_undrawn("/?seed=7", 390, 780)
+  tab.click("Aminata")
+  play(tab, 3s)
+  expect tab.is_visible("Next, she buys a machine for her first apprentice.")
+  tab.click("10×")
+  tab.click("Her page in the book")
+  wait(59s)
+  expect tab.has_text(css("hgroup"), "Week 15") and tab.count(css(".arrival")) == 0
+  expect tab.texts(css(".ambition")) == ["She means to run a tailoring school under her own name."]
+  expect tab.texts(css(".steps li")) == [
+    "Week 1 She buys a sewing machine.",
+    "Week 14 She buys a machine for her first apprentice.",
+    "Still to come: she opens her tailoring school.",
+  ]
+
+  wait(46s)
+  arrival = "She has got there, and keeps up all that she has built."
+  expect tab.texts(css(".steps li"))[2..] == ["Week 25 She opens her tailoring school."]
+  expect tab.texts(css(".her-pots .week")) == ["Week 1", "Week 14", "Week 25"]
+  expect tab.texts(css(".arrival")) == [arrival] and tab.has_text(css(".focus"), arrival)
+}

@@ -1,8 +1,10 @@
 // The circle's book, which is a copy of what has happened so far. Its pages can be read and turned
 // without going back to the market.
+import ./market/ambitions
 import ./market/calendar
 import ./market/circle { Receipt, Swap }
 import ./market/market { Market }
+import ./market/women { Woman }
 import ./rules/ledger { coin_count }
 import ./rules/rota { Member, member_count }
 import ./rules/tontine { no_pot, share }
@@ -13,6 +15,9 @@ pub data TakenPot { mix: List<Int>, coins: Int, receipt: Receipt? }
 
 // `member` took that week's pot, or is due to.
 pub data Line { key week: Int, member: Member, pot: TakenPot? }
+
+// A step toward her ambition. It's still to come if it has no week.
+pub data Step { deed: Text, paid_in_week: Int? }
 
 // It has twelve lines for each round. `paid_in` is what each woman has put in since the start.
 pub data Book {
@@ -63,6 +68,23 @@ pub fn Book.lines_in(self, round: Int) -> List<Line> {
 }
 
 pub fn Book.swaps_under(self, week: Int) -> List<Swap> { @swaps.filter(swap => swap.week == week) }
+
+pub fn Book.pots_of(self, member: Member) -> List<Line> {
+  @lines.filter(line => line.member == member and line.pot is not none)
+}
+
+pub fn Book.swaps_of(self, member: Member) -> List<Swap> {
+  @swaps.filter(swap => swap.asker == member or swap.friend == member)
+}
+
+pub fn Book.steps_of(self, member: Member) -> List<Step> {
+  spent = @pots_of(member).filter(line => line.pot?.receipt is not none)
+  planned = ambitions.steps(Woman.of(member))
+  List.filled_by(planned.size, k => Step {
+    deed: planned[k].deed,
+    paid_in_week: spent.get(k)?.week,
+  })
+}
 
 pub fn Book.foot(self, round: Int) -> Text {
   served = @lines_in(round).count(line => line.pot is not none)

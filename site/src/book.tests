@@ -60,6 +60,25 @@ test "swaps are written in order, under the pot that was next" {
   expect later.swaps_under(2).map(swap_told)
     == ["Awa's savings went on her son's medicine, so Fatoumata swaps turns with her."]
   expect names([later.lines[1], later.lines[6]]) == "Awa, Fatoumata"
+  expect later.swaps_of(6) == later.swaps_under(2) and later.swaps_of(1) == later.swaps_under(2)
+  expect later.swaps_of(0) == swapped.swaps and later.swaps_of(2).is_empty()
+}
+
+test "each of Aminata's three steps gets its week as she pays for it, and a fourth pot adds none" {
+  set_time_limit(3m)
+  var market = Market(7)
+  expect book_at(1, 20, edit market).pots_of(0).is_empty()
+  expect book_at(15, 0, edit market).steps_of(0) == [
+    Step { deed: "buys a sewing machine", paid_in_week: 1 },
+    Step { deed: "buys a machine for her first apprentice", paid_in_week: 14 },
+    Step { deed: "opens her tailoring school", paid_in_week: none },
+  ]
+  expect book_at(25, 36, edit market).steps_of(0)[2].paid_in_week is none
+
+  arrived = book_at(25, 37, edit market).steps_of(0)
+  expect arrived.filter_map(step => step.paid_in_week) == [1, 14, 25]
+  later = book_at(37, 37, edit market)
+  expect later.steps_of(0) == arrived and later.pots_of(0).map(line => line.week) == [1, 14, 25, 37]
 }
 
 test "round 1 comes out even at its twelfth pot, and reads the same in week 100" {

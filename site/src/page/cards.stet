@@ -5,6 +5,7 @@ import ../market/women { Woman, name_of }
 import ../portrait { Portrait }
 import ../rules/tontine { Dye }
 import ../tale { Tale }
+import ./notebook
 import ./stage
 import ./swatch { Swatch }
 
@@ -37,6 +38,9 @@ view WomanCard(portrait: Portrait) {
     if portrait.reach is some(reach) { <p>{reach}</p> }
     <p>{portrait.turn}</p>
     <div class="actions">
+      <button class="small" on.click={notebook.open(portrait.member)}>
+        "Her page in the book"
+      </button>
       if portrait.has_coins {
         <button class="small" on.click={stage.send(:follow_coin_of(portrait.member))}>
           "Follow her farthest coin home"
