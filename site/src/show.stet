@@ -1,7 +1,7 @@
 // The market, together with how it's being watched.
 import shading { Vec2 }
 import ./camera { Camera }
-import ./market/market { Market }
+import ./market/market { Market, is_untouched }
 import ./market/plan
 import ./market/stalls { Stall }
 import ./rules/ledger { Coin }
@@ -25,12 +25,13 @@ pub type Command =
   | zoom_by(F32)
   | touch(Vec2)
   | pick(Member)
+  | choose_pot(week: Int)
   | let_go
   | ask_for_swap(Member)
   | follow_coin_of(Member)
   | follow_middle_coin
 
-pub type Focus = nothing | woman(Member) | coin(Coin)
+pub type Focus = nothing | woman(Member) | coin(Coin) | pot(week: Int)
 
 // `haste` rises to 1 at the fastest pace, and `watched` is in real milliseconds. `dimming` rises to
 // 1 while there's a focus, and `last_focus` outlasts it, so that its light can fade.
@@ -91,6 +92,7 @@ pub fn Show.obey(edit self, command: Command) {
     }
     :touch(pixel) => @touch(@camera.to_market(pixel))
     :pick(member) => @pick(member)
+    :choose_pot(week) => @choose_pot(week)
     :let_go => @focus_on(:nothing)
     :ask_for_swap(asker) => @market.ask_for_swap(asker)
     :follow_coin_of(member) => if @market.farthest_coin(member) is some(coin) {
@@ -120,6 +122,7 @@ fn Show.nearest_coin(self, place: Vec2, reach: F32) -> Coin? {
   var nearest: Coin? = none, least = reach
   for speck in @market.money.swarm.specks {
     if lit_color is some(member) and speck.dye != member { continue }
+    if @focus is :pot(week) and speck.origin != week { continue }
     distance = (@market.money.place_of(speck.coin) - place).length()
     if distance < least { (nearest, least) = (Coin(speck.coin), distance) }
   }
@@ -141,6 +144,18 @@ fn Show.woman_at(self, place: Vec2) -> Member? {
 
 fn Show.pick(edit self, member: Member) {
   @focus_on(if @focus == :woman(member) { :nothing } else { :woman(member) })
+}
+
+// A pot can be chosen once it's taken. That lets go of a followed coin, and does nothing else to
+// the market.
+fn Show.choose_pot(edit self, week: Int) {
+  claim if 1 <= week <= old @market.money.tontine.rota.takers.size {
+    @focus == :pot(week) and @market.followed is none and is_untouched(old @market, @market)
+  } else {
+    identical(self, old self)
+  }
+
+  if 1 <= week <= @market.money.tontine.rota.takers.size { @focus_on(:pot(week)) }
 }
 
 fn Show.focus_on(edit self, focus: Focus) {

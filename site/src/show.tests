@@ -124,3 +124,31 @@ test "she's brought into sight while the camera draws back from a coin" {
   watch_under_card(edit show, 220)
   expect (assitans_sign(show).y - 240).abs() < 0.2 and show.camera.scale() < 2.21
 }
+
+test "a pot can be chosen once it's taken, which lets go of a woman or a coin" {
+  var show = Show(1, window)
+  show.obey(each(Command.pick(3), Command.follow_middle_coin))
+  focus = copy show.focus
+  show.advance(11_900, window)
+  for week in [-1, 0, 1, 2] { show.obey(:choose_pot(week)) }
+  expect show.focus == focus
+
+  show.advance(100, window)
+  for week in [1, 2] { show.obey(:choose_pot(week)) }
+  expect show.focus == :pot(1) and show.market.followed is none
+
+  show.obey(each(Command.let_go, Command.touch(vec2(500, 5000))))
+  expect show.focus == :nothing
+}
+
+test "choosing pots changes nobody's luck" {
+  var plain = Show(7, window), watched = Show(7, window)
+  for second in 0..100 {
+    watched.obey(:choose_pot(second % 4))
+    watched.advance(1000, window)
+    plain.advance(1000, window)
+  }
+
+  expect watched.focus is :pot(_)
+  expect watched.market.money.swarm.specks == plain.market.money.swarm.specks
+}

@@ -60,7 +60,7 @@ fn corner_of(speck: Speck, holder: Pose, corner: Size, shine: Shine) -> (Vec2, G
     if corner < 2 { reach } else { -reach - tail },
     if corner % 2 == 0 { reach } else { -reach },
   )
-  color = shine.spotlight.on_coin(light_of(speck, shine), head, dye_of(speck, shine))
+  color = shine.spotlight.on_coin(light_of(speck, shine), head, dye_of(speck, shine), speck.origin)
   (head + point.rotate(along), Glint { point, radius, tail, color })
 }
 

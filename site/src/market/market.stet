@@ -62,6 +62,15 @@ pub fn Market.farthest_coin(self, member: Member) -> Coin? {
     .max_by(coin => plan.gap(@money.place_of(coin), home))
 }
 
+// They differ in nothing but which coin is followed, and so not in their luck either.
+pub spec fn is_untouched(before: Market, after: Market) -> Bool {
+  identical(after.money, before.money)
+    and identical(after.crowd, before.crowd)
+    and identical(after.circle, before.circle)
+    and identical(after.cloth, before.cloth)
+    and identical(after.rng, before.rng)
+}
+
 pub fn Market.follow(edit self, coin: Coin?) {
   claim identical(self, Market { ..old self, followed: coin })
 
