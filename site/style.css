@@ -32,7 +32,9 @@ h1 { font: italic 500 1.7rem/1.2 var(--font-heading); }
 
 .pots, .turns { display: flex; margin: 0; padding: 0; list-style: none; pointer-events: auto; }
 .pots { gap: 2px; }
-.pots li { display: flex; flex-direction: column-reverse; width: 1rem; height: 2.2rem; margin: 0; border-radius: 2px; overflow: hidden; box-shadow: 0 0 0 1px #000a; }
+.pots li { width: 1rem; height: 2.2rem; margin: 0; }
+.pots button { display: flex; flex-direction: column-reverse; align-items: stretch; gap: 0; width: 100%; height: 100%; padding: 0; border-radius: 2px; overflow: hidden; box-shadow: 0 0 0 1px #000a; }
+.pots button[aria-pressed=true] { box-shadow: 0 0 0 2px var(--cream); }
 
 main > footer { inset: auto 0 0; display: grid; grid-template-columns: minmax(0, 1fr); justify-items: center; gap: 0.4rem; padding: 0 0.6rem 0.5rem; }
 .zoom { inset: auto 0 0 auto; width: 10rem; }
@@ -51,6 +53,8 @@ main > footer { inset: auto 0 0; display: grid; grid-template-columns: minmax(0,
 
 .signs { position: absolute; inset: 0; pointer-events: none; }
 .signs span { position: absolute; transform: translate(-50%, -50%); padding: 0 0.35em; border-radius: 0.3em; background: var(--glass); font: 0.75rem/1.3 var(--font-heading); white-space: nowrap; }
+/* From far off, a seller's sign hangs lower, so that it doesn't run into a woman's. */
+.signs .low { margin-top: 1rem; }
 
 .book-button { position: absolute; left: 0.75rem; bottom: calc(100% + 0.5rem); background: var(--glass); box-shadow: 0 0 0 1px #e0a94e99; color: inherit; font: italic 1rem var(--font-heading); }
 .book-button:hover { background: #43303a; }
@@ -86,9 +90,14 @@ main > footer { inset: auto 0 0; display: grid; grid-template-columns: minmax(0,
 .entry .head { display: flex; gap: 0.5rem; height: var(--rule); }
 .entry .who { display: flex; flex: 0 0 7rem; align-items: center; gap: 0.4rem; font-weight: 600; }
 .entry .who .swatch { flex: 0 0 0.7rem; height: 0.7rem; border-radius: 50%; box-shadow: 0 0 0 1px #232a5288; }
-.entry .taken { display: flex; flex: 1; align-items: center; gap: 0.5rem; }
+.entry .taken { position: relative; display: flex; flex: 1; align-items: center; gap: 0.5rem; }
 .entry .strip { display: flex; flex: 1; height: 0.7rem; border-radius: 2px; overflow: hidden; box-shadow: 0 0 0 1px #232a5288; }
 .entry .coins { flex: 0 0 7.5em; font-size: 0.9rem; font-variant-numeric: tabular-nums; text-align: right; white-space: nowrap; }
+.entry .taken button { display: flex; flex: none; align-items: center; gap: 0.25rem; height: 1.5rem; padding: 0 0.5rem; border-radius: 0.75rem; background: var(--ink); color: var(--paper); font: italic 0.85rem var(--font-heading); }
+.entry .taken svg { width: 0.9rem; height: 0.9rem; }
+.entry .taken button:hover { background: var(--red-ink); }
+/* The strip and the count can be pressed too. */
+.entry .taken button::after { content: ""; position: absolute; inset: 0; }
 .entry .who button { height: var(--rule); font: inherit; text-decoration: underline #232a5266; text-underline-offset: 0.2em; }
 .entry .who button:hover { color: var(--red-ink); }
 .book .due { color: var(--pencil); font-style: italic; }
@@ -123,7 +132,7 @@ main > footer { inset: auto 0 0; display: grid; grid-template-columns: minmax(0,
   main > header > hgroup p { font-size: 0.68rem; }
   .tools { grid-auto-flow: row; }
   .pots { order: 0; }
-  .tools button { padding-inline: 0.35rem; }
+  .tools .row button { padding-inline: 0.35rem; }
   .pots li { width: 0.65rem; height: 1.4rem; }
   .headline { font-size: 1rem; }
   .book { --margin: 3.7rem; --spine: 0.7rem; font-size: 0.95rem; }

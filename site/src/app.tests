@@ -2,8 +2,10 @@ import shading { Vec2, vec2 }
 import test_tabs {
   BoundingBox, BrowserTab, TestColor, becomes_true, css, open_blank_tab, open_tab, wait,
 }
+import ./camera { Camera }
 import ./market/cloth { Stitch, stitch_at }
 import ./market/market { Market }
+import ./market/plan
 import ./market/stalls { Stall }
 import ./rules/tontine { Dye, brass }
 
@@ -109,7 +111,7 @@ test "the women meet under the trees, and the pot turns red and lands at the mac
   look_after(tab, 2s)
   expect tab.texts(css(".headline")) == ["Aminata takes the pot, and all 3,000 coins turn red."]
   expect tab.texts(css(".turn-served b")) == ["Aminata"]
-  expect tab.attribute(css(".pots li"), "aria-label") == "Week 1's pot was all brass"
+  expect tab.attribute(css(".pots button"), "aria-label") == "Week 1's pot was all brass"
   expect is_red(coins_at(tab, 184.0, 99.0))
 
   look_after(tab, 11s)
@@ -253,7 +255,7 @@ test "the keyboard can bring up a pot's caption" {
   set_time_limit(12m)
   tab = open_undrawn("/?seed=1")
   wait(8s)
-  expect tab_to(tab, css(".pots li"))
+  expect tab_to(tab, css(".pots button"))
   wait(500ms)
   expect tab.texts(css("[role=tooltip]")) == ["Week 1's pot was all brass"]
 }
@@ -332,7 +334,8 @@ test "by the eighth week the ground is dyed, the pots are mixed, and the rains h
   tab.click("Pause")
   look_after(tab, 2s)
   expect tab.is_visible("Week 8 · Round 1 · The rains")
-  expect tab.attribute(css(".pots li:last-child"), "aria-label") == "Week 7's pot held 6 colors"
+  expect tab.attribute(css(".pots li:last-child button"), "aria-label")
+    == "Week 7's pot held 6 colors"
   expect Int(color_of(tab, 184.0, 70.0).r) * 10 < Int(dry_earth.r) * 9
 
   // The ground between the two heaps of stock is turquoise wherever Oumou's coins have led.
@@ -565,7 +568,7 @@ test "the book opens with twelve pots due, and keeps up with the first" {
   ]
 
   wait(8s)
-  expect tab.count(css(".entry .due")) == 12 and tab.count(css(".entry .taken")) == 0
+  expect tab.count(css(".entry .due")) == 12 and tab.count(css(".entry .taken button")) == 0
   expect tab.texts(css(".book > footer p")) == [
     "Each woman has put in 250 this round, and none has had her pot.",
     "30,000 coins are still brass.",
@@ -588,12 +591,12 @@ test "the book's keys don't move the market, and Escape closes it and lets go of
   tab.click(each("Oumou", "a coin"))
   tab.click("Pause")
   wait(5s)
-  (card, start) = (tab.texts(css(".focus h2")), signs(tab)[0])
+  (heading, start) = (tab.texts(css(".focus h2")), signs(tab)[0])
   tab.click("The book")
   for key in ["+", "+", "left", "escape"] { tab.press(key) }
   wait(500ms)
   expect tab.count(css(".book")) == 0 and tab.is_focused("The book")
-  expect card.size == 1 and tab.texts(css(".focus h2")) == card
+  expect heading.size == 1 and tab.texts(css(".focus h2")) == heading
   expect signs(tab)[0].x.is_near(start.x, 0.5)
 }
 
@@ -675,4 +678,135 @@ test "Aminata's page keeps up with her steps, until it and her card say that she
   expect tab.texts(css(".steps li"))[2..] == ["Week 25 She opens her tailoring school."]
   expect tab.texts(css(".her-pots .week")) == ["Week 1", "Week 14", "Week 25"]
   expect tab.texts(css(".arrival")) == [arrival] and tab.has_text(css(".focus"), arrival)
+}
+
+fn card(tab: BrowserTab) -> List<Text> { tab.texts(css(".focus :is(h2, p)")) }
+
+test "a strip chooses its pot once that's taken, its card keeps up, and a second press lets go" {
+  set_time_limit(12m)
+  tab = open_undrawn("/?seed=7", 1100, 700)
+  (strip, first) = (css(".pots li:first-child"), "Week 1's pot was all brass")
+  wait(8s)
+  expect tab.attribute(first, "aria-disabled") == "true"
+  tab.click(strip)
+  wait(250ms)
+  expect card(tab).is_empty()
+
+  wait(4s)
+  tab.click(first)
+  wait(250ms)
+  expect tab.attribute(first, "aria-pressed") == "true" and tab.count(css(".signs span")) == 12
+  expect card(tab) == [
+    "Week 1 Aminata's pot",
+    "She has yet to spend it.",
+    "It still has all 3,000 of its coins, and later pots have taken none.",
+  ]
+
+  play(tab, 5s)
+  expect tab.count(css(".signs span")) == 15
+    and card(tab)[1..] == [
+      "She buys a sewing machine.",
+      "She pays 950 to the machine dealer, 800 to the carpenter and 650 to the weaver.",
+      "It still has 2,785 coins of its 3,000, and later pots have taken 215.",
+    ]
+
+  tab.click(first)
+  wait(250ms)
+  expect card(tab).is_empty() and tab.count(css(".signs span")) == 12
+}
+
+// In the opening view at 1280 by 800.
+fn pixel_of(place: Vec2) -> (F64, F64) {
+  pixel = Camera(vec2(1280, 800)).to_window(place)
+  (F64(pixel.x), F64(pixel.y))
+}
+
+fn light_at(tab: BrowserTab, place: Vec2) -> TestColor {
+  (x, y) = pixel_of(place)
+  tab.color_at(css("canvas"), x, y)
+}
+
+// Coins of one pot that have come to rest on the mats outside the circle.
+fn resting(twin: Market, week: Int) -> List<Vec2> {
+  money = twin.money
+  money.swarm.specks
+    .filter(speck => speck.origin == week and money.has_landed(speck.coin))
+    .filter(speck => Stall.all[12..].any(stall => stall.purse() == speck.holder))
+    .map(speck => money.place_of(speck.coin))
+}
+
+// A few coins are under others or glinting, so this is the middle one of many.
+fn usual_red(tab: BrowserTab, places: [Vec2]) -> Int {
+  List.filled_by(15, k => light_at(tab, places[k * places.size / 15]).r).sorted()[7]
+}
+
+test "week 1's pot lights its coins and its four stalls, before and after a lost GPU" {
+  set_time_limit(12m)
+  tab = open_undrawn("/?seed=7", 1280, 800)
+  play(tab, 59_750ms)
+  var twin = Market(7)
+  twin.advance(617_750)
+  tab.click("The book")
+  tab.click("Page 1")
+  tab.click("Light up week 1's pot")
+  wait(3s)
+  expect tab.count(css(".book")) == 0
+    and card(tab)[3..] == ["It still has 776 coins of its 3,000, and later pots have taken 2,224."]
+  expect tab.texts(css(".signs span"))[12..]
+    == ["the carpenter", "the weaver", "the machine dealer"]
+  expect are_in_sight(tab, tab.bounding_boxes(css(".signs span")))
+
+  for is_lost in [false, true] {
+    if is_lost { tab.lose_gpu(missing_for: 1s) }
+    look_after(tab, 4s)
+    expect usual_red(tab, resting(twin, 1)) > 200 and usual_red(tab, resting(twin, 14)) < 90
+
+    // The ground is bare in the middle of a yard.
+    lit = Stall.all.filter(stall => [9.0, 11.0, 13.0].all(down => {
+      color = light_at(tab, stall.block().stall_center() + vec2(0, F32(down)))
+      max(color.r, max(color.g, color.b)) > 70
+    }))
+
+    expect lit == [:tailoring, :carpenter, :weaver, :machines]
+    tab.set_gpu_drawing(false)
+  }
+
+  (x, y) = pixel_of(
+    resting(twin, 1).min_by(place => plan.gap(place, Stall.kola.block().mat_center()))
+      else panic("none is at rest")
+  )
+  expect touch(tab, x, y) is [heading] and heading.ends_with("From Aminata's pot in week 1")
+}
+
+fn press_button(tab: BrowserTab, label: Str) {
+  expect tab_to(tab, label)
+  tab.press("enter")
+  wait(250ms)
+  expect not tab.overflows_horizontally(css("html, .focus, .focus *, .book, .leaf, .head, .coins"))
+  window = tab.bounding_box(css("canvas"))
+  expect tab.bounding_boxes(css(".focus, .book, .book > header *, .book > footer *"))
+    .all(box => is_inside(box, window))
+}
+
+test "on a phone, the keyboard reads Nana's page, chooses week 12's pot and lets it go" {
+  set_time_limit(12m)
+  tab = open_undrawn("/?seed=7", 390, 780)
+  play(tab, 53s)
+  press_button(tab, "Nana")
+  press_button(tab, "Her page in the book")
+  expect leaf_title(tab) == ["Nana"]
+  tab.press("escape")
+  wait(250ms)
+  expect tab.count(css(".book")) == 0 and card(tab)[0] == "Nana Mud cloth painter"
+
+  press_button(tab, "The book")
+  expect leaf_title(tab) == ["Round 2"]
+  press_button(tab, "Page 1")
+  press_button(tab, "Light up week 12's pot")
+  expect tab.count(css(".book")) == 0 and card(tab)[0] == "Week 12 Rokia's pot"
+  expect tab.attribute("Nana", "aria-pressed") == "false"
+
+  tab.press("escape")
+  wait(250ms)
+  expect card(tab).is_empty()
 }

@@ -7,7 +7,7 @@ import ./market/market { Market }
 import ./market/women { Woman }
 import ./rules/ledger { coin_count }
 import ./rules/rota { Member, member_count }
-import ./rules/tontine { no_pot, share }
+import ./rules/tontine { no_pot, pot_size, share }
 import ./story { evenness_told }
 
 // `mix` is how many coins of each dye went in, and `coins` is how many it still has.
@@ -111,7 +111,24 @@ pub fn TakenPot.coins_told(self) -> Text {
   if @coins == 0 { "No coins left" } else { "{@coins.with_noun("coin")} left" }
 }
 
-pub fn purchase_told(receipt: Receipt) -> Text {
+pub fn TakenPot.fate_told(self) -> Text {
+  (whole, lost) = (pot_size.with_commas(), pot_size - @coins)
+  if @coins == 0 {
+    return "It has no coins left, since later pots have taken all {whole}."
+  }
+
+  if lost == 0 {
+    return "It still has all {whole} of its coins, and later pots have taken none."
+  }
+
+  "It still has {@coins.with_noun("coin")} of its {whole}, and later pots have taken {lost.with_commas()}."
+}
+
+pub fn prices_told(receipt: Receipt) -> Text {
   paid = receipt.payments.map(payment => "{payment.price} to {payment.seller.keeper}")
-  "She {receipt.deed}, with {paid[0]}, {paid[1]} and {paid[2]}."
+  "{paid[0]}, {paid[1]} and {paid[2]}"
+}
+
+pub fn purchase_told(receipt: Receipt) -> Text {
+  "She {receipt.deed}, with {prices_told(receipt)}."
 }

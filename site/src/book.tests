@@ -104,6 +104,11 @@ test "round 1 comes out even at its twelfth pot, and reads the same in week 100"
   expect last.foot(9) == "Each woman has put in 1,000 this round, and 4 have had their pots."
   expect [1, 9, 100].map(week => taken(last, week).coins_told())
     == ["No coins left", "1 coin left", "3,000 coins left"]
+  expect [1, 9, 100].map(week => taken(last, week).fate_told()) == [
+    "It has no coins left, since later pots have taken all 3,000.",
+    "It still has 1 coin of its 3,000, and later pots have taken 2,999.",
+    "It still has all 3,000 of its coins, and later pots have taken none.",
+  ]
   expect last.brass_told() == "1 coin is still brass."
 }
 

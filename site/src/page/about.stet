@@ -24,8 +24,12 @@ pub view About() {
         "colors slowly soak into the ground."
       </p>
       <p>
+        "The book has every pot and swap. Choose a pot there, or by its strip at the top right, to "
+        "light up just its coins."
+      </p>
+      <p>
         "Drag or use the arrow keys to move. Scroll, pinch or press + and − to zoom. Escape lets go "
-        "of a woman or a coin. Try 10× to watch the cloth being woven."
+        "of a woman, a coin or a pot. Try 10× to watch the cloth being woven."
       </p>
       <button class="primary" on.click={@is_open = false}>"Back to the market"</button>
     </dialog.Dialog>

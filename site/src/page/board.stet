@@ -37,25 +37,46 @@ pub view Turns() {
   </ol>
 }
 
-// Each pot is a strip of the colors that went into it.
+// Each pot is a strip of the colors that went into it. One that can't be chosen yet still takes the
+// focus, so that its caption can be read.
 pub view Pots() {
   <ol class="pots" aria-label="The latest pots">
     for pot in stage.bulletin.pots {
       caption = mix_told(pot.week, pot.mix)
-      <li tabindex="0" aria-label={caption} data-tip={caption}>
-        <Strip mix={pot.mix}/>
+      is_chosen = stage.chosen_pot?.week == pot.week
+      <li>
+        <button
+          class="plain"
+          aria-label={caption}
+          aria-pressed={is_chosen}
+          aria-disabled={stage.book.lines[pot.week - 1].pot is none}
+          data-tip={caption}
+          on.click={stage.send(if is_chosen { :let_go } else { :choose_pot(pot.week) })}
+        >
+          <Strip mix={pot.mix}/>
+        </button>
       </li>
     }
   </ol>
 }
 
-// The members' signs always show, and the others' do from close by.
+// The members' signs always show, and so do a chosen pot's sellers'. The others' do from close by.
 pub view Signs() {
+  live sellers = stage.chosen_pot?.pot?.receipt.map(
+    receipt => receipt.payments.map(payment => payment.seller)
+  ) else []
+
   <div class="signs" aria-hidden="true">
     for stall in Stall.all {
-      if stall.member() is none and stage.camera.scale() < 6 { continue }
+      if stall.member() is none and stage.camera.scale() < 6 and not @sellers.has(stall) {
+        continue
+      }
       at = stage.camera.to_window(stall.block().sign_center())
-      <span id="sign-{stall.name}" style.translate="{F64(at.x)}px {F64(at.y)}px">
+      <span
+        id="sign-{stall.name}"
+        class.low={stall.member() is none and stage.camera.scale() < 2}
+        style.translate="{F64(at.x)}px {F64(at.y)}px"
+      >
         {stall.keeper}
       </span>
     }

@@ -1,5 +1,6 @@
 // The card that describes whatever has been touched.
 import icons { Icon }
+import ../book { Line, TakenPot, prices_told }
 import ../market/ambitions { ambition }
 import ../market/women { Woman, name_of }
 import ../portrait { Portrait }
@@ -14,6 +15,8 @@ pub view FocusCard() {
     <WomanCard portrait={portrait}/>
   } else if stage.tale is some(told) {
     <CoinCard told={told}/>
+  } else if stage.chosen_pot is some(line) and line.pot is some(pot) {
+    <PotCard line={line} pot={pot}/>
   } else {
     <p class="hint">
       "Touch a woman to see where her turn has reached, or "
@@ -59,6 +62,18 @@ view CoinCard(told: Tale) {
   <Card dye={told.dye} title={told.title} subtitle={told.origin}>
     <p class="lead" role="status">{told.progress}</p>
     <p>{told.hands}</p>
+  </Card>
+}
+
+view PotCard(line: Line, pot: TakenPot) {
+  <Card dye={line.member} title="Week {line.week}" subtitle="{name_of(line.member)}'s pot">
+    if pot.receipt is some(receipt) {
+      <p class="lead">"She {receipt.deed}."</p>
+      <p>"She pays {prices_told(receipt)}."</p>
+    } else {
+      <p class="lead">"She has yet to spend it."</p>
+    }
+    <p>{pot.fate_told()}</p>
   </Card>
 }
 

@@ -26,6 +26,11 @@ fn turn_to(round: Size, woman: Member? = none) {
   Window.scroll("leaf", 0, 0)
 }
 
+fn choose_pot(week: Int) {
+  @bookmark = none
+  stage.send(:choose_pot(week))
+}
+
 pub view Notebook() {
   <button class="book-button" on.click={open(none)}>
     <Icon name={icons.notebook_text}/>
@@ -146,6 +151,14 @@ view Head(line: Line, children: view()) {
           <Strip mix={pot.mix}/>
         </span>
         <span class="coins">{pot.coins_told()}</span>
+        <button
+          class="plain"
+          aria-label="Light up week {line.week}'s pot"
+          on.click={choose_pot(line.week)}
+        >
+          <Icon name={icons.sparkles}/>
+          <span class="wide-only">"Light up"</span>
+        </button>
       </span>
     } else {
       <span class="due">"due"</span>

@@ -5,7 +5,7 @@ import gpu
 import graphics
 import router
 import shading { Vec2, vec2 }
-import ../book { Book, edition_of }
+import ../book { Book, Line, edition_of }
 import ../camera { Camera }
 import ../draw/scene { Scene }
 import ../portrait { Portrait }
@@ -24,6 +24,7 @@ pub var bulletin = Bulletin {}
 pub var book = Book {}
 pub var portrait: Portrait? = none
 pub var tale: Tale? = none
+pub var chosen_pot: Line? = none
 
 var screen: HTMLCanvasElement? = none
 var is_gpu_new = false
@@ -92,6 +93,7 @@ fn publish(show: Show) {
   @pace = show.pace
   @bulletin = Bulletin.of(show.market)
   if @book.edition != edition_of(show.market) { @book = Book.of(show.market) }
+  @chosen_pot = if show.focus is :pot(week) { @book.lines[week - 1] } else { none }
   @tale = if show.focus is :coin(coin) { Tale.of(coin, show.market.money) } else { none }
   @portrait = if show.focus is :woman(member) { Portrait.of(member, show.market) } else { none }
 }
