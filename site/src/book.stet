@@ -6,8 +6,8 @@ import ./market/circle { Receipt, Swap }
 import ./market/market { Market }
 import ./market/women { Woman }
 import ./rules/ledger { coin_count }
-import ./rules/rota { Member, member_count }
-import ./rules/tontine { no_pot, pot_size, share }
+import ./rules/rota { Member, Rota, member_count }
+import ./rules/tontine { Origin, Tontine, brass, no_pot, pot_size, share }
 import ./story { evenness_told }
 
 // `mix` is how many coins of each dye went in, and `coins` is how many it still has.
@@ -38,26 +38,115 @@ pub fn edition_of(market: Market) -> Int {
 }
 
 pub fn Book.of(market: Market) -> Book {
+  require market.money.tontine.rota.takers.size <= calendar.round_at(market.now()) * member_count
+  spec truth = market.money.tontine
+  claim result.lines.size == calendar.round_at(market.now()) * 12
+  claim result.swaps == market.circle.swaps
+  claim every member: Member { truth.paid_in[member] == result.paid_in }
+
+  // A line has a pot if and only if that has been taken, and then says by whom and what's left.
+  claim every k, line in result.lines {
+    line.week == k + 1
+      and if line.pot is some(pot) {
+        truth.rota.takers.get(k) == line.member
+          and pot.coins == truth.origins.count_of(line.week)
+          and 0 <= pot.coins <= 3000
+          and pot.receipt == market.circle.receipts.get(k)
+      } else {
+        k >= truth.rota.takers.size and line.member == truth.rota.order[k % 12]
+      }
+  }
+
+  // No coin is left out or counted twice, and no woman is.
+  claim result.brass + result.lines.sum(coins_of) == 30_000
+  claim result.brass == truth.dyes.count_of(brass)
+  claim every member: Member {
+    coins_in_pots_of(member, result.lines) == truth.dyes.count_of(member)
+  }
+
+  claim every round in 1..=result.lines.size / 12 { names_each_once(result.lines, round) }
+
   (books, rounds) = (market.money.tontine, calendar.round_at(market.now()))
   (tally, members) = (books.tally(), books.rota.takers + books.rota.order[books.rota.turn..])
+  lines = List.filled_by(rounds * member_count, k => Line {
+    week: k + 1,
+    member: members[k],
+    pot: if k < books.rota.takers.size {
+      TakenPot {
+        mix: market.circle.pots[k].mix,
+        coins: tally[k + 1],
+        receipt: market.circle.receipt_for(k + 1),
+      }
+    } else {
+      none
+    },
+  })
+
+  proof counts_add_up(lines, books)
+  proof rounds_are_whole(lines, books.rota)
   Book {
     edition: edition_of(market),
-    lines: List.filled_by(rounds * member_count, k => Line {
-      week: k + 1,
-      member: members[k],
-      pot: if k < books.rota.takers.size {
-        TakenPot {
-          mix: market.circle.pots[k].mix,
-          coins: tally[k + 1],
-          receipt: market.circle.receipt_for(k + 1),
-        }
-      } else {
-        none
-      },
-    }),
+    lines,
     swaps: market.circle.swaps,
     paid_in: books.paid_in[0],
     brass: tally[no_pot],
+  }
+}
+
+spec fn coins_of(line: Line) -> Int {
+  if line.pot is some(pot) { pot.coins } else { 0 }
+}
+
+spec fn coins_in_pots_of(member: Member, lines: [Line]) -> Int {
+  lines.sum(line => if line.member == member { coins_of(line) } else { 0 })
+}
+
+proof fn counts_add_up(lines: [Line], books: Tontine) {
+  require lines.size >= books.rota.takers.size
+  require every k, line in lines { coins_of(line) == books.origins.count_of(k + 1) }
+  require every k, taker in books.rota.takers { lines[k].member == taker }
+  claim books.origins.count_of(no_pot) + lines.sum(coins_of) == coin_count
+  claim every member: Member {
+    coins_in_pots_of(member, lines) == books.dyes.count_of(member)
+  }
+
+  lines_count_their_coins(lines, books.origins, 0)
+  prove every member: Member {
+    coins_in_pots_of(member, lines) == books.dyes.count_of(member)
+  } by {
+    lines_count_their_coins(lines, books.origins, member)
+  }
+}
+
+// The first so many lines count the coins of the first so many pots.
+proof fn lines_count_their_coins(lines: [Line], origins: [Origin], member: Member) {
+  require every k, line in lines { coins_of(line) == origins.count_of(k + 1) }
+  claim origins.count_of(no_pot) + lines.sum(coins_of) == origins.count(week => week <= lines.size)
+  claim coins_in_pots_of(member, lines)
+    == origins.count(week => 1 <= week <= lines.size and lines[week - 1].member == member)
+
+  if lines.size > 0 {
+    lines_count_their_coins(lines[..lines.size - 1], origins, member)
+  }
+}
+
+spec fn names_each_once(lines: [Line], round: Int) -> Bool {
+  every member: Member {
+    lines.map(line => line.member)[(round - 1) * 12..round * 12].count_of(member) == 1
+  }
+}
+
+proof fn rounds_are_whole(lines: [Line], rota: Rota) {
+  require lines.map(line => line.member).is_prefix_of(rota.takers + rota.order[rota.turn..])
+  claim every round in 1..=lines.size / 12 { names_each_once(lines, round) }
+
+  prove every round in 1..=lines.size / 12 { names_each_once(lines, round) } by {
+    prove lines.map(line => line.member)[(round - 1) * 12..round * 12]
+      == (if round > rota.rounds_done {
+        rota.order[..]
+      } else {
+        rota.takers[(round - 1) * 12..round * 12]
+      })
   }
 }
 

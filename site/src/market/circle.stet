@@ -253,6 +253,16 @@ fn Circle.award_pot(edit self, edit money: Money) {
   money.award_pot()
 }
 
+spec fn records_gains(receipt: Receipt, before: Money, after: Money) -> Bool {
+  every stall: Stall {
+    if stall.member() is none {
+      after.tontine.ledger.purses[stall.purse()].size
+          - before.tontine.ledger.purses[stall.purse()].size
+        == receipt.payments.sum(payment => if payment.seller == stall { payment.price } else { 0 })
+    }
+  }
+}
+
 // She keeps all that she doesn't pay her sellers, and no friend gains or loses by it.
 fn Circle.spend_pot(edit self, edit money: Money, homing: Homing?) {
   claim if homing is some(followed) { stays_home(followed.coin, old money, money) }
@@ -265,6 +275,12 @@ fn Circle.spend_pot(edit self, edit money: Money, homing: Homing?) {
     }
   }
 
+  // Her receipt has just what each stall outside the circle was paid.
+  claim @receipts.size == old @receipts.size + 1
+    and @receipts.last() is some(written)
+    and written.buyer == money.tontine.rota.takers.last()
+    and records_gains(written, old money, money)
+
   taker = money.tontine.rota.takers.last() else panic("a pot is awarded before it's spent")
   (pots_had, kept_back) = (@unveiled[taker], if_home(homing?.coin, money))
   purchase = ambitions.purchase(Woman.of(taker), pots_had)
@@ -276,6 +292,7 @@ fn Circle.spend_pot(edit self, edit money: Money, homing: Homing?) {
         and money.balance(bowl(member)) == (old money).balance(bowl(member)) - spent
     }
 
+    invariant receipt.buyer == taker and records_gains(receipt, old money, money)
     invariant if kept_back is some(coin) {
       stays_put(coin, old money.tontine.ledger, money.tontine.ledger)
     }

@@ -29,6 +29,13 @@ pub type Market {
     @followed == old @followed
       and if @followed is some(coin) { stays_home(coin, old @money, @money) }
   }
+  // Nor does anything change or lose what the book has been told.
+  claim every method {
+    (old @money).tontine.rota.takers.is_prefix_of(@money.tontine.rota.takers)
+      and (old @circle).pots.is_prefix_of(@circle.pots)
+      and (old @circle).swaps.is_prefix_of(@circle.swaps)
+      and (old @circle).receipts.is_prefix_of(@circle.receipts)
+  }
 
 pub fn Market.new(seed: Int) -> Market {
   var rng = random.stream(seed, 1)

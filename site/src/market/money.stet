@@ -244,6 +244,8 @@ pub fn Money.award_pot(edit self) {
   @tontine.award_pot()
   @settle(purse, :stream)
   for coin in @tontine.ledger.purses[purse] {
+    invariant if is_in_step(old @swarm, old @tontine) { is_in_step(@swarm, @tontine) }
+
     wait = dyeing_seconds + (@swarm.specks[coin].from - plan.center).length() / 10
     @swarm.reschedule(coin, @now + (wait * 1000).to_int_clamped())
   }

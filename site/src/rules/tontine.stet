@@ -182,7 +182,13 @@ pub fn Tontine.award_pot(edit self) {
   }
 
   (member, week) = (@rota.next(), @rota.takers.size + 1)
-  for coin in @ledger.purses[pot] { (@dyes[coin], @origins[coin]) = (member, week) }
+  for k, coin in @ledger.purses[pot] {
+    invariant every earlier in 1..week { @origins.count_of(earlier) <= pot_size }
+    invariant @origins.count_of(week) <= k
+
+    (@dyes[coin], @origins[coin]) = (member, week)
+  }
+
   @ledger.pay(pot, bowl(member), pot_size)
   @taken_out[member] += pot_size
   @rota.advance()
