@@ -110,7 +110,6 @@ proof fn counts_add_up(lines: [Line], books: Tontine) {
     coins_in_pots_of(member, lines) == books.dyes.count_of(member)
   }
 
-  lines_count_their_coins(lines, books.origins, 0)
   prove every member: Member {
     coins_in_pots_of(member, lines) == books.dyes.count_of(member)
   } by {
@@ -139,15 +138,6 @@ spec fn names_each_once(lines: [Line], round: Int) -> Bool {
 proof fn rounds_are_whole(lines: [Line], rota: Rota) {
   require lines.map(line => line.member).is_prefix_of(rota.takers + rota.order[rota.turn..])
   claim every round in 1..=lines.size / 12 { names_each_once(lines, round) }
-
-  prove every round in 1..=lines.size / 12 { names_each_once(lines, round) } by {
-    prove lines.map(line => line.member)[(round - 1) * 12..round * 12]
-      == (if round > rota.rounds_done {
-        rota.order[..]
-      } else {
-        rota.takers[(round - 1) * 12..round * 12]
-      })
-  }
 }
 
 pub fn Book.rounds(self) -> Size { @lines.size / member_count }

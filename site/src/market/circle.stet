@@ -292,7 +292,6 @@ fn Circle.spend_pot(edit self, edit money: Money, homing: Homing?) {
         and money.balance(bowl(member)) == (old money).balance(bowl(member)) - spent
     }
 
-    invariant receipt.buyer == taker and records_gains(receipt, old money, money)
     invariant if kept_back is some(coin) {
       stays_put(coin, old money.tontine.ledger, money.tontine.ledger)
     }

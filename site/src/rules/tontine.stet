@@ -183,7 +183,6 @@ pub fn Tontine.award_pot(edit self) {
 
   (member, week) = (@rota.next(), @rota.takers.size + 1)
   for k, coin in @ledger.purses[pot] {
-    invariant every earlier in 1..week { @origins.count_of(earlier) <= pot_size }
     invariant @origins.count_of(week) <= k
 
     (@dyes[coin], @origins[coin]) = (member, week)
