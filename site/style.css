@@ -74,8 +74,11 @@ main > footer { inset: auto 0 0; display: grid; grid-template-columns: minmax(0,
 }
 .book::backdrop { background: #170f1655; backdrop-filter: none; }
 .book :is(h2, h3, p, ol, li) { margin: 0; padding: 0; list-style: none; line-height: inherit; }
-.book > header { display: flex; align-items: center; justify-content: space-between; margin: 0; padding: 0.4rem 0.5rem 0.4rem 0.8rem; border-bottom: 3px double var(--red-ink); }
+.book > header { display: flex; flex-wrap: nowrap; gap: 0.3rem; align-items: center; justify-content: space-between; margin: 0; padding: 0.4rem 0.5rem 0.4rem 0.8rem; border-bottom: 3px double var(--red-ink); }
 .book > footer { display: flex; flex-wrap: wrap; justify-content: space-between; gap: 0 1.5rem; margin: 0; padding: 0.5rem 1rem; border-top: 3px double var(--red-ink); line-height: 1.35; }
+/* The rounds' numbers close up, since a second row of them would push the page down. */
+.book nav { flex: 1; flex-wrap: nowrap; justify-content: start; gap: 0; min-width: 0; }
+.book nav > * { flex: 0 1 2.3rem; min-width: 0; padding-inline: 0; font-size: 0.9rem; text-align: center; }
 .book > header [aria-current] { background: var(--ink); color: var(--paper); }
 .book .foot { font-style: italic; }
 .book .brass { color: #7a5510; }
@@ -140,4 +143,11 @@ main > footer { inset: auto 0 0; display: grid; grid-template-columns: minmax(0,
   .entry .week { padding-right: 0.25rem; font-size: 0.75rem; }
   .entry .who { flex-basis: 5.8rem; }
   .entry .coins { font-size: 0.8rem; }
+}
+
+/* A line has no room for its strip, which runs along under the count. */
+@media (width < 24rem) {
+  .entry .head, .entry .taken { gap: 0.2rem; }
+  .entry .strip { position: absolute; inset: auto 2.1rem 0 0; height: 0.25rem; }
+  .entry .coins { flex: 1; }
 }

@@ -810,3 +810,18 @@ test "on a phone, the keyboard reads Nana's page, chooses week 12's pot and lets
   wait(250ms)
   expect card(tab).is_empty()
 }
+
+test "what I'm reading stays still as the lines above it are written, even on a small phone" {
+  set_time_limit(12m)
+  tab = open_undrawn("/?seed=7", 320, 400)
+  tab.click("10×")
+  tab.click("The book")
+  tab.scroll_by(css(".leaf"), 0.0, 2000.0)
+  wait(250ms)
+  place = tab.bounding_box(css(".entry:last-child"))
+  expect not tab.bounding_box(css(".entry:nth-child(3)")).overlaps(tab.bounding_box(css(".leaf")))
+  wait(7s)
+  expect tab.count(css(".purchase")) == 2 and is_inside(place, tab.bounding_box(css(".leaf")))
+  expect tab.bounding_box(css(".entry:last-child")) == place
+  expect not tab.overflows_horizontally(css(".book, .leaf, .head, .coins"))
+}
