@@ -9,6 +9,7 @@ A week passes in 44 seconds, like one long day, through the harmattan, the heat 
 - **Open the book** to read who took each pot, what she bought and who swapped for whom. Each round has a page, and so does each woman: press her name there, or the button on her card.
 - **Choose a pot,** in the book or by its strip at the top right, to light up just the coins that are still its own.
 - **Ask for a swap** on the card of a woman who's still waiting. Friends also swap by themselves when one has a need.
+- **Take back a swap** on either woman's card, until that week's pot is taken.
 - **Drag, scroll or pinch** to look closer, or use the arrows, `+`, `-` and `0`. Escape lets go. At 10×, a whole round takes under a minute.
 
 It needs a browser that has WebGPU. Add `?seed=7` to the address to get the same luck each time.
@@ -21,14 +22,17 @@ It needs a browser that has WebGPU. Add `?seed=7` to the address to get the same
 
 - **A swap lasts for its own round only.** Every round begins in the first order: Aminata, Fatoumata, Kadiatou, Oumou, Mariam, Djénéba, Awa, Rokia, Bintou, Assitan, Salimata, Nana. The row of turns keeps a round's own order to the end of its twelfth week, and changes when the dateline does. Once a woman has had her pot, her card counts the pots until her usual place in the next round, which can be as many as 22.
 - **Nobody swaps for a round before it begins.** From a round's last pot to the end of that week, nobody is waiting and no card offers a swap.
+- **A woman's card offers to take back her latest swap that hasn't been taken back,** whoever asked for it. That puts each of the two back in the week that she had before it. It moves no coin and no other woman, and no swap is taken back twice.
+- **The offer is only there while both are still waiting, in the weeks that the swap gave them.** So it ends when that week's pot is taken, and not while it's being filled, or somebody would have two pots in a round. It's also gone while a third woman has either week, and returns if the two get those weeks again, as when that later swap is taken back. Her card never offers an earlier swap in its place.
+- **A swap that's taken back no longer counts as that week's.** The threads join the two women of the week's latest swap that's left, if there is one. If none is left when the friends would swap by themselves, they still do. They only have that one moment in the week.
 - **A picked woman is kept in sight.** If her stall or sign is off the screen or covered, the view glides until both are clear, also in a pause, and draws back if they don't fit. Otherwise it stays still, as it does if the window has no room for them at all. Once you drag or zoom, it's left to you, and zooming all the way out puts the market back in the middle. In the opening view at 1280 × 800, no card covers a woman's sign.
 - **The row of turns shows who's next.** It scrolls to her name whenever that becomes another woman, and is left alone in between.
 - **A followed coin stays home.** Once it's with the woman whose color it has, she keeps it for as long as it's followed, and trades, buys and pays her share with other coins. That includes a coin that has just turned her color in the pot. If she's short without it, that's a thin week. Once it's let go, it's an ordinary coin.
 - **A coin that's already in a share when it's touched goes through the pot,** and then belongs to whoever takes that. This holds for its own woman's share too, and its card warns of it.
 - **A thin week is her own business.** She makes up her share by selling stock to the richest stall outside the circle, and no headline tells of it.
 - **A coin belongs to the last pot that it was taken in,** even if the same woman took an earlier one. It changes pots when the new one is taken, and not while that's being filled. So each coin is brass or belongs to exactly one pot, the book's counts add up to 30,000, and a woman's pots add up to the coins of her color.
-- **The book tells what happened.** A round has a page from when the dateline names it, and keeps it for good. Each finished round names each woman once, and a spent pot's line never changes, except for its count. A swap is written as it's made, in its headline's words, under the pot that was next.
-- **Each woman has three needs,** which she gives in turn when she asks for a swap. Being asked uses up none.
+- **The book tells what happened.** A round has a page from when the dateline names it, and keeps it for good. Each finished round names each woman once, and a spent pot's line never changes, except for its count. A swap is written as it's made, in its headline's words, under the pot that was next. If it's taken back it stays there, and that headline is added after the week's other entries, and on both women's pages.
+- **Each woman has three needs,** which she gives in turn when she asks for a swap. Being asked uses up none. Taking a swap back uses up none, and restores none.
 - **A round that came out even is news.** Its foot says so from the twelfth pot, and the headline does from the start of the next round until there's other news.
 - **A step toward her ambition counts once she has paid for it,** though it's only set down in her yard the next morning. Until then it's still her next purchase. After the third, she has got there.
 - **Reading changes nothing in the market,** and nor does it change a seed's luck. The book keeps up without turning its page or moving what's being read. Escape closes it, and lets go of nothing.
