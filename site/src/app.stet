@@ -12,9 +12,10 @@ import ./rules/rota { Rota }
 import ./rules/tontine { Tontine }
 import ./show { Show }
 
-// The books are only opened as the show begins, and turns are only swapped when a woman asks.
+// The books are only opened as the show begins, and turns are only swapped when a woman asks or a
+// swap is taken back.
 claim never uses Tontine.new except [Show.new]
-claim never uses Rota.swap except [Circle.ask_for_swap]
+claim never uses Rota.swap except [Circle.ask_for_swap, Circle.take_back_swap]
 
 fn press(event: KeyEvent) {
   // The book's keys are its own, even if nothing in it has the focus.

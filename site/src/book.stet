@@ -2,7 +2,7 @@
 // without going back to the market.
 import ./market/ambitions
 import ./market/calendar
-import ./market/circle { Receipt, Swap }
+import ./market/circle { Receipt, SwapEntry }
 import ./market/market { Market }
 import ./market/women { Woman }
 import ./rules/ledger { coin_count }
@@ -23,7 +23,7 @@ pub data Step { deed: Text, paid_in_week: Int? }
 pub data Book {
   edition: Int = 0,
   lines: List<Line> = [],
-  swaps: List<Swap> = [],
+  swaps: List<SwapEntry> = [],
   paid_in: Int = 0,
   brass: Int = coin_count,
 }
@@ -146,14 +146,16 @@ pub fn Book.lines_in(self, round: Int) -> List<Line> {
   @lines[(round - 1) * member_count..round * member_count]
 }
 
-pub fn Book.swaps_under(self, week: Int) -> List<Swap> { @swaps.filter(swap => swap.week == week) }
+pub fn Book.swaps_under(self, week: Int) -> List<SwapEntry> {
+  @swaps.filter(entry => entry.swap().week == week)
+}
 
 pub fn Book.pots_of(self, member: Member) -> List<Line> {
   @lines.filter(line => line.member == member and line.pot is not none)
 }
 
-pub fn Book.swaps_of(self, member: Member) -> List<Swap> {
-  @swaps.filter(swap => swap.asker == member or swap.friend == member)
+pub fn Book.swaps_of(self, member: Member) -> List<SwapEntry> {
+  @swaps.filter(entry => entry.swap().involves(member))
 }
 
 pub fn Book.steps_of(self, member: Member) -> List<Step> {

@@ -90,7 +90,7 @@ test "round 1 comes out even at its twelfth pot, and reads the same in week 100"
   ended = book_at(12, 32, edit market)
   expect names(ended.lines)
     == "Aminata, Fatoumata, Djénéba, Oumou, Mariam, Kadiatou, Awa, Nana, Bintou, Assitan, Salimata, Rokia"
-  expect ended.swaps.map(swap => swap.week) == [3, 8]
+  expect ended.swaps.map(entry => entry.swap().week) == [3, 8]
   expect ended.foot(1) == "Round 1 came out even: each woman put in 3,000 and took 3,000."
 
   begun = book_at(13, 0, edit market)
@@ -100,7 +100,7 @@ test "round 1 comes out even at its twelfth pot, and reads the same in week 100"
   last = book_at(100, 37, edit market)
   expect last.rounds() == 9 and last.foot(1) == ended.foot(1)
   expect last.lines_in(1).map(without_count) == begun.lines_in(1).map(without_count)
-  expect last.swaps.filter(swap => swap.week <= 12) == ended.swaps
+  expect last.swaps.filter(entry => entry.swap().week <= 12) == ended.swaps
   expect last.foot(9) == "Each woman has put in 1,000 this round, and 4 have had their pots."
   expect [1, 9, 100].map(week => taken(last, week).coins_told())
     == ["No coins left", "1 coin left", "3,000 coins left"]
@@ -136,7 +136,7 @@ test "the book agrees with an onlooker at each second of two rounds, whoever swa
     previous = told
     if kept.edition != edition_of(market) { kept = Book.of(market) }
     expect kept == Book.of(market) and kept.rounds() == second / (12 * 44) + 1
-    expect kept.swaps.map(swap => (swap.week, swap_told(swap))) == swaps
+    expect kept.swaps.map(entry => (entry.swap().week, swap_told(entry))) == swaps
     expect names(kept.lines.filter(line => line.pot is not none)) == takers.join(", ")
     expect kept.lines.filter_map(
       line => line.pot?.receipt.map(receipt => "{name_of(line.member)} {receipt.deed}")

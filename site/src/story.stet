@@ -1,7 +1,7 @@
 // Puts what's happening in the market into words.
 import ./market/ambitions
 import ./market/calendar
-import ./market/circle { Pot, Swap }
+import ./market/circle { Pot, SwapEntry }
 import ./market/market { Market }
 import ./market/women { Woman, name_of }
 import ./rules/rota { Member, Rota, member_count }
@@ -75,7 +75,7 @@ fn headline(market: Market) -> Text {
   match market.circle.news {
     :opening => "The market is open."
     :came_out_even(round) => evenness_told(round)
-    :swapped(swap) => swap_told(swap)
+    :swapped(entry) => swap_told(entry)
     :gathering => "The twelve carry their shares to the shade. It's {name_of(market.money.tontine.rota.next())}'s week for the pot."
     :filling => "Each woman puts {share} coins in the calabash."
     :awarded(member) => "{name_of(member)} takes the pot, and all {pot_size.with_commas()} coins turn {Woman.of(member).color_name}."
@@ -103,9 +103,14 @@ pub fn evenness_told(round: Int) -> Text {
 }
 
 // Its headline, which is also its entry in the book. She gives each of her needs in turn.
-pub fn swap_told(swap: Swap) -> Text {
-  hers = needs(Woman.of(swap.asker))
-  "{hers[swap.asked_before % hers.size]}, so {name_of(swap.friend)} swaps turns with her."
+pub fn swap_told(entry: SwapEntry) -> Text {
+  match entry {
+    :made(swap) => {
+      hers = needs(Woman.of(swap.asker))
+      "{hers[swap.asked_before % hers.size]}, so {name_of(swap.friend)} swaps turns with her."
+    }
+    :taken_back(swap) => "{name_of(swap.asker)} has found another way, so {name_of(swap.friend)} has her turn back."
+  }
 }
 
 fn needs(woman: Woman) -> [Str; 3] {

@@ -3,7 +3,7 @@ import math { tau }
 import random { Rng }
 import shading { direction }
 import ../rules/ledger { Coin, stays_put }
-import ../rules/rota { Member, is_swap, member_count }
+import ../rules/rota { Member, Rota, is_swap, member_count }
 import ../rules/tontine { bowl, brass, pot, share }
 import ./ambitions
 import ./calendar { Custom }
@@ -19,14 +19,26 @@ import ./women { Woman }
 const prices = [950, 800, 650]
 const ring_period = 9000
 
-// `week` is that of the pot that was next, and `asked_before` counts the asker's earlier swaps.
-pub data Swap { week: Int, asker: Member, friend: Member, asked_before: Size }
+// `week` is that of the pot that was next, and `later_week` is the one that the asker gave for it.
+// `asked_before` counts her earlier swaps, even those taken back, so no two swaps are equal.
+pub data Swap { week: Int, later_week: Int, asker: Member, friend: Member, asked_before: Size }
+  where asker != friend
+
+pub fn Swap.involves(self, member: Member) -> Bool { member == @asker or member == @friend }
+
+pub type SwapEntry = made(Swap) | taken_back(Swap)
+
+pub fn SwapEntry.swap(self) -> Swap {
+  match self {
+    :made(swap) | :taken_back(swap) => swap
+  }
+}
 
 // The latest thing that happened. `pots_had` doesn't count the pot that she's spending.
 pub type News =
   | opening
   | came_out_even(round: Size)
-  | swapped(Swap)
+  | swapped(SwapEntry)
   | gathering
   | filling
   | awarded(Member)
@@ -40,13 +52,15 @@ pub data Payment { seller: Stall, price: Size }
 // What a pot was spent on. `deed` finishes a sentence that begins with her name.
 pub data Receipt { buyer: Member, deed: Text, payments: List<Payment> }
 
-// `unveiled` counts the purchases that each member has got home. `swaps` has all that were ever
-// made, in order, and `receipts` has one for each pot that has been spent.
+// `unveiled` counts the purchases that each member has got home. `swaps` has an entry for each that
+// was made or taken back, in order, and `in_force` has those that haven't been taken back.
+// `receipts` has one for each pot that has been spent.
 pub type Circle {
   pub readonly walks: List<Walk>,
   pub readonly unveiled: List<Size>,
   pub readonly pots: List<Pot> = [],
-  pub readonly swaps: List<Swap> = [],
+  pub readonly swaps: List<SwapEntry> = [],
+  pub readonly in_force: List<Swap> = [],
   pub readonly receipts: List<Receipt> = [],
   pub readonly news: News = :opening,
 }
@@ -67,9 +81,9 @@ pub fn Circle.new() -> Circle {
 // There's none until that week's pot has been spent.
 pub fn Circle.receipt_for(self, week: Int) -> Receipt? { @receipts.get(week - 1) }
 
-// The latest swap since the last pot was taken.
+// The latest swap since the last pot was taken, apart from any that were taken back.
 pub fn Circle.fresh_swap(self, money: Money) -> Swap? {
-  swap = try @swaps.last()
+  swap = try @in_force.last()
   if swap.week > money.tontine.rota.takers.size { swap } else { none }
 }
 
@@ -136,24 +150,48 @@ pub fn Circle.ask_for_swap(edit self, asker: Member, edit money: Money) {
   // It's written down if and only if it's made, under the pot that's next.
   claim if friend_to_ask(asker, old money) is some(friend) {
     @swaps.size == old @swaps.size + 1
-      and @swaps.last() is some(swap)
+      and @swaps.last() is some(:made(swap))
       and (swap.week, swap.asker, swap.friend)
         == (money.tontine.rota.takers.size + 1, asker, friend)
-      and @news == :swapped(swap)
+      and @news == :swapped(:made(swap))
   } else {
     @swaps == old @swaps
   }
 
   asked = Swap {
     week: money.tontine.rota.takers.size + 1,
+    later_week: money.tontine.rota.week_of(asker),
     asker,
     friend: friend_to_ask(asker, money) else return,
-    asked_before: @swaps.count(swap => swap.asker == asker),
+    asked_before: @swaps.count(entry => entry is :made(swap) and swap.asker == asker),
   }
 
   if not money.swap_turns(asker, asked.friend) { return }
-  @swaps.push(asked)
-  @news = :swapped(asked)
+  @in_force.push(asked)
+  @swaps.push(:made(asked))
+  @news = :swapped(:made(asked))
+}
+
+// Her latest swap that hasn't been taken back, if it still can be. Once the two have left the weeks
+// that it gave them, going back would take a pot or a turn from someone else.
+pub fn Circle.swap_to_take_back(self, member: Member, rota: Rota) -> Swap? {
+  swap = try @in_force.last_where(made => made.involves(member))
+  are_waiting = rota.is_waiting(swap.asker) and rota.is_waiting(swap.friend)
+  weeks = (rota.week_of(swap.asker), rota.week_of(swap.friend))
+  if are_waiting and weeks == (swap.week, swap.later_week) { swap } else { none }
+}
+
+// The two go back to the weeks that they had. Nothing happens unless one of their cards offers it.
+pub fn Circle.take_back_swap(edit self, swap: Swap, edit money: Money) {
+  if @swap_to_take_back(swap.asker, money.tontine.rota) != swap
+      and @swap_to_take_back(swap.friend, money.tontine.rota) != swap {
+    return
+  }
+
+  if not money.swap_turns(swap.asker, swap.friend) { panic("both are still waiting") }
+  @in_force.retain(other => other != swap)
+  @swaps.push(:taken_back(swap))
+  @news = :swapped(:taken_back(swap))
 }
 
 // Every fifth week, something comes up for one of those who are still waiting.

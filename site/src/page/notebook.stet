@@ -79,8 +79,8 @@ view RoundPage(round: Size) {
               {name_of(line.member)}
             </button>
           </Head>
-          for k, swap in stage.book.swaps_under(line.week) key k {
-            <p class="swap">{swap_told(swap)}</p>
+          for k, entry in stage.book.swaps_under(line.week) key k {
+            <p class="swap">{swap_told(entry)}</p>
           }
           <Purchase line={line}/>
         </li>
@@ -120,10 +120,10 @@ view WomanPage(member: Member) {
     <h3>"Her swaps"</h3>
     if @swaps.is_empty() { <p class="due">"She has had none so far."</p> }
     <ol class="her-swaps">
-      for k, swap in @swaps key k {
+      for k, entry in @swaps key k {
         <li class="entry">
-          <span class="week">"Week {swap.week}"</span>
-          <p class="swap">{swap_told(swap)}</p>
+          <span class="week">"Week {entry.swap().week}"</span>
+          <p class="swap">{swap_told(entry)}</p>
         </li>
       }
     </ol>

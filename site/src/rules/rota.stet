@@ -54,6 +54,13 @@ pub fn Rota.place_of(self, member: Member) -> Size {
   @order.find(member) else panic("every member has a place")
 }
 
+// The week that's hers in this round. The circle's first pot is week 1's.
+pub fn Rota.week_of(self, member: Member) -> Int {
+  claim if @is_waiting(member) { result == @takers.size + @pots_before(member) + 1 }
+
+  @rounds_done * member_count + @place_of(member) + 1
+}
+
 // The first round is round 1. One that's over keeps the order in which its pots were taken.
 pub fn Rota.order_in(self, round: Int) -> List<Member> {
   require 1 <= round <= @rounds_done + 1
