@@ -157,3 +157,86 @@ test "the book agrees with an onlooker at each second of two rounds, whoever swa
     }
   }
 }
+
+fn take_back_on_card_of(member: Member, edit market: Market) {
+  offer = market.circle.swap_to_take_back(member, market.money.tontine.rota)
+  market.take_back_swap(offer else panic("she has no offer"))
+}
+
+test "a swap that's taken back stays in the book, and its need stays used" {
+  var market = Market(7)
+  market.advance(20_000)
+  market.ask_for_swap(11)
+  edition = edition_of(market)
+  take_back_on_card_of(each(0, 11), edit market)
+  expect Bulletin.of(market).headline == "Nana has found another way, so Aminata has her turn back."
+  expect edition_of(market) != edition and names(Book.of(market).lines) == first_names
+
+  market.ask_for_swap(11)
+  book = Book.of(market)
+  expect names(book.lines[..1]) == "Nana"
+  expect book.swaps_under(1).map(swap_told) == [
+    "Nana's savings went on her sister's roof, so Aminata swaps turns with her.",
+    "Nana has found another way, so Aminata has her turn back.",
+    "Nana has cotton to buy for a gallery's order, so Aminata swaps turns with her.",
+  ]
+  expect book.swaps_of(0) == book.swaps_under(1) and book.swaps_of(11) == book.swaps_under(1)
+  expect book.swaps_of(1).is_empty()
+}
+
+test "a swap can be taken back while the pot is full, and then the friend takes it" {
+  var market = Market(7)
+  market.advance(20_000)
+  market.ask_for_swap(11)
+  market.advance(each(7000, 11_999))
+  purses = copy market.money.tontine.ledger.purses
+  take_back_on_card_of(11, edit market)
+  expect market.money.tontine.ledger.purses == purses and market.money.balance(0) == 3000
+  expect market.money.tontine.paid_in == List.filled(12, 250)
+
+  expect names(book_at(1, 32, edit market).lines) == first_names
+  expect Bulletin.of(market).headline == "Aminata takes the pot, and all 3,000 coins turn red."
+  expect purses[0].all(coin => market.money.tontine.dyes[coin] == 0)
+  expect taken(book_at(1, 37, edit market), 1).receipt?.deed == "buys a sewing machine"
+}
+
+test "once the friends' own swap is taken back, nobody else swaps that week" {
+  set_time_limit(2m)
+  var market = Market(7)
+  expect names(book_at(3, 11, edit market).lines[2..3]) == "Djénéba"
+  take_back_on_card_of(2, edit market)
+  told = "Djénéba has found another way, so Kadiatou has her turn back."
+  expect Bulletin.of(market).headline == told
+
+  book = book_at(3, 43, edit market)
+  expect names(book.lines) == first_names and taken(book, 3).receipt?.buyer == 2
+  expect book.swaps == book.swaps_under(3)
+  expect book.swaps.map(swap_told)
+    == ["Djénéba has a naming feast to cook for, so Kadiatou swaps turns with her.", told]
+}
+
+test "a swap that's taken back in time leaves the friends' own swap and the luck as they were" {
+  set_time_limit(2m)
+  var market = Market(7)
+  market.advance(2 * 44_000)
+  market.ask_for_swap(11)
+  take_back_on_card_of(11, edit market)
+
+  book = book_at(14, 32, edit market)
+  expect book.swaps_under(3).map(swap_told)[2..]
+    == ["Djénéba has a naming feast to cook for, so Kadiatou swaps turns with her."]
+  expect names(book.lines[2..3]) == "Djénéba"
+  expect book.swaps_under(8).map(swap_told)
+    == ["Nana has cotton to buy for a gallery's order, so Rokia swaps turns with her."]
+  expect (taken(book, 1).coins, book.brass) == (776, 6591)
+}
+
+test "the friends don't swap by themselves while one of the week's swaps is left" {
+  set_time_limit(2m)
+  var market = Market(7)
+  market.advance(2 * 44_000)
+  for asker in [11, 6] { market.ask_for_swap(asker) }
+  take_back_on_card_of(6, edit market)
+  book = book_at(3, 32, edit market)
+  expect book.swaps.size == 3 and names(book.lines[2..3]) == "Nana"
+}

@@ -109,7 +109,8 @@ pub fn swap_told(entry: SwapEntry) -> Text {
       hers = needs(Woman.of(swap.asker))
       "{hers[swap.asked_before % hers.size]}, so {name_of(swap.friend)} swaps turns with her."
     }
-    :taken_back(swap) => "{name_of(swap.asker)} has found another way, so {name_of(swap.friend)} has her turn back."
+    :taken_back(swap) =>
+      "{name_of(swap.asker)} has found another way, so {name_of(swap.friend)} has her turn back."
   }
 }
 
