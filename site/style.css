@@ -107,12 +107,13 @@ main > footer { inset: auto 0 0; display: grid; grid-template-columns: minmax(0,
 .entry p { font-size: 0.92rem; }
 .book .swap { color: var(--red-ink); font-style: italic; }
 
-/* Beside the title, a card has to fit five lines above the top row of signs, and wrap none. */
+/* Beside the title, a card has to fit five lines and four buttons above the top row of signs, and wrap none. */
 @media (width >= 78rem) {
   .focus { width: min(47rem, 100vw - 33rem); margin-top: -0.4rem; font-size: 0.75rem; line-height: 1.17; }
   .focus .words { padding: 0.15rem 0 0.25rem; }
   .focus .actions { gap: 0.15rem; }
   .focus .actions button { height: 1.5rem; min-height: 0; padding-block: 0; font-size: inherit; }
+  .focus .actions:has(> :nth-child(4)) button { height: 1.15rem; }
   .focus h2 { font-size: 1.1rem; line-height: 1.1; }
   .focus .lead { font-size: 0.95rem; line-height: 1.15; }
 }

@@ -1,6 +1,6 @@
 // What the page says about a woman who has been touched.
 import ./market/ambitions
-import ./market/circle { friend_to_ask }
+import ./market/circle { Swap, friend_to_ask }
 import ./market/market { Market }
 import ./market/stalls { Stall }
 import ./market/women { Woman }
@@ -15,6 +15,7 @@ pub data Portrait {
   reach: Text?,
   has_coins: Bool,
   can_swap_with: Member?,
+  can_take_back: Swap?,
 }
 
 pub fn Portrait.of(member: Member, market: Market) -> Portrait {
@@ -25,6 +26,7 @@ pub fn Portrait.of(member: Member, market: Market) -> Portrait {
     reach: reach(member, market),
     has_coins: market.money.tontine.dyes.has(member),
     can_swap_with: friend_to_ask(member, market.money),
+    can_take_back: market.circle.swap_to_take_back(member, market.money.tontine.rota),
   }
 }
 

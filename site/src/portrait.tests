@@ -8,6 +8,7 @@ test "a woman who's waiting has a plan, and may swap with whoever is next" {
     reach: none,
     has_coins: false,
     can_swap_with: 1,
+    can_take_back: none,
   }
 
   expect Portrait.of(1, market).can_swap_with is none
@@ -23,6 +24,7 @@ test "a pot starts at four stalls, and turns up weeks later in her friends' hand
     reach: "Her color is on 3,000 coins, at 4 of the 44 stalls. Her friends hold 0.",
     has_coins: true,
     can_swap_with: none,
+    can_take_back: none,
   }
 
   market.advance(3 * 44_000)

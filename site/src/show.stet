@@ -1,6 +1,7 @@
 // The market, together with how it's being watched.
 import shading { Vec2 }
 import ./camera { Camera }
+import ./market/circle { Swap }
 import ./market/market { Market, is_untouched }
 import ./market/plan
 import ./market/stalls { Stall }
@@ -28,6 +29,7 @@ pub type Command =
   | choose_pot(week: Int)
   | let_go
   | ask_for_swap(Member)
+  | take_back_swap(Swap)
   | follow_coin_of(Member)
   | follow_middle_coin
 
@@ -95,6 +97,7 @@ pub fn Show.obey(edit self, command: Command) {
     :choose_pot(week) => @choose_pot(week)
     :let_go => @focus_on(:nothing)
     :ask_for_swap(asker) => @market.ask_for_swap(asker)
+    :take_back_swap(swap) => @market.take_back_swap(swap)
     :follow_coin_of(member) => if @market.farthest_coin(member) is some(coin) {
       @focus_on(:coin(coin))
     }

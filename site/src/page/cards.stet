@@ -40,7 +40,8 @@ view WomanCard(portrait: Portrait) {
     <p>{portrait.plan}</p>
     if portrait.reach is some(reach) { <p>{reach}</p> }
     <p>{portrait.turn}</p>
-    <div class="actions">
+    // It keeps the focus when the button that was pressed goes.
+    <div class="actions" tabindex="-1">
       <button class="small" on.click={notebook.open(portrait.member)}>
         "Her page in the book"
       </button>
@@ -52,6 +53,12 @@ view WomanCard(portrait: Portrait) {
       if portrait.can_swap_with is some(friend) {
         <button class="small" on.click={stage.send(:ask_for_swap(portrait.member))}>
           "Ask {name_of(friend)} to swap turns"
+        </button>
+      }
+      if portrait.can_take_back is some(swap) {
+        other = if swap.asker == portrait.member { swap.friend } else { swap.asker }
+        <button class="small" on.click={stage.send(:take_back_swap(swap))}>
+          "Take back the swap with {name_of(other)}"
         </button>
       }
     </div>
