@@ -3,7 +3,7 @@ import math { tau }
 import random { Rng }
 import shading { direction }
 import ../rules/ledger { Coin, stays_put }
-import ../rules/rota { Member, Rota, is_swap, member_count }
+import ../rules/rota { Member, Rota, is_swap, member_count, only_two_weeks_change }
 import ../rules/tontine { bowl, brass, pot, share }
 import ./ambitions
 import ./calendar { Custom }
@@ -70,6 +70,35 @@ pub type Circle {
       and (old @swaps).is_prefix_of(@swaps)
       and (old @receipts).is_prefix_of(@receipts)
   }
+  claim @in_force == not_taken_back(made_in(@swaps), @swaps)
+  // Only a swap that was made is taken back, and never twice.
+  claim every swap: Swap {
+    @swaps.count_of(:taken_back(swap)) <= @swaps.count_of(:made(swap)) <= 1
+  }
+  claim every entry in @swaps {
+    entry.swap().asked_before < times_asked(entry.swap().asker, @swaps)
+  }
+
+spec fn made_in(entries: [SwapEntry]) -> [Swap] {
+  entries.filter(entry => entry is :made(_)).map(entry => entry.swap())
+}
+
+spec fn not_taken_back(swaps: [Swap], entries: [SwapEntry]) -> [Swap] {
+  swaps.filter(swap => not entries.has(:taken_back(swap)))
+}
+
+proof fn an_entry_ends_only_its_swap(swaps: [Swap], entries: [SwapEntry], entry: SwapEntry) {
+  claim not_taken_back(swaps, entries + [entry])
+    == not_taken_back(swaps, entries).filter(swap => entry != :taken_back(swap))
+
+  if swaps.size > 0 {
+    an_entry_ends_only_its_swap(swaps[..swaps.size - 1], entries, entry)
+  }
+}
+
+fn times_asked(member: Member, entries: [SwapEntry]) -> Size {
+  entries.count(entry => entry is :made(swap) and swap.asker == member)
+}
 
 pub fn Circle.new() -> Circle {
   Circle {
@@ -158,37 +187,99 @@ pub fn Circle.ask_for_swap(edit self, asker: Member, edit money: Money) {
     @swaps == old @swaps
   }
 
+  // It notes the weeks that the two had, and both of their cards then offer to take it back.
+  claim if friend_to_ask(asker, old money) is some(friend) {
+    @swaps.last() is some(:made(swap))
+      and swap.week == (old money).tontine.rota.week_of(friend)
+      and swap.later_week == (old money).tontine.rota.week_of(asker)
+      and @swap_to_take_back(asker, money.tontine.rota) == swap
+      and @swap_to_take_back(friend, money.tontine.rota) == swap
+  }
+
   asked = Swap {
     week: money.tontine.rota.takers.size + 1,
     later_week: money.tontine.rota.week_of(asker),
     asker,
     friend: friend_to_ask(asker, money) else return,
-    asked_before: @swaps.count(entry => entry is :made(swap) and swap.asker == asker),
+    asked_before: times_asked(asker, @swaps),
   }
 
   if not money.swap_turns(asker, asked.friend) { return }
+  proof only_two_weeks_change(old money.tontine.rota, money.tontine.rota, asker, asked.friend)
+  prove not @swaps.has(:made(asked)) and not @swaps.has(:taken_back(asked))
+  prove made_in(@swaps + [:made(asked)]) == made_in(@swaps) + [asked]
+  prove not_taken_back(made_in(@swaps) + [asked], @swaps + [:made(asked)])
+    == not_taken_back(made_in(@swaps), @swaps + [:made(asked)]) + [asked]
+  proof an_entry_ends_only_its_swap(made_in(@swaps), @swaps, :made(asked))
   @in_force.push(asked)
   @swaps.push(:made(asked))
   @news = :swapped(:made(asked))
 }
 
+// The next pot that each will take is the one that the swap gave her.
+spec fn are_as_it_left_them(swap: Swap, rota: Rota) -> Bool {
+  rota.is_waiting(swap.asker)
+    and rota.is_waiting(swap.friend)
+    and rota.takers.size + rota.pots_before(swap.asker) + 1 == swap.week
+    and rota.takers.size + rota.pots_before(swap.friend) + 1 == swap.later_week
+}
+
 // Her latest swap that hasn't been taken back, if it still can be. Once the two have left the weeks
 // that it gave them, going back would take a pot or a turn from someone else.
 pub fn Circle.swap_to_take_back(self, member: Member, rota: Rota) -> Swap? {
+  spec latest = not_taken_back(made_in(@swaps), @swaps)
+    .last_where(swap => swap.asker == member or swap.friend == member)
+  claim result
+    == (if latest is some(swap) and are_as_it_left_them(swap, rota) { latest } else { none })
+
   swap = try @in_force.last_where(made => made.involves(member))
   are_waiting = rota.is_waiting(swap.asker) and rota.is_waiting(swap.friend)
   weeks = (rota.week_of(swap.asker), rota.week_of(swap.friend))
   if are_waiting and weeks == (swap.week, swap.later_week) { swap } else { none }
 }
 
+pub spec fn is_offered(swap: Swap, circle: Circle, money: Money) -> Bool {
+  any member: Member { circle.swap_to_take_back(member, money.tontine.rota) == swap }
+}
+
+// Each of the two has the week that she had before the swap, and every other woman has kept hers.
+pub spec fn is_put_back(swap: Swap, before: Rota, after: Rota) -> Bool {
+  after.takers == before.takers
+    and after.week_of(swap.friend) == swap.week
+    and after.week_of(swap.asker) == swap.later_week
+    and every other: Member {
+      other == swap.asker or other == swap.friend or after.week_of(other) == before.week_of(other)
+    }
+}
+
 // The two go back to the weeks that they had. Nothing happens unless one of their cards offers it.
 pub fn Circle.take_back_swap(edit self, swap: Swap, edit money: Money) {
+  claim if is_offered(swap, old self, old money) {
+    is_put_back(swap, old money.tontine.rota, money.tontine.rota)
+      and @swaps == old @swaps + [:taken_back(swap)]
+      and @news == :swapped(:taken_back(swap))
+  } else {
+    identical(self, old self) and identical(money, old money)
+  }
+
+  // No coin moves or changes, and nobody loses a pot that's to come or gets a second one.
+  claim identical(money.tontine.ledger, old money.tontine.ledger)
+  claim identical(money.swarm, old money.swarm)
+  claim every member: Member {
+    money.tontine.rota.is_waiting(member) == (old money).tontine.rota.is_waiting(member)
+  }
+
   if @swap_to_take_back(swap.asker, money.tontine.rota) != swap
       and @swap_to_take_back(swap.friend, money.tontine.rota) != swap {
     return
   }
 
   if not money.swap_turns(swap.asker, swap.friend) { panic("both are still waiting") }
+  proof only_two_weeks_change(old money.tontine.rota, money.tontine.rota, swap.asker, swap.friend)
+  prove @in_force.has(swap)
+  prove made_in(@swaps).has(swap) and not @swaps.has(:taken_back(swap))
+  prove @swaps.has(:made(swap))
+  proof an_entry_ends_only_its_swap(made_in(@swaps), @swaps, :taken_back(swap))
   @in_force.retain(other => other != swap)
   @swaps.push(:taken_back(swap))
   @news = :swapped(:taken_back(swap))

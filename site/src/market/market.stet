@@ -4,7 +4,7 @@ import shading { Vec2 }
 import ../rules/ledger { Coin, purse_count }
 import ../rules/rota { Member, member_count }
 import ../rules/tontine { bowl }
-import ./circle { Circle, Swap, answers_request }
+import ./circle { Circle, Swap, answers_request, is_offered, is_put_back }
 import ./cloth { Cloth }
 import ./crowd { Walker }
 import ./homing { Homing, if_home, is_pledged, stays_home }
@@ -113,7 +113,16 @@ pub fn Market.ask_for_swap(edit self, asker: Member) {
   @circle.ask_for_swap(asker, edit @money)
 }
 
-pub fn Market.take_back_swap(edit self, swap: Swap) { @circle.take_back_swap(swap, edit @money) }
+pub fn Market.take_back_swap(edit self, swap: Swap) {
+  claim identical(@money.tontine.ledger, old @money.tontine.ledger) and identical(@rng, old @rng)
+  claim if is_offered(swap, old @circle, old @money) {
+    is_put_back(swap, old @money.tontine.rota, @money.tontine.rota)
+  } else {
+    identical(self, old self)
+  }
+
+  @circle.take_back_swap(swap, edit @money)
+}
 
 fn Market.move_people(edit self, now: Time) {
   @money.now = now

@@ -111,6 +111,15 @@ pub spec fn is_swap(before: Rota, after: Rota, one: Member, other: Member) -> Bo
     }
 }
 
+// A swap exchanges the two women's weeks, and leaves every other woman hers.
+pub proof fn only_two_weeks_change(before: Rota, after: Rota, one: Member, other: Member) {
+  require is_swap(before, after, one, other)
+  claim after.week_of(one) == before.week_of(other) and after.week_of(other) == before.week_of(one)
+  claim every member: Member {
+    member == one or member == other or after.week_of(member) == before.week_of(member)
+  }
+}
+
 // Two friends change places. It's refused if either has had her pot in this round, since she would
 // then get a second one.
 pub fn Rota.swap(edit self, asker: Member, friend: Member) -> Bool {
