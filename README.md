@@ -52,7 +52,9 @@ These are **proved** of the books that site/src/rules keeps. No other code can w
 
 These are **proved** of the code round the books. Each says where its proof stops.
 
-- A woman who's still waiting in this round, and asks for a swap, changes places with the one who's next. Any other request moves nobody. The compiler checks that the page has no other way to swap, and that it only opens new books when a show begins. That her card shows the offer is only tested.
+- A woman who's still waiting in this round, and asks for a swap, changes places with the one who's next. Any other request moves nobody. The compiler checks that the page has no other way to swap, apart from taking one back, and that it only opens new books when a show begins. That her card shows the offer is only tested.
+- A woman has an offer to take back a swap if and only if it's her latest that hasn't been taken back, and both women are still waiting in the weeks that it gave them. Both have the offer as soon as they swap. That her card shows it, with the right name, is only tested.
+- Taking up that offer puts each of the two back in the week that she had before the swap, and adds one entry after all the others. It moves no coin, and changes no other woman's week. A request that isn't on offer changes nothing, and no swap is taken back twice. The entry's words, the page that it's on and the threads are only tested.
 - Each coin has one speck, which has the holder, color and pot that the books give it. Where the speck lies is only tested.
 - Every speck that changes is in the list of changes for the GPU. Sending that list and applying it are only tested.
 - When the twelve set out, each has exactly 250 coins in her bowl, and none has paid toward another's. One who had more than 250 has had no help with hers.
@@ -61,7 +63,7 @@ These are **proved** of the code round the books. Each says where its proof stop
 - When a woman spends her pot, she keeps all but the price of her purchase, and no friend gains or loses by it. Her receipt has just what each stall outside the circle gained. Which stalls she pays, and the receipt's words, are only tested.
 - All twelve turns are listed, in the order of the round that the dateline names, even after its last pot. A woman's is marked as served if and only if she has had her pot in that round, and each round lasts twelve weeks. The words on the screen are only tested.
 - A request for a swap is written down if and only if it's granted, with its two women and under the pot that's next. Its words, and that her needs come in turn, are only tested.
-- Nothing in the market changes or loses a pot's taker, its colors, its receipt or a swap, once that's written. That a week's colors and receipt are found on that week's line is only tested.
+- Nothing in the market changes or loses a pot's taker, its colors, its receipt, a swap or its taking back, once that's written. That a week's colors and receipt are found on that week's line is only tested.
 - The book has twelve lines for each round that the dateline has named, and each round names each woman once. A line has a pot if and only if that has been taken, and then has its true taker and count. The counts and the brass coins add up to 30,000, and a woman's pots to the coins of her color. That the page's copy keeps up, and all that it prints, are only tested.
 - A pot can be chosen if and only if it has been taken. Choosing one lets go of a followed coin, and changes nothing else in the market or its luck. What it lights is only tested.
 
@@ -75,11 +77,12 @@ These are **only tested** too:
 - The dateline, the turns, the headlines and the offers to swap agree at each second of two rounds.
 - The book agrees with an onlooker's own record at each second of two rounds. Its foot, a woman's steps and the next purchase on her card are tried with one seed, and so are the ticket's other figures, up to week 100.
 - Two seeds have the same luck as before there was a book.
+- Taking back a swap uses up no need and restores none. The friends still swap by themselves if none of the week's swaps is left, and then one seed's luck is as it would have been.
 - The book works by keyboard, fits windows 320 and 390 pixels wide, and keeps its page and its place as it's written. Keeping the place relies on the browser's scroll anchoring, so in one without that, a line that's written above the view pushes the rest down.
 - A chosen pot lights just its own coins and its four stalls, with or without a lost GPU.
 - Each pot holds more of the women's colors than the last, until it has all twelve, and most of the ground is dyed within a round. A woman's farthest coin gets home to her within three weeks, still in her color. These depend on luck, and are tried on one to three seeds.
 - A woman lights each stall that has held her color, within five seconds of the market's time, and no other. A coin can be touched if and only if the spotlight shows it.
-- A picked woman comes into sight, in windows of three sizes, and no card covers a sign at 1280 × 800. Those are measured in one browser, with its fonts. The row shows who's next at each frame of a round.
+- A picked woman comes into sight, in windows of three sizes, and no card covers a sign at 1280 × 800, even with four buttons. Those are measured in one browser, with its fonts. The row shows who's next at each frame of a round.
 - The boats, the river, the weather and the glints don't jump or freeze at the end of an hour.
 - What the headlines and cards say, and that the picture has the earth, river, trees, stalls, women, porters, coins, a purchase, the dyed ground, the spotlight and a followed coin's ring in the right places.
 
