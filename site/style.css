@@ -127,6 +127,11 @@ main > footer { inset: auto 0 0; display: grid; grid-template-columns: minmax(0,
   .pots { order: -1; }
 }
 
+/* A phone on its side has no room for a tall card above the book's button. */
+@media (width < 78rem) and (height < 28rem) {
+  .focus:has(.actions > :nth-child(3)) { max-width: 33.5rem; }
+}
+
 @media (width < 88rem) {
   .zoom { bottom: 100%; }
 }
@@ -151,4 +156,9 @@ main > footer { inset: auto 0 0; display: grid; grid-template-columns: minmax(0,
   .entry .head, .entry .taken { gap: 0.2rem; }
   .entry .strip { position: absolute; inset: auto 2.1rem 0 0; height: 0.25rem; }
   .entry .coins { flex: 1; }
+}
+
+/* The longest label would push a card's close button off its edge. */
+@media (width < 22rem) {
+  .focus .actions button { padding-inline: 0.25rem; }
 }

@@ -969,3 +969,20 @@ test "no card that offers to take back a swap covers a woman's sign at 1280 by 8
     click_each(tab, [stall.keeper])
   }
 }
+
+test "a card's four buttons are whole and uncovered on a small phone, or one that's on its side" {
+  set_time_limit(12m)
+  tab = open_undrawn("/?seed=1", 390, 780)
+  play(tab, 52s)
+  click_each(tab, ["Mariam", "Ask Bintou to swap turns", "Fatoumata", "Ask Mariam to swap turns"])
+  tab.click("Mariam")
+  for (width, height) in [(390, 780), (320, 600), (780, 390)] {
+    tab.resize(width, height)
+    wait(3s)
+    buttons = tab.bounding_boxes(css(".actions button"))
+    covers = tab.bounding_boxes(css(".book-button, .headline"))
+    expect buttons.size == 4 and not buttons.any(box => covers.any(cover => cover.overlaps(box)))
+    expect not tab.overflows_horizontally(css("html, .focus, .focus *"))
+    expect are_in_sight(tab, stall_and_sign(signs(tab), 4))
+  }
+}
