@@ -38,44 +38,53 @@ It needs a browser that has WebGPU. Add `?seed=7` to the address to get the same
 - **Reading changes nothing in the market,** and nor does it change a seed's luck. The book keeps up without turning its page or moving what's being read. Escape closes it, and lets go of nothing.
 - **Only a taken pot can be chosen,** even one that has no coins left. That closes the book and lets go of any woman or coin. Just its coins are lit, and only those can be touched. The ground is lit at her stall, and at her three sellers' once she has paid them, but not under their mats. The view doesn't glide to them. It's let go as a woman is, which includes pressing its strip again.
 
-These are **proved** of the books that site/src/rules keeps. No other code can write to those, except through their methods.
+## What's proved, and what's tested
+
+The proofs are about the market and its records, and stop short of the screen. So for every rule here, **it's only tested that the page shows it and passes on what you press.** That covers all the words, the buttons, the threads, the lighting, and the book's keeping up.
+
+These are **proved** of the circle's accounts, in site/src/rules. Other code can only change the accounts by these rules. A purse is anywhere that coins are kept: a stall's mat, a shopper's basket, the pot, or the bowl in which a woman carries her share.
 
 - Coins never appear or vanish. Each of the 30,000 is always in exactly one purse.
 - A payment moves just its amount, between just its two purses.
-- Everyone pays the same share. Filling the pot takes 250 coins from each woman's bowl and none from anywhere else, and if one is short, nobody pays. The pot is always either empty or holds all twelve shares.
+- Everyone pays the same share. Filling the pot takes 250 coins from each woman's bowl and none from anywhere else, and if one bowl is short, nobody pays. The pot is always either empty or holds all twelve shares.
 - The whole pot goes to the woman whose turn it is, and no other purse changes. Those coins turn her color, and nothing else ever dyes a coin.
-- Each coin is brass, or belongs to one pot that has been taken and has its taker's color. Taking a pot makes just its coins that week's, and nothing else changes a coin's pot. No pot ever has more than 3,000.
+- Each coin is brass, or belongs to the last pot that it was taken in and has its taker's color. No pot ever has more than 3,000.
 - Each woman receives the pot exactly once in each round, however they swap. So when a round ends, each has taken out just what she put in.
-- Two different women can swap if and only if both are still waiting for their pots, and a swap moves nobody else and no money.
-- A round's last pot puts back the first order, whatever was swapped. Nothing else changes the order: not a refused swap, a payment or any other pot.
-- If nobody swaps again, a woman's turn comes after exactly the number of pots that the books give her to wait, which is at most 22. That her card prints that number is only tested.
+- Two women can swap if and only if both are still waiting for their pots. A swap moves nobody else, and no money.
+- A round's last pot puts back the first order. Otherwise the order only changes when a swap is made or taken back.
+- Unless a swap is made or taken back, a woman waits for exactly the number of pots that the accounts say, which is at most 22.
 
-These are **proved** of the code round the books. Each says where its proof stops.
+These are **proved** of the market that uses those accounts.
 
-- A woman who's still waiting in this round, and asks for a swap, changes places with the one who's next. Any other request moves nobody. The compiler checks that the page has no other way to swap, apart from taking one back, and that it only opens new books when a show begins. That her card shows the offer is only tested.
-- A woman has an offer to take back a swap if and only if it's her latest that hasn't been taken back, and both women are still waiting in the weeks that it gave them. Both have the offer as soon as they swap. That her card shows it, with the right name, is only tested.
-- Taking up that offer puts each of the two back in the week that she had before the swap, and adds one entry after all the others. It moves no coin, and changes no other woman's week. A request that isn't on offer changes nothing, and no swap is taken back twice. The entry's words, the page that it's on and the threads are only tested.
-- Each coin has one speck, which has the holder, color and pot that the books give it. Where the speck lies is only tested.
-- Every speck that changes is in the list of changes for the GPU. Sending that list and applying it are only tested.
-- When the twelve set out, each has exactly 250 coins in her bowl, and none has paid toward another's. One who had more than 250 has had no help with hers.
-- Counting out a share never takes a followed coin that has a color. For one that's still on its way, it's only tested that the count is told which coin that is.
-- A followed coin that's home stays home, in the same woman's color, whatever happens in the market until it's let go. Home is her mat, or the pot that she has just taken. It's only tested that the card says "home" just then, and that the page tells the market which coin is followed.
-- When a woman spends her pot, she keeps all but the price of her purchase, and no friend gains or loses by it. Her receipt has just what each stall outside the circle gained. Which stalls she pays, and the receipt's words, are only tested.
-- All twelve turns are listed, in the order of the round that the dateline names, even after its last pot. A woman's is marked as served if and only if she has had her pot in that round, and each round lasts twelve weeks. The words on the screen are only tested.
-- A request for a swap is written down if and only if it's granted, with its two women and under the pot that's next. Its words, and that her needs come in turn, are only tested.
-- Nothing in the market changes or loses a pot's taker, its colors, its receipt, a swap or its taking back, once that's written. That a week's colors and receipt are found on that week's line is only tested.
-- The book has twelve lines for each round that the dateline has named, and each round names each woman once. A line has a pot if and only if that has been taken, and then has its true taker and count. The counts and the brass coins add up to 30,000, and a woman's pots to the coins of her color. That the page's copy keeps up, and all that it prints, are only tested.
-- A pot can be chosen if and only if it has been taken. Choosing one lets go of a followed coin, and changes nothing else in the market or its luck. What it lights is only tested.
+- A woman who's still waiting in this round, and asks for a swap, changes places with the one who's next. Any other request moves nobody.
+- A request for a swap is written down if and only if it's granted, with its two women and the week of the next pot.
+- A woman can take back a swap if and only if it's her latest that hasn't been taken back, and both women are still waiting in the weeks that it gave them. Both can as soon as they swap.
+- Taking back a swap returns the two to the weeks that they had, and is written down after the other swaps. It moves no coin and no other woman. No swap is taken back twice, and a request that isn't allowed changes nothing.
+- When the twelve set out, each has exactly 250 coins in her bowl, and none has paid toward another's. One who had more than 250 has paid it all herself. It's only tested that one who's short gives all that she can before she sells stock.
+- When a woman spends her pot, she keeps all but the price of her purchase, and no friend gains or loses by it. Her receipt says just what each stall outside the circle gained. That the price goes to the right three sellers is only tested.
+- A followed coin that's home stays home, in the same woman's color, until it's let go. Home is her mat, or the pot that she has just taken.
+- Nobody counts a followed coin that has a color into her share. If it's still on its way home, it's only tested that she's told which coin to leave out.
+- The row of turns has all twelve women, in the order of the round that's named under the title. A woman is marked as having had her pot if and only if she has had it in that round. Each round lasts twelve weeks.
+- Once it's written down, nothing changes or loses who took a pot, the colors that went into it, its receipt, a swap or its taking back. It's only tested that those colors are counted rightly, and that colors, receipts and swaps appear under the right week.
+- The book has twelve lines for each round that has begun, and they name each woman once. A line has a pot if and only if that pot has been taken, and then has its true taker and the number of coins that it has left. Those numbers and the brass coins add up to 30,000, and a woman's pots add up to the coins of her color.
+- A pot can be chosen if and only if it has been taken. Choosing one lets go of a followed coin, and changes nothing else in the market or its luck.
+- Each coin has one speck of light, with the same holder, color and pot as in the accounts. Every speck that changes is listed for the GPU. Sending that list, and where a speck is drawn, are only tested.
 
-No proof says that a call won't panic. These are **checked on every call,** and a failure would stop the show: a payment is no more than its payer has, and isn't to the same purse or to or from the pot; everyone has exactly her share in her bowl when the pot is filled; the pot is full when it's awarded; the dateline is never a round ahead of the books; and no pot is taken before the dateline names its round.
+The compiler also checks that two women only change places when one asks or a swap is taken back, and that new accounts are only opened with a new market.
+
+No proof says that the page won't stop with an error. These are **checked on every call,** and a failure would stop it:
+
+- A payment is no more than its payer has, and isn't to the same purse, or to or from the pot.
+- Everyone has exactly her share in her bowl when the pot is filled, and the pot is full when it's taken.
+- No round begins before the last one's pots are all taken, and no pot is taken before its round begins.
 
 These are **only tested** too:
 
 - The meeting is held each week, and a woman who has had a thin week can still make up her share.
 - A speck doesn't jump from place to place.
 - After each frame, the GPU's copy of all 30,000 specks equals the market's: at each pace, through pauses, and after a lost GPU. Those tests run the GPU's loop on the CPU, and play the frames themselves. In a browser, only some coins' pixels are read back, with and without a lost GPU.
-- The dateline, the turns, the headlines and the offers to swap agree at each second of two rounds.
-- The book agrees with an onlooker's own record at each second of two rounds. Its foot, a woman's steps and the next purchase on her card are tried with one seed, and so are the ticket's other figures, up to week 100.
+- The week under the title, the turns, the headlines and the offers to swap agree at each second of two rounds.
+- The book agrees with an onlooker's own record at each second of two rounds. Its foot, a woman's steps and the next purchase on her card are tried with one seed, and so are the pots' counts, up to week 100.
 - Two seeds have the same luck as before there was a book.
 - Taking back a swap uses up no need and restores none. The friends still swap by themselves if none of the week's swaps is left, and then one seed's luck is as it would have been.
 - The book works by keyboard, fits windows 320 and 390 pixels wide, and keeps its page and its place as it's written. Keeping the place relies on the browser's scroll anchoring, so in one without that, a line that's written above the view pushes the rest down.
