@@ -986,3 +986,58 @@ test "a card's four buttons are whole and uncovered on a small phone, or one tha
     expect are_in_sight(tab, stall_and_sign(signs(tab), 4))
   }
 }
+
+// A touch screen, paused as the page opens.
+fn open_phone(width: Int, height: Int) -> BrowserTab {
+  tab = open_blank_tab()
+  tab.add_gpu()
+  tab.add_touch_screen()
+  tab.resize(width, height)
+  tab.set_frame_rate(4)
+  tab.visit("/?seed=7")
+  tab.set_gpu_drawing(false)
+  click_each(tab, ["Pause", "Pause"])
+  tab
+}
+
+fn middle_of(box: BoundingBox) -> (F64, F64) { (box.x + box.width / 2.0, box.y + box.height / 2.0) }
+
+// A slow phone draws a frame between a tap and the click that follows it. A test's frames only come
+// while it waits, so this has the keyboard bring up Awa's card while the finger is down.
+fn tap_as_card_comes_up(tab: BrowserTab, x: F64, y: F64) {
+  tab.finger_down(css("canvas"), x, y)
+  tab.press_in("Awa", "enter")
+  wait(250ms)
+  expect tab.bounding_boxes(css(".focus button"))
+    .any(button => is_inside(BoundingBox { x, y, width: 0.0, height: 0.0 }, button))
+  tab.finger_up()
+  wait(750ms)
+}
+
+fn expect_only_picked(tab: BrowserTab, name: Str) {
+  expect tab.count(css(".book")) == 0 and card(tab)[0].starts_with(name)
+  expect tab.texts(css(".headline"))
+    == ["The twelve carry their shares to the shade. It's Aminata's week for the pot."]
+  expect tab.texts(css(".turns b")) == Stall.all[..12].map(stall => "{stall.keeper}")
+}
+
+test "a tap on Mariam's stall only picks her, and it takes a second tap to make a swap" {
+  set_time_limit(12m)
+  tab = open_phone(780, 390)
+  tap_as_card_comes_up(tab, 268.0, 224.0)
+  expect_only_picked(tab, "Mariam")
+  tab.click("The book")
+  expect tab.count(css(".swap")) == 0
+  tab.press("escape")
+
+  tab.tap("Ask Aminata to swap turns")
+  wait(250ms)
+  expect tab.texts(css(".turn-next b")) == ["Mariam"]
+}
+
+test "a tap on Aminata's stall only picks her, and the book stays shut" {
+  set_time_limit(12m)
+  tab = open_phone(390, 664)
+  tap_as_card_comes_up(tab, 73.0, 215.0)
+  expect_only_picked(tab, "Aminata")
+}
