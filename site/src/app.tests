@@ -1041,3 +1041,53 @@ test "a tap on Aminata's stall only picks her, and the book stays shut" {
   tap_as_card_comes_up(tab, 73.0, 215.0)
   expect_only_picked(tab, "Aminata")
 }
+
+test "a tap acts on the stall that it came down on, whatever is there as it lifts" {
+  set_time_limit(12m)
+  (width, height) = each((780, 390), (390, 664))
+  tab = open_phone(width, height)
+  var tapped = 0
+  for member in 0..12 {
+    for key in ["escape", "0"] { tab.press(key) }
+    wait(2s)
+    stall = stall_and_sign(signs(tab), member)[0]
+    if not are_in_sight(tab, [stall]) { continue }
+
+    // Another woman's card comes up, and the market slides away.
+    part = 0.1 + F64(member % 5) * 0.2
+    tab.finger_down(css("canvas"), stall.x + stall.width * part, stall.y + stall.height * part)
+    tab.press_in(Stall.of_member((member + 1) % 12).keeper, "enter")
+    for key in ["+", "left"] { tab.press(key) }
+    wait(250ms)
+    tab.finger_up()
+    wait(250ms)
+    expect_only_picked(tab, Stall.of_member(member).keeper)
+    tapped += 1
+  }
+
+  expect tapped >= 6
+}
+
+test "a tap on a card's button doesn't press another that has taken its place" {
+  set_time_limit(12m)
+  tab = open_phone(390, 664)
+  click_each(tab, ["Nana"])
+  tab.finger_down("Ask Aminata to swap turns", 20.0, 15.0)
+  tab.press_in("Awa", "enter")
+  wait(250ms)
+  tab.finger_up()
+  wait(250ms)
+  expect_only_picked(tab, "Awa")
+}
+
+test "a tap that begins on asking Aminata doesn't ask Fatoumata, who has become next" {
+  set_time_limit(12m)
+  tab = open_undrawn("/?seed=7", 1280, 800)
+  tab.click("Nana")
+  wait(11_250ms)
+  tab.finger_down("Ask Aminata to swap turns", 80.0, 12.0)
+  expect becomes_true(1s, () => tab.is_visible("Ask Fatoumata to swap turns"))
+  tab.finger_up()
+  wait(250ms)
+  expect tab.texts(css(".turn-next b")) == ["Fatoumata"]
+}
