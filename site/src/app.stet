@@ -7,6 +7,7 @@ import ./page/board { Pots, Signs, Turns }
 import ./page/cards { FocusCard }
 import ./page/controls { MarketCanvas, PaceButtons, ZoomButtons }
 import ./page/notebook { Notebook }
+import ./page/presses
 import ./page/stage
 import ./rules/rota { Rota }
 import ./rules/tontine { Tontine }
@@ -29,7 +30,7 @@ fn press(event: KeyEvent) {
 }
 
 view Page() {
-  <main class="dark" on.keydown={press(event)}>
+  <main class="dark" on.mount={presses.watch()} on.keydown={press(event)}>
     <MarketCanvas/>
     if stage.has_gpu == true { <Signs/> }
     <header>

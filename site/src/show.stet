@@ -19,12 +19,15 @@ pub table Pace | label: Str | speed: Size {
   race         | "10×"      | 10
 }
 
-// What the viewer can ask for. Points are in the window's pixels.
+// What the viewer can ask for. Points are in the window's pixels. A tap is a touch and then a lift,
+// and acts on what was touched, even if that has moved in between.
 pub type Command =
   | set_pace(Pace)
   | drag(from: Vec2, to: Vec2, growth: F32)
   | zoom_by(F32)
   | touch(Vec2)
+  | touch_sign(Member)
+  | lift
   | pick(Member)
   | choose_pot(week: Int)
   | let_go
@@ -46,6 +49,7 @@ pub type Show {
   pub readonly last_focus: Focus = :nothing,
   pub readonly focus_seconds: F32 = 0,
   pub readonly dimming: F32 = 0,
+  touched: Focus = :nothing,
   is_tracking: Bool = false,
   scale_before_following: F32 = 0,
   pub readonly watched: Int = 0,
@@ -92,7 +96,9 @@ pub fn Show.obey(edit self, command: Command) {
       @camera.zoom_by(factor)
       if @focus is :woman(_) { @is_tracking = false }
     }
-    :touch(pixel) => @touch(@camera.to_market(pixel))
+    :touch(pixel) => @touched = @found_at(@camera.to_market(pixel))
+    :touch_sign(member) => @touched = :woman(member)
+    :lift => @lift()
     :pick(member) => @pick(member)
     :choose_pot(week) => @choose_pot(week)
     :let_go => @focus_on(:nothing)
@@ -107,10 +113,14 @@ pub fn Show.obey(edit self, command: Command) {
   }
 }
 
-fn Show.touch(edit self, place: Vec2) {
-  if @woman_at(place) is some(member) { return @pick(member) }
+fn Show.found_at(self, place: Vec2) -> Focus {
+  if @woman_at(place) is some(member) { return :woman(member) }
   reach = max(0.8, 8 / @camera.scale())
-  @focus_on(if @nearest_coin(place, reach) is some(coin) { :coin(coin) } else { :nothing })
+  if @nearest_coin(place, reach) is some(coin) { :coin(coin) } else { :nothing }
+}
+
+fn Show.lift(edit self) {
+  if @touched is :woman(member) { @pick(member) } else { @focus_on(@touched) }
 }
 
 // The woman whose color this focus lights up, which hides all other coins. One who has yet to have

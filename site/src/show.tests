@@ -1,4 +1,5 @@
 import shading { vec2 }
+import ./helpers { tap }
 import ./sight { Area }
 
 const window = vec2(1158, 762)
@@ -6,18 +7,29 @@ const window = vec2(1158, 762)
 test "touching a woman or her stall picks her, and touching her again or the river lets go" {
   var show = Show(1, window)
   show.advance(8000, window)
-  show.obey(:touch(show.camera.to_window(show.market.place_of(7))))
+  tap(edit show, show.camera.to_window(show.market.place_of(7)))
   expect show.focus == :woman(7)
 
   awning = vec2(27 + 147 * 3, 84 + 140 * 3)
-  show.obey(:touch(awning))
+  tap(edit show, awning)
   expect show.focus == :woman(10)
-  show.obey(:touch(awning))
+  tap(edit show, awning)
   expect show.focus == :nothing
 
   show.obey(:pick(3))
-  show.obey(:touch(vec2(500, 750)))
+  tap(edit show, vec2(500, 750))
   expect show.focus == :nothing
+}
+
+test "a tap picks the woman that it came down on, though she has walked on before it lifts" {
+  var show = Show(1, window)
+  start = show.camera.to_window(show.market.place_of(7))
+  show.obey(:touch(start))
+  show.advance(3000, window)
+  expect show.focus == :nothing
+  expect (show.camera.to_window(show.market.place_of(7)) - start).length() > 18
+  show.obey(:lift)
+  expect show.focus == :woman(7)
 }
 
 test "the pace sets how fast the market's clock runs" {
@@ -31,7 +43,7 @@ test "the pace sets how fast the market's clock runs" {
 test "touching a coin has the camera follow it, and letting go draws back" {
   var show = Show(1, window)
   show.obey(:set_pace(:paused))
-  show.obey(:touch(vec2(27 + 108.5 * 3, 84 + 49.5 * 3)))
+  tap(edit show, vec2(27 + 108.5 * 3, 84 + 49.5 * 3))
   :coin(coin) = show.focus else panic("no coin was picked")
   expect show.market.money.holder_of(coin) == Stall.tailoring.purse()
 
@@ -47,7 +59,7 @@ test "touching a coin has the camera follow it, and letting go draws back" {
 test "a coin in the light round a woman who's still waiting can be followed" {
   var show = Show(1, window)
   show.obey(:pick(3))
-  show.obey(:touch(show.camera.to_window(Stall.dried_fish.block().mat_center())))
+  tap(edit show, show.camera.to_window(Stall.dried_fish.block().mat_center()))
   expect show.focus is :coin(coin) and show.market.money.holder_of(coin) == Stall.dried_fish.purse()
 }
 
@@ -137,7 +149,7 @@ test "a pot can be chosen once it's taken, which lets go of a woman or a coin" {
   for week in [1, 2] { show.obey(:choose_pot(week)) }
   expect show.focus == :pot(1) and show.market.followed is none
 
-  show.obey(each(Command.let_go, Command.touch(vec2(500, 5000))))
+  if each(true, false) { show.obey(:let_go) } else { tap(edit show, vec2(500, 5000)) }
   expect show.focus == :nothing
 }
 

@@ -1,4 +1,5 @@
 import shading { vec2 }
+import ./helpers { tap }
 import ./market/market { Market }
 import ./show { Show }
 
@@ -91,7 +92,7 @@ test "a coin that's touched in Aminata's own share goes through the pot, and sta
   books = copy show.market.money.tontine
   coin = books.ledger.purses[bowl(0)].last_where(held => books.dyes[held] == 0)
     else panic("she kept some of her pot")
-  show.obey(:touch(show.camera.to_window(show.market.money.place_of(coin))))
+  tap(edit show, show.camera.to_window(show.market.money.place_of(coin)))
   expect show.focus == :coin(coin)
 
   var market = copy show.market

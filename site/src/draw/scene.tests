@@ -1,4 +1,5 @@
 import shading { Rgb, Vec2, vec2 }
+import ../helpers { tap }
 import ../rules/rota { Member }
 import ../show { Command, Pace }
 
@@ -61,7 +62,7 @@ fn keeps_up_through(events: [(Event, FrameLength)], start: Size) -> Bool {
   for (event, frame) in events {
     match event {
       :set_pace(pace) => show.obey(:set_pace(pace))
-      :touch(x, y) => show.obey(:touch(window * vec2(F32(x), F32(y)) / 255))
+      :touch(x, y) => tap(edit show, window * vec2(F32(x), F32(y)) / 255)
       :follow_a_red_coin => show.obey(:follow_coin_of(0))
       :ask_for_swap(member) => show.obey(:ask_for_swap(member))
       :let_go => show.obey(:let_go)

@@ -1,4 +1,5 @@
 import shading { vec2, white }
+import ../helpers { tap }
 import ../market/speck { Speck }
 import ../show { Command }
 
@@ -29,7 +30,7 @@ test "whatever has been picked, a coin can be touched if and only if the spotlig
 
     (place, speck) = (show.market.money.place_of(coin), show.market.money.swarm.specks[coin])
     is_shown = Spotlight.of(show).on_coin(white, place, speck.dye, speck.origin).r > 0.1
-    show.obey(:touch(show.camera.to_window(place)))
+    tap(edit show, show.camera.to_window(place))
     expect (show.focus == :coin(coin)) == is_shown
     shown += Int(is_shown)
   }
@@ -72,7 +73,7 @@ test "week 1 lights its own 776 coins and four stalls, and week 14's red coins c
 
   dark = show.market.money.swarm.specks.filter(speck => speck.origin == 14)
   for k in 0..dark.size by 30 {
-    show.obey(:touch(show.camera.to_window(show.market.money.place_of(dark[k].coin))))
+    tap(edit show, show.camera.to_window(show.market.money.place_of(dark[k].coin)))
     if show.focus is :coin(coin) { expect show.market.money.tontine.origins[coin] == 1 }
     show.obey(:choose_pot(1))
   }

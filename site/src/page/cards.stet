@@ -12,7 +12,7 @@ import ./swatch { Swatch }
 
 pub view FocusCard() {
   if stage.portrait is some(portrait) {
-    <WomanCard portrait={portrait}/>
+    <WomanCard key={portrait.member} portrait={portrait}/>
   } else if stage.tale is some(told) {
     <CoinCard told={told}/>
   } else if stage.chosen_pot is some(line) and line.pot is some(pot) {

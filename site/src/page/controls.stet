@@ -15,7 +15,7 @@ pub fn follow(motion: Motion) {
 
 fn touch(event: PointerEvent) {
   if board.sign_at(event.client_x, event.client_y) is some(member) {
-    stage.send(:pick(member))
+    stage.send(:touch_sign(member))
   } else {
     stage.send(:touch(vec2(F32(event.x), F32(event.y))))
   }
@@ -28,9 +28,13 @@ pub view MarketCanvas() {
     role="img"
     aria-label="A market in Bamako from above, where coins of twelve colors pass from stall to stall."
     on.mount={stage.attach(element)}
-    on.pointerdown={if event.button == 0 { @pointers.press(event) }}
+    on.pointerdown={
+      if event.button != 0 { return }
+      @pointers.press(event)
+      touch(event)
+    }
     on.pointermove={if @pointers.move(event) is some(motion) { follow(motion) }}
-    on.pointerup={if @pointers.lift(event) { touch(event) }}
+    on.pointerup={if @pointers.lift(event) { stage.send(:lift) }}
     on.pointercancel={@pointers.cancel(event)}
     on.wheel.prevent={follow(gestures.wheel(event, always_zooms: true))}
   ></canvas>
