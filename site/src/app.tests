@@ -1091,3 +1091,31 @@ test "a tap that begins on asking Aminata doesn't ask Fatoumata, who has become 
   wait(250ms)
   expect tab.texts(css(".turn-next b")) == ["Fatoumata"]
 }
+
+// Plays on to just after the headline begins so, and pauses.
+fn play_until(tab: BrowserTab, headline: Str) {
+  tab.click("10×")
+  expect becomes_true(2m, () => tab.texts(css(".headline"))[0].starts_with(headline))
+  click_each(tab, ["Pause"])
+}
+
+const second_purchase = "Fatoumata puts up a second awning."
+
+test "a double click on Light up chooses the pot, and one on Back to the market picks nobody" {
+  set_time_limit(12m)
+  tab = open_undrawn("/?seed=7", 1280, 800)
+  play_until(tab, "Aminata buys a sewing machine.")
+  tab.click("The book")
+  tab.double_click("Light up week 1's pot")
+  wait(250ms)
+  expect tab.count(css(".book")) == 0 and card(tab).first() == "Week 1 Aminata's pot"
+
+  tab.press("escape")
+  play_until(tab, second_purchase)
+  tab.click("About this market")
+  tab.double_click("Back to the market")
+  wait(250ms)
+  expect tab.count(css("dialog")) == 0 and card(tab).is_empty()
+  (x, y) = middle_of(stall_and_sign(signs(tab), 10)[0])
+  expect touch(tab, x, y) == ["Salimata Spice trader"]
+}
