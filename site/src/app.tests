@@ -1119,3 +1119,100 @@ test "a double click on Light up chooses the pot, and one on Back to the market 
   (x, y) = middle_of(stall_and_sign(signs(tab), 10)[0])
   expect touch(tab, x, y) == ["Salimata Spice trader"]
 }
+
+// A point of the window, as a step has to be given it.
+fn within_top_layer(tab: BrowserTab, point: (F64, F64)) -> (Text, F64, F64) {
+  layer = css(if tab.count(css("dialog")) == 0 { "main" } else { "dialog" })
+  box = tab.bounding_box(layer)
+  (layer, point.0 - box.x, point.1 - box.y)
+}
+
+fn tap_at(tab: BrowserTab, point: (F64, F64)) {
+  (layer, x, y) = within_top_layer(tab, point)
+  tab.finger_down(layer, x, y)
+  tab.finger_up()
+}
+
+// Presses a point once in one tab, and twice in its twin. A double tap has a frame in its middle.
+fn expect_twice_is_once(once: BrowserTab, twice: BrowserTab, point: (F64, F64), is_finger: Bool) {
+  if is_finger {
+    for tab in [once, twice] { tap_at(tab, point) }
+    wait(250ms)
+    tap_at(twice, point)
+  } else {
+    (layer, x, y) = within_top_layer(once, point)
+    for tab in [once, twice] { tab.point_at(layer, x, y) }
+    once.pointer_down()
+    once.pointer_up()
+    twice.double_click(layer)
+  }
+
+  wait(750ms)
+  expect twice.screen() == once.screen()
+}
+
+test "a double press does what one does, wherever the first half brings up or uncovers something" {
+  set_time_limit(12m)
+  (width, height, is_finger) = each((1280, 800, false), (390, 664, true))
+  (once, twice) = (open_phone(width, height), open_phone(width, height))
+  for tab in [once, twice] { play(tab, 2s) }
+
+  // Nana and Fatoumata swap twice, so one offer to take a swap back comes up in another's place.
+  for label in [
+    "The book", "Aminata's page", "Round 1", "Light up week 1's pot", "Let go", "About this market",
+    "Back to the market", "a coin", "Let go", "Aminata", "Her page in the book", "Close the book",
+    "Follow her farthest coin home", "Nana", "Ask Fatoumata to swap turns", "Fatoumata",
+    "Ask Nana to swap turns", "Take back the swap with Nana",
+  ] {
+    if Stall.all.any(stall => stall.keeper == label) {
+      for tab in [once, twice] { click_each(tab, [label]) }
+      wait(500ms)
+      continue
+    }
+
+    for tab in [once, twice] { tab.focus(label) }
+    before = once.screen()
+    expect_twice_is_once(once, twice, middle_of(once.bounding_box(label)), is_finger)
+    expect once.screen() != before
+  }
+
+  // A press outside the book closes it.
+  for tab in [once, twice] { tab.click("The book") }
+  expect_twice_is_once(once, twice, (2.0, 400.0), is_finger)
+  expect once.count(css(".book")) == 0 and card(once)[0] == "Fatoumata Mango seller"
+}
+
+test "a double tap doesn't press the card that it brings up, or follow a coin that it uncovers" {
+  set_time_limit(12m)
+  (once, twice) = (open_phone(780, 390), open_phone(780, 390))
+  expect_twice_is_once(once, twice, (268.0, 224.0), true)
+  expect_only_picked(twice, "Mariam")
+
+  for tab in [once, twice] {
+    tab.resize(1280, 800)
+    for key in ["escape", "0"] { tab.press(key) }
+    play(tab, 2s)
+    click_each(tab, ["Week 1's pot was all brass"])
+  }
+
+  wait(2s)
+  millet = pixel_of(Stall.millet.block().mat_center())
+  expect_twice_is_once(once, twice, millet, true)
+  expect card(once).is_empty()
+  expect touch(once, millet.0, millet.1) is [heading] and heading.ends_with("Plain brass")
+}
+
+test "both halves of a double click count on what stays where it is" {
+  set_time_limit(12m)
+  tab = open_undrawn("/?seed=7", 1280, 800)
+  (x, y) = middle_of(stall_and_sign(signs(tab), 10)[0])
+  tab.point_at(css("canvas"), x, y)
+  tab.double_click(css("canvas"))
+  wait(250ms)
+  expect card(tab).is_empty()
+
+  width = stall_and_sign(signs(tab), 10)[0].width
+  tab.double_click("Zoom in")
+  wait(3s)
+  expect stall_and_sign(signs(tab), 10)[0].width.is_near(width * 4.0, 0.1)
+}
