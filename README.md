@@ -26,6 +26,7 @@ It needs a browser that has WebGPU. Add `?seed=7` to the address to get the same
 - **The offer is only there while both are still waiting, in the weeks that the swap gave them.** So it ends when that week's pot is taken, and not while it's being filled, or somebody would have two pots in a round. It's also gone while a third woman has either week, and returns if the two get those weeks again, as when that later swap is taken back. Her card never offers an earlier swap in its place.
 - **A swap that's taken back no longer counts as that week's.** The threads join the two women of the week's latest swap that's left, if there is one. If none is left when the friends would swap by themselves, they still do. They only have that one moment in the week.
 - **A tap acts on what was under the finger when it came down.** It never presses a card that it has brought up, or a button that has taken another's place or changed its words meanwhile. In the market, it picks what it landed on, even if that has moved by the time that it lifts.
+- **A double click or tap never reaches what its first half brought up or uncovered.** The second half only counts if it's on the same button, woman or coin as the first. So on a button that goes away it does what one press does, and on "Zoom in" it zooms twice.
 - **A picked woman is kept in sight.** If her stall or sign is off the screen or covered, the view glides until both are clear, also in a pause, and draws back if they don't fit. Otherwise it stays still, as it does if the window has no room for them at all. Once you drag or zoom, it's left to you, and zooming all the way out puts the market back in the middle. In the opening view at 1280 × 800, no card covers a woman's sign.
 - **The row of turns shows who's next.** It scrolls to her name whenever that becomes another woman, and is left alone in between.
 - **A followed coin stays home.** Once it's with the woman whose color it has, she keeps it for as long as it's followed, and trades, buys and pays her share with other coins. That includes a coin that has just turned her color in the pot. If she's short without it, that's a thin week. Once it's let go, it's an ordinary coin.
@@ -108,4 +109,4 @@ It's all in site/src.
 - draw/ has the shaders. Start with scene.stet. There are no images.
 - page/ and app.stet have the views. The book's is page/notebook.stet.
 
-The page uses Stet's look, icons, dialog, tooltips, gestures, pagination and zoom buttons. It leaves out six parts that might seem to fit. `Zoomable` scales markup, where this canvas has to be drawn afresh at each zoom. extra/sortable moves a row past others, where a swap exchanges just two. extra/data_table has rows of cells to sort and filter, where the book's lines keep their order and have sentences running on under them. widgets/tabs would need a tab for every round, without end. Toasts would pile up at 10×, so there's one headline. And widgets/shortcuts would have only Escape to handle, since extra/gestures has the camera's keys.
+The page uses Stet's look, icons, dialog, tooltips, gestures, pagination and zoom buttons. It leaves out six parts that might seem to fit. `Zoomable` scales markup, where this canvas has to be drawn afresh at each zoom. extra/sortable moves a row past others, where a swap exchanges just two. extra/data_table has rows of cells to sort and filter, where the book's lines keep their order and have sentences running on under them. widgets/tabs would need a tab for every round, without end. Toasts would pile up at 10×, so there's one headline. And widgets/shortcuts would have only Escape to handle, since extra/gestures has the camera's keys. Of extra/gestures, `Taps` is left out too, because it times a double tap from lift to lift, and missed some that the browser counted.

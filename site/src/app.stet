@@ -30,7 +30,13 @@ fn press(event: KeyEvent) {
 }
 
 view Page() {
-  <main class="dark" on.mount={presses.watch()} on.keydown={press(event)}>
+  <main
+    class="dark"
+    on.mount={presses.watch()}
+    on.pointerdown={presses.come_down(event)}
+    on.pointerup={presses.lift(event)}
+    on.keydown={press(event)}
+  >
     <MarketCanvas/>
     if stage.has_gpu == true { <Signs/> }
     <header>

@@ -20,7 +20,8 @@ pub table Pace | label: Str | speed: Size {
 }
 
 // What the viewer can ask for. Points are in the window's pixels. A tap is a touch and then a lift,
-// and acts on what was touched, even if that has moved in between.
+// and acts on what was touched, even if that has moved in between. The second half of a double tap
+// ends with `lift_again`, and only counts if it touched the same thing as the first.
 pub type Command =
   | set_pace(Pace)
   | drag(from: Vec2, to: Vec2, growth: F32)
@@ -28,6 +29,7 @@ pub type Command =
   | touch(Vec2)
   | touch_sign(Member)
   | lift
+  | lift_again
   | pick(Member)
   | choose_pot(week: Int)
   | let_go
@@ -50,6 +52,7 @@ pub type Show {
   pub readonly focus_seconds: F32 = 0,
   pub readonly dimming: F32 = 0,
   touched: Focus = :nothing,
+  last_tapped: Focus = :nothing,
   is_tracking: Bool = false,
   scale_before_following: F32 = 0,
   pub readonly watched: Int = 0,
@@ -99,6 +102,7 @@ pub fn Show.obey(edit self, command: Command) {
     :touch(pixel) => @touched = @found_at(@camera.to_market(pixel))
     :touch_sign(member) => @touched = :woman(member)
     :lift => @lift()
+    :lift_again => if @touched == @last_tapped { @lift() }
     :pick(member) => @pick(member)
     :choose_pot(week) => @choose_pot(week)
     :let_go => @focus_on(:nothing)
@@ -120,6 +124,7 @@ fn Show.found_at(self, place: Vec2) -> Focus {
 }
 
 fn Show.lift(edit self) {
+  @last_tapped = @touched
   if @touched is :woman(member) { @pick(member) } else { @focus_on(@touched) }
 }
 

@@ -3,6 +3,7 @@ import icons { Icon }
 import widgets/dialog
 import ../rules/ledger { coin_count }
 import ../rules/tontine { share }
+import ./presses
 
 pub view About() {
   var is_open = false
@@ -11,7 +12,12 @@ pub view About() {
     <Icon name={icons.info}/>
   </button>
   if @is_open {
-    <dialog.Dialog class="about" aria-label="The savings circle" on.close={@is_open = false}>
+    <dialog.Dialog
+      class="about"
+      aria-label="The savings circle"
+      on.pointerdown={presses.come_down(event)}
+      on.close={@is_open = false}
+    >
       <h2>"The savings circle"</h2>
       <p>
         "Twelve traders in an imagined Bamako market keep a tontine. Each week they meet under the "

@@ -57,7 +57,7 @@ view WomanCard(portrait: Portrait) {
       }
       if portrait.can_take_back is some(swap) {
         other = if swap.asker == portrait.member { swap.friend } else { swap.asker }
-        <button class="small" on.click={stage.send(:take_back_swap(swap))}>
+        <button key={swap} class="small" on.click={stage.send(:take_back_swap(swap))}>
           "Take back the swap with {name_of(other)}"
         </button>
       }

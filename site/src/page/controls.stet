@@ -6,6 +6,7 @@ import extra/gestures { Motion }
 import extra/zoomable/buttons
 import ../show { Pace }
 import ./board
+import ./presses
 import ./stage
 
 pub fn follow(motion: Motion) {
@@ -21,6 +22,11 @@ fn touch(event: PointerEvent) {
   }
 }
 
+fn lift() {
+  if presses.has_strayed { return }
+  stage.send(if presses.is_repeat { :lift_again } else { :lift })
+}
+
 pub view MarketCanvas() {
   var pointers = gestures.Pointers.new()
 
@@ -34,7 +40,7 @@ pub view MarketCanvas() {
       touch(event)
     }
     on.pointermove={if @pointers.move(event) is some(motion) { follow(motion) }}
-    on.pointerup={if @pointers.lift(event) { stage.send(:lift) }}
+    on.pointerup={if @pointers.lift(event) { lift() }}
     on.pointercancel={@pointers.cancel(event)}
     on.wheel.prevent={follow(gestures.wheel(event, always_zooms: true))}
   ></canvas>

@@ -7,6 +7,7 @@ import ../market/ambitions { ambition, got_there }
 import ../market/women { Woman, name_of }
 import ../rules/rota { Member }
 import ../story { mix_told, swap_told }
+import ./presses
 import ./stage
 import ./swatch { Strip, Swatch }
 
@@ -37,7 +38,12 @@ pub view Notebook() {
     "The book"
   </button>
   if @bookmark is some(Bookmark { round, woman }) {
-    <dialog.Dialog class="book light" aria-label="The book" on.close={@bookmark = none}>
+    <dialog.Dialog
+      class="book light"
+      aria-label="The book"
+      on.pointerdown={presses.come_down(event)}
+      on.close={@bookmark = none}
+    >
       <header>
         if woman is none {
           <pagination.Pagination
