@@ -1216,3 +1216,79 @@ test "both halves of a double click count on what stays where it is" {
   wait(3s)
   expect stall_and_sign(signs(tab), 10)[0].width.is_near(width * 4.0, 0.1)
 }
+
+fn all_but_the_card(tab: BrowserTab) -> List<BoundingBox> {
+  tab.bounding_boxes(css("hgroup, .tools, .book-button, .zoom button, .headline, .turns"))
+}
+
+fn is_card_uncovered(tab: BrowserTab) -> Bool {
+  box = tab.bounding_box(css(".focus"))
+  is_inside(box, tab.bounding_box(css("canvas")))
+    and not all_but_the_card(tab).any(other => other.overlaps(box))
+}
+
+test "on a phone that's on its side, all of Fatoumata's button opens her page" {
+  set_time_limit(12m)
+  tab = open_undrawn("/?seed=7", 780, 390)
+  play_until(tab, second_purchase)
+  click_each(tab, ["Fatoumata"])
+  for (width, height) in [(780, 390), (844, 340), (667, 331), (800, 300)] {
+    tab.resize(width, height)
+    wait(500ms)
+    expect is_card_uncovered(tab)
+    for part in [0.1, 0.5, 0.9] {
+      tab.focus("Her page in the book")
+      button = tab.bounding_box("Her page in the book")
+      tab.point_at("Her page in the book", button.width * part, button.height * part)
+      tab.pointer_down()
+      tab.pointer_up()
+      expect leaf_title(tab) == ["Fatoumata"]
+      tab.press("escape")
+    }
+
+    tab.click("The book")
+    expect leaf_title(tab) == ["Round 1"] and card(tab)[0] == "Fatoumata Mango seller"
+    tab.press("escape")
+  }
+}
+
+// In week 13, this gives Mariam's card four buttons.
+fn pick_mariam_after_two_swaps(tab: BrowserTab) {
+  play(tab, 50s)
+  play_until(tab, "Fatoumata's mangoes have ripened early, so Aminata swaps")
+  click_each(tab, ["Mariam", "Ask Fatoumata to swap turns", "Nana", "Ask Mariam to swap turns"])
+  click_each(tab, ["Mariam"])
+}
+
+fn press_by(tab: BrowserTab, label: Str, is_finger: Bool) {
+  expect is_card_uncovered(tab)
+  if is_finger { tab.tap(label) } else { press_button(tab, label) }
+  wait(500ms)
+}
+
+test "in the smallest windows, a finger or the keyboard can press each of Mariam's four buttons" {
+  set_time_limit(12m)
+  tab = open_phone(667, 300)
+  pick_mariam_after_two_swaps(tab)
+  for (width, height) in [(667, 300), (320, 568)] {
+    tab.resize(width, height)
+    for is_finger in [true, false] {
+      wait(500ms)
+      expect tab.count(css(".actions button")) == 4
+      press_by(tab, "Her page in the book", is_finger)
+      expect leaf_title(tab) == ["Mariam"]
+      tab.press("escape")
+
+      press_by(tab, "Follow her farthest coin home", is_finger)
+      expect card(tab)[0].contains("From Mariam's pot")
+      click_each(tab, ["Mariam"])
+      press_by(tab, "Take back the swap with Nana", is_finger)
+      expect tab.texts(css(".turn-next b")) == ["Mariam"]
+
+      click_each(tab, ["Nana", "Ask Mariam to swap turns", "Mariam"])
+      press_by(tab, "Ask Nana to swap turns", is_finger)
+      expect tab.texts(css(".turn-next b")) == ["Mariam"]
+      click_each(tab, ["Nana", "Ask Mariam to swap turns", "Mariam"])
+    }
+  }
+}
