@@ -1,3 +1,4 @@
+import random
 import shading { Vec2, vec2 }
 import test_tabs {
   BoundingBox, BrowserTab, TestColor, becomes_true, css, open_blank_tab, open_tab, wait,
@@ -1291,4 +1292,62 @@ test "in the smallest windows, a finger or the keyboard can press each of Mariam
       click_each(tab, ["Nana", "Ask Mariam to swap turns", "Mariam"])
     }
   }
+}
+
+// The two smallest that README.md allows, and then some that are drawn from a little above those.
+fn small_windows(seed: Int) -> List<(Int, Int)> {
+  var luck = random.new(seed)
+  var windows: List<(Int, Int)> = [(667, 300), (320, 568), (1248, 300)]
+  for _ in 0..3 {
+    windows.push((667 + luck.below(300), 300 + luck.below(150)))
+    windows.push((320 + luck.below(150), 568 + luck.below(150)))
+  }
+
+  windows
+}
+
+fn expect_card_can_be_read(tab: BrowserTab) {
+  (window, box) = (tab.bounding_box(css("canvas")), tab.bounding_box(css(".focus")))
+  expect is_card_uncovered(tab) and not tab.overflows_horizontally(css("html, .focus, .focus *"))
+  controls = tab.bounding_boxes(css(".tools, .book-button, .zoom button, .turns"))
+  others = all_but_the_card(tab)
+  for control in controls {
+    expect is_inside(control, window) and others.count(other => other.overlaps(control)) == 1
+  }
+
+  // It has room for the headline, or it has the headline's room.
+  headline = tab.bounding_box(css(".headline"))
+  spare = tab.bounding_box("The book").y - box.y - box.height
+  expect is_inside(headline, window) or (spare < 10.0 and not headline.overlaps(window))
+
+  tab.scroll_by(css(".words"), 0.0, -1000.0)
+  wait(250ms)
+  parts = tab.bounding_boxes(css(".words :is(h2, p, button)"))
+  is_whole = parts.all(part => is_inside(part, box))
+  expect is_inside(parts[0], box) and (is_whole or tab.is_visible(css(".focus .more-below")))
+  if is_whole { return }
+
+  tab.scroll_by(css(".words"), 0.0, 1000.0)
+  wait(250ms)
+  expect is_inside(tab.bounding_boxes(css(".words :is(p, button)"))[parts.size - 2], box)
+  expect not tab.is_visible(css(".focus .more-below")) and tab.is_visible(css(".focus .more-above"))
+}
+
+test "in any window within the limits, nothing covers any card, and all of it can be read" {
+  set_time_limit(12m)
+  tab = if each(true, false) { open_phone(780, 390) } else { open_undrawn("/?seed=7", 780, 390) }
+  pick_mariam_after_two_swaps(tab)
+  for seed, label in ["", "Follow her farthest coin home", "Week 12's pot held 11 colors", "Awa"] {
+    if label != "" { click_each(tab, [label]) }
+    expect card(tab).size >= 3
+    for (width, height) in small_windows(seed) {
+      tab.resize(width, height)
+      wait(250ms)
+      expect_card_can_be_read(tab)
+    }
+  }
+
+  tab.resize(667, 300)
+  click_each(tab, ["Let go"])
+  expect is_inside(tab.bounding_box(css(".headline")), tab.bounding_box(css("canvas")))
 }
