@@ -3,15 +3,17 @@
 
 :root { --font-heading: "Iowan Old Style", "Palatino Linotype", Georgia, serif; --cream: #fbeed5; --glass: #170f16e0; }
 html, body { height: 100%; overflow: hidden; background: #170f16; }
-main { position: fixed; inset: 0; overflow: clip; color: var(--cream); }
+/* The header and the footer's parts share one column, so that none can lie over another. If it's too short, the headline gives way first, and then the card scrolls. */
+main { position: fixed; inset: 0; display: flex; flex-direction: column; overflow: clip; color: var(--cream); }
 canvas { position: absolute; inset: 0; width: 100%; height: 100%; touch-action: none; cursor: pointer; }
 .no-gpu { position: absolute; top: 45%; left: 50%; translate: -50%; }
 
 /* Only the controls take the pointer, so the market can be touched between them. */
-main > header, main > footer, .zoom { position: absolute; pointer-events: none; }
+main > header, main > footer > :not(dialog) { position: relative; }
+main > header, main > footer { pointer-events: none; }
 main button { pointer-events: auto; }
 
-main > header { inset: 0 0 auto; display: grid; grid-template-columns: 1fr auto 1fr; align-items: start; gap: 0.5rem 1rem; padding: 0.6rem 1.1rem; min-height: 6rem; background: linear-gradient(#170f16cc, #170f1688 55%, transparent) top / 100% 6rem no-repeat; }
+main > header { flex: auto; display: grid; grid-template-columns: 1fr auto 1fr; align-items: start; gap: 0.5rem 1rem; padding: 0.6rem 1.1rem 0.3rem; min-height: 6rem; background: linear-gradient(#170f16cc, #170f1688 55%, transparent) top / 100% 6rem no-repeat; }
 main > header > hgroup { justify-self: start; text-shadow: 0 1px 3px #000, 0 0 12px #000; white-space: nowrap; }
 main > header > hgroup p { color: inherit; font-size: 0.85rem; }
 h1 { font: italic 500 1.7rem/1.2 var(--font-heading); }
@@ -21,7 +23,7 @@ h1 { font: italic 500 1.7rem/1.2 var(--font-heading); }
 .about p { margin-block: 0.8rem; }
 
 .hint { margin: 0.3rem 0 0; padding: 0.3rem 0.9rem; border-radius: 1rem; background: var(--glass); font-size: 0.85rem; text-align: center; }
-.focus { display: grid; grid-template-columns: 0.4rem 1fr auto; column-gap: 0.7rem; width: min(44rem, 100vw - 2.2rem); border-radius: 0.5rem; overflow: hidden; background: var(--glass); box-shadow: 0 0 0 1px #fbeed522; font-size: 0.8rem; line-height: 1.35; pointer-events: auto; }
+.focus { position: relative; display: grid; grid-template: minmax(0, 1fr) / 0.4rem 1fr auto; column-gap: 0.7rem; width: min(44rem, 100vw - 2.2rem); border-radius: 0.5rem; overflow: hidden; background: var(--glass); box-shadow: 0 0 0 1px #fbeed522; font-size: 0.8rem; line-height: 1.35; pointer-events: auto; }
 .focus .words { display: grid; grid-template-columns: 1fr auto; column-gap: 0.5rem; padding: 0.35rem 0 0.45rem; }
 .focus .words > * { grid-column: 1; }
 .focus h2 { margin: 0; font: 600 1.15rem/1.25 var(--font-heading); }
@@ -29,6 +31,8 @@ h1 { font: italic 500 1.7rem/1.2 var(--font-heading); }
 .focus p { margin: 0; }
 .focus .lead { font: italic 1rem/1.3 var(--font-heading); }
 .focus .actions { grid-area: 1 / 2 / 6; display: grid; align-content: center; gap: 0.3rem; }
+.more-above, .more-below { position: absolute; grid-area: 1 / 3 / 2 / 4; inset: 0.25rem 0 auto; display: grid; justify-content: center; color: #e0a94e; font-size: 1.2rem; pointer-events: none; }
+.more-below { inset: auto 0 0.25rem; }
 
 .pots, .turns { display: flex; margin: 0; padding: 0; list-style: none; pointer-events: auto; }
 .pots { gap: 2px; }
@@ -36,12 +40,15 @@ h1 { font: italic 500 1.7rem/1.2 var(--font-heading); }
 .pots button { display: flex; flex-direction: column-reverse; align-items: stretch; gap: 0; width: 100%; height: 100%; padding: 0; border-radius: 2px; overflow: hidden; box-shadow: 0 0 0 1px #000a; }
 .pots button[aria-pressed=true] { box-shadow: 0 0 0 2px var(--cream); }
 
-main > footer { inset: auto 0 0; display: grid; grid-template-columns: minmax(0, 1fr); justify-items: center; gap: 0.4rem; padding: 0 0.6rem 0.5rem; }
-.zoom { inset: auto 0 0 auto; width: 10rem; }
-.headline { margin: 0; padding: 0.05rem 0.8rem; border-radius: 0.8rem; background: var(--glass); font: italic 1.15rem/1.3 var(--font-heading); text-align: center; }
+main > footer { display: contents; }
+.zoom { align-self: end; width: 10rem; }
+/* A headline that doesn't fit whole wraps into a second column, which is out of sight. A screen reader still hears it. */
+.news { flex: 0 1000000 auto; display: flex; flex-flow: column wrap; align-items: center; column-gap: 100vw; min-height: 0; margin-inline: 0.6rem; overflow: clip; }
+.news::before { content: ""; width: 100%; }
+.headline { max-width: 100%; margin: 0 0 0.4rem; padding: 0.05rem 0.8rem; border-radius: 0.8rem; background: var(--glass); font: italic 1.15rem/1.3 var(--font-heading); text-align: center; }
 .headline:empty { background: none; }
 /* The row scrolls by whole pixels, so without padding it would shave the edge off a name. */
-.turns { gap: 0.2rem; max-width: 100%; padding-inline: 1px; scroll-padding-inline: 1px; overflow-x: auto; scrollbar-width: none; }
+.turns { flex: none; align-self: center; gap: 0.2rem; max-width: calc(100% - 1.2rem); margin-bottom: 0.5rem; padding-inline: 1px; scroll-padding-inline: 1px; overflow-x: auto; scrollbar-width: none; }
 .turns li { margin: 0; }
 .turns button { display: grid; grid-template-columns: 100%; gap: 0; width: 5.7rem; padding: 0 0 0.25rem; border-radius: 0.4rem; overflow: hidden; background: var(--glass); color: inherit; font-size: 0.8rem; line-height: 1.3; text-align: center; }
 .turns .swatch { height: 0.3rem; margin-bottom: 0.25rem; }
@@ -56,7 +63,7 @@ main > footer { inset: auto 0 0; display: grid; grid-template-columns: minmax(0,
 /* From far off, a seller's sign hangs lower, so that it doesn't run into a woman's. */
 .signs .low { margin-top: 1rem; }
 
-.book-button { position: absolute; left: 0.75rem; bottom: calc(100% + 0.5rem); background: var(--glass); box-shadow: 0 0 0 1px #e0a94e99; color: inherit; font: italic 1rem var(--font-heading); }
+.book-button { flex: none; align-self: start; margin: 0 0 0.5rem 0.75rem; background: var(--glass); box-shadow: 0 0 0 1px #e0a94e99; color: inherit; font: italic 1rem var(--font-heading); }
 .book-button:hover { background: #43303a; }
 
 /* A notebook with a mud cloth spine. Its size is fixed, so that nothing shifts as it fills. */
@@ -119,21 +126,18 @@ main > footer { inset: auto 0 0; display: grid; grid-template-columns: minmax(0,
 }
 
 @media (width < 78rem) {
-  main > header { grid-template-columns: 1fr 0 auto; column-gap: 0; }
+  main > header { grid-template: auto minmax(0, 1fr) / 1fr 0 auto; column-gap: 0; }
   .focus, .hint { grid-area: 2 / 1 / 3 / 4; justify-self: start; }
-  .focus { max-width: 27rem; }
+  .focus { max-width: 27rem; max-height: 100%; }
+  /* The padding leaves room for a button's focus ring. */
+  .focus .words { grid-template-columns: minmax(0, 1fr); margin-left: -0.25rem; padding-inline: 0.25rem 0.5rem; overflow-y: auto; overscroll-behavior: contain; scroll-padding-block: 0.45rem; scrollbar-width: thin; outline-offset: -2px; }
   .focus .actions { grid-area: auto / 1; display: flex; flex-wrap: wrap; margin-top: 0.3rem; }
   .tools { grid-auto-flow: column; }
   .pots { order: -1; }
 }
 
-/* A phone on its side has no room for a tall card above the book's button. */
-@media (width < 78rem) and (height < 28rem) {
-  .focus:has(.actions > :nth-child(3)) { max-width: 33.5rem; }
-}
-
-@media (width < 88rem) {
-  .zoom { bottom: 100%; }
+@media (width >= 88rem) {
+  main > footer > .zoom { position: absolute; inset: auto 0 0 auto; }
 }
 
 @media (width < 46rem) {
@@ -151,6 +155,13 @@ main > footer { inset: auto 0 0; display: grid; grid-template-columns: minmax(0,
   .entry .coins { font-size: 0.8rem; }
 }
 
+/* A phone on its side has no room for a tall card above the book's button, or for two rows of tools. */
+@media (40rem <= width < 78rem) and (height < 28rem) {
+  .focus:has(.reach, .actions > :nth-child(3)) { max-width: 33.5rem; }
+  .tools { grid-auto-flow: column; }
+  .pots { order: -1; }
+}
+
 /* A line has no room for its strip, which runs along under the count. */
 @media (width < 24rem) {
   .entry .head, .entry .taken { gap: 0.2rem; }
@@ -160,5 +171,5 @@ main > footer { inset: auto 0 0; display: grid; grid-template-columns: minmax(0,
 
 /* The longest label would push a card's close button off its edge. */
 @media (width < 22rem) {
-  .focus .actions button { padding-inline: 0.25rem; }
+  .focus .actions button { max-width: 100%; height: auto; padding-inline: 0.25rem; white-space: normal; }
 }

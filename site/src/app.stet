@@ -47,7 +47,7 @@ view Page() {
     <footer>
       <Notebook/>
       <ZoomButtons/>
-      <p class="headline" role="status">{stage.bulletin.headline}</p>
+      <div class="news"><p class="headline" role="status">{stage.bulletin.headline}</p></div>
       <Turns/>
     </footer>
     <tooltips.Tooltips/>

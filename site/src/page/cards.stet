@@ -1,4 +1,5 @@
 // The card that describes whatever has been touched.
+import browser
 import icons { Icon }
 import ../book { Line, TakenPot, prices_told }
 import ../market/ambitions { ambition }
@@ -14,9 +15,9 @@ pub view FocusCard() {
   if stage.portrait is some(portrait) {
     <WomanCard key={portrait.member} portrait={portrait}/>
   } else if stage.tale is some(told) {
-    <CoinCard told={told}/>
+    <CoinCard key={told.title} told={told}/>
   } else if stage.chosen_pot is some(line) and line.pot is some(pot) {
-    <PotCard line={line} pot={pot}/>
+    <PotCard key={line.week} line={line} pot={pot}/>
   } else {
     <p class="hint">
       "Touch a woman to see where her turn has reached, or "
@@ -38,7 +39,7 @@ view WomanCard(portrait: Portrait) {
   <Card dye={portrait.member} title={name_of(portrait.member)} subtitle={woman.trade}>
     <p class="lead">{ambition(woman)}</p>
     <p>{portrait.plan}</p>
-    if portrait.reach is some(reach) { <p>{reach}</p> }
+    if portrait.reach is some(reach) { <p class="reach">{reach}</p> }
     <p>{portrait.turn}</p>
     // It keeps the focus when the button that was pressed goes.
     <div class="actions" tabindex="-1">
@@ -84,15 +85,48 @@ view PotCard(line: Line, pot: TakenPot) {
   </Card>
 }
 
+// Its words scroll if the window has too little room. A phone shows no scroll bar, so arrows say
+// that there's more.
 view Card(dye: Dye, title: Str, subtitle: Str, children: view()) {
+  var words: HTMLElement? = none
+  var has_more_above = false
+  var has_more_below = false
+  live can_scroll = @has_more_above or @has_more_below
+
+  task measure {
+    run while @words is some(box)
+
+    loop {
+      @has_more_above = box.scroll_top > 1.0
+      @has_more_below = box.scroll_top < F64(box.scroll_height - box.client_height) - 1.0
+      _ = await Window.next_frame()
+    }
+  }
+
+  // The keys that scroll it don't move the market too.
+  fn keep_scrolling_keys(event: KeyEvent) {
+    if @can_scroll and event.key is "ArrowUp" | "ArrowDown" { event.stop_propagation() }
+  }
+
   <aside class="focus" aria-label="About {title}">
     <Swatch dye={dye}/>
-    <div class="words">
+    <div
+      class="words"
+      tabindex={if @can_scroll { 0 } else { none }}
+      on.mount={@words = element}
+      on.keydown={keep_scrolling_keys(event)}
+    >
       <h2>"{title} " <small>{subtitle}</small></h2>
       children()
     </div>
     <button class="ghost icon small" aria-label="Let go" on.click={stage.send(:let_go)}>
       <Icon name={icons.x}/>
     </button>
+    if @has_more_above {
+      <span class="more-above"><Icon name={icons.chevrons_up}/></span>
+    }
+    if @has_more_below {
+      <span class="more-below"><Icon name={icons.chevrons_down}/></span>
+    }
   </aside>
 }
