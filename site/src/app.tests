@@ -9,6 +9,7 @@ import ./market/market { Market }
 import ./market/plan
 import ./market/stalls { Stall }
 import ./rules/tontine { Dye, brass }
+import ./tale { Tale }
 
 with test_tabs
 
@@ -1350,4 +1351,54 @@ test "in any window within the limits, nothing covers any card, and all of it ca
   tab.resize(667, 300)
   click_each(tab, ["Let go"])
   expect is_inside(tab.bounding_box(css(".headline")), tab.bounding_box(css("canvas")))
+}
+
+// After week 2's purchase, this follows her farthest coin in the page and in a twin of its market.
+fn follow_farthest_coin(tab: BrowserTab, member: Int) -> Market {
+  play(tab, 6250ms)
+  expect tab.has_text(css(".headline"), second_purchase)
+  click_each(tab, [Stall.of_member(member).keeper, "Follow her farthest coin home"])
+  var twin = Market(7)
+  twin.advance(82_750)
+  twin.follow(twin.farthest_coin(member))
+  twin
+}
+
+// The signs show where the view is. At its widest, the ring is 2.2 units out and 5 pixels thick.
+fn is_ring_in_sight(tab: BrowserTab, twin: Market) -> Bool {
+  coin = twin.followed else panic("no coin is followed")
+  all = signs(tab)
+  (rokia, assitan) = (middle_of(all[7]), middle_of(all[9]))
+  unit = (assitan.0 - rokia.0) / 138.0
+  offset = twin.money.place_of(coin) - Stall.of_member(7).block().sign_center()
+  radius = 2.2 * unit + 2.5
+  ring = BoundingBox {
+    x: rokia.0 + F64(offset.x) * unit - radius,
+    y: rokia.1 + F64(offset.y) * unit - radius,
+    width: radius * 2.0,
+    height: radius * 2.0,
+  }
+
+  are_in_sight(tab, [ring])
+}
+
+fn play_frame(edit twin: Market) {
+  wait(250ms)
+  twin.advance(250)
+}
+
+test "on a phone that's on its side, Aminata's farthest coin can be seen all the way home" {
+  set_time_limit(12m)
+  (width, height) = each((667, 331), (800, 300))
+  tab = open_undrawn("/?seed=7", width, height)
+  var twin = follow_farthest_coin(tab, 0)
+  tab.click("1×")
+  for _ in 0..6 { play_frame(edit twin) }
+  while not tab.has_text(css(".focus"), "It's home with Aminata") {
+    expect is_ring_in_sight(tab, twin)
+    play_frame(edit twin)
+  }
+
+  told = Tale.of(twin.followed else panic("no coin is followed"), twin.money)
+  expect card(tab)[1..] == [told.progress, told.hands] and is_ring_in_sight(tab, twin)
 }
