@@ -1402,3 +1402,35 @@ test "on a phone that's on its side, Aminata's farthest coin can be seen all the
   told = Tale.of(twin.followed else panic("no coin is followed"), twin.money)
   expect card(tab)[1..] == [told.progress, told.hands] and is_ring_in_sight(tab, twin)
 }
+
+test "a followed coin's ring is clear in any window within the limits, at any zoom, until a drag" {
+  set_time_limit(12m)
+  tab = open_undrawn("/?seed=7", 780, 390)
+  var twin = follow_farthest_coin(tab, 1)
+  wait(2s)
+  for k, (width, height) in small_windows(7) {
+    tab.resize(width, height)
+    tab.click(["Zoom in", "Zoom in", "Show all"][k % 3])
+    wait(750ms)
+    expect is_ring_in_sight(tab, twin)
+
+    tab.click("1×")
+    for _ in 0..8 {
+      play_frame(edit twin)
+      expect is_ring_in_sight(tab, twin)
+    }
+
+    click_each(tab, ["Pause"])
+  }
+
+  tab.resize(667, 331)
+  for _ in 0..2 { tab.click("Zoom in") }
+  wait(4s)
+  start = signs(tab)[0]
+  tab.point_at(css("canvas"), 600.0, 120.0)
+  tab.pointer_down()
+  tab.point_at(css("canvas"), 600.0, 20.0)
+  tab.pointer_up()
+  wait(3s)
+  expect signs(tab)[0].x.is_near(start.x, 0.5) and signs(tab)[0].y.is_near(start.y - 100.0, 0.5)
+}
