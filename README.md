@@ -30,6 +30,7 @@ It needs a browser that has WebGPU. Add `?seed=7` to the address to get the same
 - **Nothing covers a card,** in any window that's at least 667 × 300, or at least 320 × 568. If there's too little room, the headline gives way until there's enough again, though a screen reader still hears it. If there's still too little, the card scrolls, and arrows show where there's more. While it has the focus, the up and down keys then scroll it and leave the market alone. The pace, the zoom, "The book" and the row of turns never give way.
 - **A picked woman is kept in sight.** If her stall or sign is off the screen or covered, the view glides until both are clear, also in a pause, and draws back if they don't fit. Otherwise it stays still, as it does if the window has no room for them at all. Once you drag or zoom, it's left to you, and zooming all the way out puts the market back in the middle. In the opening view at 1280 × 800, no card covers a woman's sign.
 - **The row of turns shows who's next.** It scrolls to her name whenever that becomes another woman, and is left alone in between.
+- **A followed coin is kept in sight,** in the same windows as a card is. The view holds it in the middle, or at the nearest clear spot, and reaches it within a second and a half. From then on, its whole ring is on the screen and clear of the card, the headline and the controls, at any pace and in a pause. If you zoom in so far that the ring doesn't fit, the view draws back until it does. Once you drag, it's left to you.
 - **A followed coin stays home.** Once it's with the woman whose color it has, she keeps it for as long as it's followed, and trades, buys and pays her share with other coins. That includes a coin that has just turned her color in the pot. If she's short without it, that's a thin week. Once it's let go, it's an ordinary coin.
 - **A coin that's already in a share when it's touched goes through the pot,** and then belongs to whoever takes that. This holds for its own woman's share too, and its card warns of it.
 - **A thin week is her own business.** She makes up her share by selling stock to the richest stall outside the circle, and no headline tells of it.

@@ -1359,7 +1359,7 @@ fn follow_farthest_coin(tab: BrowserTab, member: Int) -> Market {
   expect tab.has_text(css(".headline"), second_purchase)
   click_each(tab, [Stall.of_member(member).keeper, "Follow her farthest coin home"])
   var twin = Market(7)
-  twin.advance(82_750)
+  twin.advance(83_000)
   twin.follow(twin.farthest_coin(member))
   twin
 }

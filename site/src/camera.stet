@@ -10,7 +10,8 @@ const closest_scale: F32 = 32
 const least_opening_scale: F32 = 2.2
 
 // `window` is measured in CSS pixels, and a `zoom` of 1 shows the whole market. `leeway` is how
-// much farther than usual the center may go, since a stall at the edge may have to clear a card.
+// much farther than usual the center may go, since a stall or a coin at the edge may have to clear
+// a card.
 pub type Camera {
   pub readonly window: Vec2,
   pub readonly center: Vec2 = plan.center,
@@ -66,10 +67,16 @@ pub fn Camera.head_for(edit self, center: Vec2, zoom: F32) {
 
 pub fn Camera.halt(edit self) { @wanted_center = none }
 
+// This is at once, and may go past the usual limit.
+pub fn Camera.shift(edit self, by: Vec2) {
+  @center += by
+  @leeway = @leeway.max((@center - plan.center).abs() - @slack())
+}
+
 // Where its glide will end.
-pub fn Camera.at_rest(self) -> Camera {
+pub fn Camera.at_rest(self, target: Vec2? = none) -> Camera {
   var rested = Camera { ..self, zoom: @wanted_zoom, leeway: @wanted_leeway }
-  rested.move_to(@wanted_center else @center)
+  rested.move_to(@wanted_center else target else @center)
   rested
 }
 
@@ -81,11 +88,12 @@ pub fn Camera.drag(edit self, from: Vec2, to: Vec2, growth: F32) {
   @move_to(@center + held - @to_market(to))
 }
 
+// It goes toward the target, unless it has been told to head for somewhere else.
 pub fn Camera.glide(edit self, seconds: F32, target: Vec2?) {
   part = 1 - exp(seconds * -3)
   @zoom = mix(@zoom, @wanted_zoom, part)
   @leeway = @leeway.mix(@wanted_leeway, part)
-  @move_to(@center.mix(target else @wanted_center else @center, part))
+  @move_to(@center.mix(@wanted_center else target else @center, part))
 }
 
 // The viewer has taken over. Zooming all the way out puts the market back in the middle.

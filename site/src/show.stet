@@ -7,10 +7,14 @@ import ./market/plan
 import ./market/stalls { Stall }
 import ./rules/ledger { Coin }
 import ./rules/rota { Member }
-import ./sight { Overlay, bring_into_sight }
+import ./sight { Area, Overlay, bring_into_sight }
 
 // How close the camera goes to a followed coin, in pixels for each of the market's units.
 const following_scale: F32 = 8
+
+// A coin that keeps moving counts as reached after this many seconds, when the glide is all but
+// over.
+const longest_approach: F32 = 1.5
 
 pub table Pace | label: Str | speed: Size {
   paused       | "Pause"    | 0
@@ -54,6 +58,7 @@ pub type Show {
   touched: Focus = :nothing,
   last_tapped: Focus = :nothing,
   is_tracking: Bool = false,
+  has_reached_coin: Bool = false,
   scale_before_following: F32 = 0,
   pub readonly watched: Int = 0,
 }
@@ -82,6 +87,20 @@ pub fn Show.keep_in_sight(edit self, member: Member, overlay: Overlay) {
   if @is_tracking and @focus == :woman(member) {
     bring_into_sight(Stall.of_member(member).block(), overlay, edit @camera)
   }
+}
+
+// The view glides to a followed coin, and from then on keeps its ring clear, until the viewer
+// drags.
+pub fn Show.keep_coin_in_sight(edit self, covers: [Area]) {
+  if not @is_tracking { return }
+  :coin(coin) = @focus else return
+  place = @market.money.place_of(coin)
+  spot = sight.find_spot_for(place, covers, edit @camera) else return
+  if @focus_seconds >= longest_approach or sight.has_clear_way(place, spot, covers, @camera) {
+    @has_reached_coin = true
+  }
+
+  if @has_reached_coin { sight.catch_up_with(place, spot, covers, edit @camera) }
 }
 
 fn fade(level: F32, is_on: Bool, by: F32) -> F32 {
@@ -179,7 +198,7 @@ fn Show.choose_pot(edit self, week: Int) {
 fn Show.focus_on(edit self, focus: Focus) {
   @follow(if focus is :coin(coin) { coin } else { none })
   @camera.halt()
-  (@focus, @is_tracking) = (focus, focus != :nothing)
+  (@focus, @is_tracking, @has_reached_coin) = (focus, focus != :nothing, false)
   if focus != :nothing { (@last_focus, @focus_seconds) = (focus, 0) }
 }
 

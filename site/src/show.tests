@@ -164,3 +164,65 @@ test "choosing pots changes nobody's luck" {
   expect watched.focus is :pot(_)
   expect watched.market.money.swarm.specks == plain.market.money.swarm.specks
 }
+
+fn box(left: F32, top: F32, right: F32, bottom: F32) -> Area {
+  Area { center: vec2(left + right, top + bottom) / 2, size: vec2(right - left, bottom - top) }
+}
+
+// How far a followed coin's ring is from the nearest cover or edge of the window.
+fn clearance(show: Show, covers: [Area]) -> F32 {
+  :coin(coin) = show.focus else panic("no coin is followed")
+  at = show.camera.to_window(show.market.money.place_of(coin))
+  to_edge = at.min(show.camera.window - at)
+  var least = min(to_edge.x, to_edge.y)
+  for cover in covers {
+    gap = (at - cover.center).abs() - cover.size / 2
+    least = min(least, max(gap.x, gap.y))
+  }
+
+  least - 2.2 * show.camera.scale() - 2.5
+}
+
+type CardLines = Int where 0 <= it <= 4
+
+test "a ring stays clear at each frame, however the card grows and wherever the coin is" (
+  x: u8,
+  y: u8,
+  pace: Pace,
+  lines: [CardLines; 4],
+) {
+  set_time_limit(5m)
+  on_its_side = vec2(667, 300)
+  var show = Show(7, on_its_side)
+  show.obey(:drag(on_its_side / 2, vec2(F32(x) * 2.6, F32(y) * 1.2), 1))
+  show.obey(:follow_middle_coin)
+  show.obey(:set_pace(pace))
+  for frame in 0..120 {
+    covers = [
+      box(18, 10, 174, 51),
+      box(440, 10, 650, 54),
+      box(18, 62, 450, 124 + F32(lines[frame / 30]) * 17),
+      box(12, 197, 122, 241),
+      box(555, 209, 659, 241),
+      box(10, 249, 657, 292),
+    ]
+
+    show.advance(40, on_its_side)
+    show.keep_coin_in_sight(covers)
+    if frame >= 38 {
+      expect clearance(show, covers) >= 0 and show.camera.scale() > 7.9
+    }
+  }
+}
+
+test "a coin that nothing would cover is followed just as if nothing lay over the market" {
+  var plain = Show(7, window), covered = Show(7, window)
+  plain.obey(:follow_middle_coin)
+  covered.obey(:follow_middle_coin)
+  for _ in 0..200 {
+    plain.advance(50, window)
+    covered.advance(50, window)
+    covered.keep_coin_in_sight([box(18, 74, 450, 165), box(10, 680, 1148, 754)])
+    expect covered.camera.center == plain.camera.center
+  }
+}

@@ -1,10 +1,20 @@
-// Brings a stall and its sign into a part of the window that nothing covers.
+// Brings a stall and its sign, or a coin and its ring, into a part of the window that nothing
+// covers.
 import shading { Vec2, vec2 }
 import ./camera { Camera }
 import ./market/plan { Block }
 
 // A stall that has to move stops this many pixels past what was hiding it.
 const margin: F32 = 12
+
+// A followed coin's ring swells and shrinks about this radius. These are in the market's units.
+pub const ring_radius: F32 = 2
+pub const ring_swell: F32 = 0.2
+
+// These are in pixels: the ring's line with its dark edge, and the space that a coin would like on
+// each side of its ring, so that it has somewhere to hop.
+const ring_line: F32 = 4
+const elbow_room: F32 = 20
 
 // A rectangle of the window's pixels.
 pub data Area { center: Vec2, size: Vec2 }
@@ -21,6 +31,8 @@ fn Area.is_in_sight(self, window: Vec2, covers: [Area]) -> Bool {
   overhang = (@center - window / 2).abs() + (@size - window) / 2
   overhang.x <= 0 and overhang.y <= 0 and not covers.any(cover => @overlaps(cover))
 }
+
+fn Area.grown(self, by: F32) -> Area { Area { center: @center, size: @size + by * 2 } }
 
 fn Area.joined(self, other: Area) -> Area {
   low = (@center - @size / 2).min(other.center - other.size / 2)
@@ -69,4 +81,50 @@ fn areas_of(block: Block, overlay: Overlay, camera: Camera) -> [Area; 2] {
     Area { center: camera.to_window(block.stall_center()), size: plan.stall_size * camera.scale() },
     Area { center: camera.to_window(block.sign_center()), size: overlay.sign_size },
   ]
+}
+
+fn ring_of(coin: Vec2, camera: Camera) -> Area {
+  radius = (ring_radius + ring_swell) * camera.scale() + ring_line
+  Area { center: camera.to_window(coin), size: vec2(radius, radius) * 2 }
+}
+
+// Chooses the spot in the window where a coin is held. That's where following it would leave it
+// anyway, if that's clear. Otherwise the camera heads for the nearest that is, and only draws back
+// if the ring is too large to fit.
+pub fn find_spot_for(coin: Vec2, covers: [Area], edit camera: Camera) -> Vec2? {
+  camera.halt()
+  var ahead = camera.at_rest(coin)
+  ring = ring_of(coin, ahead)
+  if ring.grown(elbow_room).is_in_sight(ahead.window, covers) { return ring.center }
+
+  loop {
+    tight = ring_of(coin, ahead)
+    for area in [tight.grown(elbow_room), tight] {
+      spot = area.nearest_opening(ahead.window, covers) else continue
+      camera.head_for(ahead.center + (area.center - spot) / ahead.scale(), ahead.zoom)
+      return spot
+    }
+
+    if not ahead.can_zoom_out() { return none }
+    ahead.zoom_by(0.8)
+    ahead = ahead.at_rest()
+  }
+}
+
+// Whether the coin is in sight, and will stay so on its way to the spot.
+pub fn has_clear_way(coin: Vec2, spot: Vec2, covers: [Area], camera: Camera) -> Bool {
+  ring = ring_of(coin, camera)
+  ring.joined(Area { ..ring, center: spot }).is_in_sight(camera.window, covers)
+}
+
+// A gliding camera lags behind a coin that hops. This moves it at once, so that the coin is just
+// far enough toward its spot to be in sight.
+pub fn catch_up_with(coin: Vec2, spot: Vec2, covers: [Area], edit camera: Camera) {
+  ring = ring_of(coin, camera)
+  for step in 0..=1000 {
+    center = ring.center.mix(spot, F32(step) / 1000)
+    if Area { ..ring, center }.is_in_sight(camera.window, covers) {
+      return camera.shift((ring.center - center) / camera.scale())
+    }
+  }
 }

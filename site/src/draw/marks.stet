@@ -10,6 +10,7 @@ import ../market/stalls { Stall }
 import ../rules/ledger { Coin }
 import ../rules/rota { Member }
 import ../show { Show }
+import ../sight { ring_radius, ring_swell }
 import ./dial { Dial }
 import ./palette { dye_color }
 
@@ -53,7 +54,7 @@ fn journey(coin: Coin, money: Money, dial: Dial) -> List<Mark> {
   var marks = thread(stops + [place], color)
   for stop in stops { marks.push(ring(stop, 0.6, color)) }
   marks.push(ring(place, 0.25, color))
-  marks.push(ring(place, 2 + dial.wave(4, 0) * 0.2, (white * 2).opaque()))
+  marks.push(ring(place, ring_radius + dial.wave(4, 0) * ring_swell, (white * 2).opaque()))
   marks
 }
 

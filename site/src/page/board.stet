@@ -96,17 +96,18 @@ pub fn sign_at(x: F64, y: F64) -> Member? {
   none
 }
 
-// All that lies over the market, and could hide a stall.
-const covers = [
+// All that lies over the market, and could hide a stall or a coin.
+const cover_selectors = [
   "header > hgroup", ".focus", ".tools", ".zoom > *", ".book-button", ".headline", ".turns",
 ]
 
-// Measures the page as it's now drawn.
+// These two measure the page as it's now drawn.
+pub fn covers() -> List<Area> {
+  cover_selectors.filter_map(selector => page.rect(selector)).map(area_of)
+}
+
 pub fn overlay_for(member: Member) -> Overlay? {
-  Overlay {
-    sign_size: area_of(try sign_of(member)).size,
-    covers: covers.filter_map(selector => page.rect(selector)).map(area_of),
-  }
+  Overlay { sign_size: area_of(try sign_of(member)).size, covers: covers() }
 }
 
 fn area_of(rect: Rect) -> Area {

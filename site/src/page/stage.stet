@@ -72,24 +72,26 @@ task play {
 
     for command in replace(edit @commands, []) { show.obey(command) }
     show.advance(elapsed, window_size())
+    publish(show)
 
-    // A card can only be measured in the frame after it's published.
+    // The words are laid out before the view is settled, so that a card can't grow over a coin even
+    // for a frame.
+    await next_draw()
+    if @tale is not none { show.keep_coin_in_sight(board.covers()) }
     if @portrait is some(card) and board.overlay_for(card.member) is some(overlay) {
       show.keep_in_sight(card.member, overlay)
     }
 
+    @camera = show.camera
     if edit scene is some(picture) {
       graphics.resize_to_display(canvas)
       picture.catch_up(show)
       picture.draw(canvas, show)
     }
-
-    publish(show)
   }
 }
 
 fn publish(show: Show) {
-  @camera = show.camera
   @pace = show.pace
   @bulletin = Bulletin.of(show.market)
   if @book.edition != edition_of(show.market) { @book = Book.of(show.market) }
