@@ -1434,3 +1434,31 @@ test "a followed coin's ring is clear in any window within the limits, at any zo
   wait(3s)
   expect signs(tab)[0].x.is_near(start.x, 0.5) and signs(tab)[0].y.is_near(start.y - 100.0, 0.5)
 }
+
+fn is_about_at_its_title(tab: BrowserTab) -> Bool {
+  about = tab.bounding_box(css(".about"))
+  first_line = BoundingBox { ..tab.bounding_boxes(css(".about p"))[0], height: 20.0 }
+  is_inside(about, tab.bounding_box(css("canvas")))
+    and [tab.bounding_box(css(".about h2")), first_line].all(box => is_inside(box, about))
+}
+
+test "About this market opens at its title every time, and the keyboard scrolls and closes it" {
+  set_time_limit(12m)
+  (width, height) = each((780, 390), (667, 300))
+  tab = open_tab("/")
+  tab.resize(width, height)
+  for key in ["escape", "enter"] {
+    tab.press_in("About this market", "enter")
+    expect is_about_at_its_title(tab)
+    tab.press("end")
+    expect becomes_true(
+      2s,
+      () => is_inside(tab.bounding_box("Back to the market"), tab.bounding_box(css(".about"))),
+    )
+
+    expect not is_about_at_its_title(tab)
+    if key == "enter" { expect tab_to(tab, "Back to the market") }
+    tab.press(key)
+    expect tab.count(css("dialog")) == 0
+  }
+}
