@@ -1462,3 +1462,24 @@ test "About this market opens at its title every time, and the keyboard scrolls 
     expect tab.count(css("dialog")) == 0
   }
 }
+
+test "whatever can scroll opens at its title, in any window within the limits, however it was left" {
+  set_time_limit(12m)
+  tab = open_phone(780, 390)
+  play(tab, 6250ms)
+  for (width, height) in small_windows(5)[..5] {
+    tab.resize(width, height)
+    for (label, scroller) in [
+      ("Aminata", ".words"),
+      ("Fatoumata", ".words"),
+      ("Her page in the book", ".leaf"),
+      ("The book", ".leaf"),
+      ("About this market", ".about"),
+    ] {
+      click_each(tab, [label])
+      expect is_inside(tab.bounding_box(css("{scroller} h2")), tab.bounding_box(css(scroller)))
+      tab.scroll_by(css(scroller), 0.0, 1000.0)
+      if tab.count(css("dialog")) == 1 { tab.press("escape") }
+    }
+  }
+}
