@@ -28,6 +28,7 @@ It needs a browser that has WebGPU. Add `?seed=7` to the address to get the same
 - **A tap acts on what was under the finger when it came down.** It never presses a card that it has brought up, or a button that has taken another's place or changed its words meanwhile. In the market, it picks what it landed on, even if that has moved by the time that it lifts.
 - **A double click or tap never reaches what its first half brought up or uncovered.** The second half only counts if it's on the same button, woman or coin as the first. So on a button that goes away it does what one press does, and on "Zoom in" it zooms twice.
 - **Nothing covers a card,** in any window that's at least 667 × 300, or at least 320 × 568. If there's too little room, the headline gives way until there's enough again, though a screen reader still hears it. If there's still too little, the card scrolls, and arrows show where there's more. While it has the focus, the up and down keys then scroll it and leave the market alone. The pace, the zoom, "The book" and the row of turns never give way.
+- **"About this market" opens at its title,** every time. So does a card, and a page of the book.
 - **A picked woman is kept in sight.** If her stall or sign is off the screen or covered, the view glides until both are clear, also in a pause, and draws back if they don't fit. Otherwise it stays still, as it does if the window has no room for them at all. Once you drag or zoom, it's left to you, and zooming all the way out puts the market back in the middle. In the opening view at 1280 × 800, no card covers a woman's sign.
 - **The row of turns shows who's next.** It scrolls to her name whenever that becomes another woman, and is left alone in between.
 - **A followed coin is kept in sight,** in the same windows as a card is. The view holds it in the middle, or at the nearest clear spot, and reaches it within a second and a half. From then on, its whole ring is on the screen and clear of the card, the headline and the controls, at any pace and in a pause. If you zoom in so far that the ring doesn't fit, the view draws back until it does. Once you drag, it's left to you.

@@ -20,6 +20,7 @@ h1 { font: italic 500 1.7rem/1.2 var(--font-heading); }
 .tools { grid-area: 1 / 3; justify-self: end; display: grid; justify-items: end; gap: 0.35rem; }
 .tools .row { --gap: 0.3rem; flex-wrap: nowrap; }
 .about { pointer-events: auto; }
+.about h2 { outline: none; }
 .about p { margin-block: 0.8rem; }
 
 .hint { margin: 0.3rem 0 0; padding: 0.3rem 0.9rem; border-radius: 1rem; background: var(--glass); font-size: 0.85rem; text-align: center; }

@@ -18,7 +18,8 @@ pub view About() {
       on.pointerdown={presses.come_down(event)}
       on.close={@is_open = false}
     >
-      <h2>"The savings circle"</h2>
+      // Otherwise the button would get the focus, and a short window would scroll down to it.
+      <h2 tabindex="-1" autofocus>"The savings circle"</h2>
       <p>
         "Twelve traders in an imagined Bamako market keep a tontine. Each week they meet under the "
         "mango trees, each puts {share} coins in a calabash, and one of them takes it all. After "
