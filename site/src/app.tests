@@ -1295,7 +1295,20 @@ test "in the smallest windows, a finger or the keyboard can press each of Mariam
   }
 }
 
-// The two smallest that README.md allows, and then some that are drawn from a little above those.
+test "the arrows scroll a card that has the focus and too little room, and not the market" {
+  set_time_limit(12m)
+  tab = open_phone(800, 300)
+  play(tab, 6250ms)
+  pick(tab, "Fatoumata")
+  start = signs(tab)[1]
+  expect tab.is_visible(css(".more-below")) and tab_to(tab, css(".words"))
+  tab.press("down")
+  expect becomes_true(5s, () => tab.is_visible(css(".more-above")))
+  expect signs(tab)[1].y.is_near(start.y, 0.5)
+}
+
+// The two smallest that README.md allows, the shortest that has its card beside the title, and some
+// that are drawn from a little above the first two.
 fn small_windows(seed: Int) -> List<(Int, Int)> {
   var luck = random.new(seed)
   var windows: List<(Int, Int)> = [(667, 300), (320, 568), (1248, 300)]
