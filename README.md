@@ -12,7 +12,7 @@ A week passes in 44 seconds, like one long day, through the harmattan, the heat 
 - **Take back a swap** on either woman's card, until that week's pot is taken.
 - **Drag, scroll or pinch** to look closer, or use the arrows, `+`, `-` and `0`. Escape lets go. At 10×, a whole round takes under a minute.
 
-It needs a browser that has WebGPU. Add `?seed=7` to the address to get the same luck each time.
+It needs a browser that has WebGPU, and a window that's at least 667 × 300, or at least 320 × 568. Add `?seed=7` to the address to get the same luck each time.
 
     stet run                          # serves it at http://127.0.0.1:8080
     stet prove --thorough
@@ -97,6 +97,8 @@ These are **only tested** too:
 - Each pot holds more of the women's colors than the last, until it has all twelve, and most of the ground is dyed within a round. A woman's farthest coin gets home to her within three weeks, still in her color. These depend on luck, and are tried on one to three seeds.
 - A woman lights each stall that has held her color, within five seconds of the market's time, and no other. A coin can be touched if and only if the spotlight shows it.
 - A picked woman comes into sight, in windows of three sizes, and no card covers a sign at 1280 × 800, even with four buttons. Those are measured in one browser, with its fonts. The row shows who's next at each frame of a round.
+- A tap acts on what it came down on, and a double click or tap on a button that goes away does what one press does. A test can't draw a frame between a tap and its click, as a slow phone does, so the tests bring up the card while the finger is down.
+- Nothing covers a card, a followed coin's ring is clear, and "About this market" opens at its title. Those are tried in the smallest windows and some others, in one browser, with its fonts.
 - The boats, the river, the weather and the glints don't jump or freeze at the end of an hour.
 - What the headlines and cards say, and that the picture has the earth, river, trees, stalls, women, porters, coins, a purchase, the dyed ground, the spotlight and a followed coin's ring in the right places.
 
@@ -108,8 +110,8 @@ It's all in site/src.
 
 - rules/ has the ledger, the rota and the tontine, in whole numbers, with their claims.
 - market/ moves the people and the coins, and draws nothing. Start with market.stet. Its main claims are there, and in money.stet, swarm.stet and circle.stet.
-- show.stet holds a market and how it's being watched. story.stet, portrait.stet and tale.stet put it into words, book.stet copies its history into lines, and sight.stet finds a clear place in the window for a picked woman's stall.
+- show.stet holds a market and how it's being watched. story.stet, portrait.stet and tale.stet put it into words, book.stet copies its history into lines, and sight.stet finds a clear place in the window for a picked woman's stall or a followed coin.
 - draw/ has the shaders. Start with scene.stet. There are no images.
-- page/ and app.stet have the views. The book's is page/notebook.stet.
+- page/ and app.stet have the views. The book's is page/notebook.stet, and page/presses.stet keeps each press to what it came down on.
 
 The page uses Stet's look, icons, dialog, tooltips, gestures, pagination and zoom buttons. It leaves out six parts that might seem to fit. `Zoomable` scales markup, where this canvas has to be drawn afresh at each zoom. extra/sortable moves a row past others, where a swap exchanges just two. extra/data_table has rows of cells to sort and filter, where the book's lines keep their order and have sentences running on under them. widgets/tabs would need a tab for every round, without end. Toasts would pile up at 10×, so there's one headline. And widgets/shortcuts would have only Escape to handle, since extra/gestures has the camera's keys. Of extra/gestures, `Taps` is left out too, because it times a double tap from lift to lift, and missed some that the browser counted.
