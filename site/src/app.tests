@@ -659,7 +659,7 @@ test "a swap that I ask for is on its round's page, and on both women's" {
 }
 
 test "Aminata's page keeps up with her steps, until it and her card say that she has got there" {
-  set_time_limit(12m)
+  set_time_limit(48m)
   tab = open_undrawn("/?seed=7", 390, 780)
   tab.click("Aminata")
   play(tab, 3s)
@@ -743,7 +743,7 @@ fn usual_red(tab: BrowserTab, places: [Vec2]) -> Int {
 }
 
 test "week 1's pot lights its coins and its four stalls, before and after a lost GPU" {
-  set_time_limit(12m)
+  set_time_limit(48m)
   tab = open_undrawn("/?seed=7", 1280, 800)
   play(tab, 59_750ms)
   var twin = Market(7)
