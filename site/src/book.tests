@@ -1,11 +1,11 @@
+import ./market/calendar { in_week, seconds_in_week }
 import ./market/women { name_of }
 import ./story { Bulletin, swap_told }
 
 const first_names = "Aminata, Fatoumata, Kadiatou, Oumou, Mariam, Djénéba, Awa, Rokia, Bintou, Assitan, Salimata, Nana"
 
-// The pot is filled 27 seconds into a week, taken at 32 and spent at 37.
-fn book_at(week: Int, seconds: Int, edit market: Market) -> Book {
-  market.advance((week - 1) * 44_000 + seconds * 1000 - market.now())
+fn book_at(week: Int, time: Duration, edit market: Market) -> Book {
+  market.advance(in_week(week, time) - market.now())
   Book.of(market)
 }
 
@@ -21,23 +21,23 @@ fn without_count(line: Line) -> Line {
 
 test "the first line is written as the pot is taken, and finished as it's spent" {
   var market = Market(7)
-  opening = book_at(1, 20, edit market)
+  opening = book_at(1, 20s, edit market)
   expect opening.rounds() == 1 and names(opening.lines) == first_names
   expect opening.lines.map(line => line.week) == [1, 2, 3, 4, 5, 6, 7, 8, 9, 10, 11, 12]
   expect opening.lines.all(line => line.pot is none)
   expect opening.foot(1) == "Each woman has put in 0 this round, and none has had her pot."
   expect opening.brass_told() == "30,000 coins are still brass."
 
-  full = book_at(1, 27, edit market)
+  full = book_at(1, 27s, edit market)
   expect full.foot(1) == "Each woman has put in 250 this round, and none has had her pot."
   expect (full.lines, full.brass) == (opening.lines, 30_000)
 
-  hers = book_at(1, 32, edit market)
+  hers = book_at(1, 32s, edit market)
   expect names(hers.lines) == first_names and hers.brass == 27_000
   expect taken(hers, 1) == TakenPot { mix: List.filled(12, 0) + [3000], coins: 3000, receipt: none }
   expect hers.foot(1) == "Each woman has put in 250 this round, and 1 has had her pot."
 
-  expect taken(book_at(1, 37, edit market), 1).receipt.map(purchase_told)
+  expect taken(book_at(1, 37s, edit market), 1).receipt.map(purchase_told)
     == "She buys a sewing machine, with 950 to the machine dealer, 800 to the carpenter and 650 to the weaver."
 }
 
@@ -67,37 +67,37 @@ test "swaps are written in order, under the pot that was next" {
 test "each of Aminata's three steps gets its week as she pays for it, and a fourth pot adds none" {
   set_time_limit(3m)
   var market = Market(7)
-  expect book_at(1, 20, edit market).pots_of(0).is_empty()
-  expect book_at(15, 0, edit market).steps_of(0) == [
+  expect book_at(1, 20s, edit market).pots_of(0).is_empty()
+  expect book_at(15, 0s, edit market).steps_of(0) == [
     Step { deed: "buys a sewing machine", paid_in_week: 1 },
     Step { deed: "buys a machine for her first apprentice", paid_in_week: 14 },
     Step { deed: "opens her tailoring school", paid_in_week: none },
   ]
-  expect book_at(25, 36, edit market).steps_of(0)[2].paid_in_week is none
+  expect book_at(25, 36s, edit market).steps_of(0)[2].paid_in_week is none
 
-  arrived = book_at(25, 37, edit market).steps_of(0)
+  arrived = book_at(25, 37s, edit market).steps_of(0)
   expect arrived.filter_map(step => step.paid_in_week) == [1, 14, 25]
-  later = book_at(37, 37, edit market)
+  later = book_at(37, 37s, edit market)
   expect later.steps_of(0) == arrived and later.pots_of(0).map(line => line.week) == [1, 14, 25, 37]
 }
 
 test "round 1 comes out even at its twelfth pot, and reads the same in week 100" {
   set_time_limit(5m)
   var market = Market(7)
-  expect book_at(12, 31, edit market).foot(1)
+  expect book_at(12, 31s, edit market).foot(1)
     == "Each woman has put in 3,000 this round, and 11 have had their pots."
 
-  ended = book_at(12, 32, edit market)
+  ended = book_at(12, 32s, edit market)
   expect names(ended.lines)
     == "Aminata, Fatoumata, Djénéba, Oumou, Mariam, Kadiatou, Awa, Nana, Bintou, Assitan, Salimata, Rokia"
   expect ended.swaps.map(entry => entry.swap().week) == [3, 8]
   expect ended.foot(1) == "Round 1 came out even: each woman put in 3,000 and took 3,000."
 
-  begun = book_at(13, 0, edit market)
+  begun = book_at(13, 0s, edit market)
   expect begun.rounds() == 2 and names(begun.lines_in(2)) == first_names
   expect begun.foot(2) == "Each woman has put in 0 this round, and none has had her pot."
 
-  last = book_at(100, 37, edit market)
+  last = book_at(100, 37s, edit market)
   expect last.rounds() == 9 and last.foot(1) == ended.foot(1)
   expect last.lines_in(1).map(without_count) == begun.lines_in(1).map(without_count)
   expect last.swaps.filter(entry => entry.swap().week <= 12) == ended.swaps
@@ -118,10 +118,12 @@ test "the book agrees with an onlooker at each second of two rounds, whoever swa
   var market = Market(each(1, 7)), kept = Book {}, previous = ""
   var swaps = List<(Int, Text)>(), takers = List<Text>(), bought = List<Text>()
   var weeks = List.filled(30_000, 0)
-  for second in 1..=25 * 44 {
+  for second in 1..=25 * seconds_in_week {
     in_calabash = copy market.money.tontine.ledger.purses[0]
     market.advance(1000)
-    if second % 44 is 3 | 29 | 34 and second % 3 == 0 { market.ask_for_swap(second / 7 % 12) }
+    if second % seconds_in_week is 3 | 29 | 34 and second % 3 == 0 {
+      market.ask_for_swap(second / 7 % 12)
+    }
 
     told = Bulletin.of(market).headline
     if told != previous {
@@ -135,19 +137,19 @@ test "the book agrees with an onlooker at each second of two rounds, whoever swa
 
     previous = told
     if kept.edition != edition_of(market) { kept = Book.of(market) }
-    expect kept == Book.of(market) and kept.rounds() == second / (12 * 44) + 1
+    expect kept == Book.of(market) and kept.rounds() == second / (12 * seconds_in_week) + 1
     expect kept.swaps.map(entry => (entry.swap().week, swap_told(entry))) == swaps
     expect names(kept.lines.filter(line => line.pot is not none)) == takers.join(", ")
     expect kept.lines.filter_map(
       line => line.pot?.receipt.map(receipt => "{name_of(line.member)} {receipt.deed}")
     ) == bought
-    if second % 44 is 31 | 32 {
+    if second % seconds_in_week is 31 | 32 {
       expect [kept.brass] + kept.lines.filter_map(line => line.pot?.coins)
         == List.filled_by(takers.size + 1, week => weeks.count(own => own == week))
     }
 
     // A coin's trail begins with the pot and her bowl, and a seller may have passed it on already.
-    if second % 44 == 37 and taken(kept, takers.size).receipt is some(receipt) {
+    if second % seconds_in_week == 37 and taken(kept, takers.size).receipt is some(receipt) {
       payees = market.money.swarm.specks
         .filter(speck => speck.origin == takers.size)
         .map(speck => market.money.trails[speck.coin].stops.get(2)?.holder else speck.holder)
@@ -194,21 +196,21 @@ test "a swap can be taken back while the pot is full, and then the friend takes 
   expect market.money.tontine.ledger.purses == purses and market.money.balance(0) == 3000
   expect market.money.tontine.paid_in == List.filled(12, 250)
 
-  expect names(book_at(1, 32, edit market).lines) == first_names
+  expect names(book_at(1, 32s, edit market).lines) == first_names
   expect Bulletin.of(market).headline == "Aminata takes the pot, and all 3,000 coins turn red."
   expect purses[0].all(coin => market.money.tontine.dyes[coin] == 0)
-  expect taken(book_at(1, 37, edit market), 1).receipt?.deed == "buys a sewing machine"
+  expect taken(book_at(1, 37s, edit market), 1).receipt?.deed == "buys a sewing machine"
 }
 
 test "once the friends' own swap is taken back, nobody else swaps that week" {
   set_time_limit(2m)
   var market = Market(7)
-  expect names(book_at(3, 11, edit market).lines[2..3]) == "Djénéba"
+  expect names(book_at(3, 11s, edit market).lines[2..3]) == "Djénéba"
   take_back_on_card_of(2, edit market)
   told = "Djénéba has found another way, so Kadiatou has her turn back."
   expect Bulletin.of(market).headline == told
 
-  book = book_at(3, 43, edit market)
+  book = book_at(3, 43s, edit market)
   expect names(book.lines) == first_names and taken(book, 3).receipt?.buyer == 2
   expect book.swaps == book.swaps_under(3)
   expect book.swaps.map(swap_told)
@@ -218,11 +220,11 @@ test "once the friends' own swap is taken back, nobody else swaps that week" {
 test "a swap that's taken back in time leaves the friends' own swap and the luck as they were" {
   set_time_limit(2m)
   var market = Market(7)
-  market.advance(2 * 44_000)
+  market.advance(in_week(3))
   market.ask_for_swap(11)
   take_back_on_card_of(11, edit market)
 
-  book = book_at(14, 32, edit market)
+  book = book_at(14, 32s, edit market)
   expect book.swaps_under(3).map(swap_told)[2..]
     == ["Djénéba has a naming feast to cook for, so Kadiatou swaps turns with her."]
   expect names(book.lines[2..3]) == "Djénéba"
@@ -234,9 +236,9 @@ test "a swap that's taken back in time leaves the friends' own swap and the luck
 test "the friends don't swap by themselves while one of the week's swaps is left" {
   set_time_limit(2m)
   var market = Market(7)
-  market.advance(2 * 44_000)
+  market.advance(in_week(3))
   for asker in [11, 6] { market.ask_for_swap(asker) }
   take_back_on_card_of(6, edit market)
-  book = book_at(3, 32, edit market)
+  book = book_at(3, 32s, edit market)
   expect book.swaps.size == 3 and names(book.lines[2..3]) == "Nana"
 }

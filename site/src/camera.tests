@@ -1,4 +1,4 @@
-const window = vec2(1158, 762)
+import ./helpers { window }
 
 test "a pinch keeps the same place under the fingers" {
   var camera = Camera(window)

@@ -1,3 +1,5 @@
+import ./market/calendar { in_week, seconds_in_week, week_length }
+
 test "a woman who's waiting has a plan, and may swap with whoever is next" {
   var market = Market(1)
   market.advance(37_000)
@@ -27,18 +29,21 @@ test "a pot starts at four stalls, and turns up weeks later in her friends' hand
     can_take_back: none,
   }
 
-  market.advance(3 * 44_000)
+  market.advance(3 * week_length)
   expect Portrait.of(0, market).reach is some(told) and not told.ends_with("Her friends hold 0.")
 }
 
 test "Aminata's card names her next purchase until she pays for it, and then that she has got there" {
   set_time_limit(2m)
   var market = Market(7), changes = List<(Int, Int, Text)>()
-  for second in 1..=37 * 44 {
+  for second in 1..=37 * seconds_in_week {
     market.advance(1000)
     told = Portrait.of(0, market).plan
-    if changes.last()?.2 != told { changes.push((second / 44 + 1, second % 44, told)) }
-    if second == 13 * 44 + 32 {
+    if changes.last()?.2 != told {
+      changes.push((second / seconds_in_week + 1, second % seconds_in_week, told))
+    }
+
+    if second == in_week(14, 32s) / 1000 {
       expect Portrait.of(0, market).reach is some(words) and words.contains("is on 3,776 coins")
     }
   }

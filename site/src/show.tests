@@ -1,8 +1,6 @@
 import shading { vec2 }
-import ./helpers { tap }
+import ./helpers { tap, window }
 import ./sight { Area }
-
-const window = vec2(1158, 762)
 
 test "touching a woman or her stall picks her, and touching her again or the river lets go" {
   var show = Show(1, window)

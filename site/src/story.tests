@@ -1,3 +1,4 @@
+import ./market/calendar { in_week, seconds_in_week, week_length }
 import ./portrait { Portrait }
 
 test "the headlines tell the first week as it happens" {
@@ -23,7 +24,7 @@ test "the headlines tell the first week as it happens" {
 test "the thirteenth week begins a new round, and only the latest twelve pots are listed" {
   set_time_limit(2m)
   var market = Market(1)
-  market.advance(12 * 44_000 - 1)
+  market.advance(in_week(13) - 1)
   expect dateline(market) == "Week 12 · Round 1 · Cool season"
   market.advance(28_000)
   bulletin = Bulletin.of(market)
@@ -35,7 +36,7 @@ test "the thirteenth week begins a new round, and only the latest twelve pots ar
 test "as Rokia takes the twelfth pot it's still round 1, and all twelve have had theirs" {
   set_time_limit(2m)
   var market = Market(7)
-  market.advance(11 * 44_000 + 32_000)
+  market.advance(in_week(12, 32s))
   bulletin = Bulletin.of(market)
   expect bulletin.headline == "Rokia takes the pot, and all 3,000 coins turn lime."
   expect bulletin.dateline == "Week 12 · Round 1 · Cool season"
@@ -56,7 +57,7 @@ test "as Rokia takes the twelfth pot it's still round 1, and all twelve have had
 test "the dateline, the turns, the headlines and the cards agree at each second of two rounds" {
   set_time_limit(3m)
   var market = Market(7), pots_had = List.filled(12, 0), previous = ""
-  for second in 1..=24 * 44 {
+  for second in 1..=24 * seconds_in_week {
     market.advance(1000)
     bulletin = Bulletin.of(market)
     for member in 0..12 {
@@ -66,7 +67,7 @@ test "the dateline, the turns, the headlines and the cards agree at each second 
       }
     }
 
-    round = second / (12 * 44) + 1
+    round = second / (12 * seconds_in_week) + 1
     expect bulletin.dateline.contains("· Round {round} ·")
     for turn in bulletin.turns {
       expect pots_had[turn.member] == (if turn.standing == :served { round } else { round - 1 })
@@ -93,7 +94,7 @@ test "Nana's swap with Aminata lasts to the end of the twelfth week, and no long
   expect Portrait.of(0, market).turn
     == "She has put in 250 and taken 0. Her turn comes after 10 more pots."
 
-  market.advance(11 * 44_000 - 1)
+  market.advance(11 * week_length - 1)
   order = Bulletin.of(market).turns.map(turn => turn.member)
   expect order[0] == 11
   for pause in [1, 11_999] {
@@ -134,22 +135,25 @@ test "a woman gives her three needs in turn, and each swap is kept in its headli
 test "a round that came out even is the headline as the next begins, until there's other news" {
   set_time_limit(2m)
   var market = Market(7), spells = List<(Int, Text, Text)>(), previous = ""
-  for second in 1..=25 * 44 {
+  for second in 1..=25 * seconds_in_week {
     market.advance(1000)
     told = headline(market)
     if told != previous and previous.contains("even:") { spells.push((second, previous, told)) }
-    if told != previous and told.contains("even:") { expect second == (spells.size + 1) * 12 * 44 }
+    if told != previous and told.contains("even:") {
+      expect second == (spells.size + 1) * 12 * seconds_in_week
+    }
+
     previous = told
   }
 
   expect spells == [
     (
-      12 * 44 + 11,
+      12 * seconds_in_week + 11,
       "Round 1 came out even: each woman put in 3,000 and took 3,000.",
       "Fatoumata's mangoes have ripened early, so Aminata swaps turns with her.",
     ),
     (
-      24 * 44 + 16,
+      24 * seconds_in_week + 16,
       "Round 2 came out even: each woman put in 3,000 and took 3,000.",
       "The twelve carry their shares to the shade. It's Aminata's week for the pot.",
     ),

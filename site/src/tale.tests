@@ -1,5 +1,6 @@
 import shading { vec2 }
 import ./helpers { tap }
+import ./market/calendar { week_length }
 import ./market/market { Market }
 import ./show { Show }
 
@@ -55,19 +56,19 @@ fn goes_on_saying(words: Str, coin: Coin, milliseconds: Size, edit market: Marke
 test "Fatoumata's farthest coin stays home for twelve weeks, and leaves once it's let go" {
   set_time_limit(3m)
   var market = Market(7)
-  market.advance(12 * 44_000)
+  market.advance(12 * week_length)
   coin = market.farthest_coin(1) else panic("she has had a pot")
   market.follow(coin)
-  expect not goes_on_saying("It's on its way home", coin, 3 * 44_000, edit market)
+  expect not goes_on_saying("It's on its way home", coin, 3 * week_length, edit market)
 
   for _ in 0..12 {
     paid = copy market.money.tontine.paid_in[1]
-    expect goes_on_saying("It's home with Fatoumata", coin, 44_000, edit market)
+    expect goes_on_saying("It's home with Fatoumata", coin, week_length, edit market)
     expect market.money.tontine.paid_in[1] == paid + 250
   }
 
   market.follow(none)
-  expect not goes_on_saying("It's home", coin, 12 * 44_000, edit market)
+  expect not goes_on_saying("It's home", coin, 12 * week_length, edit market)
 }
 
 test "a brass coin that's followed into the pot stays with its taker, who pays her sellers in full" {
@@ -80,7 +81,7 @@ test "a brass coin that's followed into the pot stays with its taker, who pays h
   expect goes_on_saying("It's home with Aminata", coin, 5100, edit market)
   sellers: List<Stall> = [:machines, :carpenter, :weaver]
   expect sellers.map(stall => market.money.mix_of(stall.purse())[0]) == [950, 800, 650]
-  expect goes_on_saying("It's home with Aminata", coin, 44_000, edit market)
+  expect goes_on_saying("It's home with Aminata", coin, week_length, edit market)
 }
 
 test "a coin that's touched in Aminata's own share goes through the pot, and stays with Fatoumata" {
@@ -99,5 +100,5 @@ test "a coin that's touched in Aminata's own share goes through the pot, and sta
   warning = "It's in Aminata's share, so it's going back to the pot."
   expect goes_on_saying(warning, coin, 2900, edit market)
   expect goes_on_saying("It's in the pot", coin, 5000, edit market)
-  expect goes_on_saying("It's home with Fatoumata", coin, 2 * 44_000, edit market)
+  expect goes_on_saying("It's home with Fatoumata", coin, 2 * week_length, edit market)
 }

@@ -1,7 +1,6 @@
 import shading { Vec2 }
+import ../helpers { window }
 import ../show { Show }
-
-const window = vec2(1158, 762)
 
 fn places(show: Show) -> List<Vec2> {
   var sketch = Sketch()

@@ -1,9 +1,7 @@
 import shading { Rgb, Vec2, vec2 }
-import ../helpers { tap }
+import ../helpers { tap, window }
 import ../rules/rota { Member }
 import ../show { Command, Pace }
-
-const window = vec2(1158, 762)
 
 // One frame, in the order in which page/stage.stet plays it.
 fn play_frame(edit show: Show, edit scene: Scene, milliseconds: Size) {

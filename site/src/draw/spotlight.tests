@@ -1,9 +1,8 @@
 import shading { vec2, white }
-import ../helpers { tap }
+import ../helpers { tap, window }
+import ../market/calendar { in_week }
 import ../market/speck { Speck }
 import ../show { Command }
-
-const window = vec2(1158, 762)
 
 // By now Aminata and Fatoumata have spent their pots, and the others are waiting.
 test "whatever has been picked, a coin can be touched if and only if the spotlight shows it" {
@@ -65,7 +64,7 @@ fn lit_stalls(light: Spotlight) -> List<Stall> {
 test "week 1 lights its own 776 coins and four stalls, and week 14's red coins can't be touched" {
   set_time_limit(3m)
   var show = Show(7, window)
-  show.advance(14 * 44_000 - 20_000, window)
+  show.advance(in_week(15) - show.market.now(), window)
   light = choose(1, edit show)
   lit = lit_coins(light, show)
   expect lit.size == 776 and lit.all(speck => speck.origin == 1)
@@ -97,7 +96,7 @@ test "a chosen pot lights her sellers once she has paid them, and loses coins to
 test "in week 100, week 1's pot lights no coin and week 9's lights one" {
   set_time_limit(5m)
   var show = Show(7, window)
-  show.advance(99 * 44_000 + 17_000, window)
+  show.advance(in_week(100, 37s) - show.market.now(), window)
   expect lit_coins(choose(1, edit show), show).is_empty() and show.focus == :pot(1)
   expect lit_coins(choose(9, edit show), show).size == 1
 }

@@ -1,14 +1,18 @@
 import ../rules/ledger { purse_count }
 import ../rules/rota { first_order }
+import ./calendar { in_week }
+
+// The rice seller has all the coins.
+fn empty_mats() -> Money { Money(1, List.filled(purse_count, Size(0))) }
 
 test "a member with an empty mat still brings a whole share" {
-  var money = Money(1, List.filled(purse_count, Size(0)))
+  var money = empty_mats()
   count_out_share(3, none, edit money)
   expect money.balance(bowl(3)) == 250
 }
 
 test "a friend who has the fullest mat doesn't pay toward a thin share" {
-  var money = Money(1, List.filled(purse_count, Size(0)))
+  var money = empty_mats()
   money.pay(Stall.rice.purse(), Stall.spices.purse(), 16_000, :nudge)
   count_out_share(0, none, edit money)
   expect money.balance(Stall.spices.purse()) == 16_000 and money.balance(bowl(0)) == 250
@@ -16,7 +20,7 @@ test "a friend who has the fullest mat doesn't pay toward a thin share" {
 
 // Aminata has the first pot in her bowl, and the rice seller has all the other coins.
 fn after_first_pot() -> Money {
-  var money = Money(1, List.filled(purse_count, Size(0)))
+  var money = empty_mats()
   for member in 0..member_count { count_out_share(member, none, edit money) }
   _ = money.fill_pot()
   money.award_pot()
@@ -57,8 +61,8 @@ test "she leaves her own followed coin on her mat, and sells stock if she's shor
 }
 
 test "a need in the third week brings one turn forward, and puts one back" {
-  var money = Money(1, List.filled(purse_count, Size(0))), circle = Circle(), rng = random.new(1)
-  money.now = 2 * 44_000 + 11_000
+  var money = empty_mats(), circle = Circle(), rng = random.new(1)
+  money.now = in_week(3, 11s)
   circle.step(edit money, none, edit rng)
   made = circle.fresh_swap(money) else panic("nobody swapped")
   expect made.friend == 0 and money.tontine.rota.next() == made.asker
@@ -87,7 +91,7 @@ fn take_a_pot(edit money: Money) {
 }
 
 test "a swap can't be taken back while a third woman has one of its weeks" {
-  var money = Money(1, List.filled(purse_count, Size(0))), circle = Circle()
+  var money = empty_mats(), circle = Circle()
   for asker in [11, 6] { circle.ask_for_swap(asker, edit money) }
   expect offers(circle, money) == [(6, 6), (11, 6)]
   circle.take_back_swap(circle.swaps[0].swap(), edit money)
@@ -100,7 +104,7 @@ test "a swap can't be taken back while a third woman has one of its weeks" {
 }
 
 test "a swap can be taken back once later ones have left its two women where it did" {
-  var money = Money(1, List.filled(purse_count, Size(0))), circle = Circle()
+  var money = empty_mats(), circle = Circle()
   for asker in [11, 6, 11] { circle.ask_for_swap(asker, edit money) }
   expect offers(circle, money) == [(0, 11), (6, 11), (11, 11)]
   take_back_on_card_of(0, edit circle, edit money)
@@ -109,7 +113,7 @@ test "a swap can be taken back once later ones have left its two women where it 
 
 test "a swap can't be taken back once its pot is taken, even by a third woman or a round later" {
   set_time_limit(2m)
-  var money = Money(1, List.filled(purse_count, Size(0))), circle = Circle()
+  var money = empty_mats(), circle = Circle()
   for asker in [11, 6][..each(1, 2)] { circle.ask_for_swap(asker, edit money) }
   for _ in 0..13 {
     take_a_pot(edit money)
@@ -120,7 +124,7 @@ test "a swap can't be taken back once its pot is taken, even by a third woman or
 }
 
 test "a second request to take back a swap does nothing, even if the two have swapped again" {
-  var money = Money(1, List.filled(purse_count, Size(0))), circle = Circle()
+  var money = empty_mats(), circle = Circle()
   circle.ask_for_swap(11, edit money)
   first = circle.swaps[0].swap()
   for _ in 0..2 { circle.take_back_swap(first, edit money) }
@@ -140,7 +144,7 @@ data Memory { pair: List<Member>, before: List<Member>, is_taken_back: Bool = fa
 // places, and allows that if it moves them and leaves everyone with one place.
 test "the offers and the order match a plain model" (wishes: List<Wish>) {
   set_time_limit(3m)
-  var money = Money(1, List.filled(purse_count, Size(0))), circle = Circle()
+  var money = empty_mats(), circle = Circle()
   var order = copy first_order, memories = List<Memory>()
   for wish in [Wish.ask(1), :ask(2), :ask(1)] + wishes {
     match wish {

@@ -1,5 +1,5 @@
 import ../rules/ledger { coin_count }
-import ./calendar { week_length }
+import ./calendar { in_week, week_length }
 
 test "the same things happen at any frame rate" {
   var smooth = Market(5), jerky = Market(5)
@@ -91,7 +91,7 @@ test "over two rounds with swaps, each woman has a pot in each, and the pots gro
 test "week 14's pot takes coins from every earlier one, but only as Aminata takes it" {
   set_time_limit(2m)
   var market = Market(7)
-  market.advance(13 * week_length + 31_900)
+  market.advance(in_week(14, 31.9s))
   expect market.money.tontine.is_pot_full and market.money.tontine.tally()[..2] == [7349, 868]
   market.advance(100)
   expect market.money.tontine.tally()
