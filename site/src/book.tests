@@ -81,6 +81,30 @@ test "each of Aminata's three steps gets its week as she pays for it, and a four
   expect later.steps_of(0) == arrived and later.pots_of(0).map(line => line.week) == [1, 14, 25, 37]
 }
 
+test "once Aminata has got there she restocks, from the sellers of each of her steps in turn" {
+  set_time_limit(3m)
+  var market = Market(7)
+  expect taken(book_at(37, 37s, edit market), 37).receipt.map(purchase_told)
+    == "She restocks, and keeps up all that she has built, with 950 to the machine dealer, 800 to the carpenter and 650 to the weaver."
+  expect Bulletin.of(market).headline
+    == "Aminata restocks, and keeps up all that she has built. Her coins go to the machine dealer, the carpenter and the weaver."
+
+  expect taken(book_at(49, 37s, edit market), 49).receipt.map(purchase_told)
+    == "She restocks, and keeps up all that she has built, with 950 to the machine dealer, 800 to the bead seller and 650 to the mechanic."
+  expect Bulletin.of(market).headline
+    == "Aminata restocks, and keeps up all that she has built. Her coins go to the machine dealer, the bead seller and the mechanic."
+}
+
+test "the last brass coin lasts from week 100 until week 114's pot is taken" {
+  set_time_limit(5m)
+  var market = Market(7)
+  for week in 100..=114 {
+    expect book_at(week, 31.9s, edit market).brass_told() == "1 coin is still brass."
+  }
+
+  expect book_at(114, 32s, edit market).brass_told() == "No coins are still brass."
+}
+
 test "round 1 comes out even at its twelfth pot, and reads the same in week 100" {
   set_time_limit(5m)
   var market = Market(7)

@@ -21,6 +21,30 @@ test "the headlines tell the first week as it happens" {
   expect turns[..3] == [(1, :served), (0, :next), (2, :waiting)]
 }
 
+test "the seasons come round every ten weeks, and the rounds every twelve" {
+  set_time_limit(2m)
+  var market = Market(7), datelines = List<Text>()
+  for week in 3..=14 {
+    market.advance(in_week(week) - market.now())
+    datelines.push(Bulletin.of(market).dateline)
+  }
+
+  expect datelines == [
+    "Week 3 · Round 1 · Cool season",
+    "Week 4 · Round 1 · Harmattan",
+    "Week 5 · Round 1 · Harmattan",
+    "Week 6 · Round 1 · Hot season",
+    "Week 7 · Round 1 · Hot season",
+    "Week 8 · Round 1 · The rains",
+    "Week 9 · Round 1 · The rains",
+    "Week 10 · Round 1 · The rains",
+    "Week 11 · Round 1 · Cool season",
+    "Week 12 · Round 1 · Cool season",
+    "Week 13 · Round 2 · Cool season",
+    "Week 14 · Round 2 · Harmattan",
+  ]
+}
+
 test "the thirteenth week begins a new round, and only the latest twelve pots are listed" {
   set_time_limit(2m)
   var market = Market(1)
