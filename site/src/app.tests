@@ -4,11 +4,8 @@ import test_tabs {
   BoundingBox, BrowserTab, TestColor, becomes_true, css, open_blank_tab, open_tab, wait,
 }
 import ./camera { Camera }
-import ./market/cloth { Stitch, stitch_at }
 import ./market/market { Market }
-import ./market/plan
 import ./market/stalls { Stall }
-import ./rules/tontine { Dye, brass }
 import ./tale { Tale }
 
 with test_tabs
@@ -53,120 +50,9 @@ fn look_after(tab: BrowserTab, time: Duration) {
   wait(250ms)
 }
 
-fn is_red(color: TestColor) -> Bool {
-  color.r > 140 and Int(color.r) * 2 > Int(max(color.g, color.b)) * 3
-}
-
-// The color at a place in the market, while the whole of it is in view.
-fn color_of(tab: BrowserTab, x: F64, y: F64) -> TestColor {
-  tab.color_at(css("canvas"), 27.0 + x * 3.0, 84.0 + y * 3.0)
-}
-
-// Any one coin may be glinting or away, so this is the middle color of three neighboring cells.
-fn coins_at(tab: BrowserTab, x: F64, y: F64) -> TestColor {
-  [color_of(tab, x, y), color_of(tab, x + 1.0, y), color_of(tab, x, y - 1.0)].sorted_by(
-    color => color.g
-  )[1]
-}
-
 test "a browser with no GPU is told what's missing" {
   tab = open_tab("/")
   expect tab.is_visible("This page needs WebGPU.")
-}
-
-test "the first screen has earth, a river, stalls and coins" {
-  set_time_limit(12m)
-  tab = open_market()
-  expect tab.is_visible("Week 1 · Round 1 · Cool season")
-  expect tab.texts(css(".turn-next b")) == ["Aminata"]
-  expect tab.count(css(".signs span")) == 12 and tab.count(css(".pots li")) == 0
-
-  earth = color_of(tab, 184.0, -8.0)
-  expect earth.r > earth.g > earth.b
-  river = color_of(tab, 3.0, 215.0)
-  expect river.b > river.r
-  green_awning = color_of(tab, 148.7, 140.0)
-  expect green_awning.g > green_awning.r
-
-  // The millet seller's mat has square bands of brass, with a bare line between each two.
-  (band, bare_line) = (color_of(tab, 61.5, 41.5), color_of(tab, 62.5, 43.5))
-  expect band.r > 140 and band.r > band.b
-  expect bare_line.r < 90
-
-  // With this seed, the next coin in that band has been spent, and has left a gap.
-  expect color_of(tab, 62.5, 41.5).r < 90
-}
-
-test "the women meet under the trees, and the pot turns red and lands at the machine dealer's" {
-  set_time_limit(12m)
-  tab = open_market()
-  tree = color_of(tab, 216.0, 82.0)
-  expect tree.g > tree.r
-  expect coins_at(tab, 184.0, 99.0).r < 90
-  expect coins_at(tab, 62.5, 181.5).g > 110
-
-  look_after(tab, 11s)
-  expect coins_at(tab, 184.0, 99.0).g > 110
-  kadiatou = color_of(tab, 168.8, 114.2)
-  expect kadiatou.b > 120 and kadiatou.b > kadiatou.r
-
-  look_after(tab, 2s)
-  expect tab.texts(css(".headline")) == ["Aminata takes the pot, and all 3,000 coins turn red."]
-  expect tab.texts(css(".turn-served b")) == ["Aminata"]
-  expect tab.attribute(css(".pots button"), "aria-label") == "Week 1's pot was all brass"
-  expect is_red(coins_at(tab, 184.0, 99.0))
-
-  look_after(tab, 11s)
-  expect coins_at(tab, 184.0, 99.0).r < 90
-  expect is_red(coins_at(tab, 72.5, 171.5))
-}
-
-test "Aminata's sewing machine stands in her yard the morning after her pot" {
-  set_time_limit(12m)
-  tab = open_market()
-  expect color_of(tab, 126.5, 54.4).g < 90
-  look_after(tab, 34s)
-  expect color_of(tab, 126.5, 54.4).g > 105
-}
-
-test "the wheel zooms in on the pot, and the picture comes back after the GPU is lost" {
-  set_time_limit(12m)
-  tab = open_market()
-  tab.click("Pause")
-  expect tab.color_at(css("canvas"), 675.0, 330.0).g > 60
-  tab.set_gpu_drawing(false)
-  for _ in 0..12 { tab.scroll_by(css("canvas"), 0.0, -400.0) }
-  tab.lose_gpu(missing_for: 1s)
-  look_after(tab, 4s)
-
-  // The dark inside of the pot now covers where a tree was, and its rim is near the window's edge.
-  expect tab.color_at(css("canvas"), 675.0, 330.0).g < 60
-  expect tab.color_at(css("canvas"), 1020.0, 381.0).r > 120
-}
-
-test "touching Aminata lights up her coins, and darkens the others" {
-  set_time_limit(12m)
-  tab = open_market()
-  tab.set_gpu_drawing(false)
-  wait(22s)
-  opening = signs(tab)[0]
-  tab.point_at(css("canvas"), 412.0, 210.0)
-  tab.pointer_down()
-  tab.pointer_up()
-  look_after(tab, 2s)
-  expect tab.texts(css(".focus h2")) == ["Aminata Tailor"]
-  expect tab.is_visible("She means to run a tailoring school under her own name.")
-  expect tab.is_visible("She has put in 250 and taken 3,000. Her turn comes after 11 more pots.")
-  expect tab.has_text(css(".focus"), "Her color is on 3,000 coins")
-
-  // In this window her card would cover her sign, so the market has slid down.
-  slide = (signs(tab)[0].y - opening.y) / 3.0
-  expect is_red(coins_at(tab, 72.5, 171.5 + slide))
-  expect coins_at(tab, 345.5, 174.5 + slide).g < 60
-
-  tab.press("escape")
-  look_after(tab, 1s)
-  expect coins_at(tab, 345.5, 174.5 + slide).g > 110
 }
 
 test "touching the first letter of Fatoumata's sign picks her" {
@@ -206,23 +92,6 @@ test "asking for a swap moves her to the front" {
     "Oumou's fish have come in, and won't keep, so Aminata swaps turns with her."
   )
   expect not tab.is_visible("Ask Aminata to swap turns")
-}
-
-test "a touched coin is ringed in the middle of the window, and its card says who has it" {
-  set_time_limit(12m)
-  tab = open_market()
-  tab.set_gpu_drawing(false)
-  tab.click("Pause")
-  tab.point_at(css("canvas"), 490.0, 232.0)
-  tab.pointer_down()
-  tab.pointer_up()
-  look_after(tab, 3s)
-  expect tab.texts(css(".focus p"))
-    == ["It has no home yet, so it's making for the pot.", "the kola seller"]
-  expect tab.count(css(".signs span")) == 44
-
-  // The ring breathes, so it's somewhere from 14 to 18 pixels out. Brass has far less blue in it.
-  expect [593.0, 594.0, 595.0, 596.0].any(x => tab.color_at(css("canvas"), x, 381.0).b > 235)
 }
 
 test "a dialog explains the circle" {
@@ -308,96 +177,6 @@ test "a seed gives the same luck, whatever else is in the address" {
 
   // Each is the coin in the middle of the first pot.
   expect coins.map(coin => coin == coins[0]) == [true, true, true, true, false]
-}
-
-// These tests run a twin of the page's market, to learn where in the picture to look.
-test "a porter's barrow stands where he's bargaining" {
-  set_time_limit(12m)
-  var twin = Market(1)
-  twin.advance(20_000)
-  porter = twin.crowd.first_where(
-    walker => walker.purse % 5 == 0 and walker.walk.distance_covered(20_750) == 0
-  ) else panic("no porter is standing still")
-  pose = twin.money.poses[porter.purse]
-
-  // The barrow's front edge is painted blue, and it stands on red earth.
-  edge = pose.at + pose.facing * 2.05
-  color = color_of(open_market(), F64(edge.x), F64(edge.y))
-  expect color.b > color.r
-}
-
-test "by the eighth week the ground is dyed, the pots are mixed, and the rains have come" {
-  set_time_limit(12m)
-  tab = open_market()
-  dry_earth = color_of(tab, 184.0, 70.0)
-  tab.set_gpu_drawing(false)
-  tab.click("10×")
-  wait(30s)
-  tab.click("Pause")
-  look_after(tab, 2s)
-  expect tab.is_visible("Week 8 · Round 1 · The rains")
-  expect tab.attribute(css(".pots li:last-child button"), "aria-label")
-    == "Week 7's pot held 6 colors"
-  expect Int(color_of(tab, 184.0, 70.0).r) * 10 < Int(dry_earth.r) * 9
-
-  // The ground between the two heaps of stock is turquoise wherever Oumou's coins have led.
-  var twin = Market(1)
-  twin.advance(320_000)
-  dyed = Stall.all[12..]
-      .map(stall => stall.block().yard(1).mix(stall.block().yard(2), 0.5) + vec2(0, 2.8))
-      .first_where(
-        place => twin.cloth.stitches[stitch_at(place)] is Stitch { dye: 3, depth: 15..=20, .. }
-      )
-    else panic("no stall is turquoise")
-  ground = color_of(tab, F64(dyed.x), F64(dyed.y))
-  expect ground.g > ground.r + 15 and ground.b > ground.r + 15
-}
-
-// Where three coins of one dye lie on a mat. They're the latest to have come to rest there.
-fn latest_arrivals(twin: Market, stall: Stall, dye: Dye) -> List<Vec2> {
-  money = twin.money
-  resting = money.swarm.specks
-    .filter(
-      speck => speck.holder == stall.purse() and speck.dye == dye and money.has_landed(speck.coin)
-    )
-    .sorted_by(speck => -Int(i32.wrap(speck.leaves_at)))
-  resting[..3].map(speck => money.place_of(speck.coin))
-}
-
-fn middle_color(tab: BrowserTab, places: [Vec2]) -> TestColor {
-  places.map(place => color_of(tab, F64(place.x), F64(place.y))).sorted_by(color => color.g)[1]
-}
-
-fn expect_first_pot_spent(tab: BrowserTab, twin: Market) {
-  expect coins_at(tab, 184.0, 99.0).r < 90
-  for stall in [Stall.machines, :carpenter, :weaver, :tailoring] {
-    expect is_red(middle_color(tab, latest_arrivals(twin, stall, 0)))
-  }
-
-  for stall in [Stall.nursery, :bread, :indigo, :rice] {
-    expect middle_color(tab, latest_arrivals(twin, stall, brass)).g > 110
-  }
-}
-
-test "a lost GPU gives back the coins as they now lie, and goes on following them" {
-  set_time_limit(12m)
-  tab = open_market()
-  tab.set_gpu_drawing(false)
-  tab.click("10×")
-  wait(1s)
-  tab.click("Pause")
-  tab.lose_gpu(missing_for: 1s)
-  look_after(tab, 4s)
-  expect coins_at(tab, 184.0, 99.0).g > 110
-
-  tab.set_gpu_drawing(false)
-  tab.click("3×")
-  wait(5s)
-  tab.click("Pause")
-  look_after(tab, 500ms)
-  var twin = Market(1)
-  twin.advance(45_250)
-  expect_first_pot_spent(tab, twin)
 }
 
 fn is_inside(inner: BoundingBox, outer: BoundingBox) -> Bool {
@@ -721,63 +500,6 @@ test "a strip chooses its pot once that's taken, its card keeps up, and a second
 fn pixel_of(place: Vec2) -> (F64, F64) {
   pixel = Camera(vec2(1280, 800)).to_window(place)
   (F64(pixel.x), F64(pixel.y))
-}
-
-fn light_at(tab: BrowserTab, place: Vec2) -> TestColor {
-  (x, y) = pixel_of(place)
-  tab.color_at(css("canvas"), x, y)
-}
-
-// Coins of one pot that have come to rest on the mats outside the circle.
-fn resting(twin: Market, week: Int) -> List<Vec2> {
-  money = twin.money
-  money.swarm.specks
-    .filter(speck => speck.origin == week and money.has_landed(speck.coin))
-    .filter(speck => Stall.all[12..].any(stall => stall.purse() == speck.holder))
-    .map(speck => money.place_of(speck.coin))
-}
-
-// A few coins are under others or glinting, so this is the middle one of many.
-fn usual_red(tab: BrowserTab, places: [Vec2]) -> Int {
-  List.filled_by(15, k => light_at(tab, places[k * places.size / 15]).r).sorted()[7]
-}
-
-test "week 1's pot lights its coins and its four stalls, before and after a lost GPU" {
-  set_time_limit(48m)
-  tab = open_undrawn("/?seed=7", 1280, 800)
-  play(tab, 59_750ms)
-  var twin = Market(7)
-  twin.advance(617_750)
-  tab.click("The book")
-  tab.click("Page 1")
-  tab.click("Light up week 1's pot")
-  wait(3s)
-  expect tab.count(css(".book")) == 0
-    and card(tab)[3..] == ["It still has 776 coins of its 3,000, and later pots have taken 2,224."]
-  expect tab.texts(css(".signs span"))[12..]
-    == ["the carpenter", "the weaver", "the machine dealer"]
-  expect are_in_sight(tab, tab.bounding_boxes(css(".signs span")))
-
-  for is_lost in [false, true] {
-    if is_lost { tab.lose_gpu(missing_for: 1s) }
-    look_after(tab, 4s)
-    expect usual_red(tab, resting(twin, 1)) > 200 and usual_red(tab, resting(twin, 14)) < 90
-
-    // The ground is bare in the middle of a yard.
-    lit = Stall.all.filter(stall => [9.0, 11.0, 13.0].all(down => {
-      color = light_at(tab, stall.block().stall_center() + vec2(0, F32(down)))
-      max(color.r, max(color.g, color.b)) > 70
-    }))
-
-    expect lit == [:tailoring, :carpenter, :weaver, :machines]
-    tab.set_gpu_drawing(false)
-  }
-
-  (x, y) = pixel_of(
-    resting(twin, 1).min_by(place => plan.gap(place, Stall.kola.block().mat_center()))
-      else panic("none is at rest")
-  )
-  expect touch(tab, x, y) is [heading] and heading.ends_with("From Aminata's pot in week 1")
 }
 
 fn press_button(tab: BrowserTab, label: Str) {

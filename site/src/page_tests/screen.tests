@@ -1,0 +1,33 @@
+// What a visitor sees on the page, and where it is.
+import shading { Vec2 }
+import test_tabs { BoundingBox, BrowserTab, css }
+import ./visitor { Point }
+
+pub fn card(tab: BrowserTab) -> List<Text> { tab.texts(css(".focus :is(h2, p)")) }
+
+pub fn window_of(tab: BrowserTab) -> BoundingBox { tab.bounding_box(css("canvas")) }
+
+// The twelve women's, in the first order.
+pub fn signs(tab: BrowserTab) -> List<BoundingBox> { tab.bounding_boxes(css(".signs span"))[..12] }
+
+// Where a place in the market is, while the whole of it is in view. That view is 386 units by 254,
+// with (184, 99) in its middle.
+pub fn pixel_of(place: Vec2, window: BoundingBox) -> Point {
+  unit = min(window.width / 386.0, window.height / 254.0)
+  (
+    window.width / 2.0 + (F64(place.x) - 184.0) * unit,
+    window.height / 2.0 + (F64(place.y) - 99.0) * unit,
+  )
+}
+
+pub fn is_inside(inner: BoundingBox, outer: BoundingBox) -> Bool {
+  0.0 <= inner.x - outer.x <= outer.width - inner.width
+    and 0.0 <= inner.y - outer.y <= outer.height - inner.height
+}
+
+// This has its own list of covers, so that it would notice one that the page forgets to measure.
+pub fn are_in_sight(tab: BrowserTab, boxes: [BoundingBox]) -> Bool {
+  window = window_of(tab)
+  covers = tab.bounding_boxes(css("hgroup, .focus, .headline, .pots li, button"))
+  boxes.all(box => is_inside(box, window) and not covers.any(cover => cover.overlaps(box)))
+}

@@ -1,0 +1,79 @@
+// What a visitor does to the page. screen.tests has what she sees there.
+import test_tabs { BrowserTab, css, open_blank_tab, wait }
+import ../market/calendar { in_week }
+import ../market/speck { Time }
+
+// The page is given only four frames a second, since each takes a while to run.
+pub const frame = 250ms
+
+// The market's clock as `open_market` returns.
+const opening_time = in_week(1, 20.5s)
+
+// In pixels, from the window's top left corner.
+pub type Point = (F64, F64)
+
+// In the usual window, each of the market's units is three pixels. Drawing in software is slow, so
+// nothing is drawn until a test asks to look.
+pub fn open_market(
+  address: Str,
+  width: Int = 1158,
+  height: Int = 762,
+  has_touch_screen: Bool = false,
+  is_drawn: Bool = false,
+) -> BrowserTab {
+  tab = open_blank_tab()
+  tab.add_gpu()
+  if has_touch_screen { tab.add_touch_screen() }
+  tab.resize(width, height)
+  tab.set_frame_rate(4)
+  tab.visit(address)
+  tab.set_gpu_drawing(false)
+  if is_drawn { look_after(tab, frame * 2) } else { wait(frame * 2) }
+  tab
+}
+
+// Waits, and draws just the last frame.
+pub fn look_after(tab: BrowserTab, time: Duration) {
+  wait(time - frame)
+  tab.set_gpu_drawing(true)
+  wait(frame)
+  tab.set_gpu_drawing(false)
+}
+
+// The market only hears of a click at its next frame.
+pub fn click_each(tab: BrowserTab, labels: [Str], waiting: Duration = frame) {
+  for label in labels {
+    tab.click(label)
+    wait(waiting)
+  }
+}
+
+// The point is measured from the target's top left corner.
+pub fn click_at(tab: BrowserTab, target: Str, point: Point) {
+  tab.point_at(target, point.0, point.1)
+  tab.pointer_down()
+  tab.pointer_up()
+}
+
+// Clicks in the market, and returns the heading of the card that's then up, if one is.
+pub fn touch(tab: BrowserTab, point: Point) -> ignorable List<Text> {
+  click_at(tab, css("canvas"), point)
+  wait(frame)
+  tab.texts(css(".focus h2"))
+}
+
+// The pace is already 10×. This waits while the market's clock runs on to that time, which has to
+// be a whole number of frames away.
+pub fn race_to(tab: BrowserTab, time: Time, from: Time = opening_time) {
+  span = Duration.from_ms((time - from) / 10)
+  expect span.ms() % frame.ms() == 0
+  wait(span)
+  expect tab.has_text(css("hgroup"), "Week {calendar.week_at(time)} ·")
+}
+
+// Runs the market at 10×, and pauses it at that time.
+pub fn play_to(tab: BrowserTab, time: Time, from: Time = opening_time) {
+  tab.click("10×")
+  race_to(tab, time, from: from)
+  click_each(tab, ["Pause"])
+}
