@@ -55,30 +55,6 @@ test "a browser with no GPU is told what's missing" {
   expect tab.is_visible("This page needs WebGPU.")
 }
 
-test "touching the first letter of Fatoumata's sign picks her" {
-  set_time_limit(12m)
-  tab = open_undrawn("/?seed=1")
-  sign = tab.bounding_box(css(".signs span", text: "Fatoumata"))
-  expect touch(tab, sign.x + 7.0, sign.y + sign.height / 2.0) == ["Fatoumata Mango seller"]
-}
-
-test "each woman's sign picks her from corner to corner, in a large window or a small one" {
-  set_time_limit(12m)
-  (width, height) = each((1158, 762), (600, 1000))
-  tab = open_undrawn("/?seed=1", width, height)
-  tab.click("Pause")
-  tab.press("0")
-  wait(250ms)
-  for stall in Stall.all[..12] {
-    for part in [0.1, 0.9] {
-      sign = tab.bounding_box(css(".signs span", text: stall.keeper))
-      headings = touch(tab, sign.x + sign.width * part, sign.y + sign.height * part)
-      expect headings is [heading] and heading.starts_with(stall.keeper)
-      tab.press("escape")
-    }
-  }
-}
-
 test "asking for a swap moves her to the front" {
   set_time_limit(12m)
   tab = open_market()
@@ -102,17 +78,6 @@ test "a dialog explains the circle" {
   expect tab.count(css("dialog")) == 0
 }
 
-test "the keys zoom in, even after a button has been pressed" {
-  set_time_limit(12m)
-  tab = open_market()
-  tab.set_gpu_drawing(false)
-  tab.click("Pause")
-  tab.press("+")
-  tab.press("+")
-  wait(500ms)
-  expect tab.count(css(".signs span")) == 44
-}
-
 fn tab_to(tab: BrowserTab, target: Str) -> Bool {
   for _ in 0..60 {
     if tab.is_focused(target) { return true }
@@ -129,37 +94,6 @@ test "the keyboard can bring up a pot's caption" {
   expect tab_to(tab, css(".pots button"))
   wait(500ms)
   expect tab.texts(css("[role=tooltip]")) == ["Week 1's pot was all brass"]
-}
-
-test "Tab stops at everything that has a tooltip" {
-  set_time_limit(12m)
-  tab = open_undrawn("/?seed=1")
-  tab.click("10×")
-  wait(6s)
-  var tips = Set<Text>()
-  for _ in 0..40 {
-    tab.press("tab")
-    focused = css("[data-tip]:focus")
-    if tab.count(focused) == 1 and tab.attribute(focused, "data-tip") is some(tip) { tips.add(tip) }
-  }
-
-  expect tab.count(css(".pots li")) == 2
-  expect tips.size == tab.count(css("[data-tip]:not(:disabled)"))
-}
-
-test "the keyboard can follow a brass coin, and the arrows choose which" {
-  set_time_limit(12m)
-  tab = open_undrawn("/?seed=1")
-  for _ in 0..12 { tab.press("+") }
-
-  // From this close, twenty steps up and seven to the left lead to the kola seller's mat.
-  for _ in 0..20 { tab.press("up") }
-  for _ in 0..7 { tab.press("left") }
-  expect tab.is_visible("a coin") and tab_to(tab, "a coin")
-  tab.press("enter")
-  wait(250ms)
-  expect tab.texts(css(".focus p"))
-    == ["It has no home yet, so it's making for the pot.", "the kola seller"]
 }
 
 test "a seed gives the same luck, whatever else is in the address" {

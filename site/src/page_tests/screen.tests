@@ -10,6 +10,21 @@ pub fn window_of(tab: BrowserTab) -> BoundingBox { tab.bounding_box(css("canvas"
 // The twelve women's, in the first order.
 pub fn signs(tab: BrowserTab) -> List<BoundingBox> { tab.bounding_boxes(css(".signs span"))[..12] }
 
+pub fn middle_of(box: BoundingBox) -> Point { (box.x + box.width / 2.0, box.y + box.height / 2.0) }
+
+// How many pixels one of the market's units covers. Rokia's sign is 138 units from Assitan's.
+pub fn unit_of(all_signs: [BoundingBox]) -> F64 {
+  (middle_of(all_signs[9]).0 - middle_of(all_signs[7]).0) / 138.0
+}
+
+// A stall is 13 units by 27, and its sign hangs one unit from its top.
+pub fn stall_and_sign(tab: BrowserTab, member: Int) -> List<BoundingBox> {
+  all = signs(tab)
+  ((x, y), unit) = (middle_of(all[member]), unit_of(all))
+  stall = BoundingBox { x: x - 6.5 * unit, y: y - unit, width: 13.0 * unit, height: 27.0 * unit }
+  [stall, all[member]]
+}
+
 // Where a place in the market is, while the whole of it is in view. That view is 386 units by 254,
 // with (184, 99) in its middle.
 pub fn pixel_of(place: Vec2, window: BoundingBox) -> Point {

@@ -62,6 +62,16 @@ pub fn touch(tab: BrowserTab, point: Point) -> ignorable List<Text> {
   tab.texts(css(".focus h2"))
 }
 
+// Presses Tab until the target has the focus, and returns false if it never does.
+pub fn tab_to(tab: BrowserTab, target: Str) -> Bool {
+  for _ in 0..60 {
+    if tab.is_focused(target) { return true }
+    tab.press("tab")
+  }
+
+  false
+}
+
 // The pace is already 10×. This waits while the market's clock runs on to that time, which has to
 // be a whole number of frames away.
 pub fn race_to(tab: BrowserTab, time: Time, from: Time = opening_time) {
