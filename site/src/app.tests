@@ -87,15 +87,6 @@ fn tab_to(tab: BrowserTab, target: Str) -> Bool {
   false
 }
 
-test "the keyboard can bring up a pot's caption" {
-  set_time_limit(12m)
-  tab = open_undrawn("/?seed=1")
-  wait(8s)
-  expect tab_to(tab, css(".pots button"))
-  wait(500ms)
-  expect tab.texts(css("[role=tooltip]")) == ["Week 1's pot was all brass"]
-}
-
 test "a seed gives the same luck, whatever else is in the address" {
   set_time_limit(12m)
   var coins = List<List<Text>>()
@@ -120,51 +111,6 @@ fn is_inside(inner: BoundingBox, outer: BoundingBox) -> Bool {
 
 fn shows_who_is_next(tab: BrowserTab) -> Bool {
   is_inside(tab.bounding_box(css(".turn-next")), tab.bounding_box(css(".turns")))
-}
-
-test "a phone shows that Nana is next in week 8, and Aminata in week 13" {
-  set_time_limit(12m)
-  tab = open_undrawn("/?seed=7", 390, 780)
-  tab.click("10×")
-  wait(30s)
-  expect tab.is_visible("Nana's savings went on her sister's roof, so Rokia swaps turns with her.")
-  expect tab.texts(css(".turn-next")) == ["Nana next pot"] and shows_who_is_next(tab)
-
-  expect becomes_true(22s, () => tab.has_text(css("hgroup"), "Week 13"))
-  expect tab.texts(css(".turn-next")) == ["Aminata next pot"] and shows_who_is_next(tab)
-  expect tab.texts(css(".turns b")) == Stall.all[..12].map(stall => "{stall.keeper}")
-}
-
-// Nana's swap gives Aminata the last pot of one round, and then the first of the next.
-test "the row shows each woman as she becomes next, and otherwise stays where it's scrolled" {
-  set_time_limit(12m)
-  tab = open_undrawn("/?seed=1", each(390, 700), 780)
-  tab.click("Nana")
-  wait(250ms)
-  tab.click("Ask Aminata to swap turns")
-  tab.click("10×")
-
-  var next = tab.texts(css(".turn-next b")), shown = 0
-  while not tab.has_text(css("hgroup"), "Week 14") {
-    start = tab.bounding_box(css(".turns li:first-child")).x
-    wait(250ms)
-    was_next = replace(edit next, tab.texts(css(".turn-next b")))
-    if next == was_next or next.is_empty() {
-      expect tab.bounding_box(css(".turns li:first-child")).x == start
-      continue
-    }
-
-    expect shows_who_is_next(tab)
-    shown += 1
-    (way, end) = if shown % 3 == 1 { (2000.0, "last") } else { (-2000.0, "first") }
-    tab.scroll_by(css(".turns"), way, 0.0)
-    expect is_inside(
-      tab.bounding_box(css(".turns li:{end}-child")),
-      tab.bounding_box(css(".turns")),
-    )
-  }
-
-  expect shown > 13
 }
 
 fn signs(tab: BrowserTab) -> List<BoundingBox> { tab.bounding_boxes(css(".signs span"))[..12] }
@@ -396,39 +342,6 @@ test "Aminata's page keeps up with her steps, until it and her card say that she
 }
 
 fn card(tab: BrowserTab) -> List<Text> { tab.texts(css(".focus :is(h2, p)")) }
-
-test "a strip chooses its pot once that's taken, its card keeps up, and a second press lets go" {
-  set_time_limit(12m)
-  tab = open_undrawn("/?seed=7", 1100, 700)
-  (strip, first) = (css(".pots li:first-child"), "Week 1's pot was all brass")
-  wait(8s)
-  expect tab.attribute(first, "aria-disabled") == "true"
-  tab.click(strip)
-  wait(250ms)
-  expect card(tab).is_empty()
-
-  wait(4s)
-  tab.click(first)
-  wait(250ms)
-  expect tab.attribute(first, "aria-pressed") == "true" and tab.count(css(".signs span")) == 12
-  expect card(tab) == [
-    "Week 1 Aminata's pot",
-    "She has yet to spend it.",
-    "It still has all 3,000 of its coins, and later pots have taken none.",
-  ]
-
-  play(tab, 5s)
-  expect tab.count(css(".signs span")) == 15
-    and card(tab)[1..] == [
-      "She buys a sewing machine.",
-      "She pays 950 to the machine dealer, 800 to the carpenter and 650 to the weaver.",
-      "It still has 2,785 coins of its 3,000, and later pots have taken 215.",
-    ]
-
-  tab.click(first)
-  wait(250ms)
-  expect card(tab).is_empty() and tab.count(css(".signs span")) == 12
-}
 
 // In the opening view at 1280 by 800.
 fn pixel_of(place: Vec2) -> (F64, F64) {

@@ -2,7 +2,7 @@
 import test_tabs { BrowserTab, css, wait }
 import ../market/calendar { in_week }
 import ../market/stalls { Stall }
-import ./screen { card, middle_of, stall_and_sign }
+import ./screen { card, middle_of, names_in_first_order, stall_and_sign }
 import ./visitor { Point, click_each, frame, open_market, race_to, tab_to, touch }
 
 with test_tabs
@@ -73,7 +73,7 @@ test "each zoom button works until the view has reached its limit" {
   expect zoom_buttons_that_work(tab) == ["Zoom out", "Show all"]
 
   click_each(tab, ["Show all"], waiting: 3s)
-  expect tab.texts(css(".signs span")) == Stall.all[..12].map(stall => "{stall.keeper}")
+  expect tab.texts(css(".signs span")) == names_in_first_order()
 }
 
 test "the keys zoom in, even after a button has been pressed" {

@@ -1,9 +1,12 @@
 // What a visitor sees on the page, and where it is.
 import shading { Vec2 }
 import test_tabs { BoundingBox, BrowserTab, css }
+import ../market/stalls { Stall }
 import ./visitor { Point }
 
 pub fn card(tab: BrowserTab) -> List<Text> { tab.texts(css(".focus :is(h2, p)")) }
+
+pub fn names_in_first_order() -> List<Text> { Stall.all[..12].map(stall => "{stall.keeper}") }
 
 pub fn window_of(tab: BrowserTab) -> BoundingBox { tab.bounding_box(css("canvas")) }
 
@@ -45,4 +48,8 @@ pub fn are_in_sight(tab: BrowserTab, boxes: [BoundingBox]) -> Bool {
   window = window_of(tab)
   covers = tab.bounding_boxes(css("hgroup, .focus, .headline, .pots li, button"))
   boxes.all(box => is_inside(box, window) and not covers.any(cover => cover.overlaps(box)))
+}
+
+pub fn shows_who_is_next(tab: BrowserTab) -> Bool {
+  is_inside(tab.bounding_box(css(".turn-next")), tab.bounding_box(css(".turns")))
 }
