@@ -2,7 +2,7 @@
 import test_tabs { becomes_true, css, wait }
 import ../market/calendar { in_week }
 import ./screen { card, is_inside, names_in_first_order, shows_who_is_next }
-import ./visitor { click_each, frame, open_market, play_to, race_to, tab_to }
+import ./visitor { after_second_purchase, click_each, frame, open_market, play_to, race_to, tab_to }
 
 with test_tabs
 
@@ -77,7 +77,7 @@ test "a strip chooses its pot once that's taken, its card keeps up, and a second
     "It still has all 3,000 of its coins, and later pots have taken none.",
   ]
 
-  play_to(tab, in_week(2, 39s), from: in_week(1, 33s))
+  play_to(tab, after_second_purchase, from: in_week(1, 33s))
   expect tab.count(css(".signs span")) == 15
     and card(tab)[1..] == [
       "She buys a sewing machine.",

@@ -6,6 +6,9 @@ import ./visitor { Point }
 
 pub fn card(tab: BrowserTab) -> List<Text> { tab.texts(css(".focus :is(h2, p)")) }
 
+// The title of the book's open page.
+pub fn leaf_title(tab: BrowserTab) -> List<Text> { tab.texts(css(".leaf h2")) }
+
 pub fn names_in_first_order() -> List<Text> { Stall.all[..12].map(stall => "{stall.keeper}") }
 
 pub fn window_of(tab: BrowserTab) -> BoundingBox { tab.bounding_box(css("canvas")) }
@@ -52,4 +55,12 @@ pub fn are_in_sight(tab: BrowserTab, boxes: [BoundingBox]) -> Bool {
 
 pub fn shows_who_is_next(tab: BrowserTab) -> Bool {
   is_inside(tab.bounding_box(css(".turn-next")), tab.bounding_box(css(".turns")))
+}
+
+// Nothing in a card or the book spills out of it, or out of the window.
+pub fn expect_all_to_fit(tab: BrowserTab) {
+  expect not tab.overflows_horizontally(css("html, .focus, .focus *, .book, .leaf, .head, .coins"))
+  window = window_of(tab)
+  expect tab.bounding_boxes(css(".focus, .book, .book > header *, .book > footer *"))
+    .all(box => is_inside(box, window))
 }

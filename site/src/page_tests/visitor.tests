@@ -2,12 +2,16 @@
 import test_tabs { BrowserTab, css, open_blank_tab, wait }
 import ../market/calendar { in_week }
 import ../market/speck { Time }
+import ./screen { expect_all_to_fit }
 
 // The page is given only four frames a second, since each takes a while to run.
 pub const frame = 250ms
 
 // The market's clock as `open_market` returns.
 const opening_time = in_week(1, 20.5s)
+
+// The first frame at 10× whose headline tells of week 2's purchase, which is Fatoumata's awning.
+pub const after_second_purchase = in_week(2, 39s)
 
 // In pixels, from the window's top left corner.
 pub type Point = (F64, F64)
@@ -70,6 +74,16 @@ pub fn tab_to(tab: BrowserTab, target: Str) -> Bool {
   }
 
   false
+}
+
+// Presses each button by the keyboard alone, and checks that what it brings up fits the window.
+pub fn enter_each(tab: BrowserTab, labels: [Str]) {
+  for label in labels {
+    expect tab_to(tab, label)
+    tab.press("enter")
+    wait(frame)
+    expect_all_to_fit(tab)
+  }
 }
 
 // The pace is already 10×. This waits while the market's clock runs on to that time, which has to
