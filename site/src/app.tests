@@ -10,17 +10,6 @@ import ./tale { Tale }
 
 with test_tabs
 
-// In a window of this size, each of the market's units is three pixels.
-fn open_market() -> BrowserTab {
-  tab = open_blank_tab()
-  tab.add_gpu()
-  tab.resize(1158, 762)
-  tab.set_frame_rate(4)
-  tab.visit("/?seed=1")
-  look_after(tab, 500ms)
-  tab
-}
-
 // For tests that don't look at the picture.
 fn open_undrawn(address: Str, width: Int = 1158, height: Int = 762) -> BrowserTab {
   tab = open_blank_tab()
@@ -42,32 +31,9 @@ fn touch(tab: BrowserTab, x: F64, y: F64) -> List<Text> {
   tab.texts(css(".focus h2"))
 }
 
-// Drawing in software is slow, so only the last frame of a wait is drawn.
-fn look_after(tab: BrowserTab, time: Duration) {
-  tab.set_gpu_drawing(false)
-  wait(time - 250ms)
-  tab.set_gpu_drawing(true)
-  wait(250ms)
-}
-
 test "a browser with no GPU is told what's missing" {
   tab = open_tab("/")
   expect tab.is_visible("This page needs WebGPU.")
-}
-
-test "asking for a swap moves her to the front" {
-  set_time_limit(12m)
-  tab = open_market()
-  tab.set_gpu_drawing(false)
-  tab.click("Oumou")
-  wait(500ms)
-  tab.click("Ask Aminata to swap turns")
-  wait(500ms)
-  expect tab.texts(css(".turns b"))[..4] == ["Oumou", "Fatoumata", "Kadiatou", "Aminata"]
-  expect tab.is_visible(
-    "Oumou's fish have come in, and won't keep, so Aminata swaps turns with her."
-  )
-  expect not tab.is_visible("Ask Aminata to swap turns")
 }
 
 test "a dialog explains the circle" {
@@ -107,10 +73,6 @@ test "a seed gives the same luck, whatever else is in the address" {
 fn is_inside(inner: BoundingBox, outer: BoundingBox) -> Bool {
   0.0 <= inner.x - outer.x <= outer.width - inner.width
     and 0.0 <= inner.y - outer.y <= outer.height - inner.height
-}
-
-fn shows_who_is_next(tab: BrowserTab) -> Bool {
-  is_inside(tab.bounding_box(css(".turn-next")), tab.bounding_box(css(".turns")))
 }
 
 fn signs(tab: BrowserTab) -> List<BoundingBox> { tab.bounding_boxes(css(".signs span"))[..12] }
@@ -216,26 +178,6 @@ fn play(tab: BrowserTab, time: Duration) {
 
 fn leaf_title(tab: BrowserTab) -> List<Text> { tab.texts(css(".leaf h2")) }
 
-test "a swap that I ask for is on its round's page, and on both women's" {
-  set_time_limit(12m)
-  tab = open_undrawn("/?seed=7")
-  wait(12s)
-  tab.click("Awa")
-  wait(250ms)
-  tab.click("Ask Fatoumata to swap turns")
-  wait(250ms)
-  told = "Awa's savings went on her son's medicine, so Fatoumata swaps turns with her."
-  tab.click("Her page in the book")
-  expect leaf_title(tab) == ["Awa"] and tab.texts(css(".her-swaps li")) == ["Week 2 {told}"]
-  expect tab.is_visible("Her first is still to come.")
-
-  tab.click("Round 1")
-  expect tab.texts(css(".entry:nth-child(2) :is(.who, .swap)")) == ["Awa", told]
-  tab.click("Fatoumata's page")
-  expect leaf_title(tab) == ["Fatoumata"] and tab.texts(css(".her-swaps li")) == ["Week 2 {told}"]
-  expect tab.is_focused(css(".leaf"))
-}
-
 fn card(tab: BrowserTab) -> List<Text> { tab.texts(css(".focus :is(h2, p)")) }
 
 // In the opening view at 1280 by 800.
@@ -263,117 +205,6 @@ fn click_each(tab: BrowserTab, labels: [Str]) {
 
 fn offers_to_take_back(tab: BrowserTab) -> List<Text> {
   tab.texts(css(".focus button")).filter(label => label.starts_with("Take back"))
-}
-
-const back_to_aminata = "Nana has found another way, so Aminata has her turn back."
-
-test "in a pause, both women's cards offer to take back their swap, until it's taken back" {
-  set_time_limit(12m)
-  tab = open_undrawn("/?seed=7")
-  tab.click("Pause")
-  for stall in Stall.all[..12] {
-    click_each(tab, [stall.keeper])
-    expect card(tab)[0].starts_with(stall.keeper) and offers_to_take_back(tab).is_empty()
-  }
-
-  click_each(tab, ["Ask Aminata to swap turns", "Aminata"])
-  expect offers_to_take_back(tab) == ["Take back the swap with Nana"]
-  click_each(tab, ["Fatoumata"])
-  expect offers_to_take_back(tab).is_empty()
-  click_each(tab, ["Nana"])
-  expect offers_to_take_back(tab) == ["Take back the swap with Aminata"]
-
-  click_each(tab, ["Take back the swap with Aminata"])
-  expect tab.texts(css(".headline")) == [back_to_aminata] and offers_to_take_back(tab).is_empty()
-  expect tab.texts(css(".turns b")) == Stall.all[..12].map(stall => "{stall.keeper}")
-  expect tab.is_visible("She has put in 0 and taken 0. Her turn comes after 11 more pots.")
-  click_each(tab, ["Aminata"])
-  expect tab.is_visible("She has put in 0 and taken 0. The next pot is hers.")
-  expect offers_to_take_back(tab).is_empty()
-}
-
-test "a swap that the friend takes back is on its round's page, and on both women's" {
-  set_time_limit(12m)
-  tab = open_undrawn("/?seed=7")
-  click_each(tab, ["Pause", "Nana", "Ask Aminata to swap turns"])
-  click_each(tab, ["Aminata", "Take back the swap with Nana"])
-  expect tab.texts(css(".headline")) == [back_to_aminata]
-
-  click_each(tab, ["Nana", "Ask Aminata to swap turns", "The book"])
-  told: List<Text> = [
-    "Nana's savings went on her sister's roof, so Aminata swaps turns with her.",
-    back_to_aminata,
-    "Nana has cotton to buy for a gallery's order, so Aminata swaps turns with her.",
-  ]
-  expect tab.texts(css(".entry:first-child :is(.who, .due, .swap)")) == ["Nana", "due"] + told
-  for name in ["Nana", "Aminata"] {
-    tab.click("{name}'s page")
-    expect tab.texts(css(".her-swaps li")) == told.map(entry => "Week 1 {entry}")
-    tab.click("Round 1")
-  }
-}
-
-// Presses wait while the GPU is away, and the card stays as it was.
-test "two swaps are taken back latest first, and two presses of one offer take back only one" {
-  set_time_limit(12m)
-  tab = open_undrawn("/?seed=7")
-  click_each(tab, ["Pause", "Nana", "Ask Aminata to swap turns"])
-  click_each(tab, ["Aminata", "Ask Nana to swap turns", "Nana"])
-  presses = each(1, 2)
-  if presses == 2 { tab.lose_gpu(missing_for: 1s) }
-  for _ in 0..presses { tab.click("Take back the swap with Aminata") }
-  wait(4s)
-  expect tab.texts(css(".headline, .turn-next b"))
-    == ["Aminata has found another way, so Nana has her turn back.", "Nana"]
-
-  click_each(tab, ["Take back the swap with Aminata"])
-  expect tab.texts(css(".headline, .turn-next b")) == [back_to_aminata, "Aminata"]
-  expect offers_to_take_back(tab).is_empty()
-  tab.click("The book")
-  expect tab.count(css(".entry:first-child .swap")) == 4
-}
-
-test "the offer to take back a swap lasts while the pot is full, and goes as it's taken" {
-  set_time_limit(12m)
-  tab = open_undrawn("/?seed=7")
-  click_each(tab, ["Nana", "Ask Aminata to swap turns", "Aminata"])
-  wait(8s)
-  expect tab.is_visible("Each woman puts 250 coins in the calabash.")
-  expect offers_to_take_back(tab) == ["Take back the swap with Nana"]
-  expect becomes_true(5s, () => tab.has_text(css(".headline"), "Nana takes the pot"))
-  expect offers_to_take_back(tab).is_empty()
-}
-
-test "Kadiatou's card takes back the swap that Djénéba asked for by herself" {
-  set_time_limit(12m)
-  tab = open_undrawn("/?seed=7")
-  click_each(tab, ["Kadiatou"])
-  play(tab, 8s)
-  click_each(tab, ["Take back the swap with Djénéba"])
-  told = "Djénéba has found another way, so Kadiatou has her turn back."
-  expect tab.texts(css(".headline")) == [told]
-
-  play(tab, 3s)
-  tab.click("The book")
-  expect tab.texts(css(".entry:nth-child(3) :is(.who, p)")) is ["Kadiatou", swap, undone, purchase]
-    and swap.starts_with("Djénéba has a naming feast")
-    and undone == told
-    and purchase.starts_with("She sets up three indigo vats")
-  expect tab.texts(css(".entry:nth-child(6) :is(.who, .due)")) == ["Djénéba", "due"]
-}
-
-test "on a phone, the keyboard has Nana ask Aminata and take it back" {
-  set_time_limit(12m)
-  tab = open_undrawn("/?seed=7", 390, 780)
-  expect tab_to(tab, "Pause")
-  tab.press("enter")
-  for label in ["Nana", "Ask Aminata to swap turns"] { press_button(tab, label) }
-  expect tab.count(css(".focus:focus-within")) == 1
-  press_button(tab, "Take back the swap with Aminata")
-  expect tab.count(css(".focus:focus-within")) == 1
-  expect card(tab)[0] == "Nana Mud cloth painter"
-    and tab.attribute("Nana", "aria-pressed") == "true"
-  expect tab.texts(css(".turn-next")) == ["Aminata next pot"] and shows_who_is_next(tab)
 }
 
 // From round 2, the friend's card has four buttons. Here the longest name is on two of them.

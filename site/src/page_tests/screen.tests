@@ -6,6 +6,11 @@ import ./visitor { Point }
 
 pub fn card(tab: BrowserTab) -> List<Text> { tab.texts(css(".focus :is(h2, p)")) }
 
+// The labels of the card's buttons that begin with these words.
+pub fn offers(tab: BrowserTab, words: Str) -> List<Text> {
+  tab.texts(css(".focus button")).filter(label => label.starts_with(words))
+}
+
 // The title of the book's open page.
 pub fn leaf_title(tab: BrowserTab) -> List<Text> { tab.texts(css(".leaf h2")) }
 
