@@ -1,4 +1,5 @@
 // What a visitor does to the page. screen.tests has what she sees there.
+import random
 import test_tabs { BrowserTab, css, open_blank_tab, wait }
 import ../market/calendar { in_week }
 import ../market/speck { Time }
@@ -15,6 +16,19 @@ pub const after_second_purchase = in_week(2, 39s)
 
 // In pixels, from the window's top left corner.
 pub type Point = (F64, F64)
+
+// The two smallest that README.md allows, the shortest that has its card beside the title, and some
+// that are drawn from a little above the first two.
+pub fn small_windows(seed: Int) -> List<(Int, Int)> {
+  var luck = random.new(seed)
+  var windows: List<(Int, Int)> = [(667, 300), (320, 568), (1248, 300)]
+  for _ in 0..3 {
+    windows.push((667 + luck.below(300), 300 + luck.below(150)))
+    windows.push((320 + luck.below(150), 568 + luck.below(150)))
+  }
+
+  windows
+}
 
 // In the usual window, each of the market's units is three pixels. Drawing in software is slow, so
 // nothing is drawn until a test asks to look.
