@@ -9,7 +9,7 @@ import ./screen { expect_all_to_fit }
 pub const frame = 250ms
 
 // The market's clock as `open_market` returns.
-const opening_time = in_week(1, 20.5s)
+pub const opening_time = in_week(1, 20.5s)
 
 // The first frame at 10× whose headline tells of week 2's purchase, which is Fatoumata's awning.
 pub const after_second_purchase = in_week(2, 39s)
