@@ -1,5 +1,6 @@
 // The page: the market fills the window, and its words and controls lie round the edges.
 import extra/gestures
+import widgets/dialog
 import widgets/tooltips
 import ./market/circle { Circle }
 import ./page/about { About }
@@ -18,7 +19,10 @@ import ./show { Show }
 claim never uses Tontine.new except [Show.new]
 claim never uses Rota.swap except [Circle.ask_for_swap, Circle.take_back_swap]
 
-fn press(event: KeyEvent) {
+// Every dialog is one that has its presses watched.
+claim never uses dialog.Dialog except [presses.Dialog]
+
+fn hear_key(event: KeyEvent) {
   // The book's keys are its own, even if nothing in it has the focus.
   if notebook.is_open { return }
   if event.key == "Escape" { stage.send(:let_go) }
@@ -30,13 +34,7 @@ fn press(event: KeyEvent) {
 }
 
 view Page() {
-  <main
-    class="dark"
-    on.mount={presses.watch()}
-    on.pointerdown={presses.come_down(event)}
-    on.pointerup={presses.lift(event)}
-    on.keydown={press(event)}
-  >
+  <presses.Main class="dark" on.keydown={hear_key(event)}>
     <MarketCanvas/>
     if stage.has_gpu == true { <Signs/> }
     <header>
@@ -52,5 +50,5 @@ view Page() {
     </footer>
     <tooltips.Tooltips/>
     if stage.has_gpu == false { <p class="no-gpu alert">"This page needs WebGPU."</p> }
-  </main>
+  </presses.Main>
 }

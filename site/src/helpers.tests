@@ -6,5 +6,5 @@ pub const window = vec2(1158, 762)
 
 pub fn tap(edit show: Show, pixel: Vec2) {
   show.obey(:touch(pixel))
-  show.obey(:lift)
+  show.obey(:finish_tap(is_repeat: false))
 }

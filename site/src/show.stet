@@ -23,17 +23,15 @@ pub table Pace | label: Str | speed: Size {
   race         | "10×"      | 10
 }
 
-// What the viewer can ask for. Points are in the window's pixels. A tap is a touch and then a lift,
-// and acts on what was touched, even if that has moved in between. The second half of a double tap
-// ends with `lift_again`, and only counts if it touched the same thing as the first.
+// What the viewer can ask for. Points are in the window's pixels. A tap is a `touch` or a
+// `touch_sign` as the pointer comes down, and then `finish_tap` as it lifts.
 pub type Command =
   | set_pace(Pace)
   | drag(from: Vec2, to: Vec2, growth: F32)
   | zoom_by(F32)
   | touch(Vec2)
   | touch_sign(Member)
-  | lift
-  | lift_again
+  | finish_tap(is_repeat: Bool)
   | pick(Member)
   | choose_pot(week: Int)
   | let_go
@@ -120,8 +118,7 @@ pub fn Show.obey(edit self, command: Command) {
     }
     :touch(pixel) => @touched = @found_at(@camera.to_market(pixel))
     :touch_sign(member) => @touched = :woman(member)
-    :lift => @lift()
-    :lift_again => if @touched == @last_tapped { @lift() }
+    :finish_tap(is_repeat) => @finish_tap(is_repeat)
     :pick(member) => @pick(member)
     :choose_pot(week) => @choose_pot(week)
     :let_go => @focus_on(:nothing)
@@ -142,7 +139,11 @@ fn Show.found_at(self, place: Vec2) -> Focus {
   if @nearest_coin(place, reach) is some(coin) { :coin(coin) } else { :nothing }
 }
 
-fn Show.lift(edit self) {
+// This is page/presses.stet's rule, for the women and coins that the page can't tell apart. A tap
+// acts on what was touched, even if that has moved since, and the second half of a double tap only
+// counts if it touched the same thing as the first.
+fn Show.finish_tap(edit self, is_repeat: Bool) {
+  if is_repeat and @touched != @last_tapped { return }
   @last_tapped = @touched
   if @touched is :woman(member) { @pick(member) } else { @focus_on(@touched) }
 }

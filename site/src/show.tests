@@ -26,7 +26,7 @@ test "a tap picks the woman that it came down on, though she has walked on befor
   show.advance(3000, window)
   expect show.focus == :nothing
   expect (show.camera.to_window(show.market.place_of(7)) - start).length() > 18
-  show.obey(:lift)
+  show.obey(:finish_tap(is_repeat: false))
   expect show.focus == :woman(7)
 }
 

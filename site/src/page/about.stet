@@ -1,6 +1,5 @@
 // A few words on what the viewer is looking at.
 import icons { Icon }
-import widgets/dialog
 import ../rules/ledger { coin_count }
 import ../rules/tontine { share }
 import ./presses
@@ -12,12 +11,7 @@ pub view About() {
     <Icon name={icons.info}/>
   </button>
   if @is_open {
-    <dialog.Dialog
-      class="about"
-      aria-label="The savings circle"
-      on.pointerdown={presses.come_down(event)}
-      on.close={@is_open = false}
-    >
+    <presses.Dialog class="about" aria-label="The savings circle" on.close={@is_open = false}>
       // Otherwise the button would get the focus, and a short window would scroll down to it.
       <h2 tabindex="-1" autofocus>"The savings circle"</h2>
       <p>
@@ -39,6 +33,6 @@ pub view About() {
         "of a woman, a coin or a pot. Try 10× to watch the cloth being woven."
       </p>
       <button class="primary" on.click={@is_open = false}>"Back to the market"</button>
-    </dialog.Dialog>
+    </presses.Dialog>
   }
 }

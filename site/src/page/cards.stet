@@ -58,6 +58,8 @@ view WomanCard(portrait: Portrait) {
       }
       if portrait.can_take_back is some(swap) {
         other = if swap.asker == portrait.member { swap.friend } else { swap.asker }
+        // Two swaps' offers can have the same words. The key makes each a button of its own, so
+        // that a double press can't take back both.
         <button key={swap} class="small" on.click={stage.send(:take_back_swap(swap))}>
           "Take back the swap with {name_of(other)}"
         </button>

@@ -5,26 +5,12 @@ import shading { vec2 }
 import extra/gestures { Motion }
 import extra/zoomable/buttons
 import ../show { Pace }
-import ./board
 import ./presses
 import ./stage
 
 pub fn follow(motion: Motion) {
   to = vec2(F32(motion.x), F32(motion.y))
   stage.send(:drag(to - vec2(F32(motion.dx), F32(motion.dy)), to, F32(motion.scale)))
-}
-
-fn touch(event: PointerEvent) {
-  if board.sign_at(event.client_x, event.client_y) is some(member) {
-    stage.send(:touch_sign(member))
-  } else {
-    stage.send(:touch(vec2(F32(event.x), F32(event.y))))
-  }
-}
-
-fn lift() {
-  if presses.has_strayed { return }
-  stage.send(if presses.is_repeat { :lift_again } else { :lift })
 }
 
 pub view MarketCanvas() {
@@ -37,10 +23,10 @@ pub view MarketCanvas() {
     on.pointerdown={
       if event.button != 0 { return }
       @pointers.press(event)
-      touch(event)
+      presses.touch_market(event)
     }
     on.pointermove={if @pointers.move(event) is some(motion) { follow(motion) }}
-    on.pointerup={if @pointers.lift(event) { lift() }}
+    on.pointerup={if @pointers.lift(event) { presses.finish_tap() }}
     on.pointercancel={@pointers.cancel(event)}
     on.wheel.prevent={follow(gestures.wheel(event, always_zooms: true))}
   ></canvas>

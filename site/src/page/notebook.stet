@@ -1,7 +1,6 @@
 // The circle's book, as a notebook that opens over the market.
 import icons { Icon }
 import extra/data_table/pagination
-import widgets/dialog
 import ../book { Line, purchase_told }
 import ../market/ambitions { ambition, got_there }
 import ../market/women { Woman, name_of }
@@ -38,12 +37,7 @@ pub view Notebook() {
     "The book"
   </button>
   if @bookmark is some(Bookmark { round, woman }) {
-    <dialog.Dialog
-      class="book light"
-      aria-label="The book"
-      on.pointerdown={presses.come_down(event)}
-      on.close={@bookmark = none}
-    >
+    <presses.Dialog class="book light" aria-label="The book" on.close={@bookmark = none}>
       <header>
         if woman is none {
           <pagination.Pagination
@@ -67,7 +61,7 @@ pub view Notebook() {
         if woman is none { <p class="foot">{stage.book.foot(round)}</p> }
         <p class="brass">{stage.book.brass_told()}</p>
       </footer>
-    </dialog.Dialog>
+    </presses.Dialog>
   }
 }
 
