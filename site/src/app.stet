@@ -30,7 +30,7 @@ fn hear_key(event: KeyEvent) {
   // No button has a use for the camera's keys, so they work wherever the focus is.
   key = KeyEvent { ..event, target_is_self: true }
   window = stage.camera.window
-  if gestures.key(key, F64(window.x), F64(window.y)) is some(motion) { controls.follow(motion) }
+  if gestures.key(key, F64(window.x), F64(window.y)) is some(motion) { controls.move_view(motion) }
 }
 
 view Page() {

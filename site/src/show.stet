@@ -7,7 +7,7 @@ import ./market/plan
 import ./market/stalls { Stall }
 import ./rules/ledger { Coin }
 import ./rules/rota { Member }
-import ./sight { Area, Overlay, bring_into_sight }
+import ./sight { Area, Overlay }
 
 // How close the camera goes to a followed coin, in pixels for each of the market's units.
 const following_scale: F32 = 8
@@ -27,7 +27,8 @@ pub table Pace | label: Str | speed: Size {
 // `touch_sign` as the pointer comes down, and then `finish_tap` as it lifts.
 pub type Command =
   | set_pace(Pace)
-  | drag(from: Vec2, to: Vec2, growth: F32)
+  | drag(from: Vec2, to: Vec2)
+  | pinch(from: Vec2, to: Vec2, growth: F32)
   | zoom_by(F32)
   | touch(Vec2)
   | touch_sign(Member)
@@ -44,6 +45,7 @@ pub type Focus = nothing | woman(Member) | coin(Coin) | pot(week: Int)
 
 // `haste` rises to 1 at the fastest pace, and `watched` is in real milliseconds. `dimming` rises to
 // 1 while there's a focus, and `last_focus` outlasts it, so that its light can fade.
+// `is_tracking` is whether the view is keeping a woman or a coin in sight.
 pub type Show {
   pub readonly market: Market,
   pub readonly camera: Camera,
@@ -53,9 +55,9 @@ pub type Show {
   pub readonly last_focus: Focus = :nothing,
   pub readonly focus_seconds: F32 = 0,
   pub readonly dimming: F32 = 0,
+  pub readonly is_tracking: Bool = false,
   touched: Focus = :nothing,
   last_tapped: Focus = :nothing,
-  is_tracking: Bool = false,
   has_reached_coin: Bool = false,
   scale_before_following: F32 = 0,
   pub readonly watched: Int = 0,
@@ -80,20 +82,21 @@ pub fn Show.advance(edit self, milliseconds: Size, window: Vec2) {
   @camera.glide(seconds, tracked)
 }
 
-// A picked woman's stall is kept clear, even as her card grows, until the viewer drags or zooms.
-pub fn Show.keep_in_sight(edit self, member: Member, overlay: Overlay) {
-  if @is_tracking and @focus == :woman(member) {
-    bring_into_sight(Stall.of_member(member).block(), overlay, edit @camera)
+// A picked woman or a followed coin is kept clear, even as its card grows, until the viewer takes
+// over.
+pub fn Show.keep_in_sight(edit self, overlay: Overlay) {
+  if not @is_tracking { return }
+  match @focus {
+    :woman(member) => sight.head_for_stall(Stall.of_member(member).block(), overlay, edit @camera)
+    :coin(coin) => @hold_coin(coin, overlay.covers)
+    :nothing | :pot(_) => {}
   }
 }
 
-// The view glides to a followed coin, and from then on keeps its ring clear, until the viewer
-// drags.
-pub fn Show.keep_coin_in_sight(edit self, covers: [Area]) {
-  if not @is_tracking { return }
-  :coin(coin) = @focus else return
+// The view glides to a coin, and from then on keeps its ring clear at every frame.
+fn Show.hold_coin(edit self, coin: Coin, covers: [Area]) {
   place = @market.money.place_of(coin)
-  spot = sight.find_spot_for(place, covers, edit @camera) else return
+  spot = sight.head_for_coin(place, covers, edit @camera) else return
   if @focus_seconds >= longest_approach or sight.has_clear_way(place, spot, covers, @camera) {
     @has_reached_coin = true
   }
@@ -108,13 +111,17 @@ fn fade(level: F32, is_on: Bool, by: F32) -> F32 {
 pub fn Show.obey(edit self, command: Command) {
   match command {
     :set_pace(pace) => @pace = pace
-    :drag(from, to, growth) => {
+    :drag(from, to) => {
+      @camera.drag(from, to, 1)
+      @is_tracking = false
+    }
+    :pinch(from, to, growth) => {
       @camera.drag(from, to, growth)
-      if growth == 1 or @focus is :woman(_) { @is_tracking = false }
+      @yield_to_zoom()
     }
     :zoom_by(factor) => {
       @camera.zoom_by(factor)
-      if @focus is :woman(_) { @is_tracking = false }
+      @yield_to_zoom()
     }
     :touch(pixel) => @touched = @found_at(@camera.to_market(pixel))
     :touch_sign(member) => @touched = :woman(member)
@@ -131,6 +138,11 @@ pub fn Show.obey(edit self, command: Command) {
       @focus_on(:coin(coin))
     }
   }
+}
+
+// A zoom takes the view off a woman. It stays on a coin, which only a drag leaves behind.
+fn Show.yield_to_zoom(edit self) {
+  if @focus is :woman(_) { @is_tracking = false }
 }
 
 fn Show.found_at(self, place: Vec2) -> Focus {
@@ -199,7 +211,7 @@ fn Show.choose_pot(edit self, week: Int) {
 fn Show.focus_on(edit self, focus: Focus) {
   @follow(if focus is :coin(coin) { coin } else { none })
   @camera.halt()
-  (@focus, @is_tracking, @has_reached_coin) = (focus, focus != :nothing, false)
+  (@focus, @is_tracking, @has_reached_coin) = (focus, focus is :woman(_) | :coin(_), false)
   if focus != :nothing { (@last_focus, @focus_seconds) = (focus, 0) }
 }
 

@@ -62,15 +62,14 @@ test "a coin in the light round a woman who's still waiting can be followed" {
 }
 
 const phone = vec2(390, 780)
+const sign_size = vec2(44, 16)
 
 // Three seconds of frames on a phone, whose card reaches this far down.
 fn watch_under_card(edit show: Show, bottom: F32) {
   card = Area { center: vec2(195, bottom / 2), size: vec2(390, bottom) }
   for _ in 0..60 {
     show.advance(50, phone)
-    if show.focus is :woman(member) {
-      show.keep_in_sight(member, Overlay { sign_size: vec2(44, 16), covers: [card] })
-    }
+    if show.focus is :woman(_) { show.keep_in_sight(Overlay { covers: [card], sign_size }) }
   }
 }
 
@@ -99,8 +98,8 @@ test "a drag, a pinch or a zoom may put her back under the card" {
   var show = showing_assitan()
   show.obey(
     each(
-      Command.drag(vec2(9, 400), vec2(9, 360), 1),
-      Command.drag(phone / 2, phone / 2, 1.3),
+      Command.drag(vec2(9, 400), vec2(9, 360)),
+      Command.pinch(phone / 2, phone / 2, 1.3),
       Command.zoom_by(1.3),
     )
   )
@@ -111,17 +110,17 @@ test "a drag, a pinch or a zoom may put her back under the card" {
 test "a drag ends a glide that's under way" {
   var show = showing_assitan()
   show.obey(:pick(11))
-  show.keep_in_sight(11, Overlay { sign_size: vec2(44, 16), covers: [] })
+  show.keep_in_sight(Overlay { covers: [], sign_size })
   show.advance(100, phone)
   start = assitans_sign(show)
-  show.obey(:drag(vec2(200, 400), vec2(190, 400), 1))
+  show.obey(:drag(vec2(200, 400), vec2(190, 400)))
   watch_under_card(edit show, 220)
   expect (assitans_sign(show) - start + vec2(10, 0)).length() < 0.1
 }
 
 test "zooming all the way out puts the market back in the middle" {
   var show = showing_assitan()
-  show.obey(each(Command.zoom_by(0), Command.drag(phone / 2, phone / 2, 0)))
+  show.obey(each(Command.zoom_by(0), Command.pinch(phone / 2, phone / 2, 0)))
   watch_under_card(edit show, 220)
   expect (show.camera.center - plan.center).length() < 0.1 and not show.camera.can_zoom_out()
 }
@@ -192,7 +191,7 @@ test "a ring stays clear at each frame, however the card grows and wherever the 
   set_time_limit(5m)
   on_its_side = vec2(667, 300)
   var show = Show(7, on_its_side)
-  show.obey(:drag(on_its_side / 2, vec2(F32(x) * 2.6, F32(y) * 1.2), 1))
+  show.obey(:drag(on_its_side / 2, vec2(F32(x) * 2.6, F32(y) * 1.2)))
   show.obey(:follow_middle_coin)
   show.obey(:set_pace(pace))
   for frame in 0..120 {
@@ -206,7 +205,7 @@ test "a ring stays clear at each frame, however the card grows and wherever the 
     ]
 
     show.advance(40, on_its_side)
-    show.keep_coin_in_sight(covers)
+    show.keep_in_sight(Overlay { covers })
     if frame >= 38 {
       expect clearance(show, covers) >= 0 and show.camera.scale() > 7.9
     }
@@ -220,7 +219,25 @@ test "a coin that nothing would cover is followed just as if nothing lay over th
   for _ in 0..200 {
     plain.advance(50, window)
     covered.advance(50, window)
-    covered.keep_coin_in_sight([box(18, 74, 450, 165), box(10, 680, 1148, 754)])
+    covered.keep_in_sight(Overlay { covers: [box(18, 74, 450, 165), box(10, 680, 1148, 754)] })
     expect covered.camera.center == plain.camera.center
   }
+}
+
+test "the view stays on a coin through a pinch or a zoom, and a drag leaves it behind" {
+  (command, stays) = each(
+    (Command.pinch(vec2(500, 300), vec2(400, 300), 1.3), true),
+    (Command.zoom_by(1.3), true),
+    (Command.drag(vec2(500, 300), vec2(400, 300)), false),
+  )
+
+  var show = Show(7, window)
+  show.obey(:set_pace(:paused))
+  show.obey(:follow_middle_coin)
+  show.advance(5000, window)
+  show.obey(command)
+  show.advance(5000, window)
+  :coin(coin) = show.focus else panic("no coin is followed")
+  off_middle = show.camera.to_window(show.market.money.place_of(coin)) - window / 2
+  expect (off_middle.length() < 1) == stays
 }

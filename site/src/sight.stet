@@ -16,11 +16,19 @@ pub const ring_swell: F32 = 0.2
 const ring_line: F32 = 4
 const elbow_room: F32 = 20
 
+// If something is too large to fit, the camera tries this much of its zoom, again and again.
+const drawing_back: F32 = 0.8
+
+// A coin's way to its spot is seldom longer than a thousand pixels. So this many steps stop within
+// about a pixel of where it comes clear, and the view is never seen to jerk farther than it must.
+const catch_up_steps = 1000
+
 // A rectangle of the window's pixels.
 pub data Area { center: Vec2, size: Vec2 }
 
-// What the page has laid over the market: one stall's sign, and the card, words and buttons.
-pub data Overlay { sign_size: Vec2, covers: List<Area> }
+// What the page has laid over the market: the card, words and buttons, and a picked woman's sign if
+// that's showing.
+pub data Overlay { covers: List<Area>, sign_size: Vec2? = none }
 
 fn Area.overlaps(self, other: Area) -> Bool {
   gap = (@center - other.center).abs() - (@size + other.size) / 2
@@ -55,31 +63,47 @@ fn Area.nearest_opening(self, window: Vec2, covers: [Area]) -> Vec2? {
     .min_by(center => plan.gap(center, @center))
 }
 
-// The camera is left alone if it will come to rest with both in sight. Otherwise it takes the
-// shortest way, and only draws back if they're too large to fit.
-pub fn bring_into_sight(block: Block, overlay: Overlay, edit camera: Camera) {
-  var ahead = camera.at_rest()
-  if areas_of(block, overlay, ahead).all(area => area.is_in_sight(ahead.window, overlay.covers)) {
-    return
-  }
-
+// Sends the camera the shortest way that puts an area in sight, and returns where in the window
+// that will be. `choices` gives the areas that would do in a view, best first. It only draws back
+// from `start` if none of them fits, and does nothing if none ever will.
+fn head_for_opening(
+  start: Camera,
+  covers: [Area],
+  edit camera: Camera,
+  choices: fn(Camera) -> List<Area>,
+) -> Vec2? {
+  var ahead = start
   loop {
-    [stall, sign] = areas_of(block, overlay, ahead)
-    both = stall.joined(sign)
-    if both.nearest_opening(ahead.window, overlay.covers) is some(opening) {
-      return camera.head_for(ahead.center + (both.center - opening) / ahead.scale(), ahead.zoom)
+    for area in choices(ahead) {
+      opening = area.nearest_opening(ahead.window, covers) else continue
+      camera.head_for(ahead.center + (area.center - opening) / ahead.scale(), ahead.zoom)
+      return opening
     }
 
-    if not ahead.can_zoom_out() { return }
-    ahead.zoom_by(0.8)
+    if not ahead.can_zoom_out() { return none }
+    ahead.zoom_by(drawing_back)
     ahead = ahead.at_rest()
   }
 }
 
-fn areas_of(block: Block, overlay: Overlay, camera: Camera) -> [Area; 2] {
+// The camera is left alone if it will come to rest with both the stall and its sign in sight.
+pub fn head_for_stall(block: Block, overlay: Overlay, edit camera: Camera) {
+  sign_size = overlay.sign_size else return
+  rest = camera.at_rest()
+  if areas_of(block, sign_size, rest).all(area => area.is_in_sight(rest.window, overlay.covers)) {
+    return
+  }
+
+  _ = head_for_opening(rest, overlay.covers, edit camera, ahead => {
+    [stall, sign] = areas_of(block, sign_size, ahead)
+    [stall.joined(sign)]
+  })
+}
+
+fn areas_of(block: Block, sign_size: Vec2, camera: Camera) -> [Area; 2] {
   [
     Area { center: camera.to_window(block.stall_center()), size: plan.stall_size * camera.scale() },
-    Area { center: camera.to_window(block.sign_center()), size: overlay.sign_size },
+    Area { center: camera.to_window(block.sign_center()), size: sign_size },
   ]
 }
 
@@ -88,27 +112,18 @@ fn ring_of(coin: Vec2, camera: Camera) -> Area {
   Area { center: camera.to_window(coin), size: vec2(radius, radius) * 2 }
 }
 
-// Chooses the spot in the window where a coin is held. That's where following it would leave it
-// anyway, if that's clear. Otherwise the camera heads for the nearest that is, and only draws back
-// if the ring is too large to fit.
-pub fn find_spot_for(coin: Vec2, covers: [Area], edit camera: Camera) -> Vec2? {
+// Returns the spot in the window where the coin is to be held. That's where following it would
+// leave it anyway, if that's clear.
+pub fn head_for_coin(coin: Vec2, covers: [Area], edit camera: Camera) -> Vec2? {
   camera.halt()
-  var ahead = camera.at_rest(coin)
-  ring = ring_of(coin, ahead)
-  if ring.grown(elbow_room).is_in_sight(ahead.window, covers) { return ring.center }
+  rest = camera.at_rest(coin)
+  ring = ring_of(coin, rest)
+  if ring.grown(elbow_room).is_in_sight(rest.window, covers) { return ring.center }
 
-  loop {
+  head_for_opening(rest, covers, edit camera, ahead => {
     tight = ring_of(coin, ahead)
-    for area in [tight.grown(elbow_room), tight] {
-      spot = area.nearest_opening(ahead.window, covers) else continue
-      camera.head_for(ahead.center + (area.center - spot) / ahead.scale(), ahead.zoom)
-      return spot
-    }
-
-    if not ahead.can_zoom_out() { return none }
-    ahead.zoom_by(0.8)
-    ahead = ahead.at_rest()
-  }
+    [tight.grown(elbow_room), tight]
+  })
 }
 
 // Whether the coin is in sight, and will stay so on its way to the spot.
@@ -121,8 +136,8 @@ pub fn has_clear_way(coin: Vec2, spot: Vec2, covers: [Area], camera: Camera) -> 
 // far enough toward its spot to be in sight.
 pub fn catch_up_with(coin: Vec2, spot: Vec2, covers: [Area], edit camera: Camera) {
   ring = ring_of(coin, camera)
-  for step in 0..=1000 {
-    center = ring.center.mix(spot, F32(step) / 1000)
+  for step in 0..=catch_up_steps {
+    center = ring.center.mix(spot, F32(step) / catch_up_steps)
     if Area { ..ring, center }.is_in_sight(camera.window, covers) {
       return camera.shift((ring.center - center) / camera.scale())
     }

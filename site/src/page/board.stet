@@ -1,10 +1,6 @@
 // The order of turns, the latest pots, and the signs over the stalls.
-import page { Rect }
-import shading { vec2 }
 import ../market/stalls { Stall }
 import ../market/women { name_of }
-import ../rules/rota { Member, member_count }
-import ../sight { Area, Overlay }
 import ../story { mix_told }
 import ./stage
 import ./swatch { Strip, Swatch }
@@ -81,36 +77,4 @@ pub view Signs() {
       </span>
     }
   </div>
-}
-
-fn sign_of(member: Member) -> Rect? { page.rect("#sign-{Stall.of_member(member).name}") }
-
-// Whose sign is at this point of the window. Signs leave the pointer to the canvas, so that a drag
-// or a pinch can begin on one.
-pub fn sign_at(x: F64, y: F64) -> Member? {
-  for member in 0..member_count {
-    sign = sign_of(member) else continue
-    if 0.0 <= x - sign.x <= sign.width and 0.0 <= y - sign.y <= sign.height { return member }
-  }
-
-  none
-}
-
-// All that lies over the market, and could hide a stall or a coin.
-const cover_selectors = [
-  "header > hgroup", ".focus", ".tools", ".zoom > *", ".book-button", ".headline", ".turns",
-]
-
-// These two measure the page as it's now drawn.
-pub fn covers() -> List<Area> {
-  cover_selectors.filter_map(selector => page.rect(selector)).map(area_of)
-}
-
-pub fn overlay_for(member: Member) -> Overlay? {
-  Overlay { sign_size: area_of(try sign_of(member)).size, covers: covers() }
-}
-
-fn area_of(rect: Rect) -> Area {
-  size = vec2(F32(rect.width), F32(rect.height))
-  Area { center: vec2(F32(rect.x), F32(rect.y)) + size / 2, size }
 }

@@ -8,9 +8,11 @@ import ../show { Pace }
 import ./presses
 import ./stage
 
-pub fn follow(motion: Motion) {
+// A motion may come from a pointer, the wheel or a key. Any that leaves the scale alone is a drag.
+pub fn move_view(motion: Motion) {
   to = vec2(F32(motion.x), F32(motion.y))
-  stage.send(:drag(to - vec2(F32(motion.dx), F32(motion.dy)), to, F32(motion.scale)))
+  (from, growth) = (to - vec2(F32(motion.dx), F32(motion.dy)), F32(motion.scale))
+  stage.send(if growth == 1 { :drag(from, to) } else { :pinch(from, to, growth) })
 }
 
 pub view MarketCanvas() {
@@ -25,10 +27,10 @@ pub view MarketCanvas() {
       @pointers.press(event)
       presses.touch_market(event)
     }
-    on.pointermove={if @pointers.move(event) is some(motion) { follow(motion) }}
+    on.pointermove={if @pointers.move(event) is some(motion) { move_view(motion) }}
     on.pointerup={if @pointers.lift(event) { presses.finish_tap() }}
     on.pointercancel={@pointers.cancel(event)}
-    on.wheel.prevent={follow(gestures.wheel(event, always_zooms: true))}
+    on.wheel.prevent={move_view(gestures.wheel(event, always_zooms: true))}
   ></canvas>
 }
 

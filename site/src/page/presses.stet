@@ -18,7 +18,7 @@
 import browser
 import shading { vec2 }
 import widgets/dialog
-import ./board
+import ./measure
 import ./stage
 
 // A finger that comes down this soon after it has lifted, and this near, is making a double tap.
@@ -91,7 +91,7 @@ fn control_at(event: Event) -> Control? {
 
 // The canvas calls this as a pointer comes down on it.
 pub fn touch_market(event: PointerEvent) {
-  if board.sign_at(event.client_x, event.client_y) is some(member) {
+  if measure.sign_at(event.client_x, event.client_y) is some(member) {
     stage.send(:touch_sign(member))
   } else {
     stage.send(:touch(vec2(F32(event.x), F32(event.y))))

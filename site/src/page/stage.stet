@@ -12,7 +12,7 @@ import ../portrait { Portrait }
 import ../show { Command, Pace, Show }
 import ../story { Bulletin }
 import ../tale { Tale }
-import ./board
+import ./measure
 
 // A hidden tab gets no frames, and the market waits for it. This is in milliseconds.
 const longest_frame = 250
@@ -75,13 +75,9 @@ task play {
     publish(show)
 
     // The words are laid out before the view is settled, so that a card can't grow over a coin even
-    // for a frame.
+    // for a frame. The page is only measured while there's something to keep in sight.
     await next_draw()
-    if @tale is not none { show.keep_coin_in_sight(board.covers()) }
-    if @portrait is some(card) and board.overlay_for(card.member) is some(overlay) {
-      show.keep_in_sight(card.member, overlay)
-    }
-
+    if show.is_tracking { show.keep_in_sight(measure.overlay(@portrait?.member)) }
     @camera = show.camera
     if edit scene is some(picture) {
       graphics.resize_to_display(canvas)
