@@ -204,12 +204,3 @@ pub fn TakenPot.fate_told(self) -> Text {
 
   "It still has {@coins.with_noun("coin")} of its {whole}, and later pots have taken {lost.with_commas()}."
 }
-
-pub fn prices_told(receipt: Receipt) -> Text {
-  paid = receipt.payments.map(payment => "{payment.price} to {payment.seller.keeper}")
-  "{paid[0]}, {paid[1]} and {paid[2]}"
-}
-
-pub fn purchase_told(receipt: Receipt) -> Text {
-  "She {receipt.deed}, with {prices_told(receipt)}."
-}

@@ -1,6 +1,6 @@
 import ./market/calendar { in_week, seconds_in_week }
 import ./market/women { name_of }
-import ./story { Bulletin, swap_told }
+import ./story { Bulletin, purchase_told, swap_told }
 
 const first_names = "Aminata, Fatoumata, Kadiatou, Oumou, Mariam, Djénéba, Awa, Rokia, Bintou, Assitan, Salimata, Nana"
 

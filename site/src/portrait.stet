@@ -44,9 +44,8 @@ fn turn(member: Member, market: Market) -> Text {
 
 // A step is behind her once she has paid for it, which is before it stands in her yard.
 fn plan(member: Member, market: Market) -> Text {
-  paid_for = market.circle.receipts.count(receipt => receipt.buyer == member)
   steps = ambitions.steps(Woman.of(member))
-  step = steps.get(paid_for) else return ambitions.got_there
+  step = steps.get(market.circle.pots_spent_by(member)) else return ambitions.got_there
   lead = if market.money.tontine.taken_out[member] == 0 { "When her pot comes" } else { "Next" }
   "{lead}, she {step.deed}."
 }

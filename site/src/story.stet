@@ -1,7 +1,6 @@
 // Puts what's happening in the market into words.
-import ./market/ambitions
 import ./market/calendar
-import ./market/circle { Pot, SwapEntry }
+import ./market/circle { Payment, Pot, Receipt, SwapEntry }
 import ./market/market { Market }
 import ./market/women { Woman, name_of }
 import ./rules/rota { Member, Rota, member_count }
@@ -79,12 +78,25 @@ fn headline(market: Market) -> Text {
     :gathering => "The twelve carry their shares to the shade. It's {name_of(market.money.tontine.rota.next())}'s week for the pot."
     :filling => "Each woman puts {share} coins in the calabash."
     :awarded(member) => "{name_of(member)} takes the pot, and all {pot_size.with_commas()} coins turn {Woman.of(member).color_name}."
-    :spending(member, pots_had) => {
-      purchase = ambitions.purchase(Woman.of(member), pots_had)
-      paid = purchase.sellers.map(seller => seller.keeper)
-      "{name_of(member)} {purchase.deed}. Her coins go to {paid[0]}, {paid[1]} and {paid[2]}."
+    :spent(receipt) => {
+      sellers = all_three(receipt, payment => payment.seller.keeper)
+      "{name_of(receipt.buyer)} {receipt.deed}. Her coins go to {sellers}."
     }
   }
+}
+
+// Its line in the book.
+pub fn purchase_told(receipt: Receipt) -> Text {
+  "She {receipt.deed}, with {prices_told(receipt)}."
+}
+
+pub fn prices_told(receipt: Receipt) -> Text {
+  all_three(receipt, payment => "{payment.price} to {payment.seller.keeper}")
+}
+
+fn all_three(receipt: Receipt, told: fn(Payment) -> Text) -> Text {
+  parts = receipt.payments.map(told)
+  "{parts[0]}, {parts[1]} and {parts[2]}"
 }
 
 pub fn mix_told(week: Int, mix: [Int]) -> Text {

@@ -120,14 +120,14 @@ pub fn steps(woman: Woman) -> List<Purchase> {
 }
 
 // Once she has got there, her pots keep up what she has built.
-pub fn purchase(woman: Woman, pots_had: Size) -> Purchase {
+pub fn purchase(woman: Woman, pots_spent: Size) -> Purchase {
   claim result.sellers.size == 3 and every seller in result.sellers { seller.member() is none }
 
   planned = steps(woman)
-  if pots_had < planned.size { return planned[pots_had] }
+  if pots_spent < planned.size { return planned[pots_spent] }
   Purchase {
     deed: "restocks, and keeps up all that she has built",
     asset: none,
-    sellers: planned[pots_had % planned.size].sellers,
+    sellers: planned[pots_spent % planned.size].sellers,
   }
 }

@@ -34,7 +34,7 @@ pub fn SwapEntry.swap(self) -> Swap {
   }
 }
 
-// The latest thing that happened. `pots_had` doesn't count the pot that she's spending.
+// The latest thing that happened.
 pub type News =
   | opening
   | came_out_even(round: Size)
@@ -42,7 +42,7 @@ pub type News =
   | gathering
   | filling
   | awarded(Member)
-  | spending(Member, pots_had: Size)
+  | spent(Receipt)
 
 // `mix` is how many coins of each dye went in.
 pub data Pot { key week: Int, mix: List<Int> }
@@ -109,6 +109,10 @@ pub fn Circle.new() -> Circle {
 
 // There's none until that week's pot has been spent.
 pub fn Circle.receipt_for(self, week: Int) -> Receipt? { @receipts.get(week - 1) }
+
+pub fn Circle.pots_spent_by(self, member: Member) -> Size {
+  @receipts.count(receipt => receipt.buyer == member)
+}
 
 // The latest swap since the last pot was taken, apart from any that were taken back.
 pub fn Circle.fresh_swap(self, money: Money) -> Swap? {
@@ -411,8 +415,8 @@ fn Circle.spend_pot(edit self, edit money: Money, homing: Homing?) {
     and records_gains(written, old money, money)
 
   taker = money.tontine.rota.takers.last() else panic("a pot is awarded before it's spent")
-  (pots_had, kept_back) = (@unveiled[taker], if_home(homing?.coin, money))
-  purchase = ambitions.purchase(Woman.of(taker), pots_had)
+  kept_back = if_home(homing?.coin, money)
+  purchase = ambitions.purchase(Woman.of(taker), @pots_spent_by(taker))
   var receipt = Receipt { buyer: taker, deed: purchase.deed, payments: [] }
   for k, seller in purchase.sellers {
     invariant every member: Member {
@@ -431,5 +435,5 @@ fn Circle.spend_pot(edit self, edit money: Money, homing: Homing?) {
 
   money.pay(bowl(taker), Stall.of_member(taker).purse(), money.balance(bowl(taker)), :burst)
   @receipts.push(receipt)
-  @news = :spending(taker, pots_had)
+  @news = :spent(receipt)
 }

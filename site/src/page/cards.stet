@@ -1,11 +1,12 @@
 // The card that describes whatever has been touched.
 import browser
 import icons { Icon }
-import ../book { Line, TakenPot, prices_told }
+import ../book { Line, TakenPot }
 import ../market/ambitions { ambition }
 import ../market/women { Woman, name_of }
 import ../portrait { Portrait }
 import ../rules/tontine { Dye }
+import ../story { prices_told }
 import ../tale { Tale }
 import ./notebook
 import ./stage

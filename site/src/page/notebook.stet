@@ -1,11 +1,11 @@
 // The circle's book, as a notebook that opens over the market.
 import icons { Icon }
 import extra/data_table/pagination
-import ../book { Line, purchase_told }
+import ../book { Line }
 import ../market/ambitions { ambition, got_there }
 import ../market/women { Woman, name_of }
 import ../rules/rota { Member }
-import ../story { mix_told, swap_told }
+import ../story { mix_told, purchase_told, swap_told }
 import ./presses
 import ./stage
 import ./swatch { Strip, Swatch }
