@@ -2,7 +2,7 @@
 import extra/gestures
 import widgets/dialog
 import widgets/tooltips
-import ./market/circle { Circle }
+import ./market/swaps { SwapRecord }
 import ./page/about { About }
 import ./page/board { Pots, Signs, Turns }
 import ./page/cards { FocusCard }
@@ -17,7 +17,7 @@ import ./show { Show }
 // The books are only opened as the show begins, and turns are only swapped when a woman asks or a
 // swap is taken back.
 claim never uses Tontine.new except [Show.new]
-claim never uses Rota.swap except [Circle.ask_for_swap, Circle.take_back_swap]
+claim never uses Rota.swap except [SwapRecord.ask, SwapRecord.take_back]
 
 // Every dialog is one that has its presses watched.
 claim never uses dialog.Dialog except [presses.Dialog]

@@ -2,8 +2,9 @@
 // without going back to the market.
 import ./market/ambitions
 import ./market/calendar
-import ./market/circle { Receipt, SwapEntry }
+import ./market/circle { Receipt }
 import ./market/market { Market }
+import ./market/swaps { SwapEntry }
 import ./market/women { Woman }
 import ./rules/ledger { coin_count }
 import ./rules/rota { Member, Rota, member_count }
@@ -31,7 +32,7 @@ pub data Book {
 // This goes up whenever there's something to write, so the book needn't be copied at each frame.
 pub fn edition_of(market: Market) -> Int {
   calendar.round_at(market.now())
-    + market.circle.swaps.size
+    + market.swaps.entries.size
     + market.circle.pots.size
     + market.money.tontine.rota.takers.size
     + market.circle.receipts.size
@@ -41,7 +42,7 @@ pub fn Book.of(market: Market) -> Book {
   require market.money.tontine.rota.takers.size <= calendar.round_at(market.now()) * member_count
   spec truth = market.money.tontine
   claim result.lines.size == calendar.round_at(market.now()) * 12
-  claim result.swaps == market.circle.swaps
+  claim result.swaps == market.swaps.entries
   claim every member: Member { truth.paid_in[member] == result.paid_in }
 
   // A line has a pot if and only if that has been taken, and then says by whom and what's left.
@@ -87,7 +88,7 @@ pub fn Book.of(market: Market) -> Book {
   Book {
     edition: edition_of(market),
     lines,
-    swaps: market.circle.swaps,
+    swaps: market.swaps.entries,
     paid_in: books.paid_in[0],
     brass: tally[no_pot],
   }

@@ -185,7 +185,7 @@ test "the book agrees with an onlooker at each second of two rounds, whoever swa
 }
 
 fn take_back_on_card_of(member: Member, edit market: Market) {
-  offer = market.circle.swap_to_take_back(member, market.money.tontine.rota)
+  offer = market.swaps.offers_to(member, market.money).swap_to_take_back
   market.take_back_swap(offer else panic("she has no offer"))
 }
 

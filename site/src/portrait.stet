@@ -1,21 +1,19 @@
 // What the page says about a woman who has been touched.
 import ./market/ambitions
-import ./market/circle { Swap, friend_to_ask }
 import ./market/market { Market }
 import ./market/stalls { Stall }
+import ./market/swaps { Offers }
 import ./market/women { Woman }
 import ./rules/rota { Member, member_count }
 import ./rules/tontine { bowl }
 
-// `can_swap_with` is the friend who's next, if the two may change places.
 pub data Portrait {
   member: Member,
   turn: Text,
   plan: Text,
   reach: Text?,
   has_coins: Bool,
-  can_swap_with: Member?,
-  can_take_back: Swap?,
+  offers: Offers,
 }
 
 pub fn Portrait.of(member: Member, market: Market) -> Portrait {
@@ -25,8 +23,7 @@ pub fn Portrait.of(member: Member, market: Market) -> Portrait {
     plan: plan(member, market),
     reach: reach(member, market),
     has_coins: market.money.tontine.dyes.has(member),
-    can_swap_with: friend_to_ask(member, market.money),
-    can_take_back: market.circle.swap_to_take_back(member, market.money.tontine.rota),
+    offers: market.swaps.offers_to(member, market.money),
   }
 }
 

@@ -9,11 +9,10 @@ test "a woman who's waiting has a plan, and may swap with whoever is next" {
     plan: "When her pot comes, she sets up three indigo vats.",
     reach: none,
     has_coins: false,
-    can_swap_with: 1,
-    can_take_back: none,
+    offers: Offers { friend_to_ask: 1, swap_to_take_back: none },
   }
 
-  expect Portrait.of(1, market).can_swap_with is none
+  expect Portrait.of(1, market).offers.friend_to_ask is none
 }
 
 test "a pot starts at four stalls, and turns up weeks later in her friends' hands" {
@@ -25,8 +24,7 @@ test "a pot starts at four stalls, and turns up weeks later in her friends' hand
     plan: "Next, she buys a machine for her first apprentice.",
     reach: "Her color is on 3,000 coins, at 4 of the 44 stalls. Her friends hold 0.",
     has_coins: true,
-    can_swap_with: none,
-    can_take_back: none,
+    offers: Offers { friend_to_ask: none, swap_to_take_back: none },
   }
 
   market.advance(3 * week_length)

@@ -1,10 +1,10 @@
 // The market, together with how it's being watched.
 import shading { Vec2 }
 import ./camera { Camera }
-import ./market/circle { Swap }
 import ./market/market { Market, is_untouched }
 import ./market/plan
 import ./market/stalls { Stall }
+import ./market/swaps { Swap }
 import ./rules/ledger { Coin }
 import ./rules/rota { Member }
 import ./sight { Area, Overlay }

@@ -1,7 +1,8 @@
 // Puts what's happening in the market into words.
 import ./market/calendar
-import ./market/circle { Payment, Pot, Receipt, SwapEntry }
+import ./market/circle { Payment, Pot, Receipt }
 import ./market/market { Market }
+import ./market/swaps { SwapEntry }
 import ./market/women { Woman, name_of }
 import ./rules/rota { Member, Rota, member_count }
 import ./rules/tontine { pot_size, share }
@@ -71,7 +72,7 @@ fn dateline(market: Market) -> Text {
 }
 
 fn headline(market: Market) -> Text {
-  match market.circle.news {
+  match market.news {
     :opening => "The market is open."
     :came_out_even(round) => evenness_told(round)
     :swapped(entry) => swap_told(entry)

@@ -68,7 +68,7 @@ test "as Rokia takes the twelfth pot it's still round 1, and all twelve have had
 
   // Nobody is waiting, so nobody can swap until the new round begins.
   asker = bulletin.turns[5].member
-  expect Portrait.of(asker, market).can_swap_with is none
+  expect Portrait.of(asker, market).offers.friend_to_ask is none
   market.ask_for_swap(asker)
   expect Bulletin.of(market) == bulletin
 
@@ -98,7 +98,7 @@ test "the dateline, the turns, the headlines and the cards agree at each second 
     }
 
     turn = bulletin.turns[second % 12]
-    expect (Portrait.of(turn.member, market).can_swap_with is not none)
+    expect (Portrait.of(turn.member, market).offers.friend_to_ask is not none)
       == (turn.standing == :waiting)
     previous = bulletin.headline
     if second % 17 == 0 { market.ask_for_swap(turn.member) }
@@ -127,7 +127,7 @@ test "Nana's swap with Aminata lasts to the end of the twelfth week, and no long
     expect Portrait.of(0, market).turn
       == "She has put in 3,000 and taken 3,000. The next pot is hers."
     expect Portrait.of(11, market).turn.ends_with("Her turn comes after 11 more pots.")
-    expect order.all(member => Portrait.of(member, market).can_swap_with is none)
+    expect order.all(member => Portrait.of(member, market).offers.friend_to_ask is none)
   }
 
   market.advance(1)
@@ -149,7 +149,7 @@ test "a woman gives her three needs in turn, and each swap is kept in its headli
   // She has had her pot by now, so this one is refused.
   market.advance(32_000)
   market.ask_for_swap(0)
-  expect market.circle.swaps.map(swap_told) == headlines
+  expect market.swaps.entries.map(swap_told) == headlines
   expect Set.of(headlines[..6]).size == 6 and headlines[6..] == headlines[..2]
   for k, told in headlines {
     expect told.starts_with(name_of(if k % 2 == 0 { member } else { 0 }))

@@ -42,7 +42,7 @@ fn unveiling(market: Market) -> List<Mark> {
 
 // Two friends who have swapped turns are joined by a braid of their colors until the pot is taken.
 fn braid(market: Market, dial: Dial) -> List<Mark> {
-  swap = market.circle.fresh_swap(market.money) else return []
+  swap = market.swaps.fresh_swap(market.money) else return []
   (from, to) = (market.place_of(swap.friend), market.place_of(swap.asker))
   strand(from, to, dial, 0, bright(swap.friend)) + strand(from, to, dial, pi, bright(swap.asker))
 }

@@ -15,8 +15,8 @@ test "a braid goes when its swap is taken back, and leaves that of the swap befo
   first = braid(market, Dial.at(0))
   market.ask_for_swap(6)
   expect braid(market, Dial.at(0)) != first
-  market.take_back_swap(market.circle.swaps[1].swap())
+  market.take_back_swap(market.swaps.entries[1].swap())
   expect braid(market, Dial.at(0)) == first
-  market.take_back_swap(market.circle.swaps[0].swap())
+  market.take_back_swap(market.swaps.entries[0].swap())
   expect braid(market, Dial.at(0)).is_empty()
 }

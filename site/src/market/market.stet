@@ -4,7 +4,8 @@ import shading { Vec2 }
 import ../rules/ledger { Coin, purse_count }
 import ../rules/rota { Member, member_count }
 import ../rules/tontine { bowl }
-import ./circle { Circle, Swap, answers_request, is_offered, is_put_back }
+import ./calendar { Custom }
+import ./circle { Circle, Receipt }
 import ./cloth { Cloth }
 import ./crowd { Walker }
 import ./homing { Homing, if_home, is_pledged, stays_home }
@@ -12,15 +13,28 @@ import ./money { Money }
 import ./plan
 import ./speck { Time }
 import ./stalls { Stall }
+import ./swaps { Swap, SwapEntry, SwapRecord, answers_request, is_offered, is_put_back }
 
 // People make up their minds at this interval, so the same things happen at any frame rate or pace.
 const tick = 100
+
+// The latest thing that happened.
+pub type News =
+  | opening
+  | came_out_even(round: Size)
+  | swapped(SwapEntry)
+  | gathering
+  | filling
+  | awarded(Member)
+  | spent(Receipt)
 
 pub type Market {
   pub readonly money: Money,
   pub readonly crowd: List<Walker>,
   pub readonly circle: Circle,
+  pub readonly swaps: SwapRecord,
   pub readonly cloth: Cloth,
+  pub readonly news: News = :opening,
   pub readonly followed: Coin? = none,
   rng: Rng,
 }
@@ -33,7 +47,7 @@ pub type Market {
   claim every method {
     (old @money).tontine.rota.takers.is_prefix_of(@money.tontine.rota.takers)
       and (old @circle).pots.is_prefix_of(@circle.pots)
-      and (old @circle).swaps.is_prefix_of(@circle.swaps)
+      and (old @swaps).entries.is_prefix_of(@swaps.entries)
       and (old @circle).receipts.is_prefix_of(@circle.receipts)
   }
 
@@ -48,6 +62,7 @@ pub fn Market.new(seed: Int) -> Market {
     money: Money(seed, amounts),
     crowd: walkers,
     circle: Circle(),
+    swaps: SwapRecord(),
     cloth: Cloth(),
     rng,
   }
@@ -74,7 +89,9 @@ pub spec fn is_untouched(before: Market, after: Market) -> Bool {
   identical(after.money, before.money)
     and identical(after.crowd, before.crowd)
     and identical(after.circle, before.circle)
+    and identical(after.swaps, before.swaps)
     and identical(after.cloth, before.cloth)
+    and identical(after.news, before.news)
     and identical(after.rng, before.rng)
 }
 
@@ -98,7 +115,7 @@ fn Market.step(edit self, number: Int) {
     walker.step(edit @money, homing, edit @rng)
   }
 
-  @circle.step(edit @money, homing, edit @rng)
+  if Custom.due_at(@money.now) is some(custom) { @keep_custom(custom, homing) }
 
   // The stalls take turns, which spreads their work evenly over the frames.
   stall = Stall.all[number % Stall.all.size]
@@ -107,21 +124,51 @@ fn Market.step(edit self, number: Int) {
   if homing is some(followed) { followed.pass_next_door(stall, edit @money) }
 }
 
-pub fn Market.ask_for_swap(edit self, asker: Member) {
-  claim answers_request(old @money, @money, asker)
+fn Market.keep_custom(edit self, custom: Custom, homing: Homing?) {
+  proved require homing?.coin == @followed
 
-  @circle.ask_for_swap(asker, edit @money)
+  match custom {
+    :begin_week => if @money.tontine.rota.turn == 0 {
+      @news = :came_out_even(@money.tontine.rota.rounds_done)
+    }
+    :unveil => @circle.unveil(@money)
+    :ask_for_swap => if @swaps.woman_in_need(@money, edit @rng) is some(asker) {
+      @ask_for_swap(asker)
+    }
+    :set_out => {
+      @circle.set_out(edit @money, homing)
+      @news = :gathering
+    }
+    :fill_pot => {
+      @circle.fill_pot(edit @money)
+      @news = :filling
+    }
+    :award_pot => @news = :awarded(circle.award_pot(edit @money))
+    :spend_pot => @news = :spent(@circle.spend_pot(edit @money, homing))
+    :go_home => @circle.go_home(@money.now)
+  }
+}
+
+pub fn Market.ask_for_swap(edit self, asker: Member) {
+  spec offers = (old @swaps).offers_to(asker, old @money)
+  claim answers_request(offers, old @money, @money, asker)
+  claim if offers.friend_to_ask is not none {
+    @swaps.entries.last() is some(:made(swap)) and @news == :swapped(:made(swap))
+  }
+
+  if @swaps.ask(asker, edit @money) is some(entry) { @news = :swapped(entry) }
 }
 
 pub fn Market.take_back_swap(edit self, swap: Swap) {
   claim identical(@money.tontine.ledger, old @money.tontine.ledger) and identical(@rng, old @rng)
-  claim if is_offered(swap, old @circle, old @money) {
+  claim if is_offered(swap, old @swaps, old @money) {
     is_put_back(swap, old @money.tontine.rota, @money.tontine.rota)
+      and @news == :swapped(:taken_back(swap))
   } else {
     identical(self, old self)
   }
 
-  @circle.take_back_swap(swap, edit @money)
+  if @swaps.take_back(swap, edit @money) is some(entry) { @news = :swapped(entry) }
 }
 
 fn Market.move_people(edit self, now: Time) {

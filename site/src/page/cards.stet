@@ -52,12 +52,12 @@ view WomanCard(portrait: Portrait) {
           "Follow her farthest coin home"
         </button>
       }
-      if portrait.can_swap_with is some(friend) {
+      if portrait.offers.friend_to_ask is some(friend) {
         <button class="small" on.click={stage.send(:ask_for_swap(portrait.member))}>
           "Ask {name_of(friend)} to swap turns"
         </button>
       }
-      if portrait.can_take_back is some(swap) {
+      if portrait.offers.swap_to_take_back is some(swap) {
         other = if swap.asker == portrait.member { swap.friend } else { swap.asker }
         // Two swaps' offers can have the same words. The key makes each a button of its own, so
         // that a double press can't take back both.
