@@ -14,7 +14,7 @@ import ./rules/rota { Rota }
 import ./rules/tontine { Tontine }
 import ./show { Show }
 
-// The books are only opened as the show begins, and turns are only swapped when a woman asks or a
+// The tontine is only opened as the show begins, and turns are only swapped when a woman asks or a
 // swap is taken back.
 claim never uses Tontine.new except [Show.new]
 claim never uses Rota.swap except [SwapRecord.ask, SwapRecord.take_back]

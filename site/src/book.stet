@@ -67,12 +67,13 @@ pub fn Book.of(market: Market) -> Book {
 
   claim every round in 1..=result.lines.size / 12 { names_each_once(result.lines, round) }
 
-  (books, rounds) = (market.money.tontine, calendar.round_at(market.now()))
-  (tally, members) = (books.tally(), books.rota.takers + books.rota.order[books.rota.turn..])
+  (tontine, rounds) = (market.money.tontine, calendar.round_at(market.now()))
+  (tally, members) =
+    (tontine.tally(), tontine.rota.takers + tontine.rota.order[tontine.rota.turn..])
   lines = List.filled_by(rounds * member_count, k => Line {
     week: k + 1,
     member: members[k],
-    pot: if k < books.rota.takers.size {
+    pot: if k < tontine.rota.takers.size {
       TakenPot {
         mix: market.circle.pots[k].mix,
         coins: tally[k + 1],
@@ -83,13 +84,13 @@ pub fn Book.of(market: Market) -> Book {
     },
   })
 
-  proof counts_add_up(lines, books)
-  proof rounds_are_whole(lines, books.rota)
+  proof counts_add_up(lines, tontine)
+  proof rounds_are_whole(lines, tontine.rota)
   Book {
     edition: edition_of(market),
     lines,
     swaps: market.swaps.entries,
-    paid_in: books.paid_in[0],
+    paid_in: tontine.paid_in[0],
     brass: tally[no_pot],
   }
 }
@@ -102,19 +103,19 @@ spec fn coins_in_pots_of(member: Member, lines: [Line]) -> Int {
   lines.sum(line => if line.member == member { coins_of(line) } else { 0 })
 }
 
-proof fn counts_add_up(lines: [Line], books: Tontine) {
-  require lines.size >= books.rota.takers.size
-  require every k, line in lines { coins_of(line) == books.origins.count_of(k + 1) }
-  require every k, taker in books.rota.takers { lines[k].member == taker }
-  claim books.origins.count_of(no_pot) + lines.sum(coins_of) == coin_count
+proof fn counts_add_up(lines: [Line], tontine: Tontine) {
+  require lines.size >= tontine.rota.takers.size
+  require every k, line in lines { coins_of(line) == tontine.origins.count_of(k + 1) }
+  require every k, taker in tontine.rota.takers { lines[k].member == taker }
+  claim tontine.origins.count_of(no_pot) + lines.sum(coins_of) == coin_count
   claim every member: Member {
-    coins_in_pots_of(member, lines) == books.dyes.count_of(member)
+    coins_in_pots_of(member, lines) == tontine.dyes.count_of(member)
   }
 
   prove every member: Member {
-    coins_in_pots_of(member, lines) == books.dyes.count_of(member)
+    coins_in_pots_of(member, lines) == tontine.dyes.count_of(member)
   } by {
-    lines_count_their_coins(lines, books.origins, member)
+    lines_count_their_coins(lines, tontine.origins, member)
   }
 }
 

@@ -28,15 +28,15 @@ pub fn Portrait.of(member: Member, market: Market) -> Portrait {
 }
 
 fn turn(member: Member, market: Market) -> Text {
-  circle = market.money.tontine
-  wait = circle.rota.pots_before(member)
+  tontine = market.money.tontine
+  wait = tontine.rota.pots_before(member)
   when = if wait == 0 {
     "The next pot is hers."
   } else {
     "Her turn comes after {wait.with_noun("more pot", "more pots")}."
   }
 
-  "She has put in {circle.paid_in[member].with_commas()} and taken {circle.taken_out[member].with_commas()}. {when}"
+  "She has put in {tontine.paid_in[member].with_commas()} and taken {tontine.taken_out[member].with_commas()}. {when}"
 }
 
 // A step is behind her once she has paid for it, which is before it stands in her yard.

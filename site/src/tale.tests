@@ -90,8 +90,8 @@ test "a coin that's touched in Aminata's own share goes through the pot, and sta
   var show = Show(7, window)
   show.obey(:zoom_by(4))
   show.advance(48_000, window)
-  books = copy show.market.money.tontine
-  coin = books.ledger.purses[bowl(0)].last_where(held => books.dyes[held] == 0)
+  tontine = copy show.market.money.tontine
+  coin = tontine.ledger.purses[bowl(0)].last_where(held => tontine.dyes[held] == 0)
     else panic("she kept some of her pot")
   tap(edit show, show.camera.to_window(show.market.money.place_of(coin)))
   expect show.focus == :coin(coin)

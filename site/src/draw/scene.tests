@@ -9,17 +9,17 @@ fn play_frame(edit show: Show, edit scene: Scene, milliseconds: Size) {
   scene.catch_up(show)
 }
 
-// The GPU has a speck for each of the 30,000 coins, with the holder, color and pot that the books
-// give.
-fn shows_the_books(scene: Scene, market: Market) -> Bool {
-  (specks, books) = (scene.specks.read(), market.money.tontine)
-  for purse, coins in books.ledger.purses {
+// The GPU has a speck for each of the 30,000 coins, with the holder, color and pot that the tontine
+// gives.
+fn shows_the_tontine(scene: Scene, market: Market) -> Bool {
+  (specks, tontine) = (scene.specks.read(), market.money.tontine)
+  for purse, coins in tontine.ledger.purses {
     for coin in coins {
       speck = specks[coin]
       if speck.coin != coin
           or speck.holder != purse
-          or speck.dye != books.dyes[coin]
-          or speck.origin != books.origins[coin] {
+          or speck.dye != tontine.dyes[coin]
+          or speck.origin != tontine.origins[coin] {
         return false
       }
     }
@@ -36,7 +36,7 @@ test "the GPU has every coin as the market does, after each frame of a week at e
   show.obey(:set_pace(pace))
   while show.market.now() < 64_000 {
     play_frame(edit show, edit scene, frame)
-    expect shows_the_books(scene, show.market)
+    expect shows_the_tontine(scene, show.market)
   }
 }
 
@@ -69,7 +69,7 @@ fn keeps_up_through(events: [(Event, FrameLength)], start: Size) -> Bool {
 
     for _ in 0..3 {
       play_frame(edit show, edit scene, frame)
-      if not shows_the_books(scene, show.market) { return false }
+      if not shows_the_tontine(scene, show.market) { return false }
     }
   }
 

@@ -26,7 +26,7 @@ test "a stall that only held her coin for a moment has still been reached" {
   expect cloth.stitches[stitch_at(Stall.tea.block().stall_center())].reached == 1
 }
 
-// This keeps its own tally from the books. The cloth takes 44 ticks to go round the stalls.
+// This keeps its own tally from the tontine. The cloth takes 44 ticks to go round the stalls.
 test "within five seconds, a woman lights each stall that has held her color, and never any other" {
   set_time_limit(3m)
   var market = Market(each(1, 2, 3)), first_held = Map<(Stall, Int), Int>()

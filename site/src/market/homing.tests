@@ -21,9 +21,9 @@ test "each woman's farthest coin comes home to her within three weeks, and keeps
     expect comes_home(edit market, coin, 3)
 
     // A coin that had been through the pot would be at home too, but with someone else.
-    books = market.money.tontine
-    expect books.dyes[coin] == member
-    expect [1 + member, 13 + member].any(hers => books.ledger.purses[hers].has(coin))
+    tontine = market.money.tontine
+    expect tontine.dyes[coin] == member
+    expect [1 + member, 13 + member].any(hers => tontine.ledger.purses[hers].has(coin))
   }
 }
 

@@ -51,19 +51,19 @@ pub type Money {
       and @tontine.rota.takers == old @tontine.rota.takers
   }
 
-// Each coin's speck has the holder, the color and the pot that the books give it.
-spec fn is_in_step(swarm: Swarm, books: Tontine) -> Bool {
-  every coin: Coin { is_shown(coin, swarm.specks[coin], books) }
+// Each coin's speck has the holder, the color and the pot that the tontine gives it.
+spec fn is_in_step(swarm: Swarm, tontine: Tontine) -> Bool {
+  every coin: Coin { is_shown(coin, swarm.specks[coin], tontine) }
 }
 
-spec fn is_shown(coin: Coin, speck: Speck, books: Tontine) -> Bool {
+spec fn is_shown(coin: Coin, speck: Speck, tontine: Tontine) -> Bool {
   speck.holder < purse_count
-    and books.ledger.purses[speck.holder].has(coin)
-    and is_marked(coin, speck, books)
+    and tontine.ledger.purses[speck.holder].has(coin)
+    and is_marked(coin, speck, tontine)
 }
 
-spec fn is_marked(coin: Coin, speck: Speck, books: Tontine) -> Bool {
-  speck.dye == books.dyes[coin] and speck.origin == books.origins[coin]
+spec fn is_marked(coin: Coin, speck: Speck, tontine: Tontine) -> Bool {
+  speck.dye == tontine.dyes[coin] and speck.origin == tontine.origins[coin]
 }
 
 // Deals out the coins, so that each purse has what `amounts` says and the last stall has the rest.
