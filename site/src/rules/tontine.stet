@@ -106,7 +106,6 @@ pub fn Tontine.stir(edit self, purse: Purse, first: Size, second: Size) {
 
 pub fn Tontine.swap_turns(edit self, asker: Member, friend: Member) -> Bool {
   claim result == (asker != friend and old @rota.is_waiting(asker) and old @rota.is_waiting(friend))
-  claim if result { @rota.order[old @rota.place_of(friend)] == asker }
   claim if result { is_swap(old @rota, @rota, asker, friend) } else { identical(self, old self) }
   claim identical(self, Tontine { ..old self, rota: @rota })
 
