@@ -44,6 +44,7 @@ h1 { font: italic 500 1.7rem/1.2 var(--font-heading); }
 main > footer { display: contents; }
 .zoom { align-self: end; width: 10rem; }
 /* A headline that doesn't fit whole wraps into a second column, which is out of sight. A screen reader still hears it. */
+/* Flex items shrink in proportion to these factors, and the header's is 1. With a million, the headline gives up all of its height before the card loses a pixel. */
 .news { flex: 0 1000000 auto; display: flex; flex-flow: column wrap; align-items: center; column-gap: 100vw; min-height: 0; margin-inline: 0.6rem; overflow: clip; }
 .news::before { content: ""; width: 100%; }
 .headline { max-width: 100%; margin: 0 0 0.4rem; padding: 0.05rem 0.8rem; border-radius: 0.8rem; background: var(--glass); font: italic 1.15rem/1.3 var(--font-heading); text-align: center; }
@@ -133,6 +134,10 @@ main > footer { display: contents; }
   /* The padding leaves room for a button's focus ring. */
   .focus .words { grid-template-columns: minmax(0, 1fr); margin-left: -0.25rem; padding-inline: 0.25rem 0.5rem; overflow-y: auto; overscroll-behavior: contain; scroll-padding-block: 0.45rem; scrollbar-width: thin; outline-offset: -2px; }
   .focus .actions { grid-area: auto / 1; display: flex; flex-wrap: wrap; margin-top: 0.3rem; }
+}
+
+/* The pots' strips usually hang under the buttons. Where the card is below the title, they go beside them to save it height, if the row has the width or the window is very short. */
+@media (46rem <= width < 78rem), (40rem <= width < 46rem) and (height < 28rem) {
   .tools { grid-auto-flow: column; }
   .pots { order: -1; }
 }
@@ -144,8 +149,6 @@ main > footer { display: contents; }
 @media (width < 46rem) {
   h1 { font-size: 1.15rem; }
   main > header > hgroup p { font-size: 0.68rem; }
-  .tools { grid-auto-flow: row; }
-  .pots { order: 0; }
   .tools .row button { padding-inline: 0.35rem; }
   .pots li { width: 0.65rem; height: 1.4rem; }
   .headline { font-size: 1rem; }
@@ -156,11 +159,9 @@ main > footer { display: contents; }
   .entry .coins { font-size: 0.8rem; }
 }
 
-/* A phone on its side has no room for a tall card above the book's button, or for two rows of tools. */
+/* A phone on its side has no room for a tall card above the book's button, so that card is wider. A card is tall if it has the line on how far her color has reached, or at least three buttons. */
 @media (40rem <= width < 78rem) and (height < 28rem) {
   .focus:has(.reach, .actions > :nth-child(3)) { max-width: 33.5rem; }
-  .tools { grid-auto-flow: column; }
-  .pots { order: -1; }
 }
 
 /* A line has no room for its strip, which runs along under the count. */
