@@ -19,7 +19,7 @@ import ./show { Show }
 claim never uses Tontine.new except [Show.new]
 claim never uses Rota.swap except [SwapRecord.ask, SwapRecord.take_back]
 
-// Every dialog is one that has its presses watched.
+// The page's dialogs go through the view that watches their presses.
 claim never uses dialog.Dialog except [presses.Dialog]
 
 fn hear_key(event: KeyEvent) {

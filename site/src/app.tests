@@ -1,13 +1,26 @@
 // How the page opens, and how it waits. page_tests/ has its other tests, by subject.
-import test_tabs { css, open_tab, wait }
+import test_tabs { becomes_true, css, open_tab, wait }
 import ./market/calendar { in_week }
-import ./page_tests/visitor { frame, open_market, race_to, touch }
+import ./page_tests/visitor { click_each, frame, open_market, race_to, touch }
 
 with test_tabs
 
 test "a browser with no GPU is told what's missing" {
   tab = open_tab("/")
   expect tab.is_visible("This page needs WebGPU.")
+}
+
+test "README.md's example runs as shown, however soon the pause comes" {
+  set_time_limit(12m)
+  tab = open_market("/?seed=7", 1280, 800)
+  wait(each(0s, 10s))
+  click_each(tab, ["Pause", "Nana", "Ask Aminata to swap turns"])
+  expect tab.texts(css(".headline"))
+    == ["Nana's savings went on her sister's roof, so Aminata swaps turns with her."]
+
+  tab.click("1×")
+  told = "Nana takes the pot, and all 3,000 coins turn white."
+  expect becomes_true(12s, () => tab.texts(css(".headline")) == [told])
 }
 
 test "a seed gives the same luck, whatever else is in the address" {
