@@ -22,7 +22,7 @@ There's more to try.
 - **Choose a pot,** in the book or by its strip at the top right, to light up the coins that are still its own.
 - **Drag, scroll or pinch** to look closer, or use the arrows, `+`, `-` and `0`. Escape lets go. At 10×, a round takes under a minute.
 
-These two commands check it. On four cores, the proofs take about a minute. The tests take about half an hour, since those of the page run in Chromium with a GPU that's drawn in software. To run just one subject's, name its file, as in `stet test site/src/page_tests/book.tests`.
+These two commands check it. On four cores, the proofs take about a minute. The tests take from 20 to 35 minutes, depending on the machine, since those of the page run in Chromium with a GPU that's drawn in software. To run just one subject's, name its file, as in `stet test site/src/page_tests/book.tests`.
 
     stet prove --thorough
     stet test --thorough --scripts
